@@ -1,0 +1,83 @@
+// Who and what is booked at each minute. Nothing can be booked twice over.
+import ./recipes { Dish, Resource }
+
+// Minutes since the doors opened.
+pub type Minute = Int
+
+// One cook, or one piece of equipment. A cook has no `gear`, since a cook can change stations.
+pub table Unit | label: Str  | gear: Resource? {
+  ana          | "Ana"       | none
+  bo           | "Bo"        | none
+  cal          | "Cal"       | none
+  front1       | "front 1"   | :front
+  front2       | "front 2"   | :front
+  back1        | "back 1"    | :back
+  back2        | "back 2"    | :back
+  oven1        | "oven 1"    | :oven
+  oven2        | "oven 2"    | :oven
+  skillet1     | "skillet 1" | :skillet
+  skillet2     | "skillet 2" | :skillet
+  skillet3     | "skillet 3" | :skillet
+  pot1         | "pot 1"     | :pot
+  pot2         | "pot 2"     | :pot
+  pot3         | "pot 3"     | :pot
+  tray1        | "tray 1"    | :tray
+  tray2        | "tray 2"    | :tray
+  tray3        | "tray 3"    | :tray
+}
+
+// A table has each dish only once, so this names one batch.
+pub data Job { table_number: Int, dish: Dish }
+
+// The unit serves as that resource from minute `from`, and is free again at minute `to`.
+pub data Booking { job: Job, unit: Unit, resource: Resource, from: Minute, to: Minute }
+
+pub fn clash(a: Booking, b: Booking) -> Bool {
+  a.unit == b.unit and a.from < b.to and b.from < a.to
+}
+
+pub type Schedule { pub readonly bookings: List<Booking> = [] }
+  claim every i in 0..@bookings.size {
+    every j in 0..i { not clash(@bookings[i], @bookings[j]) }
+  }
+
+pub fn Schedule.new() -> Schedule { Schedule {} }
+
+// The harm that the claim above is for, said without `clash`: in no minute does a cook, a pan or a
+// burner have two things to do.
+pub proof fn nothing_is_shared(schedule: Schedule, i: Size, j: Size, minute: Minute) {
+  require i < schedule.bookings.size, j < schedule.bookings.size
+  require schedule.bookings[i].from <= minute < schedule.bookings[i].to
+  require schedule.bookings[j].from <= minute < schedule.bookings[j].to
+  claim i == j or schedule.bookings[i].unit != schedule.bookings[j].unit
+}
+
+pub fn Schedule.has_room(self, wanted: Booking) -> Bool {
+  claim result == every booking in @bookings { not clash(wanted, booking) }
+
+  not @bookings.any(booking => clash(wanted, booking))
+}
+
+pub fn Schedule.add(edit self, booking: Booking) {
+  require @has_room(booking)
+  claim @bookings == old @bookings + [booking]
+
+  @bookings.push(booking)
+}
+
+// Frees all that the job has booked from `now` on. What it has already used stays on record.
+pub fn Schedule.release(edit self, job: Job, now: Minute) {
+  claim every booking in @bookings { booking.job != job or booking.to <= now }
+  claim every booking in old @bookings { booking.job == job or @bookings.has(booking) }
+
+  var kept = List<Booking>()
+  for booking in @bookings {
+    if booking.job != job {
+      kept.push(booking)
+    } else if booking.from < now {
+      kept.push(Booking { ..booking, to: min(booking.to, now) })
+    }
+  }
+
+  @bookings = kept
+}
