@@ -1,0 +1,90 @@
+// One table's order, from the moment that it's placed until the table is served or leaves.
+import ./recipes { Batch, Dish }
+import ./schedule { Minute }
+
+// When a batch begins, and when its plates reach the pass.
+pub data Timing { start: Minute, ready: Minute }
+
+// A batch on a ticket. It has no timing until the player has said when to start it.
+pub data Item { batch: Batch, timing: Timing? = none }
+
+// A dish that's due to start in this very minute can still be called off.
+pub fn Item.has_begun(self, now: Minute) -> Bool { @timing is some(timing) and timing.start < now }
+
+pub fn Item.is_ready(self, now: Minute) -> Bool { @timing is some(timing) and timing.ready <= now }
+
+// The last minute at which the plates can be served.
+pub fn Item.good_until(self) -> Minute? { (try @timing).ready + @batch.dish.holds }
+
+pub fn Item.is_spoiled(self, now: Minute) -> Bool { @good_until() is some(last) and now > last }
+
+pub type Outcome = waiting | served(Minute) | left(Minute)
+
+// A batch that was begun, and then thrown away at that minute.
+pub data Loss { batch: Batch, timing: Timing, at: Minute, cause: Cause }
+
+pub type Cause = spoiled | binned | abandoned
+
+pub type Ticket {
+  pub readonly items: List<Item>,
+  pub readonly losses: List<Loss> = [],
+  pub readonly outcome: Outcome = :waiting,
+}
+  // A table is served only when all its dishes are ready, and none has spoiled.
+  claim if @outcome is :served(at) {
+    every item in @items { is_good_at(item, at) }
+  }
+
+spec fn is_good_at(item: Item, at: Minute) -> Bool {
+  item.timing is some(timing) and 0 <= at - timing.ready <= item.batch.dish.holds
+}
+
+pub fn Ticket.new(batches: [Batch]) -> Ticket {
+  Ticket { items: batches.map(batch => Item { batch }) }
+}
+
+pub fn Ticket.is_waiting(self) -> Bool { @outcome is :waiting }
+
+pub fn Ticket.find(self, dish: Dish) -> Size? { @items.find_where(item => item.batch.dish == dish) }
+
+// The batches that the player has yet to start.
+pub fn Ticket.unstarted(self) -> List<Batch> {
+  @items.filter(item => item.timing is none).map(item => item.batch)
+}
+
+pub fn Ticket.start(edit self, index: Size, start: Minute) {
+  require @is_waiting(), index < @items.size, @items[index].timing is none
+
+  @items[index].timing = Timing { start, ready: start + @items[index].batch.minutes() }
+}
+
+// Leaves the item to be started again. If it had begun, that attempt is recorded as a loss.
+pub fn Ticket.stop(edit self, index: Size, now: Minute, cause: Cause) {
+  require @is_waiting(), index < @items.size
+
+  Item { batch, timing } = @items[index]
+  if timing is some(planned) and planned.start < now {
+    @losses.push(Loss { batch, timing: planned, at: now, cause })
+  }
+
+  @items[index].timing = none
+}
+
+// Serves the table if it can be served, and returns whether it was.
+pub fn Ticket.serve(edit self, now: Minute) -> Bool {
+  require @is_waiting()
+  claim result == every item in old @items { is_good_at(item, now) }
+  claim @outcome == if result { :served(now) } else { :waiting }
+  claim @items == old @items
+
+  if not @items.all(item => item.is_ready(now) and not item.is_spoiled(now)) { return false }
+  @outcome = :served(now)
+  true
+}
+
+pub fn Ticket.abandon(edit self, now: Minute) {
+  require @is_waiting()
+
+  for index in 0..@items.size { @stop(index, now, :abandoned) }
+  @outcome = :left(now)
+}
