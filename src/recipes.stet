@@ -53,6 +53,9 @@ pub table Dish | craving: Craving | price: Dollars | holds: Size | main: Ingredi
   salad    | :veg  | 13 | 12 | :cheese    | :greens
 }
 
+// A plate that waits longer than this is tired. It can still be served, but the guests notice.
+pub fn Dish.fresh_for(self) -> Size { @holds / 2 }
+
 pub fn Dish.ingredients(self) -> List<Ingredient> { [@main, @side] }
 
 pub data Step { verb: Text, minutes: Size, resources: List<Resource> }
@@ -149,11 +152,11 @@ pub fn Batch.steps(self) -> List<Step> {
 
 pub fn Batch.minutes(self) -> Int { @steps().sum(step => step.minutes) }
 
-// One of a resource, from minute `from` of the recipe up to minute `to`.
+// One of a resource, from minute `from` up to minute `to`.
 pub data Need { resource: Resource, from: Int, to: Int }
 
-// Steps in a row that use the same resource make one need, so that a dish never has to change its
-// pan or its burner halfway.
+// Minutes count from the start of the recipe. Steps in a row that use the same resource make one
+// need, so that a dish never has to change its pan or its burner halfway.
 pub fn Batch.needs(self) -> List<Need> {
   var needs = List<Need>(), from = 0
   for step in @steps() {

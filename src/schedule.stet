@@ -65,6 +65,13 @@ pub fn Schedule.add(edit self, booking: Booking) {
   @bookings.push(booking)
 }
 
+// Removes the chosen bookings, and returns them.
+pub fn Schedule.take_out(edit self, is_chosen: fn(Booking) -> Bool) -> List<Booking> {
+  chosen = @bookings.filter(is_chosen)
+  @bookings.retain(booking => not is_chosen(booking))
+  chosen
+}
+
 // Frees all that the job has booked from `now` on. What it has already used stays on record.
 pub fn Schedule.release(edit self, job: Job, now: Minute) {
   claim every booking in @bookings { booking.job != job or booking.to <= now }

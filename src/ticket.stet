@@ -35,7 +35,7 @@ pub type Ticket {
     every item in @items { is_good_at(item, at) }
   }
 
-spec fn is_good_at(item: Item, at: Minute) -> Bool {
+pub spec fn is_good_at(item: Item, at: Minute) -> Bool {
   item.timing is some(timing) and 0 <= at - timing.ready <= item.batch.dish.holds
 }
 

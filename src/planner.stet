@@ -1,0 +1,106 @@
+// Suggests when to start a table's dishes, so that they land together as soon as the work that's
+// already booked allows.
+import ./kitchen { Kitchen, Slot }
+import ./recipes { Batch, Dish, Resource }
+import ./schedule { Minute }
+import ./ticket { Ticket, is_good_at }
+
+// A slot for each dish that's yet to be started, and the minute at which the table is then served.
+pub data Plan { landing: Minute, slots: List<Slot> }
+
+pub type Obstacle =
+  | nobody_at(Resource)
+  | spoils_first(Dish)  // This dish, which is already started, can't wait for the others.
+  | too_much_at_once    // Not even an idle kitchen could do it, with the cooks where they are.
+
+// What every dish of a plan has to meet.
+data Target { earliest: Minute, landing: Minute, keep_fresh: Bool }
+
+// The slot starts no sooner than it may, and its plates are ready and good at the landing.
+spec fn is_on_time(slot: Slot, earliest: Minute, landing: Minute) -> Bool {
+  slot.start >= earliest
+    and 0 <= landing - (slot.start + slot.batch.minutes()) <= slot.batch.dish.holds
+}
+
+// The first batches already have the chosen slots, and this finds slots for the rest. It tries the
+// latest start first, and backs up when a later batch has no room.
+fn fit(kitchen: Kitchen, batches: [Batch], target: Target, chosen: [Slot] = []) -> List<Slot>? {
+  proved require chosen.size <= batches.size and follows(chosen, batches, target)
+  claim if result is some(slots) {
+    slots.size == batches.size
+      and follows(slots, batches, target)
+      and kitchen.shortage(slots) is none
+  }
+
+  if kitchen.shortage(chosen) is not none { return none }
+  batch = batches.get(chosen.size) else return chosen
+  latest = target.landing - batch.minutes()
+  longest_wait = if target.keep_fresh { batch.dish.fresh_for() } else { batch.dish.holds }
+  for wait in 0..=min(longest_wait, latest - target.earliest) {
+    slot = Slot { batch, start: latest - wait }
+    if fit(kitchen, batches, target, chosen + [slot]) is some(slots) { return slots }
+  }
+
+  none
+}
+
+spec fn follows(slots: [Slot], batches: [Batch], target: Target) -> Bool {
+  every i in 0..slots.size {
+    batches.get(i) == slots[i].batch and is_on_time(slots[i], target.earliest, target.landing)
+  }
+}
+
+// Of the ways to land at that minute, prefers one with no tired plate.
+fn fit_best(kitchen: Kitchen, batches: [Batch], target: Target) -> List<Slot>? {
+  // Most minutes are ruled out by one dish alone, which is far quicker to find.
+  for batch in batches { _ = try fit(kitchen, [batch], target) }
+
+  slots = try fit(kitchen, batches, target)
+  fit(kitchen, batches, Target { ..target, keep_fresh: true }) else slots
+}
+
+fn empty_station(kitchen: Kitchen, batches: [Batch]) -> Resource? {
+  needs = batches.flat_map(batch => batch.needs())
+  needs.first_where(need => kitchen.supply(need.resource) == 0)?.resource
+}
+
+// No dish of the plan starts before `earliest`.
+pub fn plan(kitchen: Kitchen, ticket: Ticket, earliest: Minute) -> Plan {
+  claim if succeeds {
+    kitchen.shortage(result.slots) is none
+      and every slot in result.slots { is_on_time(slot, earliest, result.landing) }
+  }
+
+  claim if succeeds {
+    every item in ticket.items {
+      is_good_at(item, result.landing)
+        or (item.timing is none and any slot in result.slots { slot.batch == item.batch })
+    }
+  }
+
+  // The dishes that spoil soonest have the fewest choices, so they choose first.
+  batches = ticket.unstarted().sorted_by(batch => batch.dish.holds)
+  if empty_station(kitchen, batches) is some(station) { fail Obstacle.nobody_at(station) }
+
+  var soonest = earliest
+  for at, item in ticket.items {
+    invariant every done in ticket.items[..at] { done.timing is none or done.is_ready(soonest) }
+
+    soonest = max(soonest, item.timing?.ready else (earliest + item.batch.minutes()))
+  }
+
+  // By this minute every start that's tried falls in an idle kitchen, so a later one is no better.
+  reach = batches.map(batch => batch.minutes() + batch.dish.holds).max() else 0
+  horizon = max(soonest, kitchen.idle_from()) + reach
+
+  for landing in soonest..=horizon {
+    if ticket.items.first_where(item => item.is_spoiled(landing)) is some(spoiled) {
+      fail Obstacle.spoils_first(spoiled.batch.dish)
+    }
+
+    target = Target { earliest, landing, keep_fresh: false }
+    if fit_best(kitchen, batches, target) is some(slots) { return Plan { landing, slots } }
+  }
+
+  fail Obstacle.too_much_at_once
+}

@@ -1,0 +1,124 @@
+import ./kitchen { Post, usual_posts }
+import ./recipes { max_party }
+
+fn ticket_for(dishes: [Dish]) -> Ticket {
+  groups = Dish.all.filter(dish => dishes.has(dish))
+  Ticket.new(groups.map(dish => Batch { dish, portions: dishes.count(other => other == dish) }))
+}
+
+fn Plan.starts(self) -> List<(Dish, Minute)> { @slots.map(slot => (slot.batch.dish, slot.start)) }
+
+fn single(dish: Dish, start: Minute) -> Slot { Slot { batch: Batch { dish, portions: 1 }, start } }
+
+fn follow(edit kitchen: Kitchen, edit ticket: Ticket, slot: Slot) {
+  kitchen.book(1, slot, 0)
+  ticket.start(ticket.find(slot.batch.dish) else panic("not on the ticket"), slot.start)
+}
+
+test "in an idle kitchen, the quick dish starts later" {
+  found = plan(Kitchen.new(usual_posts), ticket_for([:pie, :scallops]), 0)
+  expect found.landing == 17
+  expect found.starts() == [(:scallops, 8), (:pie, 0)]
+}
+
+test "a suggestion waits for burners that other tables are using" {
+  var kitchen = Kitchen.new(usual_posts)
+  for table_number in 1..=2 { kitchen.book(table_number, single(:stew, 0), 0) }
+
+  // The back burners are free at 14, but both stove cooks are dishing up stew until 15.
+  expect plan(kitchen, ticket_for([:risotto]), 0).starts() == [(:risotto, 15)]
+  expect plan(kitchen, ticket_for([:mussels]), 0).starts() == [(:mussels, 1)]
+}
+
+test "a dish that's already cooking sets the landing, or spoils first" {
+  var kitchen = Kitchen.new(usual_posts), ticket = ticket_for([:souffle, :mussels])
+  follow(edit kitchen, edit ticket, single(:souffle, 0))
+  expect plan(kitchen, ticket, 0).starts() == [(:mussels, 4)]
+  expect plan(kitchen, ticket, 6).landing == 16
+  expect plan(kitchen, ticket, 7) fails :spoils_first(:souffle)
+}
+
+test "a station with no cook is named" {
+  kitchen = Kitchen.new(usual_posts.map(post => Post { ..post, station: :stove }))
+  expect plan(kitchen, ticket_for([:steak]), 0) fails :nobody_at(:counter)
+}
+
+test "some orders need a second cook at the stove" {
+  var posts = usual_posts
+  posts[1].station = :counter
+  ticket = ticket_for([:steak, :scallops, :mussels, :risotto])
+  expect plan(Kitchen.new(posts), ticket, 0) fails :too_much_at_once
+}
+
+// Tries the order, and each larger one that adds some of these dishes.
+fn expect_all_land(order: [Dish], dishes: [Dish]) {
+  expect plan(Kitchen.new(usual_posts), ticket_for(order), 0).landing <= 30
+  if order.size == max_party { return }
+  for index, dish in dishes { expect_all_land(order + [dish], dishes[index..]) }
+}
+
+test "every order that a party could place lands within half an hour in an idle kitchen" {
+  for index, dish in Dish.all { expect_all_land([dish], Dish.all[index..]) }
+}
+
+data Order { first: Dish, second: Dish?, third: Dish?, fourth: Dish?, gap: Gap }
+type Gap = Int where 0 <= it <= 6
+
+fn Order.ticket(self) -> Ticket {
+  ticket_for([@first] + [@second, @third, @fourth].filter_map(dish => dish))
+}
+
+fn expect_plans_keep_their_word(orders: [Order], turn: u8) {
+  var kitchen = Kitchen.new(usual_posts), now = 0
+  for order in orders {
+    now += order.gap
+    var ticket = order.ticket()
+    landing = plan(kitchen, ticket, now).landing
+    while not ticket.unstarted().is_empty() {
+      rest = plan(kitchen, ticket, now)
+      expect rest.landing == landing
+      follow(edit kitchen, edit ticket, rest.slots[Int(turn) % rest.slots.size])
+    }
+
+    expect not ticket.serve(landing - 1)
+    expect ticket.serve(landing)
+  }
+}
+
+test "following a plan in any order serves the table at its landing" (
+  orders: [Order; 6],
+  turn: u8,
+) {
+  expect_plans_keep_their_word(orders, turn)
+}
+
+fn expect_soonest_pair(orders: [Order], one: Dish, other: Dish) {
+  var kitchen = Kitchen.new(usual_posts)
+  for number, order in orders {
+    for slot in plan(kitchen, order.ticket(), order.gap).slots { kitchen.book(number, slot, 0) }
+  }
+
+  landing = plan(kitchen, ticket_for([one, other]), 0).landing
+  for a in 0..landing - single(one, 0).ready() {
+    var busier = copy kitchen
+    busier.book(9, single(one, a), 0) catch _ { continue }
+    for b in 0..landing - single(other, 0).ready() {
+      gap = single(one, a).ready() - single(other, b).ready()
+      if -one.holds <= gap <= other.holds { expect busier.book(9, single(other, b), 0) fails _ }
+    }
+  }
+}
+
+test "no two starting times land a pair sooner" (orders: [Order; 3], one: Dish, other: Dish) {
+  if one != other { expect_soonest_pair(orders, one, other) }
+}
+
+// Both of these failed when each booking kept the first unit that it was given.
+test "which cook or oven shelf an earlier dish was given doesn't delay a table" {
+  bream = Order { first: :bream, second: none, third: none, fourth: none, gap: 0 }
+  steak = Order { ..bream, first: :steak }
+  mixed = Order { first: :mussels, second: :bream, third: :souffle, fourth: :pie, gap: 0 }
+  expect_plans_keep_their_word([bream, mixed], 126)
+  slow = Order { first: :pie, second: :risotto, third: :chowder, fourth: none, gap: 0 }
+  expect_soonest_pair([steak, steak, slow], :duck, :risotto)
+}
