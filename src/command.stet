@@ -1,29 +1,46 @@
 // Turns a line that the player typed into a command.
 import printf
-import ./recipes { Dish }
+import ./recipes { Dish, Ingredient }
 
-pub type Command = help | quit | recipes | recipe(Dish)
+pub type Command = help | quit | look | recipes | recipe(Dish) | prep(Prep)
 
-// Why a line isn't a command, in words for the player.
-pub data Unreadable { message: Text }
+// The commands of the afternoon.
+pub type Prep = menu(List<Dish>) | prep(Ingredient, Size) | prep_auto
 
-fn unknown(what: Str, word: Str) -> Unreadable {
-  Unreadable { message: "There's no {what} called '{printf.replace_control_chars(word)}'." }
+// Why a line can't be read or obeyed, in words for the player.
+pub data Refusal { message: Text }
+
+pub fn refusal(message: Str) -> Refusal { Refusal { message } }
+
+fn not_a(what: Str, word: Str) -> Refusal {
+  refusal("'{printf.replace_control_chars(word)}' isn't {what}.")
 }
 
-fn parse_dish(word: Str) -> Dish { Dish.from_name(word) else fail unknown("dish", word) }
+fn parse_dish(word: Str) -> Dish { Dish.from_name(word) else fail not_a("a dish", word) }
+
+fn parse_ingredient(word: Str) -> Ingredient {
+  Ingredient.from_name(word) else fail not_a("an ingredient", word)
+}
+
+fn parse_count(what: Str, word: Str) -> Size {
+  number = word.to_int() else fail not_a(what, word)
+  Size.of(number) else fail not_a(what, word)
+}
 
 pub fn parse(line: Str) -> Command {
-  lower = line.lower_ascii()
-  match lower.words().list() {
+  lower = line.lower_ascii().replace(",", " ")
+  words = lower.words().list()
+  match words {
     ["help" | "?"] => :help
     ["quit"] => :quit
+    ["look" | "menu" | "prep"] => :look
     ["recipes"] => :recipes
     ["recipe", dish] => :recipe(parse_dish(dish))
-    else => fail Unreadable { message: "I didn't follow that. Type 'help' for the commands." }
+    ["menu", ..] => :prep(:menu(words[1..].map(word => parse_dish(word))))
+    ["prep", "auto"] => :prep(:prep_auto)
+    ["prep", ingredient, portions] => {
+      :prep(:prep(parse_ingredient(ingredient), parse_count("a number of portions", portions)))
+    }
+    else => fail refusal("I didn't follow that. Type 'help' for the commands.")
   }
 }
-
-expect parse("  Recipe  STEAK ") == :recipe(:steak)
-expect parse("recipe toast") fails Unreadable { message: "There's no dish called 'toast'." }
-expect parse("recipe") fails Unreadable { .. }

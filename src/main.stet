@@ -9,6 +9,7 @@ data Options {}
 Options is cli.Cli
 
 fn play(edit game: Game) {
+  io.write_stdout(game.welcome())
   var input = io.stdin()
   while not game.is_over {
     line = input.read_line() else return

@@ -15,7 +15,7 @@ test "bytes that aren't text are refused, and the game goes on" with scenarios {
   scenarios.run(main, autostart: false, () => {
     outcome = run_command("", input: concat(["recipe ", [0xff, 0x1b], "\r\nrecipes"]))
     expect outcome.exit_code == 0
-    expect outcome.stdout.contains("There's no dish called '\u{fffd}\u{fffd}'.\n")
+    expect outcome.stdout.contains("'\u{fffd}\u{fffd}' isn't a dish.\n")
     expect outcome.stdout.contains("souffle")
   })
 }

@@ -1,0 +1,7 @@
+expect parse("  Recipe  STEAK ") == :recipe(:steak)
+expect parse("recipe toast") fails Refusal { message: "'toast' isn't a dish." }
+expect parse("recipe") fails Refusal { .. }
+expect parse("menu steak, pie") == :prep(:menu([:steak, :pie]))
+expect parse("prep beef 0") == :prep(:prep(:beef, 0))
+expect parse("prep beef -1") fails Refusal { message: "'-1' isn't a number of portions." }
+expect parse("prep beef 9223372036854775807") fails Refusal { .. }

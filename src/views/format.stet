@@ -1,0 +1,39 @@
+// Small pieces of wording and layout that the views share.
+import unicode
+import /src/recipes { Dollars }
+
+pub const line_width = 80
+
+pub fn money(amount: Dollars) -> Text {
+  if amount < 0 { "-${(-amount).with_commas()}" } else { "${amount.with_commas()}" }
+}
+
+pub fn heading(title: Str) -> Text { "\n" + "== {title} ".pad_end(line_width - 8, '=') + "\n" }
+
+// Joins words as in "a, b and c".
+pub fn series(words: [Text]) -> Text {
+  last = words.last() else return ""
+  if words.size == 1 { last } else { "{words[..words.size - 1].join(", ")} and {last}" }
+}
+
+pub fn indented_table(rows: [List<Text>], alignments: [unicode.Align] = []) -> Text {
+  unicode.format_table(rows, alignments).lines().map(line => "  {line.trim_end()}\n").join("")
+}
+
+// How busy one kind of cook or equipment is.
+pub data Load { label: Text, percent: Size }
+
+// Draws a bar for each load, with the busiest first.
+pub fn load_chart(loads: [Load]) -> Text {
+  var rows = List<List<Text>>()
+  for load in loads.sorted_by(load => -load.percent) {
+    bar = "#".repeat(min(load.percent, 100) / 5).pad_end(20, '.')
+    note = if rows.is_empty() and load.percent > 0 { "<- the bottleneck" } else { "" }
+    rows.push([load.label, bar, "{load.percent}%", note])
+  }
+
+  indented_table(rows, [:left, :left, :right])
+}
+
+expect money(-1200) == "-$1,200"
+expect series(["a", "b", "c"]) == "a, b and c" and series(["a"]) == "a"
