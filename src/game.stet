@@ -9,7 +9,6 @@ import ./views/format { heading, money }
 import ./views/prep_list
 
 const first_crowd = 18
-const rush_minutes = 90
 
 pub type Game {
   day: Int = 1,
@@ -50,7 +49,7 @@ fn Game.look(self) -> Text {
 fn overview(afternoon: Afternoon, posts: [Post]) -> Text {
   menu = prep_list.menu(afternoon)
   if afternoon.menu.is_empty() { return menu }
-  "{menu}\n{prep_list.forecast(afternoon, posts, rush_minutes)}\n{prep_list.prep(afternoon)}"
+  "{menu}\n{prep_list.forecast(afternoon, posts)}\n{prep_list.prep(afternoon)}"
 }
 
 fn obey_in_afternoon(edit afternoon: Afternoon, posts: [Post], order: command.Prep) -> Text {

@@ -16,3 +16,14 @@ pub fn Pantry.cost(self) -> Dollars { Ingredient.all.sum(each => @count(each) * 
 pub fn Pantry.can_make(self, batch: Batch) -> Bool {
   batch.dish.ingredients().all(each => @count(each) >= batch.portions)
 }
+
+// Takes out the ingredients for the batch, if they're all there, and returns whether they were.
+pub fn Pantry.withdraw(edit self, batch: Batch) -> Bool {
+  if not @can_make(batch) { return false }
+  for each in batch.dish.ingredients() { @set(each, @count(each) - batch.portions) }
+  true
+}
+
+pub fn Pantry.deposit(edit self, batch: Batch) {
+  for each in batch.dish.ingredients() { @set(each, @count(each) + batch.portions) }
+}

@@ -1,5 +1,6 @@
 // Shows the afternoon: the menu, the prep, and the strain that they'll put on the kitchen.
 import /src/afternoon { Afternoon, afternoon_minutes, minutes_for, prep_minutes }
+import /src/guests { rush_minutes }
 import /src/kitchen { Kitchen, Post }
 import /src/recipes { Batch, Ingredient, Resource }
 import ./format { Load, indented_table, load_chart, money, series }
@@ -64,7 +65,7 @@ pub fn crew(posts: [Post]) -> Text {
   series(posts.map(post => "{post.cook.label} at the {post.station.name}"))
 }
 
-pub fn forecast(afternoon: Afternoon, posts: [Post], rush_minutes: Int) -> Text {
+pub fn forecast(afternoon: Afternoon, posts: [Post]) -> Text {
   kitchen = Kitchen.new(posts)
   var loads = List<Load>(), warnings = ""
   for resource in Resource.all {

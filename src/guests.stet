@@ -1,0 +1,78 @@
+// Who comes to dinner, when, and what they order.
+import random
+import ./pantry { Pantry }
+import ./recipes { Batch, Craving, Dish, max_party }
+import ./schedule { Minute }
+
+pub const turn_minutes = 3
+
+// Parties arrive during this many minutes after opening.
+pub const rush_minutes = 60
+
+// A party hopes to eat within `hopes` minutes of ordering, and walks out after `patience`. Its
+// review counts `influence` times.
+pub table Mood | label: Str   | hopes: Size | patience: Size | influence: Size {
+  hurried      | "in a hurry" | 18          | 30             | 1
+  hungry       | "hungry"     | 24          | 38             | 1
+  relaxed      | "relaxed"    | 32          | 48             | 1
+  critic       | "a critic"   | 22          | 38             | 3
+}
+
+// `whim` settles which dish they pick, so that what one table does can't change another's luck.
+pub data Guest { craving: Craving, whim: Size }
+
+pub data Party { arrives: Minute, mood: Mood, guests: List<Guest> }
+
+const party_sizes = [1, 2, 2, 2, 3, 3, max_party, max_party]
+const moods: List<Mood> = [:hurried, :hungry, :hungry, :relaxed]
+
+fn pick<T: Copy>(edit rng: random.Rng, items: [T]) -> T { items[rng.below(items.size)] }
+
+// Splits the crowd into parties, in order of arrival. The first is at the door when it opens, and
+// the rest come thickest in the middle of the rush. There's at most one critic.
+pub fn reservations(edit rng: random.Rng, crowd: Size) -> List<Party> {
+  var parties = List<Party>(), remaining = crowd
+  while remaining > 0 {
+    size = min(pick(edit rng, party_sizes), remaining)
+    remaining -= size
+    half = rush_minutes / turn_minutes / 2
+    turn = if parties.is_empty() { 0 } else { rng.between(1, half) + rng.below(half) }
+    var guests = List<Guest>()
+    for _ in 0..size {
+      guests.push(Guest { craving: pick(edit rng, Craving.all), whim: rng.below(60) })
+    }
+
+    parties.push(Party { arrives: turn * turn_minutes, mood: pick(edit rng, moods), guests })
+  }
+
+  if parties.size > 1 and rng.chance(0.4) {
+    parties[rng.between(1, parties.size - 1)].mood = :critic
+  }
+
+  parties.sorted_by(party => party.arrives)
+}
+
+// `let_down` is set if someone couldn't have the kind of dish that they came for.
+pub data Order { batches: List<Batch>, let_down: Bool }
+
+// Sets aside the ingredients as the party orders, so nobody orders what can't be cooked. If there
+// isn't a dish for everyone, returns none and leaves the pantry as it was.
+pub fn take_order(guests: [Guest], menu: [Dish], edit pantry: Pantry) -> Order? {
+  var remaining = pantry, dishes = List<Dish>(), let_down = false
+  for guest in guests {
+    offered = menu.filter(dish => remaining.can_make(Batch { dish, portions: 1 }))
+    if offered.is_empty() { return none }
+    craved = offered.filter(dish => dish.craving == guest.craving)
+    choices = if craved.is_empty() { offered } else { craved }
+    dish = choices[guest.whim % choices.size]
+    _ = remaining.withdraw(Batch { dish, portions: 1 })
+    dishes.push(dish)
+    let_down = let_down or craved.is_empty()
+  }
+
+  pantry = remaining
+  batches = menu
+    .filter(dish => dishes.has(dish))
+    .map(dish => Batch { dish, portions: dishes.count(other => other == dish) })
+  Order { batches, let_down }
+}

@@ -1,0 +1,40 @@
+test "the whole crowd comes, in order, at the start of a turn" (seed: u32, crowd: u8) {
+  var rng = random.new(seed)
+  parties = reservations(edit rng, crowd)
+  expect parties.sum(party => party.guests.size) == crowd
+  expect parties.map(party => party.arrives).is_sorted()
+  expect parties.count(party => party.mood is :critic) <= 1
+  for party in parties {
+    expect 1 <= party.guests.size <= max_party
+    expect 0 <= party.arrives < rush_minutes and party.arrives % turn_minutes == 0
+  }
+}
+
+const meat_eater = Guest { craving: :meat, whim: 0 }
+
+fn stocked(steaks: Int, salads: Int) -> Pantry {
+  var pantry = Pantry.new()
+  pantry.deposit(Batch { dish: :steak, portions: steaks })
+  pantry.deposit(Batch { dish: :salad, portions: salads })
+  pantry
+}
+
+test "guests who order the same dish share a batch" {
+  var pantry = stocked(3, 1)
+  expect take_order([meat_eater, meat_eater], [:steak, :salad], edit pantry)
+    == Order { batches: [Batch { dish: :steak, portions: 2 }], let_down: false }
+  expect pantry.count(:beef) == 1
+}
+
+test "a guest whose kind of dish has sold out settles for another" {
+  var pantry = stocked(1, 1)
+  batches = [Dish.steak, Dish.salad].map(dish => Batch { dish, portions: 1 })
+  expect take_order([meat_eater, meat_eater], [:steak, :salad], edit pantry)
+    == Order { batches, let_down: true }
+}
+
+test "a party that can't all be fed takes nothing" {
+  var pantry = stocked(1, 1)
+  expect take_order([meat_eater; 3], [:steak, :salad], edit pantry) is none
+  expect pantry == stocked(1, 1)
+}
