@@ -52,6 +52,22 @@ pub fn Ticket.unstarted(self) -> List<Batch> {
   @items.filter(item => item.timing is none).map(item => item.batch)
 }
 
+pub fn Ticket.first_spoiled(self, now: Minute) -> Size? {
+  @items.find_where(item => item.is_spoiled(now))
+}
+
+pub fn Ticket.add(edit self, batch: Batch) {
+  require @is_waiting()
+
+  @items.push(Item { batch })
+}
+
+pub fn Ticket.strike_off(edit self, index: Size) {
+  require @is_waiting(), index < @items.size
+
+  _ = @items.remove(index)
+}
+
 pub fn Ticket.start(edit self, index: Size, start: Minute) {
   require @is_waiting(), index < @items.size, @items[index].timing is none
 

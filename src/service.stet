@@ -1,0 +1,172 @@
+// One night's service, minute by minute: tables arrive, dishes cook, and plates go out or spoil.
+import ./guests { Party, take_order, turn_minutes }
+import ./kitchen { Kitchen, Post, Shortage, Slot }
+import ./pantry { Pantry }
+import ./planner { Obstacle, Plan }
+import ./recipes { Batch, Dish }
+import ./schedule { Job, Minute }
+import ./ticket { Cause, Ticket }
+
+// Tables are numbered from 1, in order of arrival.
+pub data Table { number: Int, party: Party, ticket: Ticket, let_down: Bool }
+
+pub fn Table.hopes_by(self) -> Minute { @party.arrives + @party.mood.hopes }
+pub fn Table.leaves_at(self) -> Minute { @party.arrives + @party.mood.patience }
+
+pub data Event { at: Minute, table_number: Int, news: News }
+
+pub type News =
+  | ordered
+  | nothing_to_eat
+  | served
+  | walked_out
+  | lost(Batch, Cause)
+  | substituted(Dish, Dish)  // The first has run out, so they'll have the second.
+
+// Why the kitchen won't do as it's told.
+pub type Objection =
+  | no_such_table
+  | table_is_gone
+  | not_ordered(Dish)
+  | already_started
+  | too_soon(Minute)  // This is the earliest start.
+  | too_late(Minute)  // This is the soonest landing, which is after the table will have left.
+  | short_of(Shortage)
+  | blocked(Obstacle)
+
+// The ingredients for every dish on a waiting ticket have already been taken out of the pantry.
+pub type Service {
+  pub readonly now: Minute = 0,
+  pub readonly menu: List<Dish>,
+  pub readonly kitchen: Kitchen,
+  pub readonly pantry: Pantry,
+  pub readonly expected: List<Party>,
+  pub readonly tables: List<Table> = [],
+  pub readonly events: List<Event> = [],
+}
+
+// The parties have to be in order of arrival.
+pub fn Service.open(menu: [Dish], take pantry: Pantry, posts: [Post], parties: [Party]) -> Service {
+  var service = Service {
+    menu: copy menu,
+    kitchen: Kitchen.new(posts),
+    pantry,
+    expected: copy parties,
+  }
+
+  service.seat_arrivals()
+  service
+}
+
+pub fn Service.is_over(self) -> Bool {
+  @expected.is_empty() and not @tables.any(table => table.ticket.is_waiting())
+}
+
+fn Service.record(edit self, index: Size, news: News) {
+  @events.push(Event { at: @now, table_number: @tables[index].number, news })
+}
+
+fn Service.find_waiting(self, table_number: Int) -> Size {
+  index =
+    @tables.find_where(table => table.number == table_number) else fail Objection.no_such_table
+  if not @tables[index].ticket.is_waiting() { fail Objection.table_is_gone }
+  index
+}
+
+// When to start each of the table's dishes that hasn't been started.
+pub fn Service.suggest(self, table_number: Int) -> Plan {
+  table = @tables[@find_waiting(table_number)]
+  plan = planner.plan(@kitchen, table.ticket, @now) catch e { fail Objection.blocked(e) }
+  if plan.landing > table.leaves_at() { fail Objection.too_late(plan.landing) }
+  plan
+}
+
+// Starts the rest of the table's dishes at the suggested times.
+pub fn Service.start_table(edit self, table_number: Int) {
+  index = @find_waiting(table_number)
+  if @tables[index].ticket.unstarted().is_empty() { fail Objection.already_started }
+  for slot in @suggest(table_number).slots {
+    @start_dish(table_number, slot.batch.dish, slot.start) catch _ { panic("a plan has room") }
+  }
+}
+
+pub fn Service.start_dish(edit self, table_number: Int, dish: Dish, start: Minute) {
+  index = @find_waiting(table_number)
+  position = @tables[index].ticket.find(dish) else fail Objection.not_ordered(dish)
+  item = @tables[index].ticket.items[position]
+  if item.timing is not none { fail Objection.already_started }
+  if start < @now { fail Objection.too_soon(@now) }
+
+  slot = Slot { batch: item.batch, start }
+  @kitchen.book(table_number, slot, @now) catch e { fail Objection.short_of(e) }
+  @tables[index].ticket.start(position, start)
+}
+
+pub fn Service.play_turn(edit self) {
+  for _ in 0..turn_minutes {
+    @now += 1
+    for index in 0..@tables.size { @attend(index) }
+    @seat_arrivals()
+  }
+}
+
+fn Service.seat_arrivals(edit self) {
+  while @expected.first() is some(next) and next.arrives <= @now {
+    party = @expected.remove(0)
+    index = @tables.size
+    order = take_order(party.guests, @menu, edit @pantry)
+    ticket = Ticket.new(order?.batches else [])
+    @tables.push(Table { number: index + 1, party, ticket, let_down: order?.let_down else true })
+    if order is none { @see_out(index, :nothing_to_eat) } else { @record(index, :ordered) }
+  }
+}
+
+// A table whose food lands in the last minute of its patience stays to eat.
+fn Service.attend(edit self, index: Size) {
+  if not @tables[index].ticket.is_waiting() { return }
+  if @tables[index].ticket.serve(@now) { return @record(index, :served) }
+  if @now >= @tables[index].leaves_at() { return @see_out(index, :walked_out) }
+
+  while @tables[index].ticket.first_spoiled(@now) is some(position) {
+    @throw_away(index, position, :spoiled)
+  }
+}
+
+fn Service.stop(edit self, index: Size, position: Size, cause: Cause) {
+  edit table = @tables[index]
+  job = Job { table_number: table.number, dish: table.ticket.items[position].batch.dish }
+  @kitchen.release(job, @now)
+  table.ticket.stop(position, @now, cause)
+}
+
+// Throws away a batch that has begun, and sets aside the ingredients to make it again. If they've
+// run out, the guests take a dish that the table doesn't have yet, or else they all leave.
+fn Service.throw_away(edit self, index: Size, position: Size, cause: Cause) {
+  batch = @tables[index].ticket.items[position].batch
+  @stop(index, position, cause)
+  @record(index, :lost(batch, cause))
+  if @pantry.withdraw(batch) { return }
+
+  @tables[index].ticket.strike_off(position)
+  @tables[index].let_down = true
+  for dish in @menu {
+    other = Batch { ..batch, dish }
+    if @tables[index].ticket.find(dish) is none and @pantry.withdraw(other) {
+      @tables[index].ticket.add(other)
+      return @record(index, :substituted(batch.dish, dish))
+    }
+  }
+
+  @see_out(index, :nothing_to_eat)
+}
+
+fn Service.see_out(edit self, index: Size, news: News) {
+  edit table = @tables[index]
+  for item in table.ticket.items {
+    @kitchen.release(Job { table_number: table.number, dish: item.batch.dish }, @now)
+    if not item.has_begun(@now) { @pantry.deposit(item.batch) }
+  }
+
+  table.ticket.abandon(@now)
+  @record(index, news)
+}

@@ -1,0 +1,74 @@
+import ./fixtures { night, party, play_until }
+
+fn Service.story(self) -> List<(Minute, News)> { @events.map(event => (event.at, event.news)) }
+
+const scallops = Batch { dish: :scallops, portions: 1 }
+
+test "a table that's started as suggested is served at the suggested minute" {
+  var service = night([party(0, [:meat, :fish, :veg])])
+  landing = service.suggest(1).landing
+  service.start_table(1)
+  play_until(edit service, 30)
+  expect service.story() == [(0, :ordered), (landing, :served)]
+  expect service.is_over()
+}
+
+test "a plate that waits too long spoils, and has to be made again" {
+  var service = night([party(0, [:meat, :fish])])
+  service.start_dish(1, :scallops, 0)
+  service.start_dish(1, :steak, 1)
+  play_until(edit service, 15)
+  expect service.story() == [(0, :ordered), (13, :lost(scallops, :spoiled))]
+  expect service.tables[0].ticket.unstarted() == [scallops]
+  expect service.pantry.count(:scallops) == 8
+  expect service.suggest(1) fails :blocked(:spoils_first(:steak))
+}
+
+test "if a spoiled dish has run out, the guest takes another, and at last the table leaves" {
+  var service = night([party(0, [:meat, :fish])], portions: 1)
+  service.start_dish(1, :scallops, 0)
+  play_until(edit service, 15)
+  expect service.story().last() == (13, :substituted(:scallops, :risotto))
+  service.start_dish(1, :risotto, 15)
+  play_until(edit service, 36)
+  expect service.story().last() == (36, :nothing_to_eat)
+  expect service.pantry.count(:beef) == 1 and service.pantry.count(:mushrooms) == 0
+}
+
+test "a table waits until the last minute of its patience" {
+  var service = night([party(0, [:meat]), party(0, [:meat])])
+  service.start_dish(1, :steak, 26)
+  service.start_dish(2, :steak, 27)
+  play_until(edit service, 39)
+  expect service.tables.map(table => table.ticket.outcome) == [:served(38), :left(38)]
+  expect service.kitchen.idle_from() == 38
+}
+
+test "a table that can't be fed in time isn't started" {
+  var service = night([party(0, [:meat])])
+  play_until(edit service, 27)
+  expect service.start_table(1) fails :too_late(39)
+}
+
+test "a party is turned away when the food has run out" {
+  var service = night([party(0, [:meat, :meat]), party(3, [:veg, :veg])], portions: 1)
+  service.play_turn()
+  expect service.story() == [(0, :ordered), (3, :nothing_to_eat)]
+}
+
+test "the kitchen says why it won't start a dish" {
+  var service = night([party(0, [:meat]), party(0, [:meat])])
+  service.play_turn()
+  service.start_dish(1, :steak, 3)
+  expect service.start_dish(3, :steak, 3) fails :no_such_table
+  expect service.start_dish(1, :steak, 9) fails :already_started
+  expect service.start_dish(2, :pie, 3) fails :not_ordered(:pie)
+  expect service.start_dish(2, :steak, 2) fails :too_soon(3)
+  expect service.start_dish(2, :steak, 3) fails :short_of(Shortage {
+    resource: :counter,
+    minute: 14,
+  })
+
+  play_until(edit service, 15)
+  expect service.start_table(1) fails :table_is_gone
+}
