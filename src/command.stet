@@ -1,11 +1,19 @@
 // Turns a line that the player typed into a command.
 import printf
+import ./clock
 import ./recipes { Dish, Ingredient }
+import ./schedule { Minute }
 
-pub type Command = help | quit | look | recipes | recipe(Dish) | prep(Prep)
+pub type Command = help | quit | look | recipes | recipe(Dish) | open | prep(Prep) | call(Call)
 
 // The commands of the afternoon.
 pub type Prep = menu(List<Dish>) | prep(Ingredient, Size) | prep_auto
+
+// The commands of the service.
+pub type Call = next | wait | table(Int, TableCall)
+
+// With no time, a dish starts now.
+pub type TableCall = start_all | start(Dish, Minute?)
 
 // Why a line can't be read or obeyed, in words for the player.
 pub data Refusal { message: Text }
@@ -27,6 +35,14 @@ fn parse_count(what: Str, word: Str) -> Size {
   Size.of(number) else fail not_a(what, word)
 }
 
+fn parse_time(word: Str) -> Minute {
+  clock.parse(word) else fail not_a("a time such as 19:05", word)
+}
+
+fn for_table(word: Str, call: TableCall) -> Command {
+  :call(:table(parse_count("a table's number", word), call))
+}
+
 pub fn parse(line: Str) -> Command {
   lower = line.lower_ascii().replace(",", " ")
   words = lower.words().list()
@@ -41,6 +57,13 @@ pub fn parse(line: Str) -> Command {
     ["prep", ingredient, portions] => {
       :prep(:prep(parse_ingredient(ingredient), parse_count("a number of portions", portions)))
     }
+    ["open"] => :open
+    [] | ["next" | "n"] => :call(:next)
+    ["wait" | "w"] => :call(:wait)
+    ["start" | "s", number] => for_table(number, :start_all)
+    ["start" | "s", number, dish] => for_table(number, :start(parse_dish(dish), none))
+    ["start" | "s", number, dish, time] =>
+      for_table(number, :start(parse_dish(dish), parse_time(time)))
     else => fail refusal("I didn't follow that. Type 'help' for the commands.")
   }
 }

@@ -5,3 +5,6 @@ expect parse("menu steak, pie") == :prep(:menu([:steak, :pie]))
 expect parse("prep beef 0") == :prep(:prep(:beef, 0))
 expect parse("prep beef -1") fails Refusal { message: "'-1' isn't a number of portions." }
 expect parse("prep beef 9223372036854775807") fails Refusal { .. }
+expect parse("") == :call(:next)
+expect parse("s 2 pie 19:07") == :call(:table(2, :start(:pie, 7)))
+expect parse("start 2 pie soon") fails Refusal { message: "'soon' isn't a time such as 19:05." }

@@ -1,25 +1,32 @@
 // The whole game as one value, which takes the player's lines and answers them. It uses no ports.
+import random
 import ./afternoon { Afternoon }
-import ./command { Command, Refusal, refusal }
+import ./command { Call, Command, Prep, Refusal, TableCall, refusal }
+import ./guests
 import ./kitchen { Post, usual_posts }
 import ./pantry { Pantry }
-import ./recipes { Dollars }
+import ./recipes { Batch, Dollars }
+import ./service { Service }
 import ./views/cookbook
 import ./views/format { heading, money }
+import ./views/pass
 import ./views/prep_list
 
 const first_crowd = 18
 
+type Phase = afternoon(Afternoon) | service(Service)
+
 pub type Game {
+  seed: Int,
   day: Int = 1,
   cash: Dollars = 500,
   posts: List<Post> = usual_posts,
-  afternoon: Afternoon,
+  phase: Phase,
   pub readonly is_over: Bool = false,
 }
 
-pub fn Game.new() -> Game {
-  Game { afternoon: Afternoon.new(first_crowd, [], Pantry.new()) }
+pub fn Game.new(seed: Int) -> Game {
+  Game { seed, phase: :afternoon(Afternoon.new(first_crowd, [], Pantry.new())) }
 }
 
 const help = """
@@ -31,6 +38,12 @@ const help = """
     menu DISH DISH ...       write tonight's menu
     prep INGREDIENT N        prepare N portions in all today
     prep auto                prepare about enough for the crowd
+    open                     buy it all, and open the doors
+  During service
+    start TABLE              start its dishes at the suggested times (s)
+    start TABLE DISH [TIME]  start one dish now, or at a time such as 19:05
+    next                     let three minutes pass (n, or an empty line)
+    wait                     let turns pass until there's a dish to start (w)
 
   """
 
@@ -42,8 +55,13 @@ pub fn Game.welcome(self) -> Text {
 }
 
 fn Game.look(self) -> Text {
-  heading("Day {@day}, afternoon: {@afternoon.crowd} guests booked, {money(@cash)} in hand")
-    + overview(@afternoon, @posts)
+  match @phase {
+    :afternoon(afternoon) => {
+      heading("Day {@day}, afternoon: {afternoon.crowd} guests booked, {money(@cash)} in hand")
+        + overview(afternoon, @posts)
+    }
+    :service(service) => pass.overview(service)
+  }
 }
 
 fn overview(afternoon: Afternoon, posts: [Post]) -> Text {
@@ -52,7 +70,7 @@ fn overview(afternoon: Afternoon, posts: [Post]) -> Text {
   "{menu}\n{prep_list.forecast(afternoon, posts)}\n{prep_list.prep(afternoon)}"
 }
 
-fn obey_in_afternoon(edit afternoon: Afternoon, posts: [Post], order: command.Prep) -> Text {
+fn obey_in_afternoon(edit afternoon: Afternoon, posts: [Post], order: Prep) -> Text {
   match order {
     :menu(dishes) => {
       afternoon.write_menu(dishes)
@@ -76,6 +94,45 @@ fn obey_in_afternoon(edit afternoon: Afternoon, posts: [Post], order: command.Pr
   }
 }
 
+fn Game.open(edit self) -> Text {
+  :afternoon(afternoon) = @phase else fail refusal("The doors have already opened today.")
+  stock = afternoon.stock()
+  if not afternoon.menu.any(dish => stock.can_make(Batch { dish, portions: 1 })) {
+    fail refusal("There's nothing to cook. Write a menu, and prepare its ingredients.")
+  }
+
+  var rng = random.stream(@seed, @day)
+  service =
+    Service.open(afternoon.menu, stock, @posts, guests.reservations(edit rng, afternoon.crowd))
+  @cash -= afternoon.prep.cost()
+  @phase = :service(service)
+  pass.news_since(service, 0) + @look()
+}
+
+fn obey_at_table(edit service: Service, number: Int, call: TableCall) {
+  match call {
+    :start_all => service.start_table(number)
+    :start(dish, start) => service.start_dish(number, dish, start else service.now)
+  }
+}
+
+fn obey_in_service(edit service: Service, call: Call) -> Text {
+  seen = service.events.size
+  match call {
+    :next => service.play_turn()
+    :wait => service.play_until_needed()
+    :table(number, table_call) => {
+      obey_at_table(edit service, number, table_call) catch reason {
+        fail refusal(pass.objection(number, reason))
+      }
+
+      return pass.news_since(service, seen) + pass.after_change(service, number)
+    }
+  }
+
+  pass.news_since(service, seen) + pass.overview(service)
+}
+
 fn Game.obey(edit self, order: Command) -> Text {
   match order {
     :help => help
@@ -86,7 +143,16 @@ fn Game.obey(edit self, order: Command) -> Text {
     :look => @look()
     :recipes => cookbook.all_recipes()
     :recipe(dish) => cookbook.recipe(dish)
-    :prep(prep) => obey_in_afternoon(edit @afternoon, @posts, prep)
+    :open => @open()
+    :prep(prep) => {
+      :afternoon(afternoon) = edit @phase else fail refusal("That has to wait for the afternoon.")
+      obey_in_afternoon(edit afternoon, @posts, prep)
+    }
+    :call(call) => {
+      :service(service) =
+        edit @phase else fail refusal("The doors are shut. Type 'open' when you're ready.")
+      obey_in_service(edit service, call)
+    }
   }
 }
 

@@ -11,17 +11,49 @@ fn bottleneck(screen: Str) -> Text {
 }
 
 test "the menu decides what the bottleneck will be" {
-  var game = Game.new()
+  var game = Game.new(1)
   expect bottleneck(game.answer("menu steak mussels ravioli")) == "front burner"
   expect bottleneck(game.answer("menu stew chowder risotto")) == "back burner"
   expect bottleneck(game.answer("menu pie bream souffle")) == "oven shelf"
 }
 
 test "prep is totaled, or refused with the reason" {
-  var game = Game.new()
+  var game = Game.new(1)
   expect game.answer("prep auto") == "Write a menu first.\n"
   expect game.play(["menu steak", "prep beef 5"])
     == "Prep takes 25 of 300 minutes, and costs $45.\nYou can't cook steak yet.\n"
   expect game.answer("prep potatoes 200") == "There's only time for 132 portions.\n"
   expect game.answer("prep dough 2") == "Nothing on the menu uses dough.\n"
+}
+
+// With this seed, table 1 orders a steak and a risotto, and table 2 comes at 19:09.
+fn opened() -> Game {
+  var game = Game.new(1)
+  _ = game.play(["menu steak bream risotto", "prep auto", "open"])
+  game
+}
+
+test "each command belongs to its part of the day" {
+  var game = Game.new(1)
+  expect game.answer("open").starts_with("There's nothing to cook.")
+  expect game.answer("start 1").starts_with("The doors are shut.")
+  game = opened()
+  expect game.answer("menu pie") == "That has to wait for the afternoon.\n"
+  expect game.answer("open") == "The doors have already opened today.\n"
+}
+
+test "a table is shown its suggested times, started, and served" {
+  var game = opened()
+  expect game.answer("look").contains("  steak    suggest 19:03  ready 19:15, holds 6\n")
+  expect game.answer("start 1")
+    == "Table 1 lands at 19:15.\n  steak (starts 19:03) and risotto (toast)\n"
+  expect game.answer("wait").starts_with("19:09  Table 2 sits down and orders.\n")
+  expect game.play(["", "next"]).starts_with("19:15  Table 1 is served, after 15 minutes.\n")
+}
+
+test "the player is warned when a start will tire or spoil a plate" {
+  var game = opened()
+  expect game.answer("start 1 steak").contains("risotto  suggest 19:00")
+  expect game.answer("next").contains("ready 19:12, holds 6  will be tired\n")
+  expect game.answer("next").contains("! The steak will spoil before the rest can be ready.")
 }

@@ -4,7 +4,9 @@ import io
 import ./game { Game }
 
 // Everything Lands Together: run a kitchen where a table's dishes must all arrive at once.
-data Options {}
+data Options {
+  seed: Int?,  // the same seed brings the same guests
+}
 
 Options is cli.Cli
 
@@ -18,8 +20,8 @@ fn play(edit game: Game) {
 }
 
 fn main() -> u8 {
-  _ = cli.read<Options>("lands") catch e { return cli.report(e) }
-  var game = Game.new()
+  options = cli.read<Options>("lands") catch e { return cli.report(e) }
+  var game = Game.new(options.seed else Random.below(1_000_000))
   play(edit game) catch e { return io.report(1, "lands: {e}") }
   0
 }

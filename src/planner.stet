@@ -104,3 +104,16 @@ pub fn plan(kitchen: Kitchen, ticket: Ticket, earliest: Minute) -> Plan {
 
   fail Obstacle.too_much_at_once
 }
+
+// How much later a table lands because of other work, and the first thing that it has to wait for.
+pub data Delay { minutes: Int, resource: Resource }
+
+pub fn delay(kitchen: Kitchen, ticket: Ticket, earliest: Minute) -> Delay? {
+  ideal = plan(Kitchen.new(kitchen.posts), ticket, earliest) catch _ { return none }
+  real = plan(kitchen, ticket, earliest) catch _ { return none }
+  if real.landing <= ideal.landing { return none }
+  Delay {
+    minutes: real.landing - ideal.landing,
+    resource: (try kitchen.shortage(ideal.slots)).resource,
+  }
+}

@@ -28,6 +28,9 @@ test "a suggestion waits for burners that other tables are using" {
   // The back burners are free at 14, but both stove cooks are dishing up stew until 15.
   expect plan(kitchen, ticket_for([:risotto]), 0).starts() == [(:risotto, 15)]
   expect plan(kitchen, ticket_for([:mussels]), 0).starts() == [(:mussels, 1)]
+  expect delay(kitchen, ticket_for([:risotto]), 0)?.minutes == 15
+  expect delay(kitchen, ticket_for([:risotto]), 1) == Delay { minutes: 14, resource: :back }
+  expect delay(kitchen, ticket_for([:pie]), 0) is none
 }
 
 test "a dish that's already cooking sets the landing, or spoils first" {

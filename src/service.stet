@@ -2,7 +2,7 @@
 import ./guests { Party, take_order, turn_minutes }
 import ./kitchen { Kitchen, Post, Shortage, Slot }
 import ./pantry { Pantry }
-import ./planner { Obstacle, Plan }
+import ./planner { Delay, Obstacle, Plan }
 import ./recipes { Batch, Dish }
 import ./schedule { Job, Minute }
 import ./ticket { Cause, Ticket }
@@ -12,6 +12,10 @@ pub data Table { number: Int, party: Party, ticket: Ticket, let_down: Bool }
 
 pub fn Table.hopes_by(self) -> Minute { @party.arrives + @party.mood.hopes }
 pub fn Table.leaves_at(self) -> Minute { @party.arrives + @party.mood.patience }
+
+pub fn Table.needs_starting(self) -> Bool {
+  @ticket.is_waiting() and not @ticket.unstarted().is_empty()
+}
 
 pub data Event { at: Minute, table_number: Int, news: News }
 
@@ -81,6 +85,8 @@ pub fn Service.suggest(self, table_number: Int) -> Plan {
   plan
 }
 
+pub fn Service.delay(self, table: Table) -> Delay? { planner.delay(@kitchen, table.ticket, @now) }
+
 // Starts the rest of the table's dishes at the suggested times.
 pub fn Service.start_table(edit self, table_number: Int) {
   index = @find_waiting(table_number)
@@ -107,6 +113,14 @@ pub fn Service.play_turn(edit self) {
     @now += 1
     for index in 0..@tables.size { @attend(index) }
     @seat_arrivals()
+  }
+}
+
+// Plays at least one turn, and stops when there's a dish to start or the night is over.
+pub fn Service.play_until_needed(edit self) {
+  loop {
+    @play_turn()
+    if @is_over() or @tables.any(table => table.needs_starting()) { return }
   }
 }
 

@@ -1,0 +1,138 @@
+// Shows the service: what has just happened, and where each waiting table stands.
+import /src/clock { time }
+import /src/planner { Obstacle, Plan }
+import /src/recipes { Batch }
+import /src/schedule { Minute }
+import /src/service { Event, Objection, Service, Table }
+import /src/ticket { Item }
+import ./format { heading, indented_table, series }
+
+pub fn batch_name(batch: Batch) -> Text {
+  if batch.portions == 1 { batch.dish.name } else { "{batch.dish.name} x{batch.portions}" }
+}
+
+fn news(service: Service, event: Event) -> Text {
+  party = service.tables[event.table_number - 1].party
+  what = match event.news {
+    :ordered => "sits down and orders."
+    :nothing_to_eat => "leaves, since there's nothing left for them to eat."
+    :served => "is served, after {event.at - party.arrives} minutes."
+    :walked_out => "gives up and walks out!"
+    :lost(batch, :spoiled) => "waited too long for the rest: the {batch_name(batch)} spoiled!"
+    :lost(batch, _) => "has its {batch_name(batch)} thrown away."
+    :substituted(wanted, given) => "will have {given.name}, since the {wanted.name} has run out."
+  }
+
+  "{time(event.at)}  Table {event.table_number} {what}\n"
+}
+
+// Tells the events from that position on.
+pub fn news_since(service: Service, seen: Size) -> Text {
+  service.events[seen..].map(event => news(service, event)).join("")
+}
+
+pub fn objection(table_number: Int, reason: Objection) -> Text {
+  match reason {
+    :no_such_table => "There's no table {table_number} yet."
+    :table_is_gone => "Table {table_number} isn't waiting any more."
+    :not_ordered(dish) => "Table {table_number} didn't order {dish.name}."
+    :already_started => "That's already been started."
+    :too_soon(earliest) => "It can't start before {time(earliest)}."
+    :too_late(landing) => "It can't land until {time(landing)}, and they'll have left by then."
+    :short_of(shortage) => "It needs a free {shortage.resource.label} at {time(shortage.minute)}."
+    :blocked(cause) => obstacle(cause)
+  }
+}
+
+fn obstacle(cause: Obstacle) -> Text {
+  match cause {
+    :nobody_at(station) => "Nobody is at the {station.name}. Move a cook there."
+    :spoils_first(dish) => "The {dish.name} will spoil before the rest can be ready."
+    :too_much_at_once => "These dishes can't land together. Put a second cook at the stove."
+  }
+}
+
+// Where a dish that has been started has got to.
+fn progress(item: Item, now: Minute) -> Text {
+  timing = item.timing else return "not started"
+  if now < timing.start { return "starts {time(timing.start)}" }
+
+  var end = timing.start
+  for step in item.batch.steps() {
+    end += step.minutes
+    if now < end { return step.verb }
+  }
+
+  "ready, good until {time(timing.ready + item.batch.dish.holds)}"
+}
+
+fn dish_row(item: Item, plan: Plan?, now: Minute) -> List<Text> {
+  dish = item.batch.dish
+  slot = (plan?.slots else []).first_where(slot => slot.batch == item.batch)
+  state = if slot is some(found) { "suggest {time(found.start)}" } else { progress(item, now) }
+  var row: List<Text> = [batch_name(item.batch), state]
+  ready = slot.map(found => found.ready()) else item.timing?.ready else return row
+  if ready > now { row.push("ready {time(ready)}, holds {dish.holds}") }
+  if plan is some(whole) and whole.landing - ready > dish.fresh_for() { row.push("will be tired") }
+  row
+}
+
+fn lateness(table: Table, landing: Minute) -> Text {
+  late = landing - table.hopes_by()
+  if late > 0 { " ({late} min late)" } else { "" }
+}
+
+fn advice(service: Service, table: Table, plan: Plan) -> Text {
+  var text =
+    "'start {table.number}' lands it at {time(plan.landing)}{lateness(table, plan.landing)}"
+  if service.delay(table) is some(delay) {
+    text += ", after {delay.minutes} min held up for a free {delay.resource.label}"
+  }
+
+  text + "."
+}
+
+fn in_full(service: Service, table: Table, plan: Plan?, last_line: Str) -> Text {
+  party = table.party
+  "Table {table.number}: {party.guests.size.with_noun("guest")}, {party.mood.label}. "
+    + "Hopes to eat by {time(table.hopes_by())}, and leaves at {time(table.leaves_at())}.\n"
+    + indented_table(table.ticket.items.map(item => dish_row(item, plan, service.now)))
+    + "  {last_line}\n"
+}
+
+// A table that needs nothing more from the player takes up less room.
+fn table_status(service: Service, table: Table) -> Text {
+  plan = service.suggest(table.number) catch reason {
+    return in_full(service, table, none, "! {objection(table.number, reason)}")
+  }
+
+  if not plan.slots.is_empty() {
+    return in_full(service, table, plan, advice(service, table, plan))
+  }
+
+  dishes =
+    table.ticket.items.map(item => "{batch_name(item.batch)} ({progress(item, service.now)})")
+  "Table {table.number} lands at {time(plan.landing)}{lateness(table, plan.landing)}.\n"
+    + "  {series(dishes)}\n"
+}
+
+// Shows the table that has changed, and then any others that have dishes to start, since their
+// suggestions may have changed with it.
+pub fn after_change(service: Service, table_number: Int) -> Text {
+  changed =
+    service.tables.filter(table => table.number == table_number and table.ticket.is_waiting())
+  others = service.tables.filter(table => table.number != table_number and table.needs_starting())
+  (changed + others).map(table => table_status(service, table)).join("")
+}
+
+pub fn overview(service: Service) -> Text {
+  var text = heading(time(service.now))
+  for table in service.tables {
+    if table.ticket.is_waiting() { text += table_status(service, table) }
+  }
+
+  next = service.expected.first() else return text + "Nobody else is coming.\n"
+  text
+    + "Next at {time(next.arrives)}: {next.guests.size.with_noun("guest")}, {next.mood.label}. "
+    + "{service.expected.size.with_noun("table")} still to come.\n"
+}
