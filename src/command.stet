@@ -13,7 +13,7 @@ pub type Prep = menu(List<Dish>) | prep(Ingredient, Size) | prep_auto
 pub type Call = next | wait | table(Int, TableCall)
 
 // With no time, a dish starts now.
-pub type TableCall = start_all | start(Dish, Minute?)
+pub type TableCall = start_all | start(Dish, Minute?) | hold | cancel | bin(Dish)
 
 // Why a line can't be read or obeyed, in words for the player.
 pub data Refusal { message: Text }
@@ -64,6 +64,9 @@ pub fn parse(line: Str) -> Command {
     ["start" | "s", number, dish] => for_table(number, :start(parse_dish(dish), none))
     ["start" | "s", number, dish, time] =>
       for_table(number, :start(parse_dish(dish), parse_time(time)))
+    ["hold", number] => for_table(number, :hold)
+    ["cancel", number] => for_table(number, :cancel)
+    ["bin", number, dish] => for_table(number, :bin(parse_dish(dish)))
     else => fail refusal("I didn't follow that. Type 'help' for the commands.")
   }
 }

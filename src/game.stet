@@ -42,6 +42,10 @@ const help = """
   During service
     start TABLE              start its dishes at the suggested times (s)
     start TABLE DISH [TIME]  start one dish now, or at a time such as 19:05
+    hold TABLE               stall it with bread, once: for 9 minutes nothing of
+                             theirs may begin, and they don't mind the wait
+    cancel TABLE             take back its dishes that haven't begun
+    bin TABLE DISH           throw a dish away, to make it again
     next                     let three minutes pass (n, or an empty line)
     wait                     let turns pass until there's a dish to start (w)
 
@@ -113,6 +117,9 @@ fn obey_at_table(edit service: Service, number: Int, call: TableCall) {
   match call {
     :start_all => service.start_table(number)
     :start(dish, start) => service.start_dish(number, dish, start else service.now)
+    :hold => service.hold(number)
+    :cancel => service.cancel(number)
+    :bin(dish) => service.bin(number, dish)
   }
 }
 

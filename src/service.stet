@@ -7,21 +7,41 @@ import ./recipes { Batch, Dish }
 import ./schedule { Job, Minute }
 import ./ticket { Cause, Ticket }
 
-// Tables are numbered from 1, in order of arrival.
-pub data Table { number: Int, party: Party, ticket: Ticket, let_down: Bool }
+pub const hold_minutes = 9
 
-pub fn Table.hopes_by(self) -> Minute { @party.arrives + @party.mood.hopes }
-pub fn Table.leaves_at(self) -> Minute { @party.arrives + @party.mood.patience }
+// Tables are numbered from 1, in order of arrival.
+pub data Table {
+  number: Int,
+  party: Party,
+  ticket: Ticket,
+  let_down: Bool,
+  held_at: Minute? = none,
+}
+
+// The minutes of a hold don't count as waiting.
+fn Table.grace(self) -> Int {
+  if @held_at is none { 0 } else { hold_minutes }
+}
+
+pub fn Table.hopes_by(self) -> Minute { @party.arrives + @party.mood.hopes + @grace() }
+pub fn Table.leaves_at(self) -> Minute { @party.arrives + @party.mood.patience + @grace() }
+
+pub fn Table.earliest_start(self, now: Minute) -> Minute {
+  if @held_at is some(held) { max(now, held + hold_minutes) } else { now }
+}
 
 pub fn Table.needs_starting(self) -> Bool {
   @ticket.is_waiting() and not @ticket.unstarted().is_empty()
 }
+
+fn Table.job(self, batch: Batch) -> Job { Job { table_number: @number, dish: batch.dish } }
 
 pub data Event { at: Minute, table_number: Int, news: News }
 
 pub type News =
   | ordered
   | nothing_to_eat
+  | held
   | served
   | walked_out
   | lost(Batch, Cause)
@@ -33,6 +53,10 @@ pub type Objection =
   | table_is_gone
   | not_ordered(Dish)
   | already_started
+  | already_held
+  | all_begun
+  | nothing_to_cancel
+  | not_begun
   | too_soon(Minute)  // This is the earliest start.
   | too_late(Minute)  // This is the soonest landing, which is after the table will have left.
   | short_of(Shortage)
@@ -80,12 +104,17 @@ fn Service.find_waiting(self, table_number: Int) -> Size {
 // When to start each of the table's dishes that hasn't been started.
 pub fn Service.suggest(self, table_number: Int) -> Plan {
   table = @tables[@find_waiting(table_number)]
-  plan = planner.plan(@kitchen, table.ticket, @now) catch e { fail Objection.blocked(e) }
+  plan = planner.plan(@kitchen, table.ticket, table.earliest_start(@now)) catch e {
+    fail Objection.blocked(e)
+  }
+
   if plan.landing > table.leaves_at() { fail Objection.too_late(plan.landing) }
   plan
 }
 
-pub fn Service.delay(self, table: Table) -> Delay? { planner.delay(@kitchen, table.ticket, @now) }
+pub fn Service.delay(self, table: Table) -> Delay? {
+  planner.delay(@kitchen, table.ticket, table.earliest_start(@now))
+}
 
 // Starts the rest of the table's dishes at the suggested times.
 pub fn Service.start_table(edit self, table_number: Int) {
@@ -101,11 +130,42 @@ pub fn Service.start_dish(edit self, table_number: Int, dish: Dish, start: Minut
   position = @tables[index].ticket.find(dish) else fail Objection.not_ordered(dish)
   item = @tables[index].ticket.items[position]
   if item.timing is not none { fail Objection.already_started }
-  if start < @now { fail Objection.too_soon(@now) }
+  earliest = @tables[index].earliest_start(@now)
+  if start < earliest { fail Objection.too_soon(earliest) }
 
   slot = Slot { batch: item.batch, start }
   @kitchen.book(table_number, slot, @now) catch e { fail Objection.short_of(e) }
   @tables[index].ticket.start(position, start)
+}
+
+// Takes back the starting times of the table's dishes that haven't begun.
+pub fn Service.cancel(edit self, table_number: Int) {
+  index = @find_waiting(table_number)
+  if not @tables[index].ticket.items.any(
+    item => item.timing is not none and not item.has_begun(@now)
+  ) {
+    fail Objection.nothing_to_cancel
+  }
+
+  @call_off(index)
+}
+
+// Stalls the table with bread, once. Dishes that have begun go on cooking, and may spoil.
+pub fn Service.hold(edit self, table_number: Int) {
+  index = @find_waiting(table_number)
+  if @tables[index].held_at is not none { fail Objection.already_held }
+  if @tables[index].ticket.items.all(item => item.has_begun(@now)) { fail Objection.all_begun }
+
+  @call_off(index)
+  @tables[index].held_at = @now
+  @record(index, :held)
+}
+
+pub fn Service.bin(edit self, table_number: Int, dish: Dish) {
+  index = @find_waiting(table_number)
+  position = @tables[index].ticket.find(dish) else fail Objection.not_ordered(dish)
+  if not @tables[index].ticket.items[position].has_begun(@now) { fail Objection.not_begun }
+  @throw_away(index, position, :binned)
 }
 
 pub fn Service.play_turn(edit self) {
@@ -116,11 +176,12 @@ pub fn Service.play_turn(edit self) {
   }
 }
 
-// Plays at least one turn, and stops when there's a dish to start or the night is over.
+// Plays at least one turn, and stops when a dish could be started or the night is over.
 pub fn Service.play_until_needed(edit self) {
   loop {
     @play_turn()
-    if @is_over() or @tables.any(table => table.needs_starting()) { return }
+    is_needed = @tables.any(table => table.needs_starting() and table.earliest_start(@now) == @now)
+    if is_needed or @is_over() { return }
   }
 }
 
@@ -146,18 +207,21 @@ fn Service.attend(edit self, index: Size) {
   }
 }
 
-fn Service.stop(edit self, index: Size, position: Size, cause: Cause) {
+fn Service.call_off(edit self, index: Size) {
   edit table = @tables[index]
-  job = Job { table_number: table.number, dish: table.ticket.items[position].batch.dish }
-  @kitchen.release(job, @now)
-  table.ticket.stop(position, @now, cause)
+  for item in table.ticket.items {
+    if not item.has_begun(@now) { @kitchen.release(table.job(item.batch), @now) }
+  }
+
+  table.ticket.call_off(@now)
 }
 
 // Throws away a batch that has begun, and sets aside the ingredients to make it again. If they've
 // run out, the guests take a dish that the table doesn't have yet, or else they all leave.
 fn Service.throw_away(edit self, index: Size, position: Size, cause: Cause) {
   batch = @tables[index].ticket.items[position].batch
-  @stop(index, position, cause)
+  @kitchen.release(@tables[index].job(batch), @now)
+  @tables[index].ticket.stop(position, @now, cause)
   @record(index, :lost(batch, cause))
   if @pantry.withdraw(batch) { return }
 
@@ -177,7 +241,7 @@ fn Service.throw_away(edit self, index: Size, position: Size, cause: Cause) {
 fn Service.see_out(edit self, index: Size, news: News) {
   edit table = @tables[index]
   for item in table.ticket.items {
-    @kitchen.release(Job { table_number: table.number, dish: item.batch.dish }, @now)
+    @kitchen.release(table.job(item.batch), @now)
     if not item.has_begun(@now) { @pantry.deposit(item.batch) }
   }
 

@@ -72,3 +72,40 @@ test "the kitchen says why it won't start a dish" {
   play_until(edit service, 15)
   expect service.start_table(1) fails :table_is_gone
 }
+
+test "holding a table lets another go first, and adds to its patience" {
+  var service = night([party(0, [:veg]), party(0, [:veg]), party(0, [:veg])])
+  service.start_table(1)
+  service.start_table(2)
+  expect service.suggest(3).landing == 30
+  service.hold(2)
+  expect service.suggest(3).landing == 15
+  expect service.tables[1].hopes_by() == 33 and service.tables[1].leaves_at() == 47
+  expect service.start_dish(2, :risotto, 8) fails :too_soon(9)
+  expect service.hold(2) fails :already_held
+  service.start_table(3)
+  service.play_until_needed()
+  expect service.now == 9
+  expect service.hold(1) fails :all_begun
+}
+
+test "canceling leaves alone what has begun, and wastes nothing" {
+  var service = night([party(0, [:fish, :veg])])
+  expect service.cancel(1) fails :nothing_to_cancel
+  service.start_table(1)
+  service.play_turn()
+  service.cancel(1)
+  expect service.tables[0].ticket.unstarted() == [scallops]
+  expect service.tables[0].ticket.losses.is_empty()
+  expect service.kitchen.schedule.bookings.all(booking => booking.job.dish == :risotto)
+}
+
+test "binning a dish frees its burner at once, and costs its ingredients" {
+  var service = night([party(0, [:fish])])
+  service.start_table(1)
+  expect service.bin(1, :scallops) fails :not_begun
+  service.play_turn()
+  service.bin(1, :scallops)
+  expect service.kitchen.idle_from() == 3 and service.pantry.count(:scallops) == 8
+  expect service.suggest(1).landing == 12
+}

@@ -74,6 +74,15 @@ pub fn Ticket.start(edit self, index: Size, start: Minute) {
   @items[index].timing = Timing { start, ready: start + @items[index].batch.minutes() }
 }
 
+// Takes back the starting time of each item that hasn't begun.
+pub fn Ticket.call_off(edit self, now: Minute) {
+  require @is_waiting()
+
+  for edit item in @items {
+    if not item.has_begun(now) { item.timing = none }
+  }
+}
+
 // Leaves the item to be started again. If it had begun, that attempt is recorded as a loss.
 pub fn Ticket.stop(edit self, index: Size, now: Minute, cause: Cause) {
   require @is_waiting(), index < @items.size

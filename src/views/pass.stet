@@ -3,7 +3,7 @@ import /src/clock { time }
 import /src/planner { Obstacle, Plan }
 import /src/recipes { Batch }
 import /src/schedule { Minute }
-import /src/service { Event, Objection, Service, Table }
+import /src/service { Event, Objection, Service, Table, hold_minutes }
 import /src/ticket { Item }
 import ./format { heading, indented_table, series }
 
@@ -16,6 +16,7 @@ fn news(service: Service, event: Event) -> Text {
   what = match event.news {
     :ordered => "sits down and orders."
     :nothing_to_eat => "leaves, since there's nothing left for them to eat."
+    :held => "is given bread, and held until {time(event.at + hold_minutes)}."
     :served => "is served, after {event.at - party.arrives} minutes."
     :walked_out => "gives up and walks out!"
     :lost(batch, :spoiled) => "waited too long for the rest: the {batch_name(batch)} spoiled!"
@@ -37,6 +38,10 @@ pub fn objection(table_number: Int, reason: Objection) -> Text {
     :table_is_gone => "Table {table_number} isn't waiting any more."
     :not_ordered(dish) => "Table {table_number} didn't order {dish.name}."
     :already_started => "That's already been started."
+    :already_held => "Table {table_number} has had its bread, and won't be stalled again."
+    :all_begun => "All of table {table_number}'s dishes have begun, so it's too late to hold it."
+    :nothing_to_cancel => "Table {table_number} has no dish that's due to begin."
+    :not_begun => "That hasn't begun, so there's nothing to throw away."
     :too_soon(earliest) => "It can't start before {time(earliest)}."
     :too_late(landing) => "It can't land until {time(landing)}, and they'll have left by then."
     :short_of(shortage) => "It needs a free {shortage.resource.label} at {time(shortage.minute)}."
@@ -47,7 +52,8 @@ pub fn objection(table_number: Int, reason: Objection) -> Text {
 fn obstacle(cause: Obstacle) -> Text {
   match cause {
     :nobody_at(station) => "Nobody is at the {station.name}. Move a cook there."
-    :spoils_first(dish) => "The {dish.name} will spoil before the rest can be ready."
+    :spoils_first(dish) =>
+      "The {dish.name} will spoil before the rest can be ready. You could bin it."
     :too_much_at_once => "These dishes can't land together. Put a second cook at the stove."
   }
 }
@@ -94,7 +100,8 @@ fn advice(service: Service, table: Table, plan: Plan) -> Text {
 
 fn in_full(service: Service, table: Table, plan: Plan?, last_line: Str) -> Text {
   party = table.party
-  "Table {table.number}: {party.guests.size.with_noun("guest")}, {party.mood.label}. "
+  mood = if table.earliest_start(service.now) > service.now { "on hold" } else { party.mood.label }
+  "Table {table.number}: {party.guests.size.with_noun("guest")}, {mood}. "
     + "Hopes to eat by {time(table.hopes_by())}, and leaves at {time(table.leaves_at())}.\n"
     + indented_table(table.ticket.items.map(item => dish_row(item, plan, service.now)))
     + "  {last_line}\n"
