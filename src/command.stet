@@ -1,10 +1,20 @@
 // Turns a line that the player typed into a command.
 import printf
 import ./clock
-import ./recipes { Dish, Ingredient }
-import ./schedule { Minute }
+import ./kitchen { Station }
+import ./recipes { Dish, Ingredient, Resource }
+import ./schedule { Minute, Unit }
 
-pub type Command = help | quit | look | recipes | recipe(Dish) | open | prep(Prep) | call(Call)
+pub type Command =
+  | help
+  | quit
+  | look
+  | recipes
+  | recipe(Dish)
+  | open
+  | move_cook(Unit, Station)
+  | prep(Prep)
+  | call(Call)
 
 // The commands of the afternoon.
 pub type Prep = menu(List<Dish>) | prep(Ingredient, Size) | prep_auto
@@ -28,6 +38,16 @@ fn parse_dish(word: Str) -> Dish { Dish.from_name(word) else fail not_a("a dish"
 
 fn parse_ingredient(word: Str) -> Ingredient {
   Ingredient.from_name(word) else fail not_a("an ingredient", word)
+}
+
+fn parse_cook(word: Str) -> Unit {
+  Unit.all.first_where(unit => unit.gear is none and unit.name == word)
+    else fail not_a("Ana, Bo or Cal", word)
+}
+
+fn parse_station(word: Str) -> Station {
+  Resource.all.first_where(each => each.is_cook() and each.name == word)
+    else fail not_a("the stove or the counter", word)
 }
 
 fn parse_count(what: Str, word: Str) -> Size {
@@ -57,6 +77,7 @@ pub fn parse(line: Str) -> Command {
     ["prep", ingredient, portions] => {
       :prep(:prep(parse_ingredient(ingredient), parse_count("a number of portions", portions)))
     }
+    ["move", cook, station] => :move_cook(parse_cook(cook), parse_station(station))
     ["open"] => :open
     [] | ["next" | "n"] => :call(:next)
     ["wait" | "w"] => :call(:wait)

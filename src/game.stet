@@ -3,9 +3,10 @@ import random
 import ./afternoon { Afternoon }
 import ./command { Call, Command, Prep, Refusal, TableCall, refusal }
 import ./guests
-import ./kitchen { Post, usual_posts }
+import ./kitchen { Post, Station, usual_posts }
 import ./pantry { Pantry }
 import ./recipes { Batch, Dollars }
+import ./schedule { Unit }
 import ./service { Service }
 import ./views/cookbook
 import ./views/format { heading, money }
@@ -33,6 +34,7 @@ const help = """
   At any time
     look                     show where things stand
     recipes, recipe DISH     list the dishes, or show one's steps
+    move COOK STATION        send Ana, Bo or Cal to the stove or the counter
     help, quit
   In the afternoon
     menu DISH DISH ...       write tonight's menu
@@ -113,6 +115,24 @@ fn Game.open(edit self) -> Text {
   pass.news_since(service, 0) + @look()
 }
 
+// A cook stays at the new station on later days too.
+fn Game.move_cook(edit self, cook: Unit, station: Station) -> Text {
+  edit post = @posts.first_where(post => post.cook == cook) else panic("every cook has a post")
+  if post.station == station {
+    fail refusal("{cook.label} is already on the {station.name}.")
+  }
+
+  post.station = station
+
+  match edit @phase {
+    :afternoon(afternoon) => prep_list.forecast(afternoon, @posts)
+    :service(service) => {
+      service.move_cook(cook, station)
+      pass.crew(service) + pass.to_start(service)
+    }
+  }
+}
+
 fn obey_at_table(edit service: Service, number: Int, call: TableCall) {
   match call {
     :start_all => service.start_table(number)
@@ -150,6 +170,7 @@ fn Game.obey(edit self, order: Command) -> Text {
     :look => @look()
     :recipes => cookbook.all_recipes()
     :recipe(dish) => cookbook.recipe(dish)
+    :move_cook(cook, station) => @move_cook(cook, station)
     :open => @open()
     :prep(prep) => {
       :afternoon(afternoon) = edit @phase else fail refusal("That has to wait for the afternoon.")

@@ -57,3 +57,12 @@ test "the player is warned when a start will tire or spoil a plate" {
   expect game.answer("next").contains("ready 19:12, holds 6  will be tired\n")
   expect game.answer("next").contains("! The steak will spoil before the rest can be ready.")
 }
+
+test "moving a cook changes the suggestions" {
+  var game = opened()
+  expect game.answer("move bo stove") == "Bo is already on the stove.\n"
+  expect game.answer("move cal stove").contains("! Nobody is at the counter.")
+  answer = game.answer("move ana counter")
+  expect answer.starts_with("Cooks: Ana at the counter from 19:02, Bo at the stove and Cal")
+  expect answer.contains("'start 1' lands it at")
+}

@@ -7,7 +7,12 @@ import ./schedule { Booking, Job, Minute, Schedule, Unit }
 
 pub type Station = Resource where it.is_cook()
 
-pub data Post { cook: Unit, station: Station }
+// The time that a cook takes to wash up and change stations.
+pub const changeover_minutes = 2
+
+// A cook takes work at the station from minute `from`. Any of their bookings that begin before then
+// are left over from where they were, and stay theirs.
+pub data Post { cook: Unit, station: Station, from: Minute = 0 }
 
 pub const usual_posts: List<Post> = [
   Post { cook: :ana, station: :stove },
@@ -21,25 +26,32 @@ pub fn Kitchen.new(posts: [Post]) -> Kitchen {
   Kitchen { posts: copy posts, schedule: Schedule.new() }
 }
 
-fn Kitchen.provides(self, unit: Unit, resource: Resource) -> Bool {
-  unit.gear == resource or @posts.any(post => post.cook == unit and post.station == resource)
+fn Kitchen.provides(self, unit: Unit, resource: Resource, minute: Minute) -> Bool {
+  unit.gear == resource
+    or @posts.any(post => post.cook == unit and post.station == resource and post.from <= minute)
 }
 
-// How many cooks are at that station, or how much equipment there is of that kind.
-pub fn Kitchen.supply(self, resource: Resource) -> Int {
-  Unit.all.count(unit => @provides(unit, resource))
+// How many cooks are at that station in that minute, or how much equipment there is of that kind.
+pub fn Kitchen.supply(self, resource: Resource, minute: Minute) -> Int {
+  Unit.all.count(unit => @provides(unit, resource, minute))
 }
 
-// How many of them are booked for that minute.
+fn is_left_over(booking: Booking, posts: [Post]) -> Bool {
+  posts.any(post => post.cook == booking.unit and booking.from < post.from)
+}
+
+// How much of that supply is booked.
 fn Kitchen.load(self, resource: Resource, minute: Minute) -> Int {
   @schedule.bookings.count(booking => {
-    booking.resource == resource and booking.from <= minute < booking.to
+    booking.resource == resource
+      and booking.from <= minute < booking.to
+      and not is_left_over(booking, @posts)
   })
 }
 
-// From this minute on, the kitchen has nothing left to do.
+// From this minute on, the kitchen has nothing left to do, and every cook is at their station.
 pub fn Kitchen.idle_from(self) -> Minute {
-  @schedule.bookings.map(booking => booking.to).max() else 0
+  (@schedule.bookings.map(booking => booking.to) + @posts.map(post => post.from)).max() else 0
 }
 
 // A batch, and when to start it.
@@ -57,7 +69,7 @@ pub data Shortage { resource: Resource, minute: Minute }
 
 fn Kitchen.is_short(self, needs: [Need], resource: Resource, minute: Minute) -> Bool {
   wanted = needs.count(need => need.resource == resource and need.from <= minute < need.to)
-  @load(resource, minute) + wanted > @supply(resource)
+  @load(resource, minute) + wanted > @supply(resource, minute)
 }
 
 // Finds something that would run short if all these needs were added to what's booked.
@@ -84,6 +96,13 @@ pub fn Kitchen.shortage(self, slots: [Slot]) -> Shortage? {
 // Work that's yet to be given to a particular cook or piece of equipment.
 data Task { job: Job, need: Need }
 
+fn Task.of(booking: Booking) -> Task {
+  Task {
+    job: booking.job,
+    need: Need { resource: booking.resource, from: booking.from, to: booking.to },
+  }
+}
+
 // Books everything that the slot needs, or fails with a Shortage and books nothing.
 pub fn Kitchen.book(edit self, table_number: Int, slot: Slot, now: Minute) {
   require slot.start >= now
@@ -94,24 +113,52 @@ pub fn Kitchen.book(edit self, table_number: Int, slot: Slot, now: Minute) {
 
   job = Job { table_number, dish: slot.batch.dish }
   var tasks = slot.needs().map(need => Task { job, need })
-  for booking in @schedule.take_out(booking => booking.from >= now) {
-    need = Need { resource: booking.resource, from: booking.from, to: booking.to }
-    tasks.push(Task { job: booking.job, need })
+  for booking in @schedule.take_out(
+    booking => booking.from >= now and not is_left_over(booking, @posts)
+  ) {
+    tasks.push(Task.of(booking))
   }
 
-  for task in tasks.sorted_by(task => task.need.from) { @assign(task) }
+  // In this order, a unit that's free when a task begins is free until it ends. And since no minute
+  // has a shortage, there is such a unit.
+  for task in tasks.sorted_by(task => task.need.from) {
+    @schedule.add(@find_unit(task) else panic("with no shortage, some unit is free"))
+  }
 }
 
-// Tasks have to be assigned in the order that they begin. A unit that's free when one begins is
-// then free until it ends, and there is such a unit unless that minute has a shortage.
-fn Kitchen.assign(edit self, task: Task) {
+fn Kitchen.find_unit(self, task: Task) -> Booking? {
   Need { resource, from, to } = task.need
   for unit in Unit.all {
     booking = Booking { job: task.job, unit, resource, from, to }
-    if @provides(unit, resource) and @schedule.has_room(booking) { return @schedule.add(booking) }
+    if @provides(unit, resource, from) and @schedule.has_room(booking) { return booking }
   }
 
-  panic("with no shortage, some unit is free")
+  none
 }
 
-pub fn Kitchen.release(edit self, job: Job, now: Minute) { @schedule.release(job, now) }
+// A cook who was staying behind for this job can change stations sooner.
+pub fn Kitchen.release(edit self, job: Job, now: Minute) {
+  @schedule.release(job, now)
+  for edit post in @posts {
+    done = @schedule.done_at(post.cook, now, booking => booking.from < post.from)
+    post.from = min(post.from, done + changeover_minutes)
+  }
+}
+
+// Sends the cook to the station. Their coming steps go to another cook wherever one is free, and
+// they finish the rest before they go.
+pub fn Kitchen.move_cook(edit self, cook: Unit, station: Station, now: Minute) {
+  index = @posts.find_where(post => post.cook == cook) else panic("only a cook is moved")
+  coming = @schedule.take_out(booking => booking.unit == cook and booking.from >= now)
+
+  // While they're between stations, nobody's steps can be given to them.
+  @posts[index] = Post { cook, station, from: Minute.max_value() }
+  for booking in coming { @schedule.add(@find_unit(Task.of(booking)) else booking) }
+
+  // A cook who's sent back may still have steps at this station, and the post can't begin in the
+  // middle of one.
+  leaves =
+    @schedule.done_at(cook, now, booking => booking.from < now or booking.resource != station)
+  arrives = leaves + changeover_minutes
+  @posts[index].from = @schedule.done_at(cook, arrives, booking => booking.from < arrives)
+}

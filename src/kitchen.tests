@@ -31,7 +31,7 @@ test "a cook does other work while a dish cooks unattended" {
   var kitchen = Kitchen.new(usual_posts)
   kitchen.start(1, :pie, 0)
   kitchen.start(2, :salad, 3)
-  expect kitchen.supply(:counter) == 1
+  expect kitchen.supply(:counter, 3) == 1
 }
 
 test "dishes that haven't begun change burners to make room" {
@@ -49,4 +49,31 @@ test "a dish that has begun keeps its burner" {
   begun = kitchen.schedule.bookings.filter(booking => booking.from < 14)
   kitchen.book(3, Slot { batch: one(:chowder), start: 14 }, 14)
   expect begun.all(booking => kitchen.schedule.bookings.has(booking))
+}
+
+test "a cook who's moved hands coming steps to another, and arrives after the changeover" {
+  var kitchen = Kitchen.new(usual_posts)
+  kitchen.start(1, :steak, 0)
+  kitchen.move_cook(:ana, :counter, 1)
+  expect kitchen.posts[0] == Post { cook: :ana, station: :counter, from: 4 }
+  expect kitchen.schedule.done_at(:bo, 0, _ => true) == 8
+  expect kitchen.supply(:counter, 3) == 1 and kitchen.supply(:counter, 4) == 2
+}
+
+test "a cook who's moved first finishes what nobody else can, unless it's called off" {
+  var kitchen = Kitchen.new(usual_posts)
+  kitchen.start(1, :pie, 0)
+  kitchen.move_cook(:cal, :stove, 3)
+  expect kitchen.posts[2].from == 19
+  expect kitchen.start(2, :salad, 5) fails Shortage { resource: :counter, minute: 5 }
+  kitchen.release(Job { table_number: 1, dish: :pie }, 6)
+  expect kitchen.posts[2].from == 8
+}
+
+test "a cook who's sent straight back loses only the changeover" {
+  var kitchen = Kitchen.new(usual_posts)
+  kitchen.start(1, :pie, 0)
+  kitchen.move_cook(:cal, :stove, 3)
+  kitchen.move_cook(:cal, :counter, 3)
+  expect kitchen.start(2, :salad, 5) succeeds
 }

@@ -61,7 +61,7 @@ fn fit_best(kitchen: Kitchen, batches: [Batch], target: Target) -> List<Slot>? {
 
 fn empty_station(kitchen: Kitchen, batches: [Batch]) -> Resource? {
   needs = batches.flat_map(batch => batch.needs())
-  needs.first_where(need => kitchen.supply(need.resource) == 0)?.resource
+  needs.first_where(need => kitchen.supply(need.resource, kitchen.idle_from()) == 0)?.resource
 }
 
 // No dish of the plan starts before `earliest`.

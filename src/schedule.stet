@@ -58,6 +58,16 @@ pub fn Schedule.has_room(self, wanted: Booking) -> Bool {
   not @bookings.any(booking => clash(wanted, booking))
 }
 
+// When the unit has finished the chosen bookings, which is `now` at the soonest.
+pub fn Schedule.done_at(self, unit: Unit, now: Minute, is_chosen: fn(Booking) -> Bool) -> Minute {
+  var done = now
+  for booking in @bookings {
+    if booking.unit == unit and is_chosen(booking) { done = max(done, booking.to) }
+  }
+
+  done
+}
+
 pub fn Schedule.add(edit self, booking: Booking) {
   require @has_room(booking)
   claim @bookings == old @bookings + [booking]

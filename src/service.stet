@@ -1,10 +1,10 @@
 // One night's service, minute by minute: tables arrive, dishes cook, and plates go out or spoil.
 import ./guests { Party, take_order, turn_minutes }
-import ./kitchen { Kitchen, Post, Shortage, Slot }
+import ./kitchen { Kitchen, Post, Shortage, Slot, Station }
 import ./pantry { Pantry }
 import ./planner { Delay, Obstacle, Plan }
 import ./recipes { Batch, Dish }
-import ./schedule { Job, Minute }
+import ./schedule { Job, Minute, Unit }
 import ./ticket { Cause, Ticket }
 
 pub const hold_minutes = 9
@@ -166,6 +166,10 @@ pub fn Service.bin(edit self, table_number: Int, dish: Dish) {
   position = @tables[index].ticket.find(dish) else fail Objection.not_ordered(dish)
   if not @tables[index].ticket.items[position].has_begun(@now) { fail Objection.not_begun }
   @throw_away(index, position, :binned)
+}
+
+pub fn Service.move_cook(edit self, cook: Unit, station: Station) {
+  @kitchen.move_cook(cook, station, @now)
 }
 
 pub fn Service.play_turn(edit self) {

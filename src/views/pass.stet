@@ -123,17 +123,31 @@ fn table_status(service: Service, table: Table) -> Text {
     + "  {series(dishes)}\n"
 }
 
-// Shows the table that has changed, and then any others that have dishes to start, since their
-// suggestions may have changed with it.
+// Shows the tables that have dishes to start, since any change may alter their suggestions.
+pub fn to_start(service: Service) -> Text {
+  service.tables
+    .filter(table => table.needs_starting())
+    .map(table => table_status(service, table))
+    .join("")
+}
+
 pub fn after_change(service: Service, table_number: Int) -> Text {
-  changed =
-    service.tables.filter(table => table.number == table_number and table.ticket.is_waiting())
-  others = service.tables.filter(table => table.number != table_number and table.needs_starting())
-  (changed + others).map(table => table_status(service, table)).join("")
+  table = service.tables[table_number - 1]
+  is_settled = table.ticket.is_waiting() and not table.needs_starting()
+  (if is_settled { table_status(service, table) } else { "" }) + to_start(service)
+}
+
+pub fn crew(service: Service) -> Text {
+  posts = service.kitchen.posts.map(post => {
+    when = if post.from > service.now { " from {time(post.from)}" } else { "" }
+    "{post.cook.label} at the {post.station.name}{when}"
+  })
+
+  "Cooks: {series(posts)}.\n"
 }
 
 pub fn overview(service: Service) -> Text {
-  var text = heading(time(service.now))
+  var text = heading(time(service.now)) + crew(service)
   for table in service.tables {
     if table.ticket.is_waiting() { text += table_status(service, table) }
   }

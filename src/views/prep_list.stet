@@ -71,12 +71,12 @@ pub fn forecast(afternoon: Afternoon, posts: [Post]) -> Text {
   for resource in Resource.all {
     wanted = afternoon.expected_minutes(resource)
     if wanted == 0.0 { continue }
-    if kitchen.supply(resource) == 0 {
+    if kitchen.supply(resource, 0) == 0 {
       warnings += "Nobody is at the {resource.name}, and this menu needs a cook there.\n"
       continue
     }
 
-    share = wanted / F64(kitchen.supply(resource) * rush_minutes)
+    share = wanted / F64(kitchen.supply(resource, 0) * rush_minutes)
     percent = (100.0 * share).round().to_int() else panic("a crowd's work is finite")
     loads.push(Load { label: resource.label, percent })
   }
