@@ -11,7 +11,7 @@ pub const rush_minutes = 60
 
 // A party hopes to eat within `hopes` minutes of ordering, and walks out after `patience`. Its
 // review counts `influence` times.
-pub table Mood | label: Str   | hopes: Size | patience: Size | influence: Size {
+pub table Mood | label: Str   | hopes: Size | patience: Size | influence: u8 {
   hurried      | "in a hurry" | 18          | 30             | 1
   hungry       | "hungry"     | 24          | 38             | 1
   relaxed      | "relaxed"    | 32          | 48             | 1

@@ -13,6 +13,10 @@ pub fn Item.has_begun(self, now: Minute) -> Bool { @timing is some(timing) and t
 
 pub fn Item.is_ready(self, now: Minute) -> Bool { @timing is some(timing) and timing.ready <= now }
 
+pub fn Item.is_tired(self, now: Minute) -> Bool {
+  @timing is some(timing) and now - timing.ready > @batch.dish.fresh_for()
+}
+
 // The last minute at which the plates can be served.
 pub fn Item.good_until(self) -> Minute? { (try @timing).ready + @batch.dish.holds }
 

@@ -1,0 +1,78 @@
+// What the guests say afterward, and what that does to tomorrow's crowd.
+import ./service { Table }
+
+pub type Stars = Int where 1 <= it <= 5
+
+// `late` is how many minutes after they'd hoped to eat the food came, and is negative if it was
+// early.
+pub data Meal { late: Int, has_tired_plate: Bool, let_down: Bool }
+
+pub fn stars(meal: Meal) -> Stars {
+  for_lateness = if meal.late <= 0 {
+    0
+  } else if meal.late <= 5 {
+    1
+  } else if meal.late <= 10 {
+    2
+  } else {
+    3
+  }
+
+  for_plates = if meal.has_tired_plate { 1 } else { 0 }
+  for_choice = if meal.let_down { 1 } else { 0 }
+  max(5 - for_lateness - for_plates - for_choice, 1)
+}
+
+pub proof fn waiting_never_helps(meal: Meal, later: Int) {
+  require later >= meal.late
+  claim stars(Meal { ..meal, late: later }) <= stars(meal)
+}
+
+pub type Visit = ate(Meal) | walked_out | nothing_to_eat
+
+pub data Review { visit: Visit, influence: u8 }
+
+pub fn Review.stars(self) -> Stars {
+  if @visit is :ate(meal) { stars(meal) } else { 1 }
+}
+
+// The table must have been served, or have left.
+pub fn review(table: Table) -> Review {
+  visit: Visit = match table.ticket.outcome {
+    :waiting => panic("a table is reviewed after it has gone")
+    :left(at) => if at >= table.leaves_at() { :walked_out } else { :nothing_to_eat }
+    :served(at) => :ate(Meal {
+      late: at - table.hopes_by(),
+      has_tired_plate: table.ticket.items.any(item => item.is_tired(at)),
+      let_down: table.let_down,
+    })
+  }
+
+  Review { visit, influence: table.party.mood.influence }
+}
+
+// The regulars come whatever they read, and the dining room has only so many seats.
+pub const regulars = 8
+pub const seats = 60
+
+pub type Crowd = Int where regulars <= it <= seats
+
+// Each star above three brings a guest, and each star below three loses one.
+pub fn Review.pull(self) -> Int { (@stars() - 3) * @influence }
+
+pub fn next_crowd(crowd: Crowd, reviews: [Review]) -> Crowd {
+  (crowd + reviews.sum(review => review.pull())).clamp(regulars, seats)
+}
+
+pub proof fn better_reviews_never_shrink_the_crowd(
+  crowd: Crowd,
+  worse: [Review],
+  better: [Review],
+) {
+  require worse.size == better.size
+  require every i in 0..worse.size {
+    worse[i].influence == better[i].influence and worse[i].stars() <= better[i].stars()
+  }
+
+  claim next_crowd(crowd, worse) <= next_crowd(crowd, better)
+}
