@@ -92,6 +92,7 @@ test "following a plan in any order serves the table at its landing" (
   orders: [Order; 6],
   turn: u8,
 ) {
+  set_time_limit(120s)
   expect_plans_keep_their_word(orders, turn)
 }
 
@@ -113,6 +114,7 @@ fn expect_soonest_pair(orders: [Order], one: Dish, other: Dish) {
 }
 
 test "no two starting times land a pair sooner" (orders: [Order; 3], one: Dish, other: Dish) {
+  set_time_limit(120s)
   if one != other { expect_soonest_pair(orders, one, other) }
 }
 

@@ -1,0 +1,167 @@
+// Plays whole nights with a careless player, and then checks the rules in NOTES.md against the
+// record, one minute at a time. It calls none of the code that enforces them.
+import random
+import ./accounts
+import ./guests
+import ./kitchen { changeover_minutes, usual_posts }
+import ./pantry { Pantry }
+import ./recipes { Batch, Dish, Ingredient, Resource }
+import ./schedule { Job, Minute, Unit }
+import ./service { Service, Table }
+
+// The minute at which each table was told it would be served, until the player changes its plan.
+type Promises = Map<Int, Minute>
+
+fn act_on_table(
+  edit service: Service,
+  edit promises: Promises,
+  table: Table,
+  edit rng: random.Rng,
+) {
+  dish = rng.choice(table.ticket.items.map(item => item.batch.dish)) else Dish.steak
+  match rng.below(12) {
+    0 => service.hold(table.number)
+    1 => service.cancel(table.number)
+    2 => service.bin(table.number, dish)
+    3..=6 => service.start_dish(table.number, dish, service.now + rng.between(-1, 12))
+    else => {
+      landing = service.suggest(table.number).landing
+      service.start_table(table.number)
+      promises[table.number] = landing
+      return
+    }
+  }
+
+  _ = promises.swap_remove(table.number)
+}
+
+fn act(edit service: Service, edit promises: Promises, edit rng: random.Rng) {
+  if rng.below(10) == 0 {
+    station = if rng.below(2) == 0 { Resource.stove } else { Resource.counter }
+    return service.move_cook(usual_posts[rng.below(3)].cook, station)
+  }
+
+  table = rng.choice(service.tables.filter(table => table.ticket.is_waiting())) else return
+  before = service
+  act_on_table(edit service, edit promises, table, edit rng) catch _ { expect service == before }
+}
+
+// A batch that was on the go from `start` until `stop`.
+data Attempt { job: Job, batch: Batch, start: Minute, stop: Minute }
+
+fn attempts(table: Table) -> List<Attempt> {
+  var found = List<Attempt>()
+  for loss in table.ticket.losses {
+    job = Job { table_number: table.number, dish: loss.batch.dish }
+    found.push(Attempt { job, batch: loss.batch, start: loss.timing.start, stop: loss.at })
+  }
+
+  :served(stop) = table.ticket.outcome else return found
+  for item in table.ticket.items {
+    job = Job { table_number: table.number, dish: item.batch.dish }
+    start = item.timing?.start else panic("a dish was served without being cooked")
+    found.push(Attempt { job, batch: item.batch, start, stop })
+  }
+
+  found
+}
+
+fn expect_each_step_had_what_it_needed(service: Service) {
+  // Fails if a unit is in two places, and is emptied again as the steps are accounted for.
+  var in_use = Map<(Job, Resource, Minute), Unit>(), taken = Set<(Unit, Minute)>()
+  for booking in service.kitchen.schedule.bookings {
+    expect booking.unit.gear == if booking.resource.is_cook() { none } else { booking.resource }
+    for minute in booking.from..booking.to {
+      expect not taken.has((booking.unit, minute))
+      taken.add((booking.unit, minute))
+      in_use[(booking.job, booking.resource, minute)] = booking.unit
+    }
+  }
+
+  expect in_use.size == taken.size
+  for attempt in service.tables.flat_map(table => attempts(table)) {
+    var minute = attempt.start, last = Map<Resource, (Minute, Unit)>()
+    for step in attempt.batch.steps() {
+      for _ in 0..step.minutes {
+        for resource in step.resources {
+          if minute >= attempt.stop { continue }
+          unit = in_use.swap_remove((attempt.job, resource, minute))
+            else panic("cooked with no {resource}")
+          if last.get(resource) is some((when, same)) and when == minute - 1 { expect unit == same }
+          last[resource] = (minute, unit)
+        }
+
+        minute += 1
+      }
+    }
+  }
+
+  expect in_use.is_empty()
+}
+
+fn expect_cooks_took_time_to_move(service: Service) {
+  bookings = service.kitchen.schedule.bookings
+  for a in bookings {
+    for b in bookings {
+      if a.unit == b.unit and a.resource != b.resource and a.from < b.from {
+        expect b.from - a.to >= changeover_minutes
+      }
+    }
+  }
+}
+
+fn expect_everything_landed_together(table: Table) {
+  :served(at) = table.ticket.outcome else return
+  expect table.ticket.items.sum(item => item.batch.portions) == table.party.guests.size
+  waits = table.ticket.items.map(item => {
+    wait = at - (item.timing?.start else at) - item.batch.steps().sum(step => step.minutes)
+    expect 0 <= wait <= item.batch.dish.holds
+    wait
+  })
+
+  expect waits.has(0)
+}
+
+fn portions_of(ingredient: Ingredient, batch: Batch) -> Int {
+  if batch.dish.main == ingredient or batch.dish.side == ingredient { batch.portions } else { 0 }
+}
+
+fn expect_every_portion_is_accounted_for(service: Service, stock: Pantry) {
+  books = accounts.settle(service, stock.cost())
+  served = service.tables.filter(table => table.ticket.outcome is :served(_))
+  plates = served.flat_map(table => table.ticket.items)
+  var eaten_cost = 0
+  for ingredient in Ingredient.all {
+    eaten = plates.sum(item => portions_of(ingredient, item.batch))
+    wasted = books.waste.sum(waste => match waste {
+      :plates(_, loss) => portions_of(ingredient, loss.batch)
+      :leftovers(what, portions) => if what == ingredient { portions } else { 0 }
+    })
+
+    expect eaten + wasted + books.kept.count(ingredient) == stock.count(ingredient)
+    eaten_cost += eaten * ingredient.cost
+  }
+
+  expect eaten_cost + books.waste_bill() + books.kept.cost() == stock.cost()
+}
+
+test "the rules hold however a night is played" (seed: u32) {
+  set_time_limit(120s)
+  var rng = random.new(seed), stock = Pantry.new(), promises = Promises()
+  menu = rng.sample(Dish.all, rng.between(1, 8))
+  for ingredient in Ingredient.all { stock.set(ingredient, rng.below(16)) }
+  var service =
+    Service.open(menu, stock, usual_posts, guests.reservations(edit rng, rng.between(8, 40)))
+  while not service.is_over() {
+    for _ in 0..rng.below(5) { act(edit service, edit promises, edit rng) }
+    service.play_turn()
+  }
+
+  expect_each_step_had_what_it_needed(service)
+  expect_cooks_took_time_to_move(service)
+  expect_every_portion_is_accounted_for(service, stock)
+  for table in service.tables { expect_everything_landed_together(table) }
+  for number, landing in promises {
+    expect service.tables[number - 1].ticket.outcome == :served(landing)
+  }
+}
