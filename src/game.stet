@@ -1,26 +1,33 @@
 // The whole game as one value, which takes the player's lines and answers them. It uses no ports.
 import random
+import ./accounts
 import ./afternoon { Afternoon }
 import ./command { Call, Command, Prep, Refusal, TableCall, refusal }
 import ./guests
 import ./kitchen { Post, Station, usual_posts }
 import ./pantry { Pantry }
 import ./recipes { Batch, Dollars }
+import ./reviews { Crowd, next_crowd, review }
 import ./schedule { Unit }
 import ./service { Service }
 import ./views/cookbook
 import ./views/format { heading, money }
 import ./views/pass
 import ./views/prep_list
+import ./views/report { report }
 
 const first_crowd = 18
 
-type Phase = afternoon(Afternoon) | service(Service)
+type Phase =
+  | afternoon(Afternoon)
+  | service(service: Service, prep_cost: Dollars)
+  | closed(report: Text, tomorrow: Afternoon)
 
 pub type Game {
   seed: Int,
   day: Int = 1,
   cash: Dollars = 500,
+  crowd: Crowd = first_crowd,
   posts: List<Post> = usual_posts,
   phase: Phase,
   pub readonly is_over: Bool = false,
@@ -66,7 +73,8 @@ fn Game.look(self) -> Text {
       heading("Day {@day}, afternoon: {afternoon.crowd} guests booked, {money(@cash)} in hand")
         + overview(afternoon, @posts)
     }
-    :service(service) => pass.overview(service)
+    :service(service, _) => pass.overview(service)
+    :closed(text, _) => text
   }
 }
 
@@ -110,9 +118,22 @@ fn Game.open(edit self) -> Text {
   var rng = random.stream(@seed, @day)
   service =
     Service.open(afternoon.menu, stock, @posts, guests.reservations(edit rng, afternoon.crowd))
-  @cash -= afternoon.prep.cost()
-  @phase = :service(service)
+  @phase = :service(service, afternoon.prep.cost())
   pass.news_since(service, 0) + @look()
+}
+
+fn Game.close(edit self, service: Service, prep_cost: Dollars) {
+  books = accounts.settle(service, prep_cost)
+  opinions = service.tables.map(table => review(table))
+  crowd = next_crowd(@crowd, opinions)
+  @cash += books.profit()
+
+  average = F64(opinions.sum(opinion => opinion.stars())) / F64(opinions.size)
+  text = report(@day, service, books)
+    + "\nYou have {money(@cash)}. Reviews averaged {average.to_fixed(1)} stars, and tomorrow's crowd is\n"
+    + "{crowd} guests, after {@crowd} tonight. Type 'next' to go on.\n"
+  @crowd = crowd
+  @phase = :closed(text, Afternoon.new(crowd, service.menu, books.kept))
 }
 
 // A cook stays at the new station on later days too.
@@ -126,10 +147,11 @@ fn Game.move_cook(edit self, cook: Unit, station: Station) -> Text {
 
   match edit @phase {
     :afternoon(afternoon) => prep_list.forecast(afternoon, @posts)
-    :service(service) => {
+    :service(service, _) => {
       service.move_cook(cook, station)
       pass.crew(service) + pass.to_start(service)
     }
+    :closed(_, _) => "Tomorrow, you'll have {prep_list.crew(@posts)}.\n"
   }
 }
 
@@ -148,16 +170,37 @@ fn obey_in_service(edit service: Service, call: Call) -> Text {
   match call {
     :next => service.play_turn()
     :wait => service.play_until_needed()
-    :table(number, table_call) => {
-      obey_at_table(edit service, number, table_call) catch reason {
-        fail refusal(pass.objection(number, reason))
-      }
-
-      return pass.news_since(service, seen) + pass.after_change(service, number)
+    :table(number, table_call) => obey_at_table(edit service, number, table_call) catch reason {
+      fail refusal(pass.objection(number, reason))
     }
   }
 
-  pass.news_since(service, seen) + pass.overview(service)
+  news = pass.news_since(service, seen)
+  if service.is_over() { return news }
+  news
+    + if call is :table(number, _) {
+      pass.after_change(service, number)
+    } else {
+      pass.overview(service)
+    }
+}
+
+fn Game.obey_call(edit self, call: Call) -> Text {
+  match edit @phase {
+    :afternoon(_) => fail refusal("The doors are shut. Type 'open' when you're ready.")
+    :service(service, prep_cost) => {
+      text = obey_in_service(edit service, call)
+      if not service.is_over() { return text }
+      @close(copy service, prep_cost)
+      text + @look()
+    }
+    :closed(_, tomorrow) => {
+      if call is not :next { fail refusal("The night is over. Type 'next' to go on.") }
+      @phase = :afternoon(tomorrow)
+      @day += 1
+      @look()
+    }
+  }
 }
 
 fn Game.obey(edit self, order: Command) -> Text {
@@ -176,11 +219,7 @@ fn Game.obey(edit self, order: Command) -> Text {
       :afternoon(afternoon) = edit @phase else fail refusal("That has to wait for the afternoon.")
       obey_in_afternoon(edit afternoon, @posts, prep)
     }
-    :call(call) => {
-      :service(service) =
-        edit @phase else fail refusal("The doors are shut. Type 'open' when you're ready.")
-      obey_in_service(edit service, call)
-    }
+    :call(call) => @obey_call(call)
   }
 }
 

@@ -66,3 +66,34 @@ test "moving a cook changes the suggestions" {
   expect answer.starts_with("Cooks: Ana at the counter from 19:02, Bo at the stove and Cal")
   expect answer.contains("'start 1' lands it at")
 }
+
+// Starts each table as soon as it has ordered, and returns the last answer.
+fn Game.play_night(edit self) -> Text {
+  var answer = @answer("open")
+  while @phase is :service(service, _) {
+    for number in 1..=service.tables.size { _ = @answer("start {number}") }
+    answer = @answer("wait")
+  }
+
+  answer
+}
+
+test "a night ends with its report, and the next day takes its crowd, cash and menu from it" {
+  var game = Game.new(1)
+  _ = game.play(["menu steak bream risotto", "prep auto", "prep stock 20"])
+  screen = game.play_night()
+  expect screen.count("***** ") == 7 and screen.contains("  risotto x3  ...####~~~~###~~~~##|\n")
+  expect bottleneck(screen) == "back burner"
+  expect screen.contains("Waste bill: $52\n  beef, 3 portions unused      $27\n")
+  expect screen.contains("Profit: $25\n")
+  expect game.answer("wait") == "The night is over. Type 'next' to go on.\n"
+  expect game.answer("next").contains("Day 2, afternoon: 32 guests booked, $525 in hand")
+  expect game.phase is :afternoon(today) and today.kept.count(:stock) == 12 and today.menu.size == 3
+}
+
+test "a night on which nothing is cooked loses the crowd" {
+  var game = opened()
+  while game.phase is :service(_, _) { _ = game.answer("next") }
+  expect game.answer("look").count("went for chips") == 7
+  expect game.answer("next").contains("Day 2, afternoon: 8 guests booked, $86 in hand")
+}

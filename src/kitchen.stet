@@ -49,6 +49,17 @@ fn Kitchen.load(self, resource: Resource, minute: Minute) -> Int {
   })
 }
 
+// The supply, and any cook who is still finishing a step at that station.
+pub fn Kitchen.on_hand(self, resource: Resource, minute: Minute) -> Int {
+  finishing = @schedule.bookings.count(booking => {
+    booking.resource == resource
+      and booking.from <= minute < booking.to
+      and is_left_over(booking, @posts)
+  })
+
+  @supply(resource, minute) + finishing
+}
+
 // From this minute on, the kitchen has nothing left to do, and every cook is at their station.
 pub fn Kitchen.idle_from(self) -> Minute {
   (@schedule.bookings.map(booking => booking.to) + @posts.map(post => post.from)).max() else 0

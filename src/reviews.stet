@@ -1,11 +1,12 @@
 // What the guests say afterward, and what that does to tomorrow's crowd.
+import ./recipes { Dish }
 import ./service { Table }
 
 pub type Stars = Int where 1 <= it <= 5
 
 // `late` is how many minutes after they'd hoped to eat the food came, and is negative if it was
 // early.
-pub data Meal { late: Int, has_tired_plate: Bool, let_down: Bool }
+pub data Meal { late: Int, tired_dish: Dish?, let_down: Bool }
 
 pub fn stars(meal: Meal) -> Stars {
   for_lateness = if meal.late <= 0 {
@@ -18,7 +19,7 @@ pub fn stars(meal: Meal) -> Stars {
     3
   }
 
-  for_plates = if meal.has_tired_plate { 1 } else { 0 }
+  for_plates = if meal.tired_dish is not none { 1 } else { 0 }
   for_choice = if meal.let_down { 1 } else { 0 }
   max(5 - for_lateness - for_plates - for_choice, 1)
 }
@@ -43,7 +44,7 @@ pub fn review(table: Table) -> Review {
     :left(at) => if at >= table.leaves_at() { :walked_out } else { :nothing_to_eat }
     :served(at) => :ate(Meal {
       late: at - table.hopes_by(),
-      has_tired_plate: table.ticket.items.any(item => item.is_tired(at)),
+      tired_dish: table.ticket.items.first_where(item => item.is_tired(at))?.batch.dish,
       let_down: table.let_down,
     })
   }

@@ -1,14 +1,14 @@
 import ./fixtures { night, party, play_until }
 
-const perfect = Meal { late: 0, has_tired_plate: false, let_down: false }
+const perfect = Meal { late: 0, tired_dish: none, let_down: false }
 
 test "lateness costs a star for each five minutes, up to three" {
   lateness = [-9, 0, 1, 5, 6, 10, 11, 40]
   expect lateness.map(late => Int(stars(Meal { ..perfect, late }))) == [5, 5, 4, 4, 3, 3, 2, 2]
 }
 
-expect stars(Meal { ..perfect, has_tired_plate: true, let_down: true }) == 3
-expect stars(Meal { late: 11, has_tired_plate: true, let_down: true }) == 1
+expect stars(Meal { ..perfect, tired_dish: :steak, let_down: true }) == 3
+expect stars(Meal { late: 11, tired_dish: :steak, let_down: true }) == 1
 
 test "a review tells what happened at the table" {
   parties = [party(0, [:meat, :veg]), party(0, [:fish]), party(3, [:meat])]
@@ -16,11 +16,8 @@ test "a review tells what happened at the table" {
   service.start_dish(1, :steak, 9)
   service.start_dish(1, :risotto, 10)
   play_until(edit service, 39)
-  expect service.tables.map(table => review(table).visit) == [
-    :ate(Meal { late: 1, has_tired_plate: true, let_down: false }),
-    :walked_out,
-    :nothing_to_eat,
-  ]
+  expect service.tables.map(table => review(table).visit)
+    == [:ate(Meal { late: 1, tired_dish: :steak, let_down: false }), :walked_out, :nothing_to_eat]
 }
 
 test "reviews move the crowd, and a critic's counts three times" {

@@ -3,7 +3,7 @@ import ./guests { Party, take_order, turn_minutes }
 import ./kitchen { Kitchen, Post, Shortage, Slot, Station }
 import ./pantry { Pantry }
 import ./planner { Delay, Obstacle, Plan }
-import ./recipes { Batch, Dish }
+import ./recipes { Batch, Dish, Resource }
 import ./schedule { Job, Minute, Unit }
 import ./ticket { Cause, Ticket }
 
@@ -71,6 +71,7 @@ pub type Service {
   pub readonly expected: List<Party>,
   pub readonly tables: List<Table> = [],
   pub readonly events: List<Event> = [],
+  pub readonly minutes_on_hand: Map<Resource, Int> = Map(),  // to say how busy each one was
 }
 
 // The parties have to be in order of arrival.
@@ -174,6 +175,10 @@ pub fn Service.move_cook(edit self, cook: Unit, station: Station) {
 
 pub fn Service.play_turn(edit self) {
   for _ in 0..turn_minutes {
+    for resource in Resource.all {
+      @minutes_on_hand.get_or_insert(resource, 0) += @kitchen.on_hand(resource, @now)
+    }
+
     @now += 1
     for index in 0..@tables.size { @attend(index) }
     @seat_arrivals()

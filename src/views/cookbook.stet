@@ -3,11 +3,11 @@ import unicode
 import /src/recipes { Batch, Dish, Step }
 
 // The mark for one minute of a step, wherever a dish is drawn along a line of time.
-pub fn step_mark(step: Step) -> Str {
+fn step_mark(step: Step) -> Str {
   if step.is_hands_on() { "#" } else { "~" }
 }
 
-fn strip(batch: Batch) -> Text {
+pub fn strip(batch: Batch) -> Text {
   batch.steps().map(step => step_mark(step).repeat(step.minutes)).join("")
 }
 

@@ -1,11 +1,15 @@
 // Small pieces of wording and layout that the views share.
 import unicode
-import /src/recipes { Dollars }
+import /src/recipes { Batch, Dollars }
 
 pub const line_width = 80
 
 pub fn money(amount: Dollars) -> Text {
   if amount < 0 { "-${(-amount).with_commas()}" } else { "${amount.with_commas()}" }
+}
+
+pub fn batch_name(batch: Batch) -> Text {
+  if batch.portions == 1 { batch.dish.name } else { "{batch.dish.name} x{batch.portions}" }
 }
 
 pub fn heading(title: Str) -> Text { "\n" + "== {title} ".pad_end(line_width - 8, '=') + "\n" }

@@ -1,15 +1,10 @@
 // Shows the service: what has just happened, and where each waiting table stands.
 import /src/clock { time }
 import /src/planner { Obstacle, Plan }
-import /src/recipes { Batch }
 import /src/schedule { Minute }
 import /src/service { Event, Objection, Service, Table, hold_minutes }
 import /src/ticket { Item }
-import ./format { heading, indented_table, series }
-
-pub fn batch_name(batch: Batch) -> Text {
-  if batch.portions == 1 { batch.dish.name } else { "{batch.dish.name} x{batch.portions}" }
-}
+import ./format { batch_name, heading, indented_table, series }
 
 fn news(service: Service, event: Event) -> Text {
   party = service.tables[event.table_number - 1].party
