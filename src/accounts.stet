@@ -4,7 +4,7 @@ import ./recipes { Batch, Dollars, Ingredient }
 import ./service { Service }
 import ./ticket { Loss }
 
-pub const wages: Dollars = 240
+pub const wages: Dollars = 200
 pub const bread_per_guest: Dollars = 2
 
 pub type Waste =

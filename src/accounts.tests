@@ -11,7 +11,7 @@ test "a night's accounts, worked out by hand" {
   // Table 1 ate two steaks. Table 2's scallops spoiled, and it left before anything else was begun.
   accounts = settle(service, 48)
   expect accounts.takings == 58 and accounts.bread == 4
-  expect accounts.profit() == 58 - 48 - 4 - 240
+  expect accounts.profit() == 58 - 48 - 4 - 200
   expect accounts.waste[0] is :plates(2, Loss { at: 13, cause: :spoiled, .. })
   expect accounts.waste[1..]
     == [:leftovers(:scallops, 1), :leftovers(:mushrooms, 2), :leftovers(:greens, 1)]

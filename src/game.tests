@@ -85,9 +85,9 @@ test "a night ends with its report, and the next day takes its crowd, cash and m
   expect screen.count("***** ") == 7 and screen.contains("  risotto x3  ...####~~~~###~~~~##|\n")
   expect bottleneck(screen) == "back burner"
   expect screen.contains("Waste bill: $52\n  beef, 3 portions unused      $27\n")
-  expect screen.contains("Profit: $25\n")
+  expect screen.contains("Profit: $65\n")
   expect game.answer("wait") == "The night is over. Type 'next' to go on.\n"
-  expect game.answer("next").contains("Day 2, afternoon: 32 guests booked, $525 in hand")
+  expect game.answer("next").contains("Day 2, afternoon: 25 guests booked, $565 in hand")
   expect game.phase is :afternoon(today) and today.kept.count(:stock) == 12 and today.menu.size == 3
 }
 
@@ -95,5 +95,5 @@ test "a night on which nothing is cooked loses the crowd" {
   var game = opened()
   while game.phase is :service(_, _) { _ = game.answer("next") }
   expect game.answer("look").count("went for chips") == 7
-  expect game.answer("next").contains("Day 2, afternoon: 8 guests booked, $86 in hand")
+  expect game.answer("next").contains("Day 2, afternoon: 8 guests booked, $126 in hand")
 }

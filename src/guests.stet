@@ -52,13 +52,13 @@ pub fn reservations(edit rng: random.Rng, crowd: Size) -> List<Party> {
   parties.sorted_by(party => party.arrives)
 }
 
-// `let_down` is set if someone couldn't have the kind of dish that they came for.
-pub data Order { batches: List<Batch>, let_down: Bool }
+// `let_down` counts the guests who couldn't have the kind of dish that they came for.
+pub data Order { batches: List<Batch>, let_down: Size }
 
 // Sets aside the ingredients as the party orders, so nobody orders what can't be cooked. If there
 // isn't a dish for everyone, returns none and leaves the pantry as it was.
 pub fn take_order(guests: [Guest], menu: [Dish], edit pantry: Pantry) -> Order? {
-  var remaining = pantry, dishes = List<Dish>(), let_down = false
+  var remaining = pantry, dishes = List<Dish>(), let_down = 0
   for guest in guests {
     offered = menu.filter(dish => remaining.can_make(Batch { dish, portions: 1 }))
     if offered.is_empty() { return none }
@@ -67,7 +67,7 @@ pub fn take_order(guests: [Guest], menu: [Dish], edit pantry: Pantry) -> Order? 
     dish = choices[guest.whim % choices.size]
     _ = remaining.withdraw(Batch { dish, portions: 1 })
     dishes.push(dish)
-    let_down = let_down or craved.is_empty()
+    if craved.is_empty() { let_down += 1 }
   }
 
   pantry = remaining

@@ -22,7 +22,7 @@ fn stocked(steaks: Int, salads: Int) -> Pantry {
 test "guests who order the same dish share a batch" {
   var pantry = stocked(3, 1)
   expect take_order([meat_eater, meat_eater], [:steak, :salad], edit pantry)
-    == Order { batches: [Batch { dish: :steak, portions: 2 }], let_down: false }
+    == Order { batches: [Batch { dish: :steak, portions: 2 }], let_down: 0 }
   expect pantry.count(:beef) == 1
 }
 
@@ -30,7 +30,7 @@ test "a guest whose kind of dish has sold out settles for another" {
   var pantry = stocked(1, 1)
   batches = [Dish.steak, Dish.salad].map(dish => Batch { dish, portions: 1 })
   expect take_order([meat_eater, meat_eater], [:steak, :salad], edit pantry)
-    == Order { batches, let_down: true }
+    == Order { batches, let_down: 1 }
 }
 
 test "a party that can't all be fed takes nothing" {

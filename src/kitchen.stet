@@ -133,6 +133,7 @@ pub fn Kitchen.book(edit self, table_number: Int, slot: Slot, now: Minute) {
   // In this order, a unit that's free when a task begins is free until it ends. And since no minute
   // has a shortage, there is such a unit.
   for task in tasks.sorted_by(task => task.need.from) {
+    // allow(slow-guard): a night has only a few hundred bookings.
     @schedule.add(@find_unit(task) else panic("with no shortage, some unit is free"))
   }
 }
@@ -164,7 +165,10 @@ pub fn Kitchen.move_cook(edit self, cook: Unit, station: Station, now: Minute) {
 
   // While they're between stations, nobody's steps can be given to them.
   @posts[index] = Post { cook, station, from: Minute.max_value() }
-  for booking in coming { @schedule.add(@find_unit(Task.of(booking)) else booking) }
+  for booking in coming {
+    // allow(slow-guard): a night has only a few hundred bookings.
+    @schedule.add(@find_unit(Task.of(booking)) else booking)
+  }
 
   // A cook who's sent back may still have steps at this station, and the post can't begin in the
   // middle of one.

@@ -41,16 +41,16 @@ pub table Dish | craving: Craving | price: Dollars | holds: Size | main: Ingredi
     | side: Ingredient {
   steak    | :meat | 29 | 6  | :beef      | :potatoes
   duck     | :meat | 28 | 8  | :duck      | :greens
-  stew     | :meat | 18 | 20 | :braise    | :potatoes
-  pie      | :meat | 20 | 18 | :braise    | :dough
-  scallops | :fish | 31 | 3  | :scallops  | :greens
-  mussels  | :fish | 21 | 8  | :mussels   | :stock
+  stew     | :meat | 21 | 20 | :braise    | :potatoes
+  pie      | :meat | 22 | 18 | :braise    | :dough
+  scallops | :fish | 29 | 3  | :scallops  | :greens
+  mussels  | :fish | 22 | 8  | :mussels   | :stock
   bream    | :fish | 26 | 8  | :bream     | :potatoes
-  chowder  | :fish | 16 | 18 | :mussels   | :potatoes
+  chowder  | :fish | 19 | 18 | :mussels   | :potatoes
   risotto  | :veg  | 22 | 5  | :mushrooms | :stock
-  ravioli  | :veg  | 20 | 7  | :mushrooms | :dough
+  ravioli  | :veg  | 21 | 7  | :mushrooms | :dough
   souffle  | :veg  | 24 | 2  | :cheese    | :greens
-  salad    | :veg  | 13 | 12 | :cheese    | :greens
+  salad    | :veg  | 16 | 12 | :cheese    | :greens
 }
 
 // A plate that waits longer than this is tired. It can still be served, but the guests notice.

@@ -6,22 +6,14 @@ pub type Stars = Int where 1 <= it <= 5
 
 // `late` is how many minutes after they'd hoped to eat the food came, and is negative if it was
 // early.
-pub data Meal { late: Int, tired_dish: Dish?, let_down: Bool }
+pub data Meal { late: Int, tired_dish: Dish?, let_down: Size }
 
+// Costs a star for each five minutes late, up to three, one for tired plates, and one for each
+// guest who was let down.
 pub fn stars(meal: Meal) -> Stars {
-  for_lateness = if meal.late <= 0 {
-    0
-  } else if meal.late <= 5 {
-    1
-  } else if meal.late <= 10 {
-    2
-  } else {
-    3
-  }
-
+  for_lateness = meal.late.clamp(0, 15).ceil_div(5)
   for_plates = if meal.tired_dish is not none { 1 } else { 0 }
-  for_choice = if meal.let_down { 1 } else { 0 }
-  max(5 - for_lateness - for_plates - for_choice, 1)
+  max(5 - for_lateness - for_plates - meal.let_down, 1)
 }
 
 pub proof fn waiting_never_helps(meal: Meal, later: Int) {
@@ -58,8 +50,8 @@ pub const seats = 60
 
 pub type Crowd = Int where regulars <= it <= seats
 
-// Each star above three brings a guest, and each star below three loses one.
-pub fn Review.pull(self) -> Int { (@stars() - 3) * @influence }
+// Five stars bring a guest, and each star below four loses one.
+pub fn Review.pull(self) -> Int { (@stars() - 4) * @influence }
 
 pub fn next_crowd(crowd: Crowd, reviews: [Review]) -> Crowd {
   (crowd + reviews.sum(review => review.pull())).clamp(regulars, seats)

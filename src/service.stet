@@ -14,7 +14,7 @@ pub data Table {
   number: Int,
   party: Party,
   ticket: Ticket,
-  let_down: Bool,
+  let_down: Size,  // how many times a guest had to settle for another dish
   held_at: Minute? = none,
 }
 
@@ -200,7 +200,7 @@ fn Service.seat_arrivals(edit self) {
     index = @tables.size
     order = take_order(party.guests, @menu, edit @pantry)
     ticket = Ticket.new(order?.batches else [])
-    @tables.push(Table { number: index + 1, party, ticket, let_down: order?.let_down else true })
+    @tables.push(Table { number: index + 1, party, ticket, let_down: order?.let_down else 0 })
     if order is none { @see_out(index, :nothing_to_eat) } else { @record(index, :ordered) }
   }
 }
@@ -235,7 +235,7 @@ fn Service.throw_away(edit self, index: Size, position: Size, cause: Cause) {
   if @pantry.withdraw(batch) { return }
 
   @tables[index].ticket.strike_off(position)
-  @tables[index].let_down = true
+  @tables[index].let_down += batch.portions
   for dish in @menu {
     other = Batch { ..batch, dish }
     if @tables[index].ticket.find(dish) is none and @pantry.withdraw(other) {

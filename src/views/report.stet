@@ -27,7 +27,10 @@ fn verdict(table: Table, meal: Meal) -> Text {
   }
 
   if meal.tired_dish is some(dish) { gripes.push("The {dish.name} had been sitting.") }
-  if meal.let_down { gripes.push("They didn't have what I came for.") }
+  if meal.let_down > 0 {
+    gripes.push("Not what {if meal.let_down == 1 { "I" } else { "we" }} came for.")
+  }
+
   if gripes.is_empty() { praise(table) } else { gripes.join(" ") }
 }
 
