@@ -20,7 +20,7 @@ pub type Command =
 pub type Prep = menu(List<Dish>) | prep(Ingredient, Size) | prep_auto
 
 // The commands of the service.
-pub type Call = next | wait | table(Int, TableCall)
+pub type Call = next | wait | board | table(Int, TableCall)
 
 // With no time, a dish starts now.
 pub type TableCall = start_all | start(Dish, Minute?) | hold | cancel | bin(Dish)
@@ -80,6 +80,7 @@ pub fn parse(line: Str) -> Command {
     ["move", cook, station] => :move_cook(parse_cook(cook), parse_station(station))
     ["open"] => :open
     [] | ["next" | "n"] => :call(:next)
+    ["board" | "b"] => :call(:board)
     ["wait" | "w"] => :call(:wait)
     ["start" | "s", number] => for_table(number, :start_all)
     ["start" | "s", number, dish] => for_table(number, :start(parse_dish(dish), none))

@@ -10,6 +10,7 @@ import ./recipes { Batch, Dollars }
 import ./reviews { Crowd, next_crowd, review }
 import ./schedule { Unit }
 import ./service { Service }
+import ./views/board { board }
 import ./views/cookbook
 import ./views/format { heading, money }
 import ./views/pass
@@ -55,6 +56,7 @@ const help = """
                              theirs may begin, and they don't mind the wait
     cancel TABLE             take back its dishes that haven't begun
     bin TABLE DISH           throw a dish away, to make it again
+    board                    show who and what is booked, by table (b)
     next                     let three minutes pass (n, or an empty line)
     wait                     let turns pass until there's a dish to start (w)
 
@@ -168,6 +170,7 @@ fn obey_at_table(edit service: Service, number: Int, call: TableCall) {
 fn obey_in_service(edit service: Service, call: Call) -> Text {
   seen = service.events.size
   match call {
+    :board => return board(service)
     :next => service.play_turn()
     :wait => service.play_until_needed()
     :table(number, table_call) => obey_at_table(edit service, number, table_call) catch reason {

@@ -1,0 +1,17 @@
+import /src/fixtures { night, party }
+
+test "the board shows what's left of each booking, under its table's number" {
+  var service = night([party(0, [:meat]), party(0, [:veg])])
+  service.start_dish(1, :steak, 0)
+  service.start_dish(2, :risotto, 23)
+  service.play_turn()
+  expect board(service).lines()[..7] == [
+    "           19:03     19:08     19:13     19:18     19:23     19:28",
+    "Ana              1---                              2---        2-----",
+    "Bo",
+    "Cal                        1-",
+    "front 1    1 steak---",
+    "front 2",
+    "back 1                                             2 risotto-----------",
+  ]
+}
