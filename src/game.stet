@@ -59,6 +59,11 @@ const help = """
     board                    show who and what is booked, by table (b)
     next                     let three minutes pass (n, or an empty line)
     wait                     let turns pass until there's a dish to start (w)
+  Reviews start at five stars. They lose one for each five minutes late, one if
+  a plate is tired from waiting over half the time that it holds, and one for
+  each guest who can't have the meat, fish or veg they came for. Five stars
+  bring a guest tomorrow, and each star below four loses one. A critic's review
+  counts three times.
 
   """
 
@@ -148,12 +153,12 @@ fn Game.move_cook(edit self, cook: Unit, station: Station) -> Text {
   post.station = station
 
   match edit @phase {
-    :afternoon(afternoon) => prep_list.forecast(afternoon, @posts)
+    :afternoon(afternoon) if not afternoon.menu.is_empty() => prep_list.forecast(afternoon, @posts)
+    :afternoon(_) | :closed(_, _) => "You'll open with {prep_list.crew(@posts)}.\n"
     :service(service, _) => {
       service.move_cook(cook, station)
       pass.crew(service) + pass.to_start(service)
     }
-    :closed(_, _) => "Tomorrow, you'll have {prep_list.crew(@posts)}.\n"
   }
 }
 
@@ -180,12 +185,8 @@ fn obey_in_service(edit service: Service, call: Call) -> Text {
 
   news = pass.news_since(service, seen)
   if service.is_over() { return news }
-  news
-    + if call is :table(number, _) {
-      pass.after_change(service, number)
-    } else {
-      pass.overview(service)
-    }
+  :table(number, _) = call else return news + pass.overview(service)
+  news + pass.after_change(service, number)
 }
 
 fn Game.obey_call(edit self, call: Call) -> Text {

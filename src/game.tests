@@ -1,3 +1,5 @@
+import ./recipes { Dish, Ingredient }
+
 // Types each line, and returns the answer to the last.
 fn Game.play(edit self, lines: [Str]) -> Text {
   var answer = ""
@@ -21,7 +23,7 @@ test "prep is totaled, or refused with the reason" {
   var game = Game.new(1)
   expect game.answer("prep auto") == "Write a menu first.\n"
   expect game.play(["menu steak", "prep beef 5"])
-    == "Prep takes 25 of 300 minutes, and costs $45.\nYou can't cook steak yet.\n"
+    == "Prep takes 25 of 300 minutes, and costs $45.\n  You can't cook steak yet.\n"
   expect game.answer("prep potatoes 200") == "There's only time for 132 portions.\n"
   expect game.answer("prep dough 2") == "Nothing on the menu uses dough.\n"
 }
@@ -63,7 +65,7 @@ test "moving a cook changes the suggestions" {
   expect game.answer("move bo stove") == "Bo is already on the stove.\n"
   expect game.answer("move cal stove").contains("! Nobody is at the counter.")
   answer = game.answer("move ana counter")
-  expect answer.starts_with("Cooks: Ana at the counter from 19:02, Bo at the stove and Cal")
+  expect answer.starts_with("Cooks: Ana on counter (19:02), Bo on stove and Cal")
   expect answer.contains("'start 1' lands it at")
 }
 
@@ -96,4 +98,53 @@ test "a night on which nothing is cooked loses the crowd" {
   while game.phase is :service(_, _) { _ = game.answer("next") }
   expect game.answer("look").count("went for chips") == 7
   expect game.answer("next").contains("Day 2, afternoon: 8 guests booked, $126 in hand")
+}
+
+fn one_of(edit rng: random.Rng, words: [Text]) -> Text { words[rng.below(words.size)] }
+
+// Mostly lines that make sense at that point in the game, though not always good ones.
+fn random_line(game: Game, edit rng: random.Rng) -> Text {
+  dishes: List<Text> = Dish.all.map(dish => "{dish.name}")
+  move = "move {one_of(edit rng, ["ana", "bo", "cal"])} {one_of(edit rng, ["stove", "counter"])}"
+  :service(service, _) = game.phase else {
+    menu = "menu {rng.sample(dishes, rng.between(1, 12)).join(" ")}"
+    prep = "prep {Ingredient.all[rng.below(Ingredient.all.size)].name} {rng.below(99)}"
+    return one_of(edit rng, [menu, prep, move, "prep auto", "open", "next", "help", "recipes"])
+  }
+
+  number = service.tables.size + 1 - rng.below(6)
+  dish = one_of(edit rng, service.menu.map(each => "{each.name}"))
+  time = "{19 + rng.below(2)}:{rng.below(60).zero_pad(2)}"
+  one_of(edit rng, [
+    "start {number}",
+    "start {number}",
+    "start {number} {dish}",
+    "start {number} {dish} {time}",
+    "hold {number}",
+    "cancel {number}",
+    "bin {number} {dish}",
+    move,
+    "board",
+    "next",
+    "wait",
+  ])
+}
+
+test "any play gets whole lines that fit the screen, and a refusal changes nothing" (
+  seed: u32,
+  crowd: Crowd,
+) {
+  set_time_limit(120s)
+  var rng = random.new(seed)
+  var game = Game { seed, crowd, phase: :afternoon(Afternoon.new(crowd, [], Pantry.new())) }
+  for _ in 0..200 {
+    before = game
+    answer = game.obey(command.parse(random_line(game, edit rng))) catch Refusal { message } {
+      expect game == before
+      "{message}\n"
+    }
+
+    expect answer.ends_with("\n")
+    expect answer.lines().first_where(line => line.size > 80) == none
+  }
 }

@@ -57,8 +57,9 @@ pub type Objection =
   | all_begun
   | nothing_to_cancel
   | not_begun
-  | too_soon(Minute)  // This is the earliest start.
-  | too_late(Minute)  // This is the soonest landing, which is after the table will have left.
+  | too_soon(Minute)       // This is the earliest start.
+  | after_leaving(Minute)  // This is when the table will leave.
+  | too_late(Minute)       // This is the soonest landing, which is after the table will have left.
   | short_of(Shortage)
   | blocked(Obstacle)
 
@@ -133,6 +134,8 @@ pub fn Service.start_dish(edit self, table_number: Int, dish: Dish, start: Minut
   if item.timing is not none { fail Objection.already_started }
   earliest = @tables[index].earliest_start(@now)
   if start < earliest { fail Objection.too_soon(earliest) }
+  leaves = @tables[index].leaves_at()
+  if start >= leaves { fail Objection.after_leaving(leaves) }
 
   slot = Slot { batch: item.batch, start }
   @kitchen.book(table_number, slot, @now) catch e { fail Objection.short_of(e) }

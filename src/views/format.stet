@@ -20,6 +20,21 @@ pub fn series(words: [Text]) -> Text {
   if words.size == 1 { last } else { "{words[..words.size - 1].join(", ")} and {last}" }
 }
 
+// Breaks the text at spaces, into whole lines that fit the screen.
+pub fn indented(text: Str) -> Text {
+  var done = "", line = " "
+  for word in text.words() {
+    if line.size + 1 + word.size > line_width {
+      done += "{line}\n"
+      line = "   "
+    }
+
+    line += " {word}"
+  }
+
+  "{done}{line}\n"
+}
+
 pub fn indented_table(rows: [List<Text>], alignments: [unicode.Align] = []) -> Text {
   unicode.format_table(rows, alignments).lines().map(line => "  {line.trim_end()}\n").join("")
 }
@@ -41,3 +56,4 @@ pub fn load_chart(loads: [Load]) -> Text {
 
 expect money(-1200) == "-$1,200"
 expect series(["a", "b", "c"]) == "a, b and c" and series(["a"]) == "a"
+expect indented("ab ".repeat(27)) == " {" ab".repeat(26)}\n    ab\n"

@@ -4,7 +4,7 @@ import /src/planner { Obstacle, Plan }
 import /src/schedule { Minute }
 import /src/service { Event, Objection, Service, Table, hold_minutes }
 import /src/ticket { Item }
-import ./format { batch_name, heading, indented_table, series }
+import ./format { batch_name, heading, indented, indented_table, series }
 
 fn news(service: Service, event: Event) -> Text {
   party = service.tables[event.table_number - 1].party
@@ -38,6 +38,7 @@ pub fn objection(table_number: Int, reason: Objection) -> Text {
     :nothing_to_cancel => "Table {table_number} has no dish that's due to begin."
     :not_begun => "That hasn't begun, so there's nothing to throw away."
     :too_soon(earliest) => "It can't start before {time(earliest)}."
+    :after_leaving(leaves) => "Table {table_number} will have left by then, at {time(leaves)}."
     :too_late(landing) => "It can't land until {time(landing)}, and they'll have left by then."
     :short_of(shortage) => "It needs a free {shortage.resource.label} at {time(shortage.minute)}."
     :blocked(cause) => obstacle(cause)
@@ -87,7 +88,7 @@ fn advice(service: Service, table: Table, plan: Plan) -> Text {
   var text =
     "'start {table.number}' lands it at {time(plan.landing)}{lateness(table, plan.landing)}"
   if service.delay(table) is some(delay) {
-    text += ", after {delay.minutes} min held up for a free {delay.resource.label}"
+    text += ". It waits {delay.minutes} min for a free {delay.resource.label}"
   }
 
   text + "."
@@ -99,7 +100,7 @@ fn in_full(service: Service, table: Table, plan: Plan?, last_line: Str) -> Text 
   "Table {table.number}: {party.guests.size.with_noun("guest")}, {mood}. "
     + "Hopes to eat by {time(table.hopes_by())}, and leaves at {time(table.leaves_at())}.\n"
     + indented_table(table.ticket.items.map(item => dish_row(item, plan, service.now)))
-    + "  {last_line}\n"
+    + indented(last_line)
 }
 
 // A table that needs nothing more from the player takes up less room.
@@ -115,7 +116,7 @@ fn table_status(service: Service, table: Table) -> Text {
   dishes =
     table.ticket.items.map(item => "{batch_name(item.batch)} ({progress(item, service.now)})")
   "Table {table.number} lands at {time(plan.landing)}{lateness(table, plan.landing)}.\n"
-    + "  {series(dishes)}\n"
+    + indented(series(dishes))
 }
 
 // Shows the tables that have dishes to start, since any change may alter their suggestions.
@@ -134,8 +135,8 @@ pub fn after_change(service: Service, table_number: Int) -> Text {
 
 pub fn crew(service: Service) -> Text {
   posts = service.kitchen.posts.map(post => {
-    when = if post.from > service.now { " from {time(post.from)}" } else { "" }
-    "{post.cook.label} at the {post.station.name}{when}"
+    when = if post.from > service.now { " ({time(post.from)})" } else { "" }
+    "{post.cook.label} on {post.station.name}{when}"
   })
 
   "Cooks: {series(posts)}.\n"

@@ -3,7 +3,7 @@ import /src/afternoon { Afternoon, afternoon_minutes, minutes_for, prep_minutes 
 import /src/guests { rush_minutes }
 import /src/kitchen { Kitchen, Post }
 import /src/recipes { Batch, Ingredient, Resource }
-import ./format { Load, indented_table, load_chart, money, series }
+import ./format { Load, indented, indented_table, load_chart, money, series }
 
 pub fn menu(afternoon: Afternoon) -> Text {
   if afternoon.menu.is_empty() {
@@ -55,7 +55,7 @@ pub fn prep_total(afternoon: Afternoon) -> Text {
   if afternoon.prep.cost() == 0 and not missing.is_empty() {
     text += "Type 'prep auto' to prepare for the crowd, or 'prep INGREDIENT N'.\n"
   } else if not missing.is_empty() {
-    text += "You can't cook {series(missing.map(dish => "{dish.name}"))} yet.\n"
+    text += indented("You can't cook {series(missing.map(dish => "{dish.name}"))} yet.")
   }
 
   text
@@ -81,5 +81,5 @@ pub fn forecast(afternoon: Afternoon, posts: [Post]) -> Text {
     loads.push(Load { label: resource.label, percent })
   }
 
-  "Likely load, with {crew(posts)}:\n{load_chart(loads)}{warnings}"
+  "Likely load with {crew(posts)}:\n{load_chart(loads)}{warnings}"
 }

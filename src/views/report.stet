@@ -4,7 +4,7 @@ import /src/clock { time }
 import /src/recipes { Resource }
 import /src/reviews { Meal, Review, review }
 import /src/service { Service, Table }
-import ./format { Load, batch_name, heading, indented_table, load_chart, money }
+import ./format { Load, batch_name, heading, indented, indented_table, load_chart, money }
 import ./timeline
 
 // The table's number picks the wording, so that a good night doesn't read as one line over again.
@@ -41,7 +41,7 @@ fn quote(table: Table, opinion: Review) -> Text {
     :nothing_to_eat => "A restaurant that has run out of food!"
   }
 
-  "  {"*".repeat(opinion.stars()).pad_end(5, '-')} \"{words}\"\n"
+  indented("{"*".repeat(opinion.stars()).pad_end(5, '-')} \"{words}\"")
 }
 
 fn table_story(table: Table) -> Text {
