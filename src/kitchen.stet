@@ -79,8 +79,8 @@ pub fn Slot.needs(self) -> List<Need> {
 pub data Shortage { resource: Resource, minute: Minute }
 
 fn Kitchen.is_short(self, needs: [Need], resource: Resource, minute: Minute) -> Bool {
-  wanted = needs.count(need => need.resource == resource and need.from <= minute < need.to)
-  @load(resource, minute) + wanted > @supply(resource, minute)
+  extra = needs.count(need => need.resource == resource and need.from <= minute < need.to)
+  @load(resource, minute) + extra > @supply(resource, minute)
 }
 
 // Finds something that would run short if all these needs were added to what's booked.
@@ -100,7 +100,25 @@ fn Kitchen.shortage_of(self, needs: [Need]) -> Shortage? {
   none
 }
 
+spec fn wanted(slots: [Slot], resource: Resource, minute: Minute) -> Int {
+  slots
+    .flat_map(slot => slot.needs())
+    .count(need => need.resource == resource and need.from <= minute < need.to)
+}
+
 pub fn Kitchen.shortage(self, slots: [Slot]) -> Shortage? {
+  // With no shortage, at no minute is more of anything wanted than the kitchen has to spare.
+  claim if result is none {
+    every slot in slots {
+      every need in slot.needs() {
+        every minute in need.from..need.to {
+          @load(need.resource, minute) + wanted(slots, need.resource, minute)
+            <= @supply(need.resource, minute)
+        }
+      }
+    }
+  }
+
   @shortage_of(slots.flat_map(slot => slot.needs()))
 }
 
@@ -114,31 +132,55 @@ fn Task.of(booking: Booking) -> Task {
   }
 }
 
+spec fn is_booked(schedule: Schedule, task: Task) -> Bool {
+  any booking in schedule.bookings { Task.of(booking) == task }
+}
+
 // Books everything that the slot needs, or fails with a Shortage and books nothing.
 pub fn Kitchen.book(edit self, table_number: Int, slot: Slot, now: Minute) {
   require slot.start >= now
   claim fails == ((old self).shortage([slot]) is not none)
   claim if fails { self == old self }
+  claim if succeeds {
+    every need in slot.needs() {
+      is_booked(@schedule, Task { job: Job { table_number, dish: slot.batch.dish }, need })
+    }
+  }
+
+  // Making room for this dish never takes anything away from another.
+  claim every booking in old @schedule.bookings { is_booked(@schedule, Task.of(booking)) }
 
   if @shortage([slot]) is some(shortage) { fail shortage }
 
   job = Job { table_number, dish: slot.batch.dish }
-  var tasks = slot.needs().map(need => Task { job, need })
-  for booking in @schedule.take_out(
-    booking => booking.from >= now and not is_left_over(booking, @posts)
-  ) {
-    tasks.push(Task.of(booking))
-  }
+  movable = @schedule.take_out(booking => booking.from >= now and not is_left_over(booking, @posts))
+  @assign_all(
+    slot.needs().map(need => Task { job, need }) + movable.map(booking => Task.of(booking))
+  )
+}
 
-  // In this order, a unit that's free when a task begins is free until it ends. And since no minute
-  // has a shortage, there is such a unit.
-  for task in tasks.sorted_by(task => task.need.from) {
-    // allow(slow-guard): a night has only a few hundred bookings.
+// In order of their starts, a unit that's free when a task begins is free until it ends. And as
+// long as no minute has a shortage, there is such a unit.
+fn Kitchen.assign_all(edit self, tasks: [Task]) {
+  claim every task in tasks { is_booked(@schedule, task) }
+  claim every booking in old @schedule.bookings { @schedule.bookings.has(booking) }
+
+  in_order = tasks.sorted_by(task => task.need.from)
+  for at, task in in_order {
+    invariant every done in in_order[..at] { is_booked(@schedule, done) }
+    invariant every booking in old @schedule.bookings { @schedule.bookings.has(booking) }
+
     @schedule.add(@find_unit(task) else panic("with no shortage, some unit is free"))
   }
 }
 
 fn Kitchen.find_unit(self, task: Task) -> Booking? {
+  claim if result is some(booking) {
+    Task.of(booking) == task and @provides(booking.unit, booking.resource, booking.from)
+  }
+
+  claim if result is some(booking) { @schedule.has_room(booking) }
+
   Need { resource, from, to } = task.need
   for unit in Unit.all {
     booking = Booking { job: task.job, unit, resource, from, to }

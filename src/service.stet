@@ -120,6 +120,8 @@ pub fn Service.delay(self, table: Table) -> Delay? {
 
 // Starts the rest of the table's dishes at the suggested times.
 pub fn Service.start_table(edit self, table_number: Int) {
+  claim if fails { identical(self, old self) }
+
   index = @find_waiting(table_number)
   if @tables[index].ticket.unstarted().is_empty() { fail Objection.already_started }
   for slot in @suggest(table_number).slots {
@@ -128,6 +130,8 @@ pub fn Service.start_table(edit self, table_number: Int) {
 }
 
 pub fn Service.start_dish(edit self, table_number: Int, dish: Dish, start: Minute) {
+  claim if fails { identical(self, old self) }
+
   index = @find_waiting(table_number)
   position = @tables[index].ticket.find(dish) else fail Objection.not_ordered(dish)
   item = @tables[index].ticket.items[position]
@@ -144,6 +148,8 @@ pub fn Service.start_dish(edit self, table_number: Int, dish: Dish, start: Minut
 
 // Takes back the starting times of the table's dishes that haven't begun.
 pub fn Service.cancel(edit self, table_number: Int) {
+  claim if fails { identical(self, old self) }
+
   index = @find_waiting(table_number)
   if not @tables[index].ticket.items.any(
     item => item.timing is not none and not item.has_begun(@now)
@@ -156,6 +162,8 @@ pub fn Service.cancel(edit self, table_number: Int) {
 
 // Stalls the table with bread, once. Dishes that have begun go on cooking, and may spoil.
 pub fn Service.hold(edit self, table_number: Int) {
+  claim if fails { identical(self, old self) }
+
   index = @find_waiting(table_number)
   if @tables[index].held_at is not none { fail Objection.already_held }
   if @tables[index].ticket.items.all(item => item.has_begun(@now)) { fail Objection.all_begun }
@@ -166,6 +174,8 @@ pub fn Service.hold(edit self, table_number: Int) {
 }
 
 pub fn Service.bin(edit self, table_number: Int, dish: Dish) {
+  claim if fails { identical(self, old self) }
+
   index = @find_waiting(table_number)
   position = @tables[index].ticket.find(dish) else fail Objection.not_ordered(dish)
   if not @tables[index].ticket.items[position].has_begun(@now) { fail Objection.not_begun }
