@@ -3,11 +3,43 @@
 set -eu
 
 expect_text() {
-  grep -qF -- "$1" out || { echo "expected '$1', but got:"; cat out; exit 1; }
+  grep -qF -- "$1" out || { echo "expected '$1', but got:"; tail -40 out; exit 1; }
 }
-
-printf 'recipe steak\nquit\n' | "$PROGRAM" > out
-expect_text 'It holds for 6 minutes.'
 
 "$PROGRAM" --help > out
 expect_text usage
+
+# The session in README.md.
+printf '%s\n' 'menu steak bream risotto' 'prep auto' open 'start 1' wait quit |
+  "$PROGRAM" --seed 1 > out
+expect_text "'start 1' lands it at 19:15."
+expect_text '19:09  Table 2 sits down and orders.'
+
+# Prints thirty days of play with that menu. Each turn tries to start every table, and the lines
+# that don't apply are refused. A cook moves every few turns, which makes the searches longest.
+month() {
+  echo "menu $1"
+  for day in $(seq 30); do
+    printf '%s\n' 'prep auto' open
+    for turn in $(seq 40); do
+      for table in $(seq 20); do echo "start $table"; done
+      case $turn in
+        *3) echo 'move bo counter' ;;
+        *5) echo 'move bo stove' ;;
+      esac
+      echo wait
+    done
+    echo next
+  done
+}
+
+month 'steak duck stew pie scallops mussels bream chowder risotto ravioli souffle salad' > in
+timeout 50 "$PROGRAM" --seed 7 < in > out
+expect_text 'Day 31, afternoon'
+
+# The same seed and the same lines give the same game.
+month 'steak chowder souffle' > in
+"$PROGRAM" --seed 7 < in > first
+"$PROGRAM" --seed 7 < in > out
+cmp first out
+expect_text 'Day 30, closed'
