@@ -18,3 +18,27 @@ SPEC.md is a short brief, so these are decided here, and the owner may want them
 5. Every portion that I prepare is eaten, kept for tomorrow or on the waste bill.
 6. Better reviews never bring a smaller crowd, and a longer wait never brings a better review.
 7. A command that's refused changes nothing.
+
+## Other rules
+The game's `help` gives the commands and how reviews are scored, and `recipes` gives the dishes.
+
+- A dish that has begun runs through its steps with no pause, so it's only started if all of them
+  can be booked. Until a step begins, the kitchen may give it to another cook, burner or pan.
+- Each extra portion of a dish adds a minute to its first step. A party has one to four guests.
+- A suggestion lands the table as soon as it can, and starts each dish as late as it can. It allows
+  for what's booked, but not for other tables' suggestions, and none is made if the table would have
+  left by then.
+- A table is served by itself, in the first minute that it can be, even the one in which it would leave.
+- A hold takes back the table's dishes that haven't begun, and costs $2 a guest. It's refused once
+  they've all begun.
+- A cook who's moved hands coming steps to a free colleague, finishes the rest, and then takes two
+  minutes to change over. Cooks keep their stations from one day to the next.
+- Ingredients are set aside when a table orders, and go back if it leaves before the dish begins. A
+  party that can't all be fed leaves at once.
+- A dish that spoils or is binned has to be started again, from new ingredients. If they've run out,
+  its guests are let down and take another dish, or the whole table leaves if there's none.
+- A table that leaves unfed pays nothing, and gives one star.
+- The afternoon has 300 minutes of prep, which can be revised freely until opening. Braise, cheese,
+  stock and dough keep for any number of days, and other leftovers go on the waste bill.
+- The game begins with $500 and 18 guests. Wages are $200 a night. The crowd stays between 8 and 60,
+  and arrives between 19:00 and 20:00.
