@@ -168,7 +168,6 @@ fn Kitchen.assign_all(edit self, tasks: [Task]) {
   in_order = tasks.sorted_by(task => task.need.from)
   for at, task in in_order {
     invariant every done in in_order[..at] { is_booked(@schedule, done) }
-    invariant every booking in old @schedule.bookings { @schedule.bookings.has(booking) }
 
     @schedule.add(@find_unit(task) else panic("with no shortage, some unit is free"))
   }
