@@ -33,12 +33,12 @@ Then type `start 1`, and `wait` for the next table. `help` lists the rest.
   unspoiled at the landing. In no minute does it need more than the kitchen counts as free.
 - A start, hold, cancel or bin that's refused leaves the night as it was.
 - Prep never takes longer than the afternoon.
-- A later meal never gets more stars, and more stars never bring a smaller crowd.
+- All else being equal, a later meal never gets more stars, and more stars never bring a smaller crowd.
 
 ## What's only tested or checked
 Tests play whole nights at random, and go through the record minute by minute. These are only tested:
-- A recipe's list of needs matches its steps, and the count of what's free is right, including after
-  a cook has moved or a dish was called off.
+- A dish's list of needs and its ready time match its recipe's steps, and the count of what's free
+  is right, including after a cook has moved or a dish was called off.
 - A suggestion is found whenever the usual crew is idle, it's the soonest for a pair of dishes, and a
   table that follows it is served in the promised minute.
 - Every portion is eaten, kept or on the waste bill, and the money adds up.
