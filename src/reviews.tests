@@ -1,4 +1,6 @@
 import ./fixtures { night, party, play_until }
+import ./guests { Mood, Party }
+import ./service { Service }
 
 const perfect = Meal { late: 0, tired_dish: none, let_down: 0 }
 
@@ -26,4 +28,62 @@ test "reviews move the crowd, and a critic's counts three times" {
   pan = Review { visit: :walked_out, influence: 3 }
   expect next_crowd(20, [rave, rave]) == 22 and next_crowd(20, [rave, pan]) == 12
   expect next_crowd(59, [rave, rave]) == seats and next_crowd(9, [pan]) == regulars
+}
+
+// Follows the suggestions for the only table until it has gone, and returns its review.
+fn review_of_only_table(take service: Service) -> Review {
+  while not service.is_over() {
+    if service.tables[0].needs_starting() { service.start_table(1) }
+    service.play_turn()
+  }
+
+  review(service.tables[0])
+}
+
+test "each guest whose kind of dish had sold out when they ordered costs a star" {
+  steaks = each(1..=3)
+  opinion = review_of_only_table(night([party(0, [:meat, :meat, :meat])], portions: steaks))
+  expect opinion.stars() == 5 - (3 - steaks)
+}
+
+test "each guest whose dish was lost and couldn't be made again costs a star" {
+  var service = night([party(0, [:meat, :meat])], portions: each(2, 3))
+  service.start_table(1)
+  service.play_turn()
+  service.bin(1, :steak)
+  expect review_of_only_table(service).stars() == 3
+}
+
+test "a guest who was let down on ordering still counts when another's dish runs out" {
+  var service = night([party(0, [:meat, :meat])], portions: 1)
+  service.start_dish(1, :steak, 0)
+  service.play_turn()
+  service.bin(1, :steak)
+  expect review_of_only_table(service).stars() == 3
+}
+
+test "a dish that's lost and made again in time costs no star" {
+  var service = night([party(0, [:meat, :meat])], portions: 4)
+  service.start_table(1)
+  service.play_turn()
+  service.bin(1, :steak)
+  expect review_of_only_table(service).stars() == 5
+}
+
+test "only a critic's table counts three times, whether it's fed or not" {
+  mood = each(Mood.all)
+  times = if mood is :critic { 3 } else { 1 }
+  var service = night([Party { ..party(0, [:meat]), mood }])
+  expect next_crowd(20, [review_of_only_table(service)]) == 20 + times
+  play_until(edit service, 48)
+  expect next_crowd(20, [review(service.tables[0])]) == 20 - 3 * times
+}
+
+test "a plate is tired once it has waited for over half the time that it holds" {
+  // The steak is ready at 15, and holds for 6 minutes. The risotto is ready `wait` minutes later.
+  wait = each(0..=6)
+  var service = night([party(0, [:meat, :veg])])
+  service.start_dish(1, :steak, 3)
+  service.start_dish(1, :risotto, wait)
+  expect review_of_only_table(service).stars() == if wait <= 3 { 5 } else { 4 }
 }
