@@ -100,6 +100,31 @@ test "a night on which nothing is cooked loses the crowd" {
   expect game.answer("next").contains("Day 2, afternoon: 8 guests booked, $126 in hand")
 }
 
+test "a cook who's moved is at the new station whenever the doors next open" {
+  var game = Game.new(1)
+  _ = game.play(["menu steak bream risotto", "prep auto", "move bo counter"])
+  expect game.answer("open").contains("Cooks: Ana on stove, Bo on counter and Cal on counter.\n")
+
+  _ = game.answer("move cal stove")
+  _ = game.play_night()
+  expect game.answer("move ana counter")
+    == "You'll open with Ana at the counter, Bo at the counter and Cal at the stove.\n"
+  expect game.play(["next", "prep auto", "open"])
+    .contains("Cooks: Ana on counter, Bo on counter and Cal on stove.\n")
+}
+
+test "what was kept from last night can be cooked, and isn't paid for again" {
+  var game = Game.new(1)
+  _ = game.play(["menu pie", "prep braise 60", "prep dough 60"])
+
+  // Eighteen pies at $22, less 60 portions at $5 and 60 at $1, less the wages.
+  expect game.play_night().contains("Profit: -$164\n")
+  _ = game.answer("next")
+  crowd = game.crowd
+  expect game.play_night().contains("Waste bill: $0\n")
+  expect game.cash == 500 - 164 + crowd * 22 - 200
+}
+
 fn one_of(edit rng: random.Rng, words: [Text]) -> Text { words[rng.below(words.size)] }
 
 // Mostly lines that make sense at that point in the game, though not always good ones.
@@ -146,5 +171,49 @@ test "any play gets whole lines that fit the screen, and a refusal changes nothi
 
     expect answer.ends_with("\n")
     expect answer.lines().first_where(line => line.size > 80) == none
+  }
+}
+
+// What the cash and the ingredients that have been paid for are worth together.
+fn worth(game: Game, kept: Pantry) -> Dollars {
+  game.cash + Ingredient.all.sum(each => kept.count(each) * each.cost)
+}
+
+// What a night should add to that, worked out from its record without the game's accounts.
+fn gain(service: Service) -> Dollars {
+  var total = -200
+  for table in service.tables {
+    if table.held_at is not none { total -= 2 * table.party.guests.size }
+    for loss in table.ticket.losses {
+      total -= loss.batch.portions * (loss.batch.dish.main.cost + loss.batch.dish.side.cost)
+    }
+
+    if table.ticket.outcome is not :served(_) { continue }
+    for item in table.ticket.items {
+      dish = item.batch.dish
+      total += item.batch.portions * (dish.price - dish.main.cost - dish.side.cost)
+    }
+  }
+
+  binned = Ingredient.all.filter(each => each is not (:braise | :cheese | :stock | :dough))
+  total - binned.sum(each => service.pantry.count(each) * each.cost)
+}
+
+test "over days of any play, every dollar and every portion is accounted for" (seed: u32) {
+  set_time_limit(120s)
+  var rng = random.new(seed), game = Game.new(seed), expected: Dollars = 500
+  while game.day <= 3 {
+    line = random_line(game, edit rng)
+    before = game.phase
+    _ = game.answer(line)
+    :closed(_, tomorrow) = game.phase else continue
+
+    // The game doesn't keep a night that has closed, so its last move is played again on a copy.
+    :service(night, _) = before else continue
+    :call(last) = command.parse(line) else panic("only a call can end the night")
+    var ended = copy night
+    _ = obey_in_service(edit ended, last)
+    expected += gain(ended)
+    expect worth(game, tomorrow.kept) == expected
   }
 }
