@@ -41,6 +41,17 @@ test "a dish that's already cooking sets the landing, or spoils first" {
   expect plan(kitchen, ticket, 7) fails :spoils_first(:souffle)
 }
 
+test "a dish starts a little sooner, if that saves another plate from being tired" {
+  var kitchen = Kitchen.new(usual_posts)
+  kitchen.book(1, single(:pie, 0), 0)
+  kitchen.book(2, single(:stew, 0), 0)
+
+  // The risotto could start at 13, but the chowder would then start at 0, and wait for 14 minutes.
+  found = plan(kitchen, ticket_for([:risotto, :chowder, :chowder]), 0)
+  expect found.landing == 28
+  expect found.starts() == [(:risotto, 12), (:chowder, 14)]
+}
+
 test "a station with no cook is named" {
   kitchen = Kitchen.new(usual_posts.map(post => Post { ..post, station: :stove }))
   expect plan(kitchen, ticket_for([:steak]), 0) fails :nobody_at(:counter)

@@ -50,6 +50,15 @@ test "a table that can't be fed in time isn't started" {
   expect service.start_table(1) fails :too_late(39)
 }
 
+test "a landing is suggested for the very minute in which the table would leave" {
+  var service = night([party(1, [:meat])])
+  play_until(edit service, 27)
+  expect service.suggest(1).landing == 39 and service.tables[0].leaves_at() == 39
+  service.start_table(1)
+  play_until(edit service, 39)
+  expect service.tables[0].ticket.outcome == :served(39)
+}
+
 test "a party is turned away when the food has run out" {
   var service = night([party(0, [:meat, :meat]), party(3, [:veg, :veg])], portions: 1)
   service.play_turn()

@@ -5,6 +5,7 @@ import ./accounts
 import ./guests
 import ./kitchen { changeover_minutes, usual_posts }
 import ./pantry { Pantry }
+import ./plain_planner { expect_best_suggestion }
 import ./recipes { Batch, Dish, Ingredient, Resource }
 import ./schedule { Job, Minute, Unit }
 import ./service { Service, Table }
@@ -145,13 +146,19 @@ fn expect_every_portion_is_accounted_for(service: Service, stock: Pantry) {
   expect eaten_cost + books.waste_bill() + books.kept.cost() == stock.cost()
 }
 
-test "the rules hold however a night is played" (seed: u32) {
-  set_time_limit(120s)
-  var rng = random.new(seed), stock = Pantry.new(), promises = Promises()
+// Opens with any menu and crowd, and returns what was in stock too.
+fn random_night(edit rng: random.Rng) -> (Service, Pantry) {
+  var stock = Pantry.new()
   menu = rng.sample(Dish.all, rng.between(1, 8))
   for ingredient in Ingredient.all { stock.set(ingredient, rng.below(16)) }
-  var service =
-    Service.open(menu, stock, usual_posts, guests.reservations(edit rng, rng.between(8, 40)))
+  parties = guests.reservations(edit rng, rng.between(8, 40))
+  (Service.open(menu, stock, usual_posts, parties), stock)
+}
+
+test "the rules hold however a night is played" (seed: u32) {
+  set_time_limit(120s)
+  var rng = random.new(seed), promises = Promises()
+  var (service, stock) = random_night(edit rng)
   while not service.is_over() {
     for _ in 0..rng.below(5) { act(edit service, edit promises, edit rng) }
     service.play_turn()
@@ -163,5 +170,19 @@ test "the rules hold however a night is played" (seed: u32) {
   for table in service.tables { expect_everything_landed_together(table) }
   for number, landing in promises {
     expect service.tables[number - 1].ticket.outcome == :served(landing)
+  }
+}
+
+test "every suggestion is the best that a plain search can find" (seed: u32) {
+  set_time_limit(120s)
+  var rng = random.new(seed), promises = Promises()
+  var service = random_night(edit rng).0
+  while not service.is_over() {
+    for _ in 0..rng.below(5) { act(edit service, edit promises, edit rng) }
+    if rng.choice(service.tables.filter(table => table.needs_starting())) is some(table) {
+      expect_best_suggestion(service, table)
+    }
+
+    service.play_turn()
   }
 }

@@ -1,0 +1,101 @@
+// A slow, plain way to find a table's soonest landing, to check the suggestions against. It looks
+// at each cook and pan in each minute, and uses neither the planner nor the kitchen's counts.
+import ./recipes { Batch, Resource }
+import ./schedule { Minute, Unit }
+import ./service { Service, Table }
+
+// How many cooks or pieces of equipment have nothing to do.
+type Spare = Map<(Resource, Minute), Int>
+
+fn spare_until(service: Service, end: Minute) -> Spare {
+  var busy = Set<(Unit, Minute)>(), spare = Spare()
+  for booking in service.kitchen.schedule.bookings {
+    for minute in max(booking.from, service.now)..booking.to { busy.add((booking.unit, minute)) }
+  }
+
+  for minute in service.now..end {
+    for unit in Unit.all {
+      post = service.kitchen.posts.first_where(post => post.cook == unit and post.from <= minute)
+      resource = unit.gear else post?.station else continue
+      if not busy.has((unit, minute)) { spare.increment((resource, minute)) }
+    }
+  }
+
+  spare
+}
+
+fn cooking_time(batch: Batch) -> Int { batch.steps().sum(step => step.minutes) }
+
+// Adds `change` to all that the batch's steps use, and returns whether there's still enough.
+fn adjust(edit spare: Spare, batch: Batch, start: Minute, change: Int) -> Bool {
+  var minute = start, is_enough = true
+  for step in batch.steps() {
+    for _ in 0..step.minutes {
+      for resource in step.resources {
+        edit left = spare.get_or_insert((resource, minute), 0)
+        left += change
+        if left < 0 { is_enough = false }
+      }
+
+      minute += 1
+    }
+  }
+
+  is_enough
+}
+
+data Goal { earliest: Minute, landing: Minute, is_fresh: Bool }
+
+fn longest_wait(batch: Batch, is_fresh: Bool) -> Int {
+  if is_fresh { batch.dish.holds / 2 } else { batch.dish.holds }
+}
+
+fn can_land(edit spare: Spare, batches: [Batch], goal: Goal) -> Bool {
+  batch = batches.first() else return true
+  latest = goal.landing - cooking_time(batch)
+  for start in max(goal.earliest, latest - longest_wait(batch, goal.is_fresh))..=latest {
+    lands = adjust(edit spare, batch, start, -1) and can_land(edit spare, batches[1..], goal)
+    _ = adjust(edit spare, batch, start, 1)
+    if lands { return true }
+  }
+
+  false
+}
+
+// There's a suggestion just if the table could be fed before it leaves. It lands as soon as any
+// starting times could, tires no plate needlessly, and has no dish that could start later.
+pub fn expect_best_suggestion(service: Service, table: Table) {
+  hold_ends = table.held_at.map(at => at + 9)
+  earliest = max(service.now, hold_ends else 0)
+  leaves = table.party.arrives + table.party.mood.patience + if hold_ends is none { 0 } else { 9 }
+  batches = table.ticket.items.filter(item => item.timing is none).map(item => item.batch)
+  var spare = spare_until(service, leaves)
+  for landing in earliest..=leaves {
+    goal = Goal { earliest, landing, is_fresh: false }
+    suits_started = table.ticket.items.all(item => {
+      timing = item.timing else return true
+      0 <= landing - timing.start - cooking_time(item.batch) <= item.batch.dish.holds
+    })
+
+    if not suits_started or not can_land(edit spare, batches, goal) { continue }
+
+    plan = service.suggest(table.number)
+    expect plan.landing == landing
+    is_fresh = can_land(edit spare, batches, Goal { ..goal, is_fresh: true })
+    for slot in plan.slots {
+      expect landing - slot.start - cooking_time(slot.batch) <= longest_wait(slot.batch, is_fresh)
+      expect adjust(edit spare, slot.batch, slot.start, -1)
+    }
+
+    for slot in plan.slots {
+      _ = adjust(edit spare, slot.batch, slot.start, 1)
+      later = Goal { ..goal, earliest: slot.start + 1 }
+      expect not can_land(edit spare, [slot.batch], later)
+      _ = adjust(edit spare, slot.batch, slot.start, -1)
+    }
+
+    return
+  }
+
+  expect service.suggest(table.number) fails _
+}
