@@ -1,5 +1,6 @@
 // What the guests say afterward, and what that does to tomorrow's crowd.
 import ./recipes { Dish }
+import ./schedule { Minute }
 import ./service { Table }
 
 pub type Stars = Int where 1 <= it <= 5
@@ -29,8 +30,24 @@ pub fn Review.stars(self) -> Stars {
   if @visit is :ate(meal) { stars(meal) } else { 1 }
 }
 
+// One of its plates has waited for over half the time that it holds.
+spec fn has_tired_plate(table: Table, at: Minute) -> Bool {
+  any item in table.ticket.items {
+    item.timing is some(timing) and 2 * (at - timing.ready) > item.batch.dish.holds
+  }
+}
+
 // The table must have been served, or have left.
 pub fn review(table: Table) -> Review {
+  claim result.influence == if table.party.mood is :critic { 3 } else { 1 }
+  claim if table.ticket.outcome is :left(_) { result.stars() == 1 }
+
+  // Five stars go to just those tables that had nothing to complain of.
+  claim if table.ticket.outcome is :served(at) {
+    (result.stars() == 5)
+      == (at <= table.hopes_by() and table.let_down == 0 and not has_tired_plate(table, at))
+  }
+
   visit: Visit = match table.ticket.outcome {
     :waiting => panic("a table is reviewed after it has gone")
     :left(at) => if at >= table.leaves_at() { :walked_out } else { :nothing_to_eat }
@@ -42,6 +59,20 @@ pub fn review(table: Table) -> Review {
   }
 
   Review { visit, influence: table.party.mood.influence }
+}
+
+// Two ways that the same party's evening could go. A later meal can only do better by sparing the
+// guests something else, which is a tired plate or a dish that they didn't come for.
+pub proof fn a_longer_wait_never_brings_a_better_review(sooner: Table, later: Table) {
+  require later.party == sooner.party, later.held_at == sooner.held_at
+  require later.let_down >= sooner.let_down
+  claim if sooner.ticket.outcome is :served(first) and later.ticket.outcome is :served(second) {
+    if second >= first and (has_tired_plate(later, second) or not has_tired_plate(sooner, first)) {
+      if review(sooner) returns prompt and review(later) returns slow {
+        slow.stars() <= prompt.stars() and slow.pull() <= prompt.pull()
+      }
+    }
+  }
 }
 
 // The regulars come whatever they read, and the dining room has only so many seats.
