@@ -11,8 +11,11 @@ pub type Afternoon {
   pub readonly prep: Pantry = Pantry.new(),
 }
   claim minutes_for(@prep) <= afternoon_minutes
+  claim @menu.all_distinct(dish => dish)
 
 pub fn Afternoon.new(crowd: Size, menu: [Dish], take kept: Pantry) -> Afternoon {
+  proved require menu.all_distinct(dish => dish)
+
   Afternoon { crowd, menu: copy menu, kept }
 }
 

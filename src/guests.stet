@@ -58,8 +58,16 @@ pub data Order { batches: List<Batch>, let_down: Size }
 // Sets aside the ingredients as the party orders, so nobody orders what can't be cooked. If there
 // isn't a dish for everyone, returns none and leaves the pantry as it was.
 pub fn take_order(guests: [Guest], menu: [Dish], edit pantry: Pantry) -> Order? {
+  proved require menu.all_distinct(dish => dish)
+  claim if result is some(order) {
+    order.batches.sum(batch => batch.portions) == guests.size
+      and order.batches.all_distinct(batch => batch.dish)
+  }
+
   var remaining = pantry, dishes = List<Dish>(), let_down = 0
-  for guest in guests {
+  for at, guest in guests {
+    invariant dishes.size == at and every dish in dishes { menu.has(dish) }
+
     offered = menu.filter(dish => remaining.can_make(Batch { dish, portions: 1 }))
     if offered.is_empty() { return none }
     craved = offered.filter(dish => dish.craving == guest.craving)
@@ -74,5 +82,19 @@ pub fn take_order(guests: [Guest], menu: [Dish], edit pantry: Pantry) -> Order? 
   batches = menu
     .filter(dish => dishes.has(dish))
     .map(dish => Batch { dish, portions: dishes.count(other => other == dish) })
+  proof tally_misses_nothing(menu.filter(dish => dishes.has(dish)), dishes)
   Order { batches, let_down }
+}
+
+proof fn tally_misses_nothing(kinds: [Dish], dishes: [Dish]) {
+  require kinds.all_distinct(dish => dish)
+  claim kinds.sum(dish => dishes.count(other => other == dish))
+    == dishes.count(dish => kinds.has(dish))
+
+  last = kinds.last() else return
+  rest = kinds[..kinds.size - 1]
+  tally_misses_nothing(rest, dishes)
+  prove not rest.has(last)
+  prove dishes.count(dish => kinds.has(dish))
+    == dishes.count(dish => rest.has(dish)) + dishes.count(other => other == last)
 }

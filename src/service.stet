@@ -74,9 +74,17 @@ pub type Service {
   pub readonly events: List<Event> = [],
   pub readonly minutes_on_hand: Map<Resource, Int> = Map(),  // to say how busy each one was
 }
+  claim @menu.all_distinct(dish => dish)
+
+  // No guest is forgotten: unless the whole table has left, its ticket has a portion for each.
+  claim every table in @tables {
+    table.ticket.outcome is :left(_) or table.ticket.portions() == table.party.guests.size
+  }
 
 // The parties have to be in order of arrival.
 pub fn Service.open(menu: [Dish], take pantry: Pantry, posts: [Post], parties: [Party]) -> Service {
+  proved require menu.all_distinct(dish => dish)
+
   var service = Service {
     menu: copy menu,
     kitchen: Kitchen.new(posts),
@@ -212,9 +220,10 @@ fn Service.seat_arrivals(edit self) {
     party = @expected.remove(0)
     index = @tables.size
     order = take_order(party.guests, @menu, edit @pantry)
-    ticket = Ticket.new(order?.batches else [])
+    var ticket = Ticket.new(order?.batches else [])
+    if order is none { ticket.abandon(@now) }
     @tables.push(Table { number: index + 1, party, ticket, let_down: order?.let_down else 0 })
-    if order is none { @see_out(index, :nothing_to_eat) } else { @record(index, :ordered) }
+    @record(index, if order is none { :nothing_to_eat } else { :ordered })
   }
 }
 
@@ -247,21 +256,21 @@ fn Service.throw_away(edit self, index: Size, position: Size, cause: Cause) {
   @record(index, :lost(batch, cause))
   if @pantry.withdraw(batch) { return }
 
-  @tables[index].ticket.strike_off(position)
   @tables[index].let_down += batch.portions
   for dish in @menu {
-    other = Batch { ..batch, dish }
-    if @tables[index].ticket.find(dish) is none and @pantry.withdraw(other) {
-      @tables[index].ticket.add(other)
+    if @tables[index].ticket.find(dish) is none and @pantry.withdraw(Batch { ..batch, dish }) {
+      @tables[index].ticket.substitute(position, dish)
       return @record(index, :substituted(batch.dish, dish))
     }
   }
 
-  @see_out(index, :nothing_to_eat)
+  @see_out(index, :nothing_to_eat, sold_out: position)
 }
 
-fn Service.see_out(edit self, index: Size, news: News) {
+// `sold_out` is the position of an item that has no ingredients set aside, and so none to put back.
+fn Service.see_out(edit self, index: Size, news: News, sold_out: Size? = none) {
   edit table = @tables[index]
+  if sold_out is some(position) { table.ticket.strike_off(position) }
   for item in table.ticket.items {
     @kitchen.release(table.job(item.batch), @now)
     if not item.has_begun(@now) { @pantry.deposit(item.batch) }

@@ -39,13 +39,24 @@ pub type Ticket {
     every item in @items { is_good_at(item, at) }
   }
 
+  // A dish isn't ready until it has had all the time that its recipe takes.
+  claim every item in @items {
+    if item.timing is some(timing) { timing.ready == timing.start + item.batch.minutes() }
+  }
+
+  claim @items.all_distinct(item => item.batch.dish)
+
 pub spec fn is_good_at(item: Item, at: Minute) -> Bool {
   item.timing is some(timing) and 0 <= at - timing.ready <= item.batch.dish.holds
 }
 
 pub fn Ticket.new(batches: [Batch]) -> Ticket {
+  proved require batches.all_distinct(batch => batch.dish)
+
   Ticket { items: batches.map(batch => Item { batch }) }
 }
+
+pub spec fn Ticket.portions(self) -> Int { @items.sum(item => item.batch.portions) }
 
 pub fn Ticket.is_waiting(self) -> Bool { @outcome is :waiting }
 
@@ -60,10 +71,14 @@ pub fn Ticket.first_spoiled(self, now: Minute) -> Size? {
   @items.find_where(item => item.is_spoiled(now))
 }
 
-pub fn Ticket.add(edit self, batch: Batch) {
-  require @is_waiting()
+// The guests who ordered that item will have this dish instead.
+pub fn Ticket.substitute(edit self, index: Size, dish: Dish) {
+  require @is_waiting(), index < @items.size
+  proved require @find(dish) is none
+  claim @portions() == (old self).portions()
 
-  @items.push(Item { batch })
+  replaced = @items.remove(index)
+  @items.push(Item { batch: Batch { ..replaced.batch, dish } })
 }
 
 pub fn Ticket.strike_off(edit self, index: Size) {
