@@ -4,7 +4,7 @@ import ./accounts
 import ./afternoon { Afternoon }
 import ./command { Call, Command, Prep, Refusal, TableCall, refusal }
 import ./guests
-import ./kitchen { Post, Station, usual_posts }
+import ./kitchen { Post, Station, is_crew, usual_posts }
 import ./pantry { Pantry }
 import ./recipes { Batch, Dollars }
 import ./reviews { Crowd, next_crowd, review }
@@ -33,6 +33,7 @@ pub type Game {
   phase: Phase,
   pub readonly is_over: Bool = false,
 }
+  claim is_crew(@posts)
 
 pub fn Game.new(seed: Int) -> Game {
   Game { seed, phase: :afternoon(Afternoon.new(first_crowd, [], Pantry.new())) }
@@ -86,12 +87,16 @@ fn Game.look(self) -> Text {
 }
 
 fn overview(afternoon: Afternoon, posts: [Post]) -> Text {
+  proved require is_crew(posts)
+
   menu = prep_list.menu(afternoon)
   if afternoon.menu.is_empty() { return menu }
   "{menu}\n{prep_list.forecast(afternoon, posts)}\n{prep_list.prep(afternoon)}"
 }
 
 fn obey_in_afternoon(edit afternoon: Afternoon, posts: [Post], order: Prep) -> Text {
+  proved require is_crew(posts)
+
   match order {
     :menu(dishes) => {
       afternoon.write_menu(dishes)

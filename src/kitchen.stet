@@ -21,8 +21,29 @@ pub const usual_posts: List<Post> = [
 ]
 
 pub type Kitchen { pub readonly posts: List<Post>, pub readonly schedule: Schedule }
+  claim is_crew(@posts)
+  claim every booking in @schedule.bookings { is_well_placed(booking, @posts) }
+
+// Only cooks have posts, and none has two.
+pub spec fn is_crew(posts: [Post]) -> Bool {
+  posts.all_distinct(post => post.cook) and every post in posts { post.cook.gear is none }
+}
+
+// The booking has equipment of the right kind, or else a cook. That cook is either at the right
+// station by then, or finishes it before taking up a new post.
+spec fn is_well_placed(booking: Booking, posts: [Post]) -> Bool {
+  booking.from < booking.to
+    and (booking.unit.gear == booking.resource
+      or (booking.resource.is_cook() and any post in posts {
+        post.cook == booking.unit
+          and (booking.to <= post.from
+            or (post.from <= booking.from and post.station == booking.resource))
+      }))
+}
 
 pub fn Kitchen.new(posts: [Post]) -> Kitchen {
+  proved require is_crew(posts)
+
   Kitchen { posts: copy posts, schedule: Schedule.new() }
 }
 
@@ -162,6 +183,7 @@ pub fn Kitchen.book(edit self, table_number: Int, slot: Slot, now: Minute) {
 // In order of their starts, a unit that's free when a task begins is free until it ends. And as
 // long as no minute has a shortage, there is such a unit.
 fn Kitchen.assign_all(edit self, tasks: [Task]) {
+  proved require every task in tasks { task.need.from < task.need.to }
   claim every task in tasks { is_booked(@schedule, task) }
   claim every booking in old @schedule.bookings { @schedule.bookings.has(booking) }
 
@@ -191,6 +213,10 @@ fn Kitchen.find_unit(self, task: Task) -> Booking? {
 
 // A cook who was staying behind for this job can change stations sooner.
 pub fn Kitchen.release(edit self, job: Job, now: Minute) {
+  claim every booking in old @schedule.bookings {
+    booking.job == job or @schedule.bookings.has(booking)
+  }
+
   @schedule.release(job, now)
   for edit post in @posts {
     done = @schedule.done_at(post.cook, now, booking => booking.from < post.from)
@@ -201,12 +227,22 @@ pub fn Kitchen.release(edit self, job: Job, now: Minute) {
 // Sends the cook to the station. Their coming steps go to another cook wherever one is free, and
 // they finish the rest before they go.
 pub fn Kitchen.move_cook(edit self, cook: Unit, station: Station, now: Minute) {
+  // Every step is still booked, for the same minutes, and nothing that has begun changes hands.
+  claim every booking in old @schedule.bookings { is_booked(@schedule, Task.of(booking)) }
+  claim every booking in old @schedule.bookings {
+    booking.from >= now or @schedule.bookings.has(booking)
+  }
+
+  claim @schedule.bookings.size == old @schedule.bookings.size
+
   index = @posts.find_where(post => post.cook == cook) else panic("only a cook is moved")
   coming = @schedule.take_out(booking => booking.unit == cook and booking.from >= now)
 
   // While they're between stations, nobody's steps can be given to them.
   @posts[index] = Post { cook, station, from: Minute.max_value() }
-  for booking in coming {
+  for at, booking in coming {
+    invariant every done in coming[..at] { is_booked(@schedule, Task.of(done)) }
+
     // allow(slow-guard): a night has only a few hundred bookings.
     @schedule.add(@find_unit(Task.of(booking)) else booking)
   }

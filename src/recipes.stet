@@ -68,6 +68,8 @@ fn step(verb: Str, minutes: Size, take resources: List<Resource>) -> Step {
 
 // Every recipe begins with a hands-on step, which is the one that extra portions lengthen.
 fn steps_for_one(dish: Dish) -> List<Step> {
+  claim every each in result { each.minutes > 0 }
+
   match dish {
     :steak => [
       step("sear", 2, [:stove, :front, :skillet]),
@@ -158,6 +160,8 @@ pub data Need { resource: Resource, from: Int, to: Int }
 // Minutes count from the start of the recipe. Steps in a row that use the same resource make one
 // need, so that a dish never has to change its pan or its burner halfway.
 pub fn Batch.needs(self) -> List<Need> {
+  claim every need in result { 0 <= need.from < need.to }
+
   var needs = List<Need>(), from = 0
   for step in @steps() {
     to = from + step.minutes

@@ -60,6 +60,15 @@ pub fn Schedule.has_room(self, wanted: Booking) -> Bool {
 
 // When the unit has finished the chosen bookings, which is `now` at the soonest.
 pub fn Schedule.done_at(self, unit: Unit, now: Minute, is_chosen: fn(Booking) -> Bool) -> Minute {
+  claim result >= now
+  claim every booking in @bookings {
+    if booking.unit == unit and is_chosen(booking) { booking.to <= result }
+  }
+
+  claim result == now or any booking in @bookings {
+    booking.unit == unit and is_chosen(booking) and booking.to == result
+  }
+
   var done = now
   for booking in @bookings {
     if booking.unit == unit and is_chosen(booking) { done = max(done, booking.to) }
@@ -86,6 +95,13 @@ pub fn Schedule.take_out(edit self, is_chosen: fn(Booking) -> Bool) -> List<Book
 pub fn Schedule.release(edit self, job: Job, now: Minute) {
   claim every booking in @bookings { booking.job != job or booking.to <= now }
   claim every booking in old @bookings { booking.job == job or @bookings.has(booking) }
+
+  // What's left was there before, though it may have been cut short.
+  claim every booking in @bookings {
+    any whole in old @bookings {
+      booking == whole or (whole.from < now < whole.to and booking == Booking { ..whole, to: now })
+    }
+  }
 
   var kept = List<Booking>()
   for booking in @bookings {

@@ -1,6 +1,6 @@
 // One night's service, minute by minute: tables arrive, dishes cook, and plates go out or spoil.
 import ./guests { Party, take_order, turn_minutes }
-import ./kitchen { Kitchen, Post, Shortage, Slot, Station }
+import ./kitchen { Kitchen, Post, Shortage, Slot, Station, is_crew }
 import ./pantry { Pantry }
 import ./planner { Delay, Obstacle, Plan }
 import ./recipes { Batch, Dish, Resource }
@@ -83,7 +83,7 @@ pub type Service {
 
 // The parties have to be in order of arrival.
 pub fn Service.open(menu: [Dish], take pantry: Pantry, posts: [Post], parties: [Party]) -> Service {
-  proved require menu.all_distinct(dish => dish)
+  proved require menu.all_distinct(dish => dish), is_crew(posts)
 
   var service = Service {
     menu: copy menu,

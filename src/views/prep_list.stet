@@ -1,7 +1,7 @@
 // Shows the afternoon: the menu, the prep, and the strain that they'll put on the kitchen.
 import /src/afternoon { Afternoon, afternoon_minutes, minutes_for, prep_minutes }
 import /src/guests { rush_minutes }
-import /src/kitchen { Kitchen, Post }
+import /src/kitchen { Kitchen, Post, is_crew }
 import /src/recipes { Batch, Ingredient, Resource }
 import ./format { Load, indented, indented_table, load_chart, money, series }
 
@@ -66,6 +66,8 @@ pub fn crew(posts: [Post]) -> Text {
 }
 
 pub fn forecast(afternoon: Afternoon, posts: [Post]) -> Text {
+  proved require is_crew(posts)
+
   kitchen = Kitchen.new(posts)
   var loads = List<Load>(), warnings = ""
   for resource in Resource.all {
