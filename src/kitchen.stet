@@ -2,6 +2,8 @@
 //
 // Whether a dish fits depends only on counting, minute by minute. Which burner or cook it gets is
 // settled again whenever a dish is booked, so an early choice never stands in a later dish's way.
+part proofs/kitchen
+
 import ./recipes { Batch, Need, Resource }
 import ./schedule { Booking, Job, Minute, Schedule, Unit }
 
@@ -110,6 +112,9 @@ fn Kitchen.shortage_of(self, needs: [Need]) -> Shortage? {
     every minute in need.from..need.to { not @is_short(needs, need.resource, minute) }
   }
 
+  claim (result is none) == @has_room_for(needs)
+
+  proof load_is_within_supply(self)
   for need in needs {
     for minute in need.from..need.to {
       if @is_short(needs, need.resource, minute) {
@@ -127,7 +132,23 @@ spec fn wanted(slots: [Slot], resource: Resource, minute: Minute) -> Int {
     .count(need => need.resource == resource and need.from <= minute < need.to)
 }
 
+pub spec fn Kitchen.spare(self, resource: Resource, minute: Minute) -> Int {
+  @supply(resource, minute) - @load(resource, minute)
+}
+
+pub spec fn demand(needs: [Need], resource: Resource, minute: Minute) -> Int {
+  needs.count(need => need.resource == resource and need.from <= minute < need.to)
+}
+
+pub spec fn Kitchen.has_room_for(self, needs: [Need]) -> Bool {
+  every resource: Resource {
+    every minute: Minute { demand(needs, resource, minute) <= @spare(resource, minute) }
+  }
+}
+
 pub fn Kitchen.shortage(self, slots: [Slot]) -> Shortage? {
+  claim (result is none) == @has_room_for(slots.flat_map(slot => slot.needs()))
+
   // With no shortage, at no minute is more of anything wanted than the kitchen has to spare.
   claim if result is none {
     every slot in slots {
@@ -153,6 +174,10 @@ fn Task.of(booking: Booking) -> Task {
   }
 }
 
+spec fn work(tasks: [Task], resource: Resource, minute: Minute) -> Int {
+  tasks.count(task => task.need.resource == resource and task.need.from <= minute < task.need.to)
+}
+
 spec fn is_booked(schedule: Schedule, task: Task) -> Bool {
   any booking in schedule.bookings { Task.of(booking) == task }
 }
@@ -168,6 +193,15 @@ pub fn Kitchen.book(edit self, table_number: Int, slot: Slot, now: Minute) {
     }
   }
 
+  claim if succeeds {
+    every resource: Resource {
+      every minute: Minute {
+        @spare(resource, minute)
+          == (old self).spare(resource, minute) - demand(slot.needs(), resource, minute)
+      }
+    }
+  }
+
   // Making room for this dish never takes anything away from another.
   claim every booking in old @schedule.bookings { is_booked(@schedule, Task.of(booking)) }
 
@@ -175,27 +209,69 @@ pub fn Kitchen.book(edit self, table_number: Int, slot: Slot, now: Minute) {
 
   job = Job { table_number, dish: slot.batch.dish }
   movable = @schedule.take_out(booking => booking.from >= now and not is_left_over(booking, @posts))
-  @assign_all(
-    slot.needs().map(need => Task { job, need }) + movable.map(booking => Task.of(booking))
-  )
+  fresh = slot.needs().map(need => Task { job, need })
+  moved = movable.map(booking => Task.of(booking))
+
+  // The kitchen has got back just what the moved tasks will need again.
+  prove every resource: Resource {
+    every minute: Minute {
+      @spare(resource, minute) == (old self).spare(resource, minute) + work(moved, resource, minute)
+    }
+  }
+
+  prove every resource: Resource {
+    every minute: Minute {
+      work(fresh + moved, resource, minute)
+        == demand(slot.needs(), resource, minute) + work(moved, resource, minute)
+    }
+  }
+
+  prove [slot].flat_map(each => each.needs()) == slot.needs()
+  prove (old self).has_room_for(slot.needs())
+  @assign_all(fresh + moved)
 }
 
 // In order of their starts, a unit that's free when a task begins is free until it ends. And as
 // long as no minute has a shortage, there is such a unit.
 fn Kitchen.assign_all(edit self, tasks: [Task]) {
-  proved require every task in tasks { task.need.from < task.need.to }
+  proved require every task in tasks {
+    task.need.from < task.need.to and @is_clear_after(task.need.from)
+  }
+
+  proved require every resource: Resource {
+    every minute: Minute { work(tasks, resource, minute) <= @spare(resource, minute) }
+  }
+
+  claim never panics
+  claim every resource: Resource {
+    every minute: Minute {
+      @spare(resource, minute) == (old self).spare(resource, minute) - work(tasks, resource, minute)
+    }
+  }
+
   claim every task in tasks { is_booked(@schedule, task) }
   claim every booking in old @schedule.bookings { @schedule.bookings.has(booking) }
 
   in_order = tasks.sorted_by(task => task.need.from)
   for at, task in in_order {
     invariant every done in in_order[..at] { is_booked(@schedule, done) }
+    invariant every coming in in_order[at..] { @is_clear_after(coming.need.from) }
+    invariant every resource: Resource {
+      every minute: Minute {
+        @spare(resource, minute)
+          == (old self).spare(resource, minute) - work(in_order[..at], resource, minute)
+      }
+    }
 
+    prove work(in_order[..at], task.need.resource, task.need.from)
+      < work(tasks, task.need.resource, task.need.from)
+    proof some_unit_is_free(self, task)
     @schedule.add(@find_unit(task) else panic("with no shortage, some unit is free"))
   }
 }
 
 fn Kitchen.find_unit(self, task: Task) -> Booking? {
+  claim (result is not none) == any unit in Unit.all { @can_take(unit, task) }
   claim if result is some(booking) {
     Task.of(booking) == task and @provides(booking.unit, booking.resource, booking.from)
   }
