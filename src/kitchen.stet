@@ -182,11 +182,24 @@ spec fn is_booked(schedule: Schedule, task: Task) -> Bool {
   any booking in schedule.bookings { Task.of(booking) == task }
 }
 
+// A cook or a piece of equipment is booked for each of the batch's needs, if it begins at `start`.
+pub spec fn Kitchen.has_booked(self, table_number: Int, batch: Batch, start: Minute) -> Bool {
+  every need in batch.needs() {
+    any booking in @schedule.bookings {
+      booking.job == Job { table_number, dish: batch.dish }
+        and booking.resource == need.resource
+        and booking.from == start + need.from
+        and booking.to == start + need.to
+    }
+  }
+}
+
 // Books everything that the slot needs, or fails with a Shortage and books nothing.
 pub fn Kitchen.book(edit self, table_number: Int, slot: Slot, now: Minute) {
   require slot.start >= now
   claim fails == ((old self).shortage([slot]) is not none)
   claim if fails { self == old self }
+  claim if succeeds { @has_booked(table_number, slot.batch, slot.start) }
   claim if succeeds {
     every need in slot.needs() {
       is_booked(@schedule, Task { job: Job { table_number, dish: slot.batch.dish }, need })

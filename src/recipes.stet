@@ -152,7 +152,11 @@ pub fn Batch.steps(self) -> List<Step> {
   steps
 }
 
-pub fn Batch.minutes(self) -> Int { @steps().sum(step => step.minutes) }
+pub fn Batch.minutes(self) -> Int {
+  claim result > 0
+
+  @steps().sum(step => step.minutes)
+}
 
 // One of a resource, from minute `from` up to minute `to`.
 pub data Need { resource: Resource, from: Int, to: Int }

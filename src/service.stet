@@ -81,6 +81,15 @@ pub type Service {
     table.ticket.outcome is :left(_) or table.ticket.portions() == table.party.guests.size
   }
 
+  claim every index, table in @tables { table.number == index + 1 }
+
+  // A dish only has a starting time, and so only cooks, if all that it needs is booked.
+  claim every table in @tables {
+    every item in table.ticket.items {
+      if item.timing is some(timing) { @kitchen.has_booked(table.number, item.batch, timing.start) }
+    }
+  }
+
 // The parties have to be in order of arrival.
 pub fn Service.open(menu: [Dish], take pantry: Pantry, posts: [Post], parties: [Party]) -> Service {
   proved require menu.all_distinct(dish => dish), is_crew(posts)
@@ -241,6 +250,12 @@ fn Service.attend(edit self, index: Size) {
 fn Service.call_off(edit self, index: Size) {
   edit table = @tables[index]
   for item in table.ticket.items {
+    invariant every booking in old @kitchen.schedule.bookings {
+      @kitchen.schedule.bookings.has(booking) or any other in table.ticket.items {
+        not other.has_begun(@now) and booking.job == table.job(other.batch)
+      }
+    }
+
     if not item.has_begun(@now) { @kitchen.release(table.job(item.batch), @now) }
   }
 
@@ -272,6 +287,10 @@ fn Service.see_out(edit self, index: Size, news: News, sold_out: Size? = none) {
   edit table = @tables[index]
   if sold_out is some(position) { table.ticket.strike_off(position) }
   for item in table.ticket.items {
+    invariant every booking in old @kitchen.schedule.bookings {
+      booking.job.table_number == table.number or @kitchen.schedule.bookings.has(booking)
+    }
+
     @kitchen.release(table.job(item.batch), @now)
     if not item.has_begun(@now) { @pantry.deposit(item.batch) }
   }

@@ -96,6 +96,12 @@ pub fn Ticket.start(edit self, index: Size, start: Minute) {
 // Takes back the starting time of each item that hasn't begun.
 pub fn Ticket.call_off(edit self, now: Minute) {
   require @is_waiting()
+  claim @is_waiting() and @items.size == old @items.size
+  claim every i, item in old @items {
+    @items[i] == if item.has_begun(now) { item } else { Item { batch: item.batch } }
+  }
+
+  claim @portions() == (old self).portions()
 
   for edit item in @items {
     if not item.has_begun(now) { item.timing = none }
@@ -128,6 +134,7 @@ pub fn Ticket.serve(edit self, now: Minute) -> Bool {
 
 pub fn Ticket.abandon(edit self, now: Minute) {
   require @is_waiting()
+  claim @outcome == :left(now) and every item in @items { item.timing is none }
 
   for index in 0..@items.size { @stop(index, now, :abandoned) }
   @outcome = :left(now)
