@@ -136,18 +136,31 @@ pub spec fn Kitchen.spare(self, resource: Resource, minute: Minute) -> Int {
   @supply(resource, minute) - @load(resource, minute)
 }
 
-pub spec fn demand(needs: [Need], resource: Resource, minute: Minute) -> Int {
+spec fn demand(needs: [Need], resource: Resource, minute: Minute) -> Int {
   needs.count(need => need.resource == resource and need.from <= minute < need.to)
 }
 
-pub spec fn Kitchen.has_room_for(self, needs: [Need]) -> Bool {
+spec fn Kitchen.has_room_for(self, needs: [Need]) -> Bool {
   every resource: Resource {
     every minute: Minute { demand(needs, resource, minute) <= @spare(resource, minute) }
   }
 }
 
+// What the slots need between them. It counts from each recipe's start, so that nothing overflows.
+pub spec fn total_demand(slots: [Slot], resource: Resource, minute: Minute) -> Int {
+  slots.sum(slot => demand(slot.batch.needs(), resource, minute - slot.start))
+}
+
+pub spec fn Kitchen.fits(self, slots: [Slot]) -> Bool {
+  every resource: Resource {
+    every minute: Minute {
+      total_demand(slots, resource, minute) <= @spare(resource, minute)
+    }
+  }
+}
+
 pub fn Kitchen.shortage(self, slots: [Slot]) -> Shortage? {
-  claim (result is none) == @has_room_for(slots.flat_map(slot => slot.needs()))
+  claim (result is none) == @fits(slots)
 
   // With no shortage, at no minute is more of anything wanted than the kitchen has to spare.
   claim if result is none {
@@ -161,7 +174,16 @@ pub fn Kitchen.shortage(self, slots: [Slot]) -> Shortage? {
     }
   }
 
-  @shortage_of(slots.flat_map(slot => slot.needs()))
+  needs = slots.flat_map(slot => slot.needs())
+  prove every resource: Resource {
+    every minute: Minute {
+      demand(needs, resource, minute) == total_demand(slots, resource, minute)
+    }
+  } by {
+    demand_adds_up(slots, resource, minute)
+  }
+
+  @shortage_of(needs)
 }
 
 // Work that's yet to be given to a particular cook or piece of equipment.
@@ -198,6 +220,7 @@ pub spec fn Kitchen.has_booked(self, table_number: Int, batch: Batch, start: Min
 pub fn Kitchen.book(edit self, table_number: Int, slot: Slot, now: Minute) {
   require slot.start >= now
   claim fails == ((old self).shortage([slot]) is not none)
+  claim succeeds == (old self).fits([slot])
   claim if fails { self == old self }
   claim if succeeds { @has_booked(table_number, slot.batch, slot.start) }
   claim if succeeds {
@@ -210,7 +233,7 @@ pub fn Kitchen.book(edit self, table_number: Int, slot: Slot, now: Minute) {
     every resource: Resource {
       every minute: Minute {
         @spare(resource, minute)
-          == (old self).spare(resource, minute) - demand(slot.needs(), resource, minute)
+          == (old self).spare(resource, minute) - total_demand([slot], resource, minute)
       }
     }
   }
@@ -239,8 +262,12 @@ pub fn Kitchen.book(edit self, table_number: Int, slot: Slot, now: Minute) {
     }
   }
 
-  prove [slot].flat_map(each => each.needs()) == slot.needs()
-  prove (old self).has_room_for(slot.needs())
+  prove every resource: Resource {
+    every minute: Minute {
+      demand(slot.needs(), resource, minute) == total_demand([slot], resource, minute)
+    }
+  }
+
   @assign_all(fresh + moved)
 }
 

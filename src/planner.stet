@@ -3,7 +3,7 @@
 import ./kitchen { Kitchen, Slot }
 import ./recipes { Batch, Dish, Resource }
 import ./schedule { Minute }
-import ./ticket { Ticket, is_good_at }
+import ./ticket { Item, Ticket, is_good_at }
 
 // A slot for each dish that's yet to be started, and the minute at which the table is then served.
 pub data Plan { landing: Minute, slots: List<Slot> }
@@ -30,6 +30,7 @@ fn fit(kitchen: Kitchen, batches: [Batch], target: Target, chosen: [Slot] = []) 
     slots.size == batches.size
       and follows(slots, batches, target)
       and kitchen.shortage(slots) is none
+      and kitchen.fits(slots)
   }
 
   if kitchen.shortage(chosen) is not none { return none }
@@ -68,6 +69,7 @@ fn empty_station(kitchen: Kitchen, batches: [Batch]) -> Resource? {
 pub fn plan(kitchen: Kitchen, ticket: Ticket, earliest: Minute) -> Plan {
   claim if succeeds {
     kitchen.shortage(result.slots) is none
+      and kitchen.fits(result.slots)
       and every slot in result.slots { is_on_time(slot, earliest, result.landing) }
   }
 
@@ -78,8 +80,19 @@ pub fn plan(kitchen: Kitchen, ticket: Ticket, earliest: Minute) -> Plan {
     }
   }
 
+  // It has one slot for each dish that's yet to be started, and no others.
+  claim if succeeds {
+    result.slots.size == ticket.unstarted().size
+      and result.slots.all_distinct(slot => slot.batch.dish)
+      and every slot in result.slots { ticket.items.has(Item { batch: slot.batch }) }
+  }
+
   // The dishes that spoil soonest have the fewest choices, so they choose first.
   batches = ticket.unstarted().sorted_by(batch => batch.dish.holds)
+  prove ticket.unstarted().all_distinct(batch => batch.dish)
+  prove batches.all_distinct(batch => batch.dish)
+  prove every batch in batches { ticket.items.has(Item { batch }) }
+  prove every item in ticket.items { item.timing is not none or batches.has(item.batch) }
   if empty_station(kitchen, batches) is some(station) { fail Obstacle.nobody_at(station) }
 
   var soonest = earliest
@@ -99,7 +112,13 @@ pub fn plan(kitchen: Kitchen, ticket: Ticket, earliest: Minute) -> Plan {
     }
 
     target = Target { earliest, landing, keep_fresh: false }
-    if fit_best(kitchen, batches, target) is some(slots) { return Plan { landing, slots } }
+    if fit_best(kitchen, batches, target) is some(slots) {
+      prove every batch in batches {
+        any slot in slots { slot.batch == batch }
+      }
+
+      return Plan { landing, slots }
+    }
   }
 
   fail Obstacle.too_much_at_once

@@ -1,11 +1,11 @@
 // One night's service, minute by minute: tables arrive, dishes cook, and plates go out or spoil.
 import ./guests { Party, take_order, turn_minutes }
-import ./kitchen { Kitchen, Post, Shortage, Slot, Station, is_crew }
+import ./kitchen { Kitchen, Post, Shortage, Slot, Station, first_fits, is_crew }
 import ./pantry { Pantry }
 import ./planner { Delay, Obstacle, Plan }
 import ./recipes { Batch, Dish, Resource }
 import ./schedule { Job, Minute, Unit }
-import ./ticket { Cause, Ticket }
+import ./ticket { Cause, Item, Ticket, is_good_at }
 
 pub const hold_minutes = 9
 
@@ -139,10 +139,47 @@ pub fn Service.delay(self, table: Table) -> Delay? {
 pub fn Service.start_table(edit self, table_number: Int) {
   claim if fails { identical(self, old self) }
 
+  // A suggestion can always be taken. Each dish then has the starting time that was shown, and
+  // every plate will be ready and good at the landing.
+  claim if (old self).suggest(table_number) returns plan { succeeds == not plan.slots.is_empty() }
+
+  claim if succeeds and (old self).suggest(table_number) returns plan {
+    every slot in plan.slots { is_started(@tables[table_number - 1].ticket, slot) }
+  }
+
+  claim if succeeds and (old self).suggest(table_number) returns plan {
+    every item in @tables[table_number - 1].ticket.items { is_good_at(item, plan.landing) }
+  }
+
   index = @find_waiting(table_number)
   if @tables[index].ticket.unstarted().is_empty() { fail Objection.already_started }
-  for slot in @suggest(table_number).slots {
-    @start_dish(table_number, slot.batch.dish, slot.start) catch _ { panic("a plan has room") }
+
+  shown = @suggest(table_number)
+  spec before = @tables[index]
+  for at, slot in shown.slots {
+    invariant @now == old @now and @tables.size == old @tables.size
+    invariant @tables[index].party == before.party and @tables[index].held_at == before.held_at
+    invariant @tables[index].ticket.is_waiting()
+    invariant every done in shown.slots[..at] { is_started(@tables[index].ticket, done) }
+    invariant every coming in shown.slots[at..] {
+      @tables[index].ticket.items.has(Item { batch: coming.batch })
+    }
+
+    invariant every item in @tables[index].ticket.items {
+      is_good_at(item, shown.landing)
+        or (item.timing is none and any coming in shown.slots[at..] { coming.batch == item.batch })
+    }
+
+    invariant @kitchen.fits(shown.slots[at..])
+
+    proof first_fits(@kitchen, shown.slots[at..])
+    @start_dish(table_number, slot.batch.dish, slot.start)
+  }
+}
+
+spec fn is_started(ticket: Ticket, slot: Slot) -> Bool {
+  any item in ticket.items {
+    item.batch == slot.batch and item.timing?.start == slot.start
   }
 }
 

@@ -67,3 +67,27 @@ proof fn some_unit_is_free(kitchen: Kitchen, task: Task) {
     pigeonhole(providers, unit => unit, busy)
   }
 }
+
+proof fn demand_adds_up(slots: [Slot], resource: Resource, minute: Minute) {
+  require every slot in slots { slot.needs() returns _ }
+  claim demand(slots.flat_map(slot => slot.needs()), resource, minute)
+    == total_demand(slots, resource, minute)
+
+  last = slots.last() else return
+  rest = slots[..slots.size - 1]
+  demand_adds_up(rest, resource, minute)
+  prove slots.flat_map(slot => slot.needs()) == rest.flat_map(slot => slot.needs()) + last.needs()
+  prove demand(last.needs(), resource, minute)
+    == demand(last.batch.needs(), resource, minute - last.start)
+}
+
+pub proof fn first_fits(kitchen: Kitchen, slots: [Slot]) {
+  require slots.size > 0, kitchen.fits(slots)
+  claim kitchen.fits([slots[0]])
+  claim every resource: Resource {
+    every minute: Minute {
+      total_demand(slots, resource, minute)
+        == total_demand([slots[0]], resource, minute) + total_demand(slots[1..], resource, minute)
+    }
+  }
+}
