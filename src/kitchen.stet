@@ -5,7 +5,7 @@
 part proofs/kitchen
 
 import ./recipes { Batch, Need, Resource }
-import ./schedule { Booking, Job, Minute, Schedule, Unit }
+import ./schedule { Booking, Job, Minute, Schedule, Unit, clash }
 
 pub type Station = Resource where it.is_cook()
 
@@ -358,6 +358,9 @@ pub fn Kitchen.move_cook(edit self, cook: Unit, station: Station, now: Minute) {
   @posts[index] = Post { cook, station, from: Minute.max_value() }
   for at, booking in coming {
     invariant every done in coming[..at] { is_booked(@schedule, Task.of(done)) }
+    invariant every i in at..coming.size {
+      every other in @schedule.bookings { not clash(coming[i], other) }
+    }
 
     // allow(slow-guard): a night has only a few hundred bookings.
     @schedule.add(@find_unit(Task.of(booking)) else booking)

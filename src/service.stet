@@ -120,6 +120,12 @@ fn Service.find_waiting(self, table_number: Int) -> Size {
   index
 }
 
+// Every other table has the same dishes and starting times, and so still has its bookings.
+spec fn spares_others(before: [Table], after: [Table], table_number: Int) -> Bool {
+  after.size == before.size
+    and every i, table in before { table.number == table_number or after[i] == table }
+}
+
 // When to start each of the table's dishes that hasn't been started.
 pub fn Service.suggest(self, table_number: Int) -> Plan {
   table = @tables[@find_waiting(table_number)]
@@ -138,6 +144,7 @@ pub fn Service.delay(self, table: Table) -> Delay? {
 // Starts the rest of the table's dishes at the suggested times.
 pub fn Service.start_table(edit self, table_number: Int) {
   claim if fails { identical(self, old self) }
+  claim spares_others(old @tables, @tables, table_number)
 
   // A suggestion can always be taken. Each dish then has the starting time that was shown, and
   // every plate will be ready and good at the landing.
@@ -157,7 +164,7 @@ pub fn Service.start_table(edit self, table_number: Int) {
   shown = @suggest(table_number)
   spec before = @tables[index]
   for at, slot in shown.slots {
-    invariant @now == old @now and @tables.size == old @tables.size
+    invariant @now == old @now and spares_others(old @tables, @tables, table_number)
     invariant @tables[index].party == before.party and @tables[index].held_at == before.held_at
     invariant @tables[index].ticket.is_waiting()
     invariant every done in shown.slots[..at] { is_started(@tables[index].ticket, done) }
@@ -185,6 +192,7 @@ spec fn is_started(ticket: Ticket, slot: Slot) -> Bool {
 
 pub fn Service.start_dish(edit self, table_number: Int, dish: Dish, start: Minute) {
   claim if fails { identical(self, old self) }
+  claim spares_others(old @tables, @tables, table_number)
 
   index = @find_waiting(table_number)
   position = @tables[index].ticket.find(dish) else fail Objection.not_ordered(dish)
@@ -203,6 +211,7 @@ pub fn Service.start_dish(edit self, table_number: Int, dish: Dish, start: Minut
 // Takes back the starting times of the table's dishes that haven't begun.
 pub fn Service.cancel(edit self, table_number: Int) {
   claim if fails { identical(self, old self) }
+  claim spares_others(old @tables, @tables, table_number)
 
   index = @find_waiting(table_number)
   if not @tables[index].ticket.items.any(
@@ -217,6 +226,7 @@ pub fn Service.cancel(edit self, table_number: Int) {
 // Stalls the table with bread, once. Dishes that have begun go on cooking, and may spoil.
 pub fn Service.hold(edit self, table_number: Int) {
   claim if fails { identical(self, old self) }
+  claim spares_others(old @tables, @tables, table_number)
 
   index = @find_waiting(table_number)
   if @tables[index].held_at is not none { fail Objection.already_held }
@@ -229,6 +239,7 @@ pub fn Service.hold(edit self, table_number: Int) {
 
 pub fn Service.bin(edit self, table_number: Int, dish: Dish) {
   claim if fails { identical(self, old self) }
+  claim spares_others(old @tables, @tables, table_number)
 
   index = @find_waiting(table_number)
   position = @tables[index].ticket.find(dish) else fail Objection.not_ordered(dish)
@@ -237,6 +248,8 @@ pub fn Service.bin(edit self, table_number: Int, dish: Dish) {
 }
 
 pub fn Service.move_cook(edit self, cook: Unit, station: Station) {
+  claim @tables == old @tables
+
   @kitchen.move_cook(cook, station, @now)
 }
 
@@ -302,6 +315,8 @@ fn Service.call_off(edit self, index: Size) {
 // Throws away a batch that has begun, and sets aside the ingredients to make it again. If they've
 // run out, the guests take a dish that the table doesn't have yet, or else they all leave.
 fn Service.throw_away(edit self, index: Size, position: Size, cause: Cause) {
+  claim spares_others(old @tables, @tables, index + 1)
+
   batch = @tables[index].ticket.items[position].batch
   @kitchen.release(@tables[index].job(batch), @now)
   @tables[index].ticket.stop(position, @now, cause)
@@ -321,6 +336,8 @@ fn Service.throw_away(edit self, index: Size, position: Size, cause: Cause) {
 
 // `sold_out` is the position of an item that has no ingredients set aside, and so none to put back.
 fn Service.see_out(edit self, index: Size, news: News, sold_out: Size? = none) {
+  claim spares_others(old @tables, @tables, index + 1)
+
   edit table = @tables[index]
   if sold_out is some(position) { table.ticket.strike_off(position) }
   for item in table.ticket.items {
