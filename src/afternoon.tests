@@ -14,6 +14,13 @@ test "prep stops at the end of the afternoon" {
   expect afternoon.prepare(:beef, Size.max_items()) fails :only_time_for(86)
 }
 
+test "prep may fill the afternoon to the last minute" {
+  var afternoon = with_menu([:pie])
+  afternoon.prepare(:braise, 255)
+  expect minutes_for(afternoon.prep) == 300
+  expect afternoon.prepare(:dough, 1) fails :only_time_for(0)
+}
+
 test "only what the menu uses is prepared" {
   var afternoon = with_menu([:steak])
   expect afternoon.prepare(:dough, 1) fails :not_on_menu
@@ -29,6 +36,7 @@ test "a craving that the menu misses is spread over every dish" {
   expect afternoon.expected_orders(:steak) == 5.0 and afternoon.expected_orders(:bream) == 8.0
   expect afternoon.expected_portions(:potatoes) == 18.0
   expect afternoon.expected_minutes(:oven) == 80.0
+  expect afternoon.expected_orders(:salad) == 0.0
 }
 
 test "preparing for the crowd counts what was kept" {
@@ -37,6 +45,13 @@ test "preparing for the crowd counts what was kept" {
   var afternoon = Afternoon.new(18, [:steak, :mussels, :risotto], kept)
   afternoon.prepare_for_crowd()
   expect afternoon.prep.count(:beef) == 8 and afternoon.prep.count(:stock) == 0
+}
+
+test "preparing for the crowd replaces the prep so far" {
+  var afternoon = with_menu([:steak, :bream, :salad], crowd: 12)
+  afternoon.prepare(:beef, 80)
+  afternoon.prepare_for_crowd()
+  expect afternoon.prep.count(:beef) == 5 and afternoon.prep.count(:bream) == 5
 }
 
 test "preparing for the crowd leaves no dish without its ingredients" (menu: [Dish], crowd: u8) {

@@ -21,6 +21,7 @@ test "the menu decides what the bottleneck will be" {
 
 test "prep is totaled, or refused with the reason" {
   var game = Game.new(1)
+  expect game.welcome().ends_with("and then try 'menu steak bream risotto'.\n")
   expect game.answer("prep auto") == "Write a menu first.\n"
   expect game.play(["menu steak", "prep beef 5"])
     == "Prep takes 25 of 300 minutes, and costs $45.\n  You can't cook steak yet.\n"
@@ -60,6 +61,17 @@ test "the player is warned when a start will tire or spoil a plate" {
   expect game.answer("next").contains("! The steak will spoil before the rest can be ready.")
 }
 
+test "a hold is announced, and puts off the table's suggestions" {
+  var game = opened()
+  expect game.answer("hold 1").lines() == [
+    "19:00  Table 1 is given bread, and held until 19:09.",
+    "Table 1: 2 guests, on hold. Hopes to eat by 19:41, and leaves at 19:57.",
+    "  steak    suggest 19:12  ready 19:24, holds 6",
+    "  risotto  suggest 19:09  ready 19:24, holds 5",
+    "  'start 1' lands it at 19:24.",
+  ]
+}
+
 test "moving a cook changes the suggestions" {
   var game = opened()
   expect game.answer("move bo stove") == "Bo is already on the stove.\n"
@@ -85,7 +97,7 @@ test "a night ends with its report, and the next day takes its crowd, cash and m
   _ = game.play(["menu steak bream risotto", "prep auto", "prep stock 20"])
   screen = game.play_night()
   expect screen.count("***** ") == 7 and screen.contains("  risotto x3  ...####~~~~###~~~~##|\n")
-  expect bottleneck(screen) == "back burner"
+  expect bottleneck(screen) == "back burner" and not screen.contains("Cooks:")
   expect screen.contains("Waste bill: $52\n  beef, 3 portions unused      $27\n")
   expect screen.contains("Profit: $65\n")
   expect game.answer("wait") == "The night is over. Type 'next' to go on.\n"

@@ -77,3 +77,43 @@ test "a cook who's sent straight back loses only the changeover" {
   kitchen.move_cook(:cal, :counter, 3)
   expect kitchen.start(2, :salad, 5) succeeds
 }
+
+test "a cook who's moved hands over a step that's due in that very minute" {
+  var kitchen = Kitchen.new(usual_posts)
+  kitchen.start(1, :stew, 3)
+  kitchen.move_cook(:ana, :counter, 3)
+  expect kitchen.posts[0].from == 5
+  expect kitchen.schedule.bookings.all(booking => booking.unit != :ana)
+}
+
+test "a cook who's sent back does the steps that fall in the changeover, and isn't held up by more" {
+  start = each(0..=3)
+  var kitchen = Kitchen.new(usual_posts)
+  kitchen.start(1, :pie, start)
+  kitchen.move_cook(:cal, :stove, 0)
+  kitchen.move_cook(:cal, :counter, 0)
+  expect kitchen.posts[2].from == if start < 2 { start + 3 } else { 2 }
+}
+
+test "a step at the new station doesn't keep a cook at the old one" {
+  var kitchen = Kitchen.new(usual_posts)
+  kitchen.start(1, :pie, 0)
+  kitchen.move_cook(:cal, :stove, 3)
+  for number in 2..=3 {
+    kitchen.book(number, Slot { batch: one(:mussels), start: 19 }, 3)
+  }
+
+  kitchen.book(4, Slot { batch: one(:stew), start: 19 }, 3)
+  kitchen.release(Job { table_number: 1, dish: :pie }, 6)
+  expect kitchen.posts[2].from == 8
+}
+
+test "a cook who's been moved is on hand at the old station just while finishing a step there" {
+  var kitchen = Kitchen.new(usual_posts)
+  kitchen.start(1, :pie, 0)
+  kitchen.move_cook(:cal, :stove, 3)
+  minute = each(3..22)
+  expect kitchen.on_hand(:counter, minute) == if minute == 16 { 1 } else { 0 }
+  expect kitchen.on_hand(:stove, minute) == if minute < 19 { 2 } else { 3 }
+  expect kitchen.on_hand(:oven, minute) == 2
+}

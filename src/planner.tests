@@ -33,6 +33,16 @@ test "a suggestion waits for burners that other tables are using" {
   expect delay(kitchen, ticket_for([:pie]), 0) is none
 }
 
+test "a table whose dishes only have to start differently isn't said to be delayed" {
+  var kitchen = Kitchen.new(usual_posts)
+  kitchen.book(1, single(:salad, 8), 0)
+
+  // The counter cook is busy at 8, so the scallops are seasoned a minute sooner.
+  ticket = ticket_for([:pie, :scallops])
+  expect plan(kitchen, ticket, 0).starts() == [(:scallops, 7), (:pie, 0)]
+  expect delay(kitchen, ticket, 0) is none
+}
+
 test "a dish that's already cooking sets the landing, or spoils first" {
   var kitchen = Kitchen.new(usual_posts), ticket = ticket_for([:souffle, :mussels])
   follow(edit kitchen, edit ticket, single(:souffle, 0))

@@ -23,3 +23,10 @@ test "releasing a job keeps its past, and leaves other jobs alone" {
   schedule.release(steak, 4)
   expect schedule.bookings == [on_burner(steak, 0, 4), on_burner(duck, 9, 12)]
 }
+
+test "releasing a job in the minute that it's due leaves no trace" {
+  var schedule = Schedule.new()
+  schedule.add(on_burner(steak, 4, 6))
+  schedule.release(steak, 4)
+  expect schedule.bookings.is_empty()
+}

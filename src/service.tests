@@ -71,6 +71,7 @@ test "the kitchen says why it won't start a dish" {
   service.start_dish(1, :steak, 3)
   expect service.start_dish(3, :steak, 3) fails :no_such_table
   expect service.start_dish(1, :steak, 9) fails :already_started
+  expect service.start_table(1) fails :already_started
   expect service.start_dish(2, :pie, 3) fails :not_ordered(:pie)
   expect service.start_dish(2, :steak, 2) fails :too_soon(3)
   expect service.start_dish(2, :steak, 38) fails :after_leaving(38)
