@@ -6,8 +6,17 @@ test "the whole crowd comes, in order, at the start of a turn" (seed: u32, crowd
   expect parties.count(party => party.mood is :critic) <= 1
   for party in parties {
     expect 1 <= party.guests.size <= max_party
-    expect 0 <= party.arrives < rush_minutes and party.arrives % turn_minutes == 0
+    expect 0 <= party.arrives < 60 and party.arrives % turn_minutes == 0
   }
+}
+
+test "a critic comes on some nights, and not on others" {
+  with_critic = List.filled_by(100, seed => seed).count(seed => {
+    var rng = random.new(seed)
+    reservations(edit rng, 18).any(party => party.mood is :critic)
+  })
+
+  expect 25 <= with_critic <= 55
 }
 
 const meat_eater = Guest { craving: :meat, whim: 0 }
@@ -31,6 +40,17 @@ test "a guest whose kind of dish has sold out settles for another" {
   batches = [Dish.steak, Dish.salad].map(dish => Batch { dish, portions: 1 })
   expect take_order([meat_eater, meat_eater], [:steak, :salad], edit pantry)
     == Order { batches, let_down: 1 }
+}
+
+test "guests with the same craving choose among its dishes by whim" {
+  var pantry = stocked(2, 1)
+  pantry.deposit(Batch { dish: :duck, portions: 2 })
+  batches = [Dish.steak, Dish.duck].map(dish => Batch { dish, portions: 1 })
+  expect take_order(
+    [meat_eater, Guest { ..meat_eater, whim: 1 }],
+    [:steak, :duck, :salad],
+    edit pantry,
+  ) == Order { batches, let_down: 0 }
 }
 
 test "a party that can't all be fed takes nothing" {

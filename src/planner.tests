@@ -31,6 +31,7 @@ test "a suggestion waits for burners that other tables are using" {
   expect delay(kitchen, ticket_for([:risotto]), 0)?.minutes == 15
   expect delay(kitchen, ticket_for([:risotto]), 1) == Delay { minutes: 14, resource: :back }
   expect delay(kitchen, ticket_for([:pie]), 0) is none
+  expect delay(kitchen, ticket_for([:duck]), 0) == Delay { minutes: 13, resource: :back }
 }
 
 test "a table whose dishes only have to start differently isn't said to be delayed" {

@@ -27,7 +27,7 @@ test "reviews move the crowd, and a critic's counts three times" {
   rave = Review { visit: :ate(perfect), influence: 1 }
   pan = Review { visit: :walked_out, influence: 3 }
   expect next_crowd(20, [rave, rave]) == 22 and next_crowd(20, [rave, pan]) == 12
-  expect next_crowd(59, [rave, rave]) == seats and next_crowd(9, [pan]) == regulars
+  expect next_crowd(59, [rave, rave]) == 60 and next_crowd(9, [pan]) == 8
 }
 
 // Follows the suggestions for the only table until it has gone, and returns its review.

@@ -100,6 +100,26 @@ test "holding a table lets another go first, and adds to its patience" {
   expect service.hold(1) fails :all_begun
 }
 
+test "a held table isn't said to be delayed by work that ends during its hold" {
+  var service = night([party(0, [:fish]), party(0, [:fish]), party(0, [:fish])])
+  service.start_table(1)
+  service.start_table(2)
+  expect service.delay(service.tables[2]) is not none
+  service.hold(3)
+  expect service.delay(service.tables[2]) is none
+}
+
+test "a cook who's moved counts as on hand for just the minutes spent at each station" {
+  var service = night([party(0, [:meat])])
+  service.start_table(1)
+  service.move_cook(:cal, :stove)
+  play_until(edit service, 18)
+
+  // Cal carves the steak in minute 11, and is at the stove from 14.
+  expect service.minutes_on_hand.get(:counter) == 1
+  expect service.minutes_on_hand.get(:stove) == 2 * 18 + 4
+}
+
 test "canceling leaves alone what has begun, and wastes nothing" {
   var service = night([party(0, [:fish, :veg])])
   expect service.cancel(1) fails :nothing_to_cancel

@@ -7,8 +7,9 @@ import ./kitchen { changeover_minutes, usual_posts }
 import ./pantry { Pantry }
 import ./plain_planner { expect_best_suggestion }
 import ./recipes { Batch, Dish, Ingredient, Resource }
+import ./reviews { review }
 import ./schedule { Job, Minute, Unit }
-import ./service { Service, Table }
+import ./service { News, Service, Table }
 
 // The minute at which each table was told it would be served, until the player changes its plan.
 type Promises = Map<Int, Minute>
@@ -123,6 +124,53 @@ fn expect_everything_landed_together(table: Table) {
   expect waits.has(0)
 }
 
+// How long a party of each mood hopes to wait, and how long it will.
+table hopes_and_patience(mood: guests.Mood) -> (Int, Int) {
+  :hurried => (18, 30)
+  :hungry  => (24, 38)
+  :relaxed => (32, 48)
+  :critic  => (22, 38)
+}
+
+// How the table's evening ended, what the player was told of it, and the review that it left.
+fn expect_a_fair_ending(service: Service, table: Table) {
+  story = service.events.filter(event => event.table_number == table.number)
+  expect story[0].at == table.party.arrives
+  hold = story.first_where(event => event.news is :held)
+  expect table.held_at == hold?.at
+  waits_from = table.party.arrives + if hold is none { 0 } else { 9 }
+  (hopes, patience) = hopes_and_patience(table.party.mood)
+
+  last = story[story.size - 1]
+  opinion = review(table)
+  if table.ticket.outcome is :served(at) {
+    expect last.news == :served and last.at == at and at <= waits_from + patience
+    late = [0, 5, 10].count(minutes => at > waits_from + hopes + minutes)
+    tired = table.ticket.items.any(
+      item => 2 * (at - (item.timing?.ready else at)) > item.batch.dish.holds
+    )
+    expect opinion.stars() == max(5 - late - Int(tired) - table.let_down, 1)
+  } else {
+    expect table.ticket.outcome == :left(last.at) and opinion.stars() == 1
+    expect last.at <= waits_from + patience
+    is_out_of_patience = last.at == waits_from + patience
+    expect last.news == if is_out_of_patience { News.walked_out } else { :nothing_to_eat }
+    expect opinion.visit == if is_out_of_patience { :walked_out } else { :nothing_to_eat }
+  }
+}
+
+// A plate is thrown out in the first minute that it's too old, and any sooner only on purpose.
+fn expect_losses_have_their_causes(table: Table) {
+  for loss in table.ticket.losses {
+    spoils_at = loss.timing.ready + loss.batch.dish.holds + 1
+    match loss.cause {
+      :spoiled => expect loss.at == spoils_at
+      :binned => expect loss.at < spoils_at
+      :abandoned => expect table.ticket.outcome == :left(loss.at)
+    }
+  }
+}
+
 fn portions_of(ingredient: Ingredient, batch: Batch) -> Int {
   if batch.dish.main == ingredient or batch.dish.side == ingredient { batch.portions } else { 0 }
 }
@@ -167,7 +215,12 @@ test "the rules hold however a night is played" (seed: u32) {
   expect_each_step_had_what_it_needed(service)
   expect_cooks_took_time_to_move(service)
   expect_every_portion_is_accounted_for(service, stock)
-  for table in service.tables { expect_everything_landed_together(table) }
+  for table in service.tables {
+    expect_everything_landed_together(table)
+    expect_a_fair_ending(service, table)
+    expect_losses_have_their_causes(table)
+  }
+
   for number, landing in promises {
     expect service.tables[number - 1].ticket.outcome == :served(landing)
   }
