@@ -61,6 +61,16 @@ test "the player is warned when a start will tire or spoil a plate" {
   expect game.answer("next").contains("! The steak will spoil before the rest can be ready.")
 }
 
+test "a dish is started at a time, taken back, started at once and binned" {
+  var game = opened()
+  expect game.answer("start 1 steak 19:05").contains("  steak    starts 19:05   ready 19:17")
+  expect game.answer("cancel 1").contains("  steak    suggest 19:03  ready 19:15")
+  expect game.answer("start 1 steak").contains("  steak    sear           ready 19:12")
+  expect game.answer("board").contains("\nfront 1    1 steak---------\n")
+  expect game.play(["next", "bin 1 steak"])
+    .starts_with("19:03  Table 1 has its steak thrown away.\n")
+}
+
 test "a hold is announced, and puts off the table's suggestions" {
   var game = opened()
   expect game.answer("hold 1").lines() == [
@@ -99,7 +109,7 @@ test "a night ends with its report, and the next day takes its crowd, cash and m
   expect screen.count("***** ") == 7 and screen.contains("  risotto x3  ...####~~~~###~~~~##|\n")
   expect bottleneck(screen) == "back burner" and not screen.contains("Cooks:")
   expect screen.contains("Waste bill: $52\n  beef, 3 portions unused      $27\n")
-  expect screen.contains("Profit: $65\n")
+  expect screen.contains("Profit: $65\n") and screen.contains("Reviews averaged 5.0 stars")
   expect game.answer("wait") == "The night is over. Type 'next' to go on.\n"
   expect game.answer("next").contains("Day 2, afternoon: 25 guests booked, $565 in hand")
   expect game.phase is :afternoon(today) and today.kept.count(:stock) == 12 and today.menu.size == 3
@@ -135,6 +145,28 @@ test "what was kept from last night can be cooked, and isn't paid for again" {
   crowd = game.crowd
   expect game.play_night().contains("Waste bill: $0\n")
   expect game.cash == 500 - 164 + crowd * 22 - 200
+}
+
+test "tomorrow's crowd grows or shrinks from tonight's" {
+  var game = Game.new(1)
+  _ = game.play(["menu steak bream risotto", "prep auto"])
+  _ = game.play_night()
+  _ = game.play(["next", "prep auto"])
+  screen = game.play_night()
+  stars = screen.lines().filter(line => line.starts_with("  *")).map(line => line.count("*"))
+  expect not screen.contains("a critic")
+  expect game.answer("next").contains("afternoon: {25 + stars.sum(each => each - 4)} guests booked")
+}
+
+fn guests_on(seed: Int, day: Int) -> List<guests.Party> {
+  var game = Game { ..Game.new(seed), day }
+  _ = game.play(["menu steak", "prep auto", "open"])
+  :service(service, _) = game.phase else panic("the doors didn't open")
+  service.expected
+}
+
+test "another seed or another day brings other guests" {
+  expect guests_on(1, 1) != guests_on(2, 1) and guests_on(1, 1) != guests_on(1, 2)
 }
 
 fn one_of(edit rng: random.Rng, words: [Text]) -> Text { words[rng.below(words.size)] }

@@ -19,3 +19,10 @@ test "bytes that aren't text are refused, and the game goes on" with scenarios {
     expect outcome.stdout.contains("souffle")
   })
 }
+
+test "the seed decides who comes" with scenarios {
+  scenarios.run(main, autostart: false, () => {
+    outcome = run_command("--seed 1", input: "menu steak bream risotto\nprep auto\nopen\n")
+    expect outcome.stdout.ends_with("Next at 19:09: 4 guests, hungry. 6 tables still to come.\n")
+  })
+}

@@ -1,0 +1,52 @@
+import /src/fixtures { night, party, play_until }
+import /src/kitchen { Shortage }
+import /src/recipes { Batch }
+import /src/ticket { Timing }
+
+test "a dish is shown at the step that it has reached, and then with its last good minute" {
+  steak = Item {
+    batch: Batch { dish: :steak, portions: 1 },
+    timing: Timing { start: 3, ready: 15 },
+  }
+
+  expect [2, 3, 4, 5, 14, 15].map(now => progress(steak, now))
+    == ["starts 19:03", "sear", "sear", "sizzle", "carve", "ready, good until 19:21"]
+}
+
+test "a plate is said to be tired just when the guests would find it so" {
+  // The steak is ready at 15, and the risotto is ready `wait` minutes later.
+  wait = each(0..=6)
+  var service = night([party(0, [:meat, :veg])])
+  service.start_dish(1, :steak, 3)
+  service.start_dish(1, :risotto, wait)
+  row = dish_row(service.tables[0].ticket.items[0], service.suggest(1), 0)
+  expect row.has("will be tired") == (wait > 3)
+}
+
+test "a table that has to wait is told how late it will be, and why" {
+  var service = night([party(0, [:veg]), party(0, [:veg]), party(3, [:veg]), party(9, [:meat])])
+  service.start_table(1)
+  service.start_table(2)
+  service.play_turn()
+  expect overview(service).lines().last_items(5) == [
+    "Table 3: 1 guest, hungry. Hopes to eat by 19:27, and leaves at 19:41.",
+    "  risotto  suggest 19:15  ready 19:30, holds 5",
+    "  'start 3' lands it at 19:30 (3 min late). It waits 12 min for a free back",
+    "    burner.",
+    "Next at 19:09: 1 guest, hungry. 1 table still to come.",
+  ]
+}
+
+test "the news says what spoiled, and what the guest will have instead" {
+  var service = night([party(0, [:meat, :fish])], portions: 1)
+  service.start_dish(1, :scallops, 0)
+  play_until(edit service, 39)
+  expect news_since(service, 1).lines() == [
+    "19:13  Table 1 waited too long for the rest: the scallops spoiled!",
+    "19:13  Table 1 will have risotto, since the scallops has run out.",
+    "19:38  Table 1 gives up and walks out!",
+  ]
+}
+
+expect objection(2, :short_of(Shortage { resource: :front, minute: 7 }))
+  == "It needs a free front burner at 19:07."
