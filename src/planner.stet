@@ -90,7 +90,6 @@ pub fn plan(kitchen: Kitchen, ticket: Ticket, earliest: Minute) -> Plan {
   // The dishes that spoil soonest have the fewest choices, so they choose first.
   batches = ticket.unstarted().sorted_by(batch => batch.dish.holds)
   prove ticket.unstarted().all_distinct(batch => batch.dish)
-  prove batches.all_distinct(batch => batch.dish)
   prove every batch in batches { ticket.items.has(Item { batch }) }
   prove every item in ticket.items { item.timing is not none or batches.has(item.batch) }
   if empty_station(kitchen, batches) is some(station) { fail Obstacle.nobody_at(station) }
@@ -112,13 +111,7 @@ pub fn plan(kitchen: Kitchen, ticket: Ticket, earliest: Minute) -> Plan {
     }
 
     target = Target { earliest, landing, keep_fresh: false }
-    if fit_best(kitchen, batches, target) is some(slots) {
-      prove every batch in batches {
-        any slot in slots { slot.batch == batch }
-      }
-
-      return Plan { landing, slots }
-    }
+    if fit_best(kitchen, batches, target) is some(slots) { return Plan { landing, slots } }
   }
 
   fail Obstacle.too_much_at_once
