@@ -132,10 +132,12 @@ spec fn wanted(slots: [Slot], resource: Resource, minute: Minute) -> Int {
     .count(need => need.resource == resource and need.from <= minute < need.to)
 }
 
+// How much of the supply isn't booked.
 pub spec fn Kitchen.spare(self, resource: Resource, minute: Minute) -> Int {
   @supply(resource, minute) - @load(resource, minute)
 }
 
+// How many of the needs want that resource in that minute.
 spec fn demand(needs: [Need], resource: Resource, minute: Minute) -> Int {
   needs.count(need => need.resource == resource and need.from <= minute < need.to)
 }
@@ -151,6 +153,7 @@ pub spec fn total_demand(slots: [Slot], resource: Resource, minute: Minute) -> I
   slots.sum(slot => demand(slot.batch.needs(), resource, minute - slot.start))
 }
 
+// All the slots can be added to what's booked.
 pub spec fn Kitchen.fits(self, slots: [Slot]) -> Bool {
   every resource: Resource {
     every minute: Minute {
@@ -196,6 +199,7 @@ fn Task.of(booking: Booking) -> Task {
   }
 }
 
+// The demand that the tasks make.
 spec fn work(tasks: [Task], resource: Resource, minute: Minute) -> Int {
   tasks.count(task => task.need.resource == resource and task.need.from <= minute < task.need.to)
 }
@@ -329,6 +333,7 @@ fn Kitchen.find_unit(self, task: Task) -> Booking? {
 
 // A cook who was staying behind for this job can change stations sooner.
 pub fn Kitchen.release(edit self, job: Job, now: Minute) {
+  claim every booking in @schedule.bookings { booking.job != job or booking.to <= now }
   claim every booking in old @schedule.bookings {
     booking.job == job or @schedule.bookings.has(booking)
   }
@@ -343,6 +348,10 @@ pub fn Kitchen.release(edit self, job: Job, now: Minute) {
 // Sends the cook to the station. Their coming steps go to another cook wherever one is free, and
 // they finish the rest before they go.
 pub fn Kitchen.move_cook(edit self, cook: Unit, station: Station, now: Minute) {
+  claim any post in @posts {
+    post.cook == cook and post.station == station and post.from >= now + changeover_minutes
+  }
+
   // Every step is still booked, for the same minutes, and nothing that has begun changes hands.
   claim every booking in old @schedule.bookings { is_booked(@schedule, Task.of(booking)) }
   claim every booking in old @schedule.bookings {

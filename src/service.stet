@@ -121,7 +121,7 @@ fn Service.find_waiting(self, table_number: Int) -> Size {
 }
 
 // Every other table has the same dishes and starting times, and so still has its bookings.
-spec fn spares_others(before: [Table], after: [Table], table_number: Int) -> Bool {
+spec fn leaves_others_alone(before: [Table], after: [Table], table_number: Int) -> Bool {
   after.size == before.size
     and every i, table in before { table.number == table_number or after[i] == table }
 }
@@ -144,7 +144,7 @@ pub fn Service.delay(self, table: Table) -> Delay? {
 // Starts the rest of the table's dishes at the suggested times.
 pub fn Service.start_table(edit self, table_number: Int) {
   claim if fails { identical(self, old self) }
-  claim spares_others(old @tables, @tables, table_number)
+  claim leaves_others_alone(old @tables, @tables, table_number)
 
   // A suggestion can always be taken. Each dish then has the starting time that was shown, and
   // every plate will be ready and good at the landing.
@@ -164,7 +164,7 @@ pub fn Service.start_table(edit self, table_number: Int) {
   shown = @suggest(table_number)
   spec before = @tables[index]
   for at, slot in shown.slots {
-    invariant @now == old @now and spares_others(old @tables, @tables, table_number)
+    invariant @now == old @now and leaves_others_alone(old @tables, @tables, table_number)
     invariant @tables[index].party == before.party and @tables[index].held_at == before.held_at
     invariant @tables[index].ticket.is_waiting()
     invariant every done in shown.slots[..at] { is_started(@tables[index].ticket, done) }
@@ -192,7 +192,7 @@ spec fn is_started(ticket: Ticket, slot: Slot) -> Bool {
 
 pub fn Service.start_dish(edit self, table_number: Int, dish: Dish, start: Minute) {
   claim if fails { identical(self, old self) }
-  claim spares_others(old @tables, @tables, table_number)
+  claim leaves_others_alone(old @tables, @tables, table_number)
 
   index = @find_waiting(table_number)
   position = @tables[index].ticket.find(dish) else fail Objection.not_ordered(dish)
@@ -211,7 +211,7 @@ pub fn Service.start_dish(edit self, table_number: Int, dish: Dish, start: Minut
 // Takes back the starting times of the table's dishes that haven't begun.
 pub fn Service.cancel(edit self, table_number: Int) {
   claim if fails { identical(self, old self) }
-  claim spares_others(old @tables, @tables, table_number)
+  claim leaves_others_alone(old @tables, @tables, table_number)
 
   index = @find_waiting(table_number)
   if not @tables[index].ticket.items.any(
@@ -226,7 +226,7 @@ pub fn Service.cancel(edit self, table_number: Int) {
 // Stalls the table with bread, once. Dishes that have begun go on cooking, and may spoil.
 pub fn Service.hold(edit self, table_number: Int) {
   claim if fails { identical(self, old self) }
-  claim spares_others(old @tables, @tables, table_number)
+  claim leaves_others_alone(old @tables, @tables, table_number)
 
   index = @find_waiting(table_number)
   if @tables[index].held_at is not none { fail Objection.already_held }
@@ -239,7 +239,7 @@ pub fn Service.hold(edit self, table_number: Int) {
 
 pub fn Service.bin(edit self, table_number: Int, dish: Dish) {
   claim if fails { identical(self, old self) }
-  claim spares_others(old @tables, @tables, table_number)
+  claim leaves_others_alone(old @tables, @tables, table_number)
 
   index = @find_waiting(table_number)
   position = @tables[index].ticket.find(dish) else fail Objection.not_ordered(dish)
@@ -315,7 +315,7 @@ fn Service.call_off(edit self, index: Size) {
 // Throws away a batch that has begun, and sets aside the ingredients to make it again. If they've
 // run out, the guests take a dish that the table doesn't have yet, or else they all leave.
 fn Service.throw_away(edit self, index: Size, position: Size, cause: Cause) {
-  claim spares_others(old @tables, @tables, index + 1)
+  claim leaves_others_alone(old @tables, @tables, index + 1)
 
   batch = @tables[index].ticket.items[position].batch
   @kitchen.release(@tables[index].job(batch), @now)
@@ -336,7 +336,7 @@ fn Service.throw_away(edit self, index: Size, position: Size, cause: Cause) {
 
 // `sold_out` is the position of an item that has no ingredients set aside, and so none to put back.
 fn Service.see_out(edit self, index: Size, news: News, sold_out: Size? = none) {
-  claim spares_others(old @tables, @tables, index + 1)
+  claim leaves_others_alone(old @tables, @tables, index + 1)
 
   edit table = @tables[index]
   if sold_out is some(position) { table.ticket.strike_off(position) }

@@ -81,6 +81,7 @@ proof fn demand_adds_up(slots: [Slot], resource: Resource, minute: Minute) {
     == demand(last.batch.needs(), resource, minute - last.start)
 }
 
+// If slots fit together, the first can be booked by itself, and that leaves room for the rest.
 pub proof fn first_fits(kitchen: Kitchen, slots: [Slot]) {
   require slots.size > 0, kitchen.fits(slots)
   claim kitchen.fits([slots[0]])
