@@ -8,11 +8,17 @@ SPEC.md is a short brief, so these are decided here, and the owner may want them
 - **May a pan be shared on purpose?** Here one table's portions of one dish cook in one pan. Nothing
   else is ever shared.
 - **Does the game end, or get saved?** Neither. Days go on until the player quits, even in debt.
+- **Does a replaced dish always cost a star?** Here it costs one for each of its guests, even if the
+  new dish is of the kind that they came for, and a guest who settles twice costs two. `help` only
+  speaks of a guest who can't have the meat, fish or veg they came for.
+- **May a later meal do better by being fresher?** Here it may, as when a tired plate is made again
+  and the table is still served in time. Rule 6 is read as being about the wait itself.
 
 ## Rules that must always hold
 1. A cook does one hands-on step at a time, and no pan, burner or oven shelf has two dishes at once.
 2. A dish only cooks if it has the cook, the heat and the pan that each of its steps needs.
-3. A table is served only when all its dishes are ready, and never gets a spoiled plate.
+3. A table is served only when all its dishes are ready, with a portion for every guest, and never
+   gets a spoiled plate.
 4. If I follow the suggested starting times, they fit around the work that's already under way, and
    the table is served when I was told it would be.
 5. Every portion that I prepare is eaten, kept for tomorrow or on the waste bill.
@@ -25,9 +31,10 @@ The game's `help` gives the commands and how reviews are scored, and `recipes` g
 - A dish that has begun runs through its steps with no pause, so it's only started if all of them
   can be booked. Until a step begins, the kitchen may give it to another cook, burner or pan.
 - Each extra portion of a dish adds a minute to its first step. A party has one to four guests.
-- A suggestion lands the table as soon as it can, and starts each dish as late as it can. It allows
-  for what's booked, but not for other tables' suggestions, and none is made if the table would have
-  left by then.
+- A suggestion lands the table as soon as it can, and starts each dish as late as it can. Of the
+  ways to land then, it prefers one in which none of the dishes that it starts is tired. It allows for
+  what's booked, but not for other tables' suggestions, and none is made if the table would have left
+  by then.
 - A table is served by itself, in the first minute that it can be, even the one in which it would leave.
 - A hold takes back the table's dishes that haven't begun, and costs $2 a guest. It's refused once
   they've all begun.
@@ -36,9 +43,11 @@ The game's `help` gives the commands and how reviews are scored, and `recipes` g
 - Ingredients are set aside when a table orders, and go back if it leaves before the dish begins. A
   party that can't all be fed leaves at once.
 - A dish that spoils or is binned has to be started again, from new ingredients. If they've run out,
-  its guests are let down and take another dish, or the whole table leaves if there's none.
+  its guests are let down and take a dish that the table doesn't have yet, or the whole table leaves
+  if there's none.
 - A table that leaves unfed pays nothing, and gives one star.
 - The afternoon has 300 minutes of prep, which can be revised freely until opening. Braise, cheese,
-  stock and dough keep for any number of days, and other leftovers go on the waste bill.
+  stock and dough keep for any number of days, and other leftovers go on the waste bill. Ingredients
+  are paid for once, on the day that they're prepared.
 - The game begins with $500 and 18 guests. Wages are $200 a night. The crowd stays between 8 and 60,
   and arrives between 19:00 and 20:00.

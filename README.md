@@ -26,27 +26,41 @@ With `--seed 1`, type `menu steak bream risotto`, `prep auto` and `open`:
 Then type `start 1`, and `wait` for the next table. `help` lists the rest.
 
 ## What's proved
-- No cook, burner, oven shelf or pan is ever booked for two things in the same minute.
-- Booking a dish books everything on its list of needs, and no other dish loses anything by it.
-- A table is served only when every dish on its ticket is ready and none has spoiled.
-- A suggestion covers every dish that's yet to be started, and has all the table's plates ready and
-  unspoiled at the landing. In no minute does it need more than the kitchen counts as free.
-- A start, hold, cancel or bin that's refused leaves the night as it was.
+- No cook, burner, oven shelf or pan is ever booked for two things in the same minute. Each booking
+  has equipment of the right kind, or a cook.
+- A dish that has a starting time has everything on its list of needs booked, whatever happens to
+  other dishes. Moving a cook loses no booking, and no step that has begun changes hands by it.
+- A table is served only when it has a portion for every guest, each dish has had its whole cooking
+  time, and none has spoiled.
+- If a suggestion has dishes to start, `start TABLE` is never refused, and books exactly the suggested
+  times. All the table's plates are then due to be ready and unspoiled at the landing.
+- Work that the kitchen counts as fitting always finds a particular cook, burner or pan.
+- A start, hold, cancel or bin changes no other table's ticket. If it's refused, it changes nothing.
 - Prep never takes longer than the afternoon.
-- All else being equal, a later meal never gets more stars, and more stars never bring a smaller crowd.
+- A table gets five stars just when it's served by the time it hoped, with no tired plate and no guest
+  counted as let down. One that leaves gets one star, and a critic's review counts three times.
+- A later meal never gets the same party a better review, unless it spares them a tired plate or a
+  let-down, or they were held differently. More stars never bring a smaller crowd.
 
-## What's only tested or checked
-Tests play whole nights at random, and go through the record minute by minute. These are only tested:
-- A dish's list of needs and its ready time match its recipe's steps, and the count of what's free
-  is right, including after a cook has moved or a dish was called off.
-- A suggestion is found whenever the usual crew is idle, it's the soonest for a pair of dishes, and a
-  table that follows it is served in the promised minute.
-- Every portion is eaten, kept or on the waste bill, and the money adds up.
-- Any other refused command changes nothing, and the screens show what happened.
+## Where the proofs stop
+The proofs are about the kitchen, the tickets and the reviews. Reading a line, passing it to them and
+printing the answer are only tested. So are these, mostly on whole nights and days of random play:
+- A dish's list of needs and its cooking time match its recipe's steps. Every dish is tried, at every
+  number of portions.
+- There's a suggestion whenever the table could be fed before it leaves. It lands as soon as any
+  starting times could, and starts no dish so soon that it's needlessly tired. A slow, plain search
+  checks this, looking at each cook and pan.
+- As the minutes pass, a table is served in the promised minute, a plate is thrown out when it spoils,
+  and a table leaves when its patience ends.
+- A cook takes two minutes between stations, and keeps the new one on later days.
+- The guests who were let down are counted, and each complaint costs the stars that `help` says.
+- Every portion is eaten, kept or on the waste bill, and is paid for once.
+- Any other refused command changes nothing.
 
-That there's a particular cook or pan for each need, once the counts allow it, is checked at every
-booking, and the game stops if there isn't.
+It isn't proved that the game never stops. Arithmetic, indexes and a few `require` and `panic` lines,
+such as that only a finished table is reviewed, are checked as it runs.
 
 ## The code
 src/main.stet reads and prints lines, and src/game.stet answers them. The rules are in the other
 modules of src/, and the screens are in src/views/. To add a dish, see src/recipes.stet.
+src/proofs/ has the kitchen's lemmas, and proofs/found/ keeps the proofs that took a long search.
