@@ -58,3 +58,12 @@ test "a party that can't all be fed takes nothing" {
   expect take_order([meat_eater; 3], [:steak, :salad], edit pantry) is none
   expect pantry == stocked(1, 1)
 }
+
+test "a guest doesn't take the one dish that would leave a companion with nothing" {
+  // A stew would use the steak's potatoes and the pie's braise.
+  batches = [Dish.steak, Dish.pie].map(dish => Batch { dish, portions: 1 })
+  var pantry = Pantry.new()
+  for batch in batches { pantry.deposit(batch) }
+  first = Guest { ..meat_eater, whim: each(0..3) }
+  expect take_order([first, meat_eater], [:steak, :stew, :pie], edit pantry)?.batches == batches
+}
