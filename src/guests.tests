@@ -1,3 +1,5 @@
+import ./recipes { Ingredient }
+
 test "the whole crowd comes, in order, at the start of a turn" (seed: u32, crowd: u8) {
   var rng = random.new(seed)
   parties = reservations(edit rng, crowd)
@@ -66,4 +68,29 @@ test "a guest doesn't take the one dish that would leave a companion with nothin
   for batch in batches { pantry.deposit(batch) }
   first = Guest { ..meat_eater, whim: each(0..3) }
   expect take_order([first, meat_eater], [:steak, :stew, :pie], edit pantry)?.batches == batches
+}
+
+// Tries every way to make the plates up to that many from these dishes.
+fn has_enough_for(pantry: Pantry, wanted: Int, dishes: [Dish], plates: [Dish] = []) -> Bool {
+  for ingredient in Ingredient.all {
+    used = plates.count(dish => dish.main == ingredient or dish.side == ingredient)
+    if used > pantry.count(ingredient) { return false }
+  }
+
+  if plates.size == wanted { return true }
+  for index, dish in dishes {
+    if has_enough_for(pantry, wanted, dishes[index..], plates + [dish]) { return true }
+  }
+
+  false
+}
+
+test "a party is turned away just when no choice of dishes would feed it" (seed: u32) {
+  var rng = random.new(seed), pantry = Pantry.new()
+  for party in reservations(edit rng, 60) {
+    menu = rng.sample(Dish.all, rng.between(1, 12))
+    for ingredient in Ingredient.all { pantry.set(ingredient, rng.below(party.guests.size + 1)) }
+    is_enough = has_enough_for(pantry, party.guests.size, menu)
+    expect (take_order(party.guests, menu, edit pantry) is not none) == is_enough
+  }
 }
