@@ -41,7 +41,8 @@ The game's `help` gives the commands and how reviews are scored, and `recipes` g
 - A cook who's moved hands coming steps to a free colleague, finishes the rest, and then takes two
   minutes to change over. Cooks keep their stations from one day to the next.
 - Ingredients are set aside when a table orders, and go back if it leaves before the dish begins. A
-  party that can't all be fed leaves at once.
+  guest isn't offered a dish that would leave a companion with nothing, and a party that can't all be
+  fed leaves at once.
 - A dish that spoils or is binned has to be started again, from new ingredients. If they've run out,
   its guests are let down and take a dish that the table doesn't have yet, or the whole table leaves
   if there's none.

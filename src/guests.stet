@@ -55,6 +55,14 @@ pub fn reservations(edit rng: random.Rng, crowd: Size) -> List<Party> {
 // `let_down` counts the guests who couldn't have the kind of dish that they came for.
 pub data Order { batches: List<Batch>, let_down: Size }
 
+// A guest can have the dish, and that still leaves something on the menu for each of the others.
+// Dishes share ingredients, so one portion can use up two other dishes.
+fn can_offer(pantry: Pantry, menu: [Dish], dish: Dish, others: Size) -> Bool {
+  var remaining = copy pantry
+  remaining.withdraw(Batch { dish, portions: 1 })
+    and (others == 0 or menu.any(next => can_offer(remaining, menu, next, others - 1)))
+}
+
 // Sets aside the ingredients as the party orders, so nobody orders what can't be cooked. If there
 // isn't a dish for everyone, returns none and leaves the pantry as it was.
 pub fn take_order(guests: [Guest], menu: [Dish], edit pantry: Pantry) -> Order? {
@@ -68,7 +76,7 @@ pub fn take_order(guests: [Guest], menu: [Dish], edit pantry: Pantry) -> Order? 
   for at, guest in guests {
     invariant dishes.size == at and every dish in dishes { menu.has(dish) }
 
-    offered = menu.filter(dish => remaining.can_make(Batch { dish, portions: 1 }))
+    offered = menu.filter(dish => can_offer(remaining, menu, dish, guests.size - at - 1))
     if offered.is_empty() { return none }
     craved = offered.filter(dish => dish.craving == guest.craving)
     choices = if craved.is_empty() { offered } else { craved }
