@@ -11,9 +11,10 @@ pub fn party(arrives: Minute, cravings: [Craving]) -> Party {
   Party { arrives, mood: :hungry, guests: cravings.map(craving => Guest { craving, whim: 0 }) }
 }
 
-// Opens with steak, scallops and risotto, and the ingredients for that many portions of each.
-pub fn night(parties: [Party], portions: Size = 10) -> Service {
-  menu = [Dish.steak, Dish.scallops, Dish.risotto]
+const usual_menu: List<Dish> = [:steak, :scallops, :risotto]
+
+// Opens with the ingredients for that many portions of each dish.
+pub fn night(parties: [Party], portions: Size = 10, menu: [Dish] = usual_menu) -> Service {
   var pantry = Pantry.new()
   for dish in menu {
     for _ in 0..portions { pantry.deposit(Batch { dish, portions: 1 }) }

@@ -98,3 +98,29 @@ test "a guest who has to settle twice costs two stars" {
 
   expect review_of_only_table(service).stars() == 3
 }
+
+// One guest comes for fish, and the only portion of each of the `lost` dishes is binned in turn.
+fn after_binning(menu: [Dish], lost: [Dish]) -> Service {
+  var service = night([party(0, [:fish])], portions: 1, menu: menu)
+  for dish in lost {
+    service.start_table(1)
+    service.play_turn()
+    service.bin(1, dish)
+  }
+
+  service
+}
+
+test "a guest who's given another dish of the kind that they came for isn't let down" {
+  expect review_of_only_table(after_binning([:scallops, :bream], [:scallops])).stars() == 5
+}
+
+test "a guest whose fish has run out isn't given meat while there's other fish" {
+  service = after_binning([:steak, :scallops, :bream], [:scallops])
+  expect service.tables[0].ticket.items[0].batch.dish == :bream
+}
+
+test "a guest who has to settle twice costs one star" {
+  service = after_binning([:steak, :scallops, :risotto], [:scallops, :steak])
+  expect review_of_only_table(service).stars() == 4
+}
