@@ -1,5 +1,5 @@
 // What the guests say afterward, and what that does to tomorrow's crowd.
-import ./recipes { Dish }
+import ./recipes { Craving, Dish }
 import ./schedule { Minute }
 import ./service { Table }
 
@@ -37,6 +37,16 @@ spec fn has_tired_plate(table: Table, at: Minute) -> Bool {
   }
 }
 
+// The table has a plate of meat for each guest who came for meat, and likewise of fish and of veg.
+spec fn has_what_it_came_for(table: Table) -> Bool {
+  every craving: Craving {
+    table.party.guests.count(guest => guest.craving == craving)
+      <= table.ticket.items.sum(item => {
+        if item.batch.dish.craving == craving { item.batch.portions } else { 0 }
+      })
+  }
+}
+
 // The table must have been served, or have left.
 pub fn review(table: Table) -> Review {
   claim result.influence == if table.party.mood is :critic { 3 } else { 1 }
@@ -45,7 +55,7 @@ pub fn review(table: Table) -> Review {
   // Five stars go to just those tables that had nothing to complain of.
   claim if table.ticket.outcome is :served(at) {
     (result.stars() == 5)
-      == (at <= table.hopes_by() and table.let_down == 0 and not has_tired_plate(table, at))
+      == (at <= table.hopes_by() and has_what_it_came_for(table) and not has_tired_plate(table, at))
   }
 
   visit: Visit = match table.ticket.outcome {

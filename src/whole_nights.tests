@@ -132,6 +132,18 @@ table hopes_and_patience(mood: guests.Mood) -> (Int, Int) {
   :critic  => (22, 38)
 }
 
+// Hands each plate to a guest who came for its kind, and counts the guests who are left over.
+fn guests_let_down(table: Table, batches: [Batch]) -> Int {
+  var wishes = table.party.guests.map(guest => guest.craving)
+  for batch in batches {
+    for _ in 0..batch.portions {
+      if wishes.find(batch.dish.craving) is some(index) { _ = wishes.remove(index) }
+    }
+  }
+
+  wishes.size
+}
+
 // How the table's evening ended, what the player was told of it, and the review that it left.
 fn expect_a_fair_ending(service: Service, table: Table) {
   story = service.events.filter(event => event.table_number == table.number)
@@ -149,7 +161,8 @@ fn expect_a_fair_ending(service: Service, table: Table) {
     tired = table.ticket.items.any(
       item => 2 * (at - (item.timing?.ready else at)) > item.batch.dish.holds
     )
-    expect opinion.stars() == max(5 - late - Int(tired) - table.let_down, 1)
+    let_down = guests_let_down(table, table.ticket.items.map(item => item.batch))
+    expect opinion.stars() == max(5 - late - Int(tired) - let_down, 1)
   } else {
     expect table.ticket.outcome == :left(last.at) and opinion.stars() == 1
     expect last.at <= waits_from + patience
@@ -234,6 +247,36 @@ test "every suggestion is the best that a plain search can find" (seed: u32) {
     for _ in 0..rng.below(5) { act(edit service, edit promises, edit rng) }
     if rng.choice(service.tables.filter(table => table.needs_starting())) is some(table) {
       expect_best_suggestion(service, table)
+    }
+
+    service.play_turn()
+  }
+}
+
+// Bins the dish, and if it's replaced, compares the replacement with each that was possible.
+fn expect_best_replacement(take service: Service, table: Table, lost: Batch) {
+  pantry = service.pantry
+  service.bin(table.number, lost.dish)
+  :substituted(_, given) = service.events[service.events.size - 1].news else return
+  others = table.ticket.items.map(item => item.batch).filter(batch => batch != lost)
+  let_down = guests_let_down(table, others + [Batch { ..lost, dish: given }])
+  for dish in service.menu {
+    if table.ticket.find(dish) is none and pantry.can_make(Batch { ..lost, dish }) {
+      expect let_down <= guests_let_down(table, others + [Batch { ..lost, dish }])
+    }
+  }
+}
+
+test "a dish that has run out is replaced by one that lets down the fewest guests" (seed: u32) {
+  set_time_limit(120s)
+  var rng = random.new(seed), promises = Promises()
+  var service = random_night(edit rng).0
+  while not service.is_over() {
+    for _ in 0..rng.below(5) { act(edit service, edit promises, edit rng) }
+    for table in service.tables.filter(table => table.ticket.is_waiting()) {
+      for item in table.ticket.items {
+        if item.has_begun(service.now) { expect_best_replacement(service, table, item.batch) }
+      }
     }
 
     service.play_turn()
