@@ -8,9 +8,6 @@ SPEC.md is a short brief, so these are decided here, and the owner may want them
 - **May a pan be shared on purpose?** Here one table's portions of one dish cook in one pan. Nothing
   else is ever shared.
 - **Does the game end, or get saved?** Neither. Days go on until the player quits, even in debt.
-- **Does a replaced dish always cost a star?** Here it costs one for each of its guests, even if the
-  new dish is of the kind that they came for, and a guest who settles twice costs two. `help` only
-  speaks of a guest who can't have the meat, fish or veg they came for.
 - **May a later meal do better by being fresher?** Here it may, as when a tired plate is made again
   and the table is still served in time. Rule 6 is read as being about the wait itself.
 
@@ -44,8 +41,9 @@ The game's `help` gives the commands and how reviews are scored, and `recipes` g
   guest isn't offered a dish that would leave a companion with nothing, and a party that can't all be
   fed leaves at once.
 - A dish that spoils or is binned has to be started again, from new ingredients. If they've run out,
-  its guests are let down and take a dish that the table doesn't have yet, or the whole table leaves
-  if there's none.
+  its guests all take one dish that the table doesn't have yet, whichever lets down the fewest. The
+  whole table leaves if there's none.
+- Who was let down is judged by the plates that are served, which the guests share out as suits them.
 - A table that leaves unfed pays nothing, and gives one star.
 - The afternoon has 300 minutes of prep, which can be revised freely until opening. Braise, cheese,
   stock and dough keep for any number of days, and other leftovers go on the waste bill. Ingredients

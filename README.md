@@ -37,8 +37,9 @@ Then type `start 1`, and `wait` for the next table. `help` lists the rest.
 - Work that the kitchen counts as fitting always finds a particular cook, burner or pan.
 - A start, hold, cancel or bin changes no other table's ticket. If it's refused, it changes nothing.
 - Prep never takes longer than the afternoon.
-- A table gets five stars just when it's served by the time it hoped, with no tired plate and no guest
-  counted as let down. One that leaves gets one star, and a critic's review counts three times.
+- A table gets five stars just when it's served by the time it hoped, with no tired plate, and with
+  the meat, fish or veg that each guest came for. One that leaves gets one star, and a critic's review
+  counts three times.
 - A later meal never gets the same party a better review, unless it spares them a tired plate or a
   let-down, or they were held differently. More stars never bring a smaller crowd.
 
@@ -53,7 +54,9 @@ printing the answer are only tested. So are these, mostly on whole nights and da
 - As the minutes pass, a table is served in the promised minute, a plate is thrown out when it spoils,
   and a table leaves when its patience ends.
 - A cook takes two minutes between stations, and keeps the new one on later days.
-- The guests who were let down are counted, and each complaint costs the stars that `help` says.
+- A party is turned away only if no choice of dishes would feed it, and a dish that has run out is
+  replaced by one that lets down the fewest guests.
+- Each complaint costs the stars that `help` says.
 - Every portion is eaten, kept or on the waste bill, and is paid for once.
 - Any other refused command changes nothing.
 

@@ -52,8 +52,13 @@ pub fn reservations(edit rng: random.Rng, crowd: Size) -> List<Party> {
   parties.sorted_by(party => party.arrives)
 }
 
-// `let_down` counts the guests who couldn't have the kind of dish that they came for.
-pub data Order { batches: List<Batch>, let_down: Size }
+// How many guests can't have the kind of dish that they came for, if they share out these batches.
+pub fn Party.let_down_by(self, batches: [Batch]) -> Size {
+  Craving.all.sum(craving => {
+    plates = batches.sum(batch => if batch.dish.craving == craving { batch.portions } else { 0 })
+    max(@guests.count(guest => guest.craving == craving) - plates, 0)
+  })
+}
 
 // A guest can have the dish, and that still leaves something on the menu for each of the others.
 // Dishes share ingredients, so one portion can use up two other dishes.
@@ -65,14 +70,13 @@ fn can_offer(pantry: Pantry, menu: [Dish], dish: Dish, others: Size) -> Bool {
 
 // Sets aside the ingredients as the party orders, so nobody orders what can't be cooked. If there
 // isn't a dish for everyone, returns none and leaves the pantry as it was.
-pub fn take_order(guests: [Guest], menu: [Dish], edit pantry: Pantry) -> Order? {
+pub fn take_order(guests: [Guest], menu: [Dish], edit pantry: Pantry) -> List<Batch>? {
   proved require menu.all_distinct(dish => dish)
   claim if result is some(order) {
-    order.batches.sum(batch => batch.portions) == guests.size
-      and order.batches.all_distinct(batch => batch.dish)
+    order.sum(batch => batch.portions) == guests.size and order.all_distinct(batch => batch.dish)
   }
 
-  var remaining = pantry, dishes = List<Dish>(), let_down = 0
+  var remaining = pantry, dishes = List<Dish>()
   for at, guest in guests {
     invariant dishes.size == at and every dish in dishes { menu.has(dish) }
 
@@ -83,7 +87,6 @@ pub fn take_order(guests: [Guest], menu: [Dish], edit pantry: Pantry) -> Order? 
     dish = choices[guest.whim % choices.size]
     _ = remaining.withdraw(Batch { dish, portions: 1 })
     dishes.push(dish)
-    if craved.is_empty() { let_down += 1 }
   }
 
   pantry = remaining
@@ -91,7 +94,7 @@ pub fn take_order(guests: [Guest], menu: [Dish], edit pantry: Pantry) -> Order? 
     .filter(dish => dishes.has(dish))
     .map(dish => Batch { dish, portions: dishes.count(other => other == dish) })
   proof tally_misses_nothing(menu.filter(dish => dishes.has(dish)), dishes)
-  Order { batches, let_down }
+  batches
 }
 
 proof fn tally_misses_nothing(kinds: [Dish], dishes: [Dish]) {

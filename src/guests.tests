@@ -33,15 +33,14 @@ fn stocked(steaks: Int, salads: Int) -> Pantry {
 test "guests who order the same dish share a batch" {
   var pantry = stocked(3, 1)
   expect take_order([meat_eater, meat_eater], [:steak, :salad], edit pantry)
-    == Order { batches: [Batch { dish: :steak, portions: 2 }], let_down: 0 }
+    == [Batch { dish: :steak, portions: 2 }]
   expect pantry.count(:beef) == 1
 }
 
 test "a guest whose kind of dish has sold out settles for another" {
   var pantry = stocked(1, 1)
   batches = [Dish.steak, Dish.salad].map(dish => Batch { dish, portions: 1 })
-  expect take_order([meat_eater, meat_eater], [:steak, :salad], edit pantry)
-    == Order { batches, let_down: 1 }
+  expect take_order([meat_eater, meat_eater], [:steak, :salad], edit pantry) == batches
 }
 
 test "guests with the same craving choose among its dishes by whim" {
@@ -52,7 +51,7 @@ test "guests with the same craving choose among its dishes by whim" {
     [meat_eater, Guest { ..meat_eater, whim: 1 }],
     [:steak, :duck, :salad],
     edit pantry,
-  ) == Order { batches, let_down: 0 }
+  ) == batches
 }
 
 test "a party that can't all be fed takes nothing" {
@@ -67,7 +66,7 @@ test "a guest doesn't take the one dish that would leave a companion with nothin
   var pantry = Pantry.new()
   for batch in batches { pantry.deposit(batch) }
   first = Guest { ..meat_eater, whim: each(0..3) }
-  expect take_order([first, meat_eater], [:steak, :stew, :pie], edit pantry)?.batches == batches
+  expect take_order([first, meat_eater], [:steak, :stew, :pie], edit pantry) == batches
 }
 
 // Tries every way to make the plates up to that many from these dishes.

@@ -40,10 +40,9 @@ spec fn has_tired_plate(table: Table, at: Minute) -> Bool {
 // The table has a plate of meat for each guest who came for meat, and likewise of fish and of veg.
 spec fn has_what_it_came_for(table: Table) -> Bool {
   every craving: Craving {
-    table.party.guests.count(guest => guest.craving == craving)
-      <= table.ticket.items.sum(item => {
-        if item.batch.dish.craving == craving { item.batch.portions } else { 0 }
-      })
+    table.party.guests.count(guest => guest.craving == craving) <= table.ticket.items.sum(item => {
+      if item.batch.dish.craving == craving { item.batch.portions } else { 0 }
+    })
   }
 }
 
@@ -64,7 +63,7 @@ pub fn review(table: Table) -> Review {
     :served(at) => :ate(Meal {
       late: at - table.hopes_by(),
       tired_dish: table.ticket.items.first_where(item => item.is_tired(at))?.batch.dish,
-      let_down: table.let_down,
+      let_down: table.let_down(),
     })
   }
 
@@ -75,7 +74,7 @@ pub fn review(table: Table) -> Review {
 // guests something else, which is a tired plate or a dish that they didn't come for.
 pub proof fn a_longer_wait_never_brings_a_better_review(sooner: Table, later: Table) {
   require later.party == sooner.party, later.held_at == sooner.held_at
-  require later.let_down >= sooner.let_down
+  require later.let_down() >= sooner.let_down()
   claim if sooner.ticket.outcome is :served(first) and later.ticket.outcome is :served(second) {
     if second >= first and (has_tired_plate(later, second) or not has_tired_plate(sooner, first)) {
       if review(sooner) returns prompt and review(later) returns slow {

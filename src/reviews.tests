@@ -88,17 +88,6 @@ test "a plate is tired once it has waited for over half the time that it holds" 
   expect review_of_only_table(service).stars() == if wait <= 3 { 5 } else { 4 }
 }
 
-test "a guest who has to settle twice costs two stars" {
-  var service = night([party(0, [:meat])], portions: 1)
-  for dish in [Dish.steak, Dish.scallops] {
-    service.start_table(1)
-    service.play_turn()
-    service.bin(1, dish)
-  }
-
-  expect review_of_only_table(service).stars() == 3
-}
-
 // One guest comes for fish, and the only portion of each of the `lost` dishes is binned in turn.
 fn after_binning(menu: [Dish], lost: [Dish]) -> Service {
   var service = night([party(0, [:fish])], portions: 1, menu: menu)

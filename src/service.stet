@@ -10,13 +10,7 @@ import ./ticket { Cause, Item, Ticket, is_good_at }
 pub const hold_minutes = 9
 
 // Tables are numbered from 1, in order of arrival.
-pub data Table {
-  number: Int,
-  party: Party,
-  ticket: Ticket,
-  let_down: Size,  // how many times a guest had to settle for another dish
-  held_at: Minute? = none,
-}
+pub data Table { number: Int, party: Party, ticket: Ticket, held_at: Minute? = none }
 
 // The minutes of a hold don't count as waiting.
 fn Table.grace(self) -> Int {
@@ -32,6 +26,20 @@ pub fn Table.earliest_start(self, now: Minute) -> Minute {
 
 pub fn Table.needs_starting(self) -> Bool {
   @ticket.is_waiting() and not @ticket.unstarted().is_empty()
+}
+
+pub fn Table.let_down(self) -> Size { @party.let_down_by(@ticket.batches()) }
+
+// Of the dishes that the table doesn't have yet, the one that lets down the fewest guests if it
+// takes the place of the item at that position.
+fn Table.replacement(self, position: Size, menu: [Dish], pantry: Pantry) -> Dish? {
+  claim if result is some(dish) { @ticket.find(dish) is none }
+
+  var others = @ticket.batches()
+  lost = others.remove(position)
+  choices =
+    menu.filter(dish => @ticket.find(dish) is none and pantry.can_make(Batch { ..lost, dish }))
+  choices.min_by(dish => @party.let_down_by([Batch { ..lost, dish }] + copy others))
 }
 
 fn Table.job(self, batch: Batch) -> Job { Job { table_number: @number, dish: batch.dish } }
@@ -279,9 +287,9 @@ fn Service.seat_arrivals(edit self) {
     party = @expected.remove(0)
     index = @tables.size
     order = take_order(party.guests, @menu, edit @pantry)
-    var ticket = Ticket.new(order?.batches else [])
+    var ticket = Ticket.new(order else [])
     if order is none { ticket.abandon(@now) }
-    @tables.push(Table { number: index + 1, party, ticket, let_down: order?.let_down else 0 })
+    @tables.push(Table { number: index + 1, party, ticket })
     @record(index, if order is none { :nothing_to_eat } else { :ordered })
   }
 }
@@ -323,15 +331,11 @@ fn Service.throw_away(edit self, index: Size, position: Size, cause: Cause) {
   @record(index, :lost(batch, cause))
   if @pantry.withdraw(batch) { return }
 
-  @tables[index].let_down += batch.portions
-  for dish in @menu {
-    if @tables[index].ticket.find(dish) is none and @pantry.withdraw(Batch { ..batch, dish }) {
-      @tables[index].ticket.substitute(position, dish)
-      return @record(index, :substituted(batch.dish, dish))
-    }
-  }
-
-  @see_out(index, :nothing_to_eat, sold_out: position)
+  dish = @tables[index].replacement(position, @menu, @pantry)
+    else return @see_out(index, :nothing_to_eat, sold_out: position)
+  if not @pantry.withdraw(Batch { ..batch, dish }) { panic("a replacement is in stock") }
+  @tables[index].ticket.substitute(position, dish)
+  @record(index, :substituted(batch.dish, dish))
 }
 
 // `sold_out` is the position of an item that has no ingredients set aside, and so none to put back.

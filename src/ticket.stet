@@ -62,6 +62,8 @@ pub fn Ticket.is_waiting(self) -> Bool { @outcome is :waiting }
 
 pub fn Ticket.find(self, dish: Dish) -> Size? { @items.find_where(item => item.batch.dish == dish) }
 
+pub fn Ticket.batches(self) -> List<Batch> { @items.map(item => item.batch) }
+
 // The batches that the player has yet to start.
 pub fn Ticket.unstarted(self) -> List<Batch> {
   @items.filter(item => item.timing is none).map(item => item.batch)
