@@ -34,6 +34,15 @@ test "a suggestion waits for burners that other tables are using" {
   expect delay(kitchen, ticket_for([:duck]), 0) == Delay { minutes: 13, resource: :back }
 }
 
+test "a long wait for the oven isn't blamed on a cook who's busy for a moment" {
+  var kitchen = Kitchen.new(usual_posts)
+  kitchen.book(1, single(:pie, 0), 0)
+  kitchen.book(2, single(:pie, 3), 0)
+
+  // The counter cook is free at 6, and an oven shelf at 16.
+  expect delay(kitchen, ticket_for([:bream]), 3) == Delay { minutes: 10, resource: :oven }
+}
+
 test "a table whose dishes only have to start differently isn't said to be delayed" {
   var kitchen = Kitchen.new(usual_posts)
   kitchen.book(1, single(:salad, 8), 0)
