@@ -7,9 +7,11 @@ import ./service { Service, Table }
 // How many cooks or pieces of equipment have nothing to do.
 type Spare = Map<(Resource, Minute), Int>
 
-fn spare_until(service: Service, end: Minute) -> Spare {
+// Only the bookings of the `counted` resources take anything up.
+fn spare_until(service: Service, end: Minute, counted: [Resource]) -> Spare {
   var busy = Set<(Unit, Minute)>(), spare = Spare()
   for booking in service.kitchen.schedule.bookings {
+    if not counted.has(booking.resource) { continue }
     for minute in max(booking.from, service.now)..booking.to { busy.add((booking.unit, minute)) }
   }
 
@@ -62,40 +64,62 @@ fn can_land(edit spare: Spare, batches: [Batch], goal: Goal) -> Bool {
   false
 }
 
-// There's a suggestion just if the table could be fed before it leaves. It lands as soon as any
-// starting times could, tires no plate needlessly, and has no dish that could start later.
-pub fn expect_best_suggestion(service: Service, table: Table) {
-  hold_ends = table.held_at.map(at => at + 9)
-  earliest = max(service.now, hold_ends else 0)
-  leaves = table.party.arrives + table.party.mood.patience + if hold_ends is none { 0 } else { 9 }
-  batches = table.ticket.items.filter(item => item.timing is none).map(item => item.batch)
-  var spare = spare_until(service, leaves)
-  for landing in earliest..=leaves {
+fn leaves_at(table: Table) -> Minute {
+  table.party.arrives + table.party.mood.patience + if table.held_at is none { 0 } else { 9 }
+}
+
+// The soonest that the table could be fed, if it could before it leaves.
+fn soonest(service: Service, table: Table, counted: [Resource]) -> Goal? {
+  earliest = max(service.now, table.held_at.map(at => at + 9) else 0)
+  var spare = spare_until(service, leaves_at(table), counted)
+  for landing in earliest..=leaves_at(table) {
     goal = Goal { earliest, landing, is_fresh: false }
     suits_started = table.ticket.items.all(item => {
       timing = item.timing else return true
       0 <= landing - timing.start - cooking_time(item.batch) <= item.batch.dish.holds
     })
 
-    if not suits_started or not can_land(edit spare, batches, goal) { continue }
+    if suits_started and can_land(edit spare, unstarted(table), goal) { return goal }
+  }
 
-    plan = service.suggest(table.number)
-    expect plan.landing == landing
-    is_fresh = can_land(edit spare, batches, Goal { ..goal, is_fresh: true })
-    for slot in plan.slots {
-      expect landing - slot.start - cooking_time(slot.batch) <= longest_wait(slot.batch, is_fresh)
-      expect adjust(edit spare, slot.batch, slot.start, -1)
-    }
+  none
+}
 
-    for slot in plan.slots {
-      _ = adjust(edit spare, slot.batch, slot.start, 1)
-      later = Goal { ..goal, earliest: slot.start + 1 }
-      expect not can_land(edit spare, [slot.batch], later)
-      _ = adjust(edit spare, slot.batch, slot.start, -1)
-    }
+fn unstarted(table: Table) -> List<Batch> {
+  table.ticket.items.filter(item => item.timing is none).map(item => item.batch)
+}
 
+// There's a suggestion just if the table could be fed before it leaves. It lands as soon as any
+// starting times could, tires no plate needlessly, and has no dish that could start later.
+pub fn expect_best_suggestion(service: Service, table: Table) {
+  goal = soonest(service, table, Resource.all) else {
+    expect service.suggest(table.number) fails _
     return
   }
 
-  expect service.suggest(table.number) fails _
+  plan = service.suggest(table.number)
+  landing = goal.landing
+  expect plan.landing == landing
+  var spare = spare_until(service, leaves_at(table), Resource.all)
+  is_fresh = can_land(edit spare, unstarted(table), Goal { ..goal, is_fresh: true })
+  for slot in plan.slots {
+    expect landing - slot.start - cooking_time(slot.batch) <= longest_wait(slot.batch, is_fresh)
+    expect adjust(edit spare, slot.batch, slot.start, -1)
+  }
+
+  for slot in plan.slots {
+    _ = adjust(edit spare, slot.batch, slot.start, 1)
+    later = Goal { ..goal, earliest: slot.start + 1 }
+    expect not can_land(edit spare, [slot.batch], later)
+    _ = adjust(edit spare, slot.batch, slot.start, -1)
+  }
+}
+
+// Nothing would hold the table up for longer, by itself, than what it's said to be waiting for.
+pub fn expect_fair_blame(service: Service, table: Table) {
+  delay = service.delay(table) else return
+  blamed = soonest(service, table, [delay.resource]) else return
+  for resource in Resource.all {
+    expect soonest(service, table, [resource]) is some(other) and other.landing <= blamed.landing
+  }
 }

@@ -5,7 +5,7 @@ import ./accounts
 import ./guests
 import ./kitchen { changeover_minutes, usual_posts }
 import ./pantry { Pantry }
-import ./plain_planner { expect_best_suggestion }
+import ./plain_planner { expect_best_suggestion, expect_fair_blame }
 import ./recipes { Batch, Dish, Ingredient, Resource }
 import ./reviews { review }
 import ./schedule { Job, Minute, Unit }
@@ -247,6 +247,7 @@ test "every suggestion is the best that a plain search can find" (seed: u32) {
     for _ in 0..rng.below(5) { act(edit service, edit promises, edit rng) }
     if rng.choice(service.tables.filter(table => table.needs_starting())) is some(table) {
       expect_best_suggestion(service, table)
+      expect_fair_blame(service, table)
     }
 
     service.play_turn()
