@@ -32,6 +32,8 @@ The game's `help` gives the commands and how reviews are scored, and `recipes` g
   ways to land then, it prefers one in which none of the dishes that it starts is tired. It allows for
   what's booked, but not for other tables' suggestions, and none is made if the table would have left
   by then.
+- A delayed table is said to wait for whichever kind of cook or equipment would hold it up longest by
+  itself. Others may add to the wait.
 - A table is served by itself, in the first minute that it can be, even the one in which it would leave.
 - A hold takes back the table's dishes that haven't begun, and costs $2 a guest. It's refused once
   they've all begun.

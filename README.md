@@ -50,7 +50,7 @@ printing the answer are only tested. So are these, mostly on whole nights and da
   number of portions.
 - There's a suggestion whenever the table could be fed before it leaves. It lands as soon as any
   starting times could, and starts no dish so soon that it's needlessly tired. A slow, plain search
-  checks this, looking at each cook and pan.
+  checks this, and what a delay is blamed on, looking at each cook and pan.
 - As the minutes pass, a table is served in the promised minute, a plate is thrown out when it spoils,
   and a table leaves when its patience ends.
 - A cook takes two minutes between stations, and keeps the new one on later days.

@@ -49,6 +49,13 @@ pub fn Kitchen.new(posts: [Post]) -> Kitchen {
   Kitchen { posts: copy posts, schedule: Schedule.new() }
 }
 
+// The kitchen as it would be if nothing but that resource were booked.
+pub fn Kitchen.with_only(self, resource: Resource) -> Kitchen {
+  var schedule = @schedule
+  _ = schedule.take_out(booking => booking.resource != resource)
+  Kitchen { posts: @posts, schedule }
+}
+
 fn Kitchen.provides(self, unit: Unit, resource: Resource, minute: Minute) -> Bool {
   unit.gear == resource
     or @posts.any(post => post.cook == unit and post.station == resource and post.from <= minute)

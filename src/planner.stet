@@ -117,15 +117,24 @@ pub fn plan(kitchen: Kitchen, ticket: Ticket, earliest: Minute) -> Plan {
   fail Obstacle.too_much_at_once
 }
 
-// How much later a table lands because of other work, and the first thing that it has to wait for.
+// How much later a table lands because of other work, and what would hold it up longest by itself.
 pub data Delay { minutes: Int, resource: Resource }
 
 pub fn delay(kitchen: Kitchen, ticket: Ticket, earliest: Minute) -> Delay? {
   ideal = plan(Kitchen.new(kitchen.posts), ticket, earliest) catch _ { return none }
   real = plan(kitchen, ticket, earliest) catch _ { return none }
   if real.landing <= ideal.landing { return none }
+
+  in_the_way =
+    Resource.all.filter(each => kitchen.with_only(each).shortage(ideal.slots) is not none)
+  worst = in_the_way.max_by(each => {
+    plan(kitchen.with_only(each), ticket, earliest).landing
+  }) catch _ {
+    panic("a table that can land still can with less booked")
+  }
+
   Delay {
     minutes: real.landing - ideal.landing,
-    resource: (try kitchen.shortage(ideal.slots)).resource,
+    resource: worst else panic("something is in the way of a table that's delayed"),
   }
 }
