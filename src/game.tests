@@ -61,6 +61,14 @@ test "the player is warned when a start will tire or spoil a plate" {
   expect game.answer("next").contains("! The steak will spoil before the rest can be ready.")
 }
 
+test "a start that would spoil a plate is met with advice to cancel it, and not to bin one" {
+  var game = opened()
+  _ = game.play(["start 1 steak 19:01", "start 1 risotto 19:20"])
+  expect game.answer(each("look", "next"))
+    .contains("! The steak will spoil before the rest can be ready. Try 'cancel 1'.\n")
+  expect game.answer("cancel 1").contains("'start 1' lands it at")
+}
+
 test "a dish is started at a time, taken back, started at once and binned" {
   var game = opened()
   expect game.answer("start 1 steak 19:05").contains("  steak    starts 19:05   ready 19:17")
