@@ -10,6 +10,7 @@ import ./recipes { Batch, Dish, Ingredient, Resource }
 import ./reviews { review }
 import ./schedule { Job, Minute, Unit }
 import ./service { News, Service, Table }
+import ./views/pass
 
 // The minute at which each table was told it would be served, until the player changes its plan.
 type Promises = Map<Int, Minute>
@@ -278,6 +279,35 @@ test "a dish that has run out is replaced by one that lets down the fewest guest
       for item in table.ticket.items {
         if item.has_begun(service.now) { expect_best_replacement(service, table, item.batch) }
       }
+    }
+
+    service.play_turn()
+  }
+}
+
+// If the table is warned that a dish will spoil, does as the warning says.
+fn expect_advice_works(take service: Service, number: Int) {
+  _ = service.suggest(number) catch reason {
+    :blocked(:spoils_first(dish)) = reason else return
+    advice = pass.objection(number, reason)
+    if advice.ends_with("You could bin it.") {
+      expect service.cancel(number) fails _
+      expect service.bin(number, dish) succeeds
+    } else {
+      expect advice.ends_with("Try 'cancel {number}'.")
+      expect service.cancel(number) succeeds
+    }
+  }
+}
+
+test "advice on a dish that will spoil can be followed, and the bin comes last" (seed: u32) {
+  set_time_limit(120s)
+  var rng = random.new(seed), promises = Promises()
+  var service = random_night(edit rng).0
+  while not service.is_over() {
+    for _ in 0..rng.below(5) { act(edit service, edit promises, edit rng) }
+    if rng.choice(service.tables.filter(table => table.ticket.is_waiting())) is some(table) {
+      expect_advice_works(service, table.number)
     }
 
     service.play_turn()
