@@ -184,7 +184,7 @@ fn obey_in_service(edit service: Service, call: Call) -> Text {
     :next => service.play_turn()
     :wait => service.play_until_needed()
     :table(number, table_call) => obey_at_table(edit service, number, table_call) catch reason {
-      fail refusal(pass.objection(number, reason))
+      fail refusal(pass.objection(service, number, reason))
     }
   }
 

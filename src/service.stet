@@ -222,11 +222,7 @@ pub fn Service.cancel(edit self, table_number: Int) {
   claim leaves_others_alone(old @tables, @tables, table_number)
 
   index = @find_waiting(table_number)
-  if not @tables[index].ticket.items.any(
-    item => item.timing is not none and not item.has_begun(@now)
-  ) {
-    fail Objection.nothing_to_cancel
-  }
+  if not @tables[index].ticket.can_call_off(@now) { fail Objection.nothing_to_cancel }
 
   @call_off(index)
 }

@@ -95,6 +95,11 @@ pub fn Ticket.start(edit self, index: Size, start: Minute) {
   @items[index].timing = Timing { start, ready: start + @items[index].batch.minutes() }
 }
 
+// Some item has a starting time, and hasn't begun.
+pub fn Ticket.can_call_off(self, now: Minute) -> Bool {
+  @items.any(item => item.timing is not none and not item.has_begun(now))
+}
+
 // Takes back the starting time of each item that hasn't begun.
 pub fn Ticket.call_off(edit self, now: Minute) {
   require @is_waiting()

@@ -289,7 +289,7 @@ test "a dish that has run out is replaced by one that lets down the fewest guest
 fn expect_advice_works(take service: Service, number: Int) {
   _ = service.suggest(number) catch reason {
     :blocked(:spoils_first(dish)) = reason else return
-    advice = pass.objection(number, reason)
+    advice = pass.objection(service, number, reason)
     if advice.ends_with("You could bin it.") {
       expect service.cancel(number) fails _
       expect service.bin(number, dish) succeeds

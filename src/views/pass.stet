@@ -27,7 +27,7 @@ pub fn news_since(service: Service, seen: Size) -> Text {
   service.events[seen..].map(event => news(service, event)).join("")
 }
 
-pub fn objection(table_number: Int, reason: Objection) -> Text {
+pub fn objection(service: Service, table_number: Int, reason: Objection) -> Text {
   match reason {
     :no_such_table => "There's no table {table_number} yet."
     :table_is_gone => "Table {table_number} isn't waiting any more."
@@ -41,15 +41,23 @@ pub fn objection(table_number: Int, reason: Objection) -> Text {
     :after_leaving(leaves) => "Table {table_number} will have left by then, at {time(leaves)}."
     :too_late(landing) => "It can't land until {time(landing)}, and they'll have left by then."
     :short_of(shortage) => "It needs a free {shortage.resource.label} at {time(shortage.minute)}."
-    :blocked(cause) => obstacle(cause)
+    :blocked(cause) => obstacle(cause, service.tables[table_number - 1], service.now)
   }
 }
 
-fn obstacle(cause: Obstacle) -> Text {
+fn obstacle(cause: Obstacle, table: Table, now: Minute) -> Text {
   match cause {
     :nobody_at(station) => "Nobody is at the {station.name}. Move a cook there."
-    :spoils_first(dish) =>
-      "The {dish.name} will spoil before the rest can be ready. You could bin it."
+    :spoils_first(dish) => {
+      // Canceling wastes nothing, so it's worth trying first.
+      remedy = if table.ticket.can_call_off(now) {
+        "Try 'cancel {table.number}'"
+      } else {
+        "You could bin it"
+      }
+
+      "The {dish.name} will spoil before the rest can be ready. {remedy}."
+    }
     :too_much_at_once => "These dishes can't land together. Put a second cook at the stove."
   }
 }
@@ -106,7 +114,7 @@ fn in_full(service: Service, table: Table, plan: Plan?, last_line: Str) -> Text 
 // A table that needs nothing more from the player takes up less room.
 fn table_status(service: Service, table: Table) -> Text {
   plan = service.suggest(table.number) catch reason {
-    return in_full(service, table, none, "! {objection(table.number, reason)}")
+    return in_full(service, table, none, "! {objection(service, table.number, reason)}")
   }
 
   if not plan.slots.is_empty() {

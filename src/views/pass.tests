@@ -48,5 +48,5 @@ test "the news says what spoiled, and what the guest will have instead" {
   ]
 }
 
-expect objection(2, :short_of(Shortage { resource: :front, minute: 7 }))
+expect objection(night([]), 2, :short_of(Shortage { resource: :front, minute: 7 }))
   == "It needs a free front burner at 19:07."
