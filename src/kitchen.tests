@@ -108,6 +108,24 @@ test "a step at the new station doesn't keep a cook at the old one" {
   expect kitchen.posts[2].from == 8
 }
 
+test "a cook who's sent back isn't kept away once the work elsewhere is called off" {
+  var kitchen = Kitchen.new(usual_posts)
+  kitchen.start(1, :pie, 0)
+  kitchen.move_cook(:cal, :stove, 3)
+  for number in 2..=3 {
+    kitchen.book(number, Slot { batch: one(:mussels), start: 19 }, 3)
+  }
+
+  kitchen.book(4, Slot { batch: one(:stew), start: 19 }, 3)
+  kitchen.move_cook(:cal, :counter, 3)
+  for (table_number, dish) in [(2, Dish.mussels), (3, Dish.mussels), (4, Dish.stew)] {
+    kitchen.release(Job { table_number, dish }, 3)
+  }
+
+  // All that Cal has left is to plate the pie, at the counter.
+  expect kitchen.posts[2].from == 5
+}
+
 test "a cook who's been moved is on hand at the old station just while finishing a step there" {
   var kitchen = Kitchen.new(usual_posts)
   kitchen.start(1, :pie, 0)
