@@ -338,12 +338,32 @@ fn Kitchen.find_unit(self, task: Task) -> Booking? {
   none
 }
 
+// The cook takes up the post as soon as they can: a changeover after now, or after a step that has
+// begun or is at the other station. Only a step that begins during that changeover makes it later.
+spec fn arrives_promptly(post: Post, schedule: Schedule, now: Minute) -> Bool {
+  follows_changeover(post, schedule, now) or any booking in schedule.bookings {
+    booking.unit == post.cook
+      and (booking.from < now or booking.resource != post.station)
+      and follows_changeover(post, schedule, booking.to)
+  }
+}
+
+spec fn follows_changeover(post: Post, schedule: Schedule, leaves: Minute) -> Bool {
+  post.from <= leaves + changeover_minutes or any booking in schedule.bookings {
+    booking.unit == post.cook
+      and booking.from < leaves + changeover_minutes
+      and post.from <= booking.to
+  }
+}
+
 // A cook who was staying behind for this job can change stations sooner.
 pub fn Kitchen.release(edit self, job: Job, now: Minute) {
   claim every booking in @schedule.bookings { booking.job != job or booking.to <= now }
   claim every booking in old @schedule.bookings {
     booking.job == job or @schedule.bookings.has(booking)
   }
+
+  claim every post in @posts { arrives_promptly(post, @schedule, now) }
 
   @schedule.release(job, now)
   for edit post in @posts {
@@ -358,6 +378,8 @@ pub fn Kitchen.move_cook(edit self, cook: Unit, station: Station, now: Minute) {
   claim any post in @posts {
     post.cook == cook and post.station == station and post.from >= now + changeover_minutes
   }
+
+  claim every post in @posts { post.cook != cook or arrives_promptly(post, @schedule, now) }
 
   // Every step is still booked, for the same minutes, and nothing that has begun changes hands.
   claim every booking in old @schedule.bookings { is_booked(@schedule, Task.of(booking)) }
