@@ -356,6 +356,14 @@ spec fn follows_changeover(post: Post, schedule: Schedule, leaves: Minute) -> Bo
   }
 }
 
+// When the cook can take work at the station. One who's sent back may still have steps there, and
+// the post can't begin in the middle of one.
+fn arrival(schedule: Schedule, cook: Unit, station: Station, now: Minute) -> Minute {
+  leaves = schedule.done_at(cook, now, booking => booking.from < now or booking.resource != station)
+  arrives = leaves + changeover_minutes
+  schedule.done_at(cook, arrives, booking => booking.from < arrives)
+}
+
 // A cook who was staying behind for this job can change stations sooner.
 pub fn Kitchen.release(edit self, job: Job, now: Minute) {
   claim every booking in @schedule.bookings { booking.job != job or booking.to <= now }
@@ -367,8 +375,7 @@ pub fn Kitchen.release(edit self, job: Job, now: Minute) {
 
   @schedule.release(job, now)
   for edit post in @posts {
-    done = @schedule.done_at(post.cook, now, booking => booking.from < post.from)
-    post.from = min(post.from, done + changeover_minutes)
+    post.from = min(post.from, arrival(@schedule, post.cook, post.station, now))
   }
 }
 
@@ -404,10 +411,5 @@ pub fn Kitchen.move_cook(edit self, cook: Unit, station: Station, now: Minute) {
     @schedule.add(@find_unit(Task.of(booking)) else booking)
   }
 
-  // A cook who's sent back may still have steps at this station, and the post can't begin in the
-  // middle of one.
-  leaves =
-    @schedule.done_at(cook, now, booking => booking.from < now or booking.resource != station)
-  arrives = leaves + changeover_minutes
-  @posts[index].from = @schedule.done_at(cook, arrives, booking => booking.from < arrives)
+  @posts[index].from = arrival(@schedule, cook, station, now)
 }
