@@ -60,11 +60,12 @@ const help = """
     board                    show who and what is booked, by table (b)
     next                     let three minutes pass (n, or an empty line)
     wait                     let turns pass until there's a dish to start (w)
-  Reviews start at five stars. They lose one for each five minutes late, one if
-  a plate is tired from waiting over half the time that it holds, and one for
-  each guest who can't have the meat, fish or veg they came for. Five stars
-  bring a guest tomorrow, and each star below four loses one. A critic's review
-  counts three times.
+  Reviews start at five stars. They lose one if the meal is late, two if it's
+  over five minutes late, and three if over ten. They lose one if a plate is
+  tired from waiting over half the time that it holds, and one for each guest
+  who can't have the meat, fish or veg they came for. The least is one star,
+  which a table that leaves gives too. Five stars bring a guest tomorrow, and
+  each star below four loses one. A critic's review counts three times.
 
   """
 
