@@ -153,6 +153,7 @@ fn expect_a_fair_ending(service: Service, table: Table) {
   expect table.held_at == hold?.at
   waits_from = table.party.arrives + if hold is none { 0 } else { 9 }
   (hopes, patience) = hopes_and_patience(table.party.mood)
+  expect table.hopes_by() == waits_from + hopes and table.leaves_at() == waits_from + patience
 
   last = story[story.size - 1]
   opinion = review(table)
