@@ -109,3 +109,13 @@ pub proof fn better_reviews_never_shrink_the_crowd(
 
   claim next_crowd(crowd, worse) <= next_crowd(crowd, better)
 }
+
+pub proof fn a_critic_moves_the_crowd_like_three_tables(
+  crowd: Crowd,
+  visit: Visit,
+  others: [Review],
+) {
+  require others.size < seats
+  claim next_crowd(crowd, others + [Review { visit, influence: 3 }])
+    == next_crowd(crowd, others + [Review { visit, influence: 1 }; 3])
+}
