@@ -29,7 +29,8 @@ Then type `start 1`, and `wait` for the next table. `help` lists the rest.
 - No cook, burner, oven shelf or pan is ever booked for two things in the same minute. Each booking
   has equipment of the right kind, or a cook.
 - A dish that has a starting time has everything on its list of needs booked, whatever happens to
-  other dishes. Moving a cook loses no booking, and no step that has begun changes hands by it.
+  other dishes. Moving a cook loses no booking. Neither that nor starting another dish takes the cook,
+  burner or pan from a step that has begun.
 - A table is served only when it has a portion for every guest, each dish has had its whole cooking
   time, and none has spoiled.
 - If a suggestion has dishes to start, `start TABLE` is never refused, and books exactly the suggested

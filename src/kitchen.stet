@@ -249,8 +249,11 @@ pub fn Kitchen.book(edit self, table_number: Int, slot: Slot, now: Minute) {
     }
   }
 
-  // Making room for this dish never takes anything away from another.
+  // Making room for this dish never takes anything away from another, or moves what has begun.
   claim every booking in old @schedule.bookings { is_booked(@schedule, Task.of(booking)) }
+  claim every booking in old @schedule.bookings {
+    booking.from >= now or @schedule.bookings.has(booking)
+  }
 
   if @shortage([slot]) is some(shortage) { fail shortage }
 
