@@ -91,6 +91,11 @@ pub type Service {
 
   claim every index, table in @tables { table.number == index + 1 }
 
+  // A ticket's plates are ready by the minute that it's served, and that minute has really come.
+  claim every table in @tables {
+    if table.ticket.outcome is :served(at) { at <= @now }
+  }
+
   // A dish only has a starting time, and so only cooks, if all that it needs is booked.
   claim every table in @tables {
     every item in table.ticket.items {
