@@ -37,6 +37,7 @@ Then type `start 1`, and `wait` for the next table. `help` lists the rest.
   times. All the table's plates are then due to be ready and unspoiled at the landing.
 - Work that the kitchen counts as fitting always finds a particular cook, burner or pan.
 - A start, hold, cancel or bin changes no other table's ticket. If it's refused, it changes nothing.
+- None of a table's dishes begins while it's on hold.
 - Prep never takes longer than the afternoon.
 - A table gets five stars just when it's served by the time it hoped, with no tired plate, and with
   the meat, fish or veg that each guest came for. One that leaves gets one star, and a critic's review

@@ -96,6 +96,15 @@ pub type Service {
     if table.ticket.outcome is :served(at) { at <= @now }
   }
 
+  // None of a table's dishes begins while it's on hold.
+  claim every table in @tables {
+    every item in table.ticket.items {
+      if table.held_at is some(held) and item.timing is some(timing) {
+        timing.start < held or timing.start >= held + hold_minutes
+      }
+    }
+  }
+
   // A dish only has a starting time, and so only cooks, if all that it needs is booked.
   claim every table in @tables {
     every item in table.ticket.items {
