@@ -9,7 +9,14 @@ SPEC.md is a short brief, so these are decided here, and the owner may want them
   else is ever shared.
 - **Does the game end, or get saved?** Neither. Days go on until the player quits, even in debt.
 - **May a later meal do better by being fresher?** Here it may, as when a tired plate is made again
-  and the table is still served in time. Rule 6 is read as being about the wait itself.
+  and the table is still served in time. A held table can also eat later and review better, since
+  the hold isn't counted. Rule 6 is read as being about the wait itself.
+- **Should a table leave over a lost dish while there's still food?** Here it does, unless one dish
+  that it doesn't have yet can feed all of the lost dish's guests. They could instead have more of a
+  companion's dish, or split between two.
+- **Should a moved cook's steps be handed on later?** Here they're offered to colleagues just once,
+  at the move. So in a swap, moving the counter's only cook first can keep them there for a quarter of
+  an hour, where the other order takes two minutes.
 
 ## Rules that must always hold
 1. A cook does one hands-on step at a time, and no pan, burner or oven shelf has two dishes at once.

@@ -36,9 +36,11 @@ Then type `start 1`, and `wait` for the next table. `help` lists the rest.
 - If a suggestion has dishes to start, `start TABLE` is never refused, and books exactly the suggested
   times. All the table's plates are then due to be ready and unspoiled at the landing.
 - Work that the kitchen counts as fitting always finds a particular cook, burner or pan.
+- A cook who's moved is only kept from the new station by steps that they still have and the
+  changeover, even after a dish is called off.
 - A start, hold, cancel or bin changes no other table's ticket. If it's refused, it changes nothing.
 - None of a table's dishes begins while it's on hold.
-- Prep never takes longer than the afternoon.
+- The minutes that are counted for prep never come to more than the afternoon has.
 - A table gets five stars just when it's served by the time it hoped, with no tired plate, and with
   the meat, fish or veg that each guest came for. One that leaves gets one star, and a critic's review
   counts three times.
@@ -58,7 +60,9 @@ printing the answer are only tested. So are these, mostly on whole nights and da
 - A cook takes two minutes between stations, and keeps the new one on later days.
 - A party is turned away only if no choice of dishes would feed it, and a dish that has run out is
   replaced by one that lets down the fewest guests.
-- Each complaint costs the stars that `help` says.
+- The time that a table hopes to eat by follows from its mood and any hold, and each complaint costs
+  the stars that `help` says.
+- The minutes that are counted for prep match the prep list's rates.
 - Every portion is eaten, kept or on the waste bill, and is paid for once.
 - Any other refused command changes nothing.
 
