@@ -1,40 +1,31 @@
 # Notes
 
 ## Open questions
-SPEC.md is a short brief, so these are decided here, and the owner may want them otherwise.
-
-- **What does holding a table do?** Here the waiter stalls it with bread. Its wait stops counting
-  for a while, and none of its dishes may begin until then.
-- **May a pan be shared on purpose?** Here one table's portions of one dish cook in one pan. Nothing
-  else is ever shared.
-- **Does the game end, or get saved?** Neither. Days go on until the player quits, even in debt.
-- **May a later meal do better by being fresher?** Here it may, as when a tired plate is made again
-  and the table is still served in time. A held table can also eat later and review better, since
-  the hold isn't counted. Rule 6 is read as being about the wait itself.
-- **Should a table leave over a lost dish while there's still food?** Here it does, unless one dish
-  that it doesn't have yet can feed all of the lost dish's guests. They could instead have more of a
-  companion's dish, or split between two.
-- **Should a moved cook's steps be handed on later?** Here they're offered to colleagues just once,
-  at the move. So in a swap, moving the counter's only cook first can keep them there for a quarter of
-  an hour, where the other order takes two minutes.
+- **May a companion's order change, to keep a table from leaving?** Dishes share ingredients, so a
+  stew that hasn't begun can be holding what would make a steak and a pie. Rule 8 is read as covering
+  that: as a last resort, every guest whose dish hasn't begun chooses again.
 
 ## Rules that must always hold
 1. A cook does one hands-on step at a time, and no pan, burner or oven shelf has two dishes at once.
 2. A dish only cooks if it has the cook, the heat and the pan that each of its steps needs.
-3. A table is served only when all its dishes are ready, with a portion for every guest, and never
-   gets a spoiled plate.
+3. A table is served only when every batch is ready and unspoiled, with a portion for each guest, and
+   each portion is paid for once.
 4. If I follow the suggested starting times, they fit around the work that's already under way, and
    the table is served when I was told it would be.
 5. Every portion that I prepare is eaten, kept for tomorrow or on the waste bill.
-6. Better reviews never bring a smaller crowd, and a longer wait never brings a better review.
+6. Better reviews never bring a smaller crowd, and a longer wait never brings a better review by
+   itself. A later meal may review better by being fresher, letting down fewer guests or being held.
 7. A command that's refused changes nothing.
+8. A table leaves for lack of food only if no choice of dishes would feed it.
+9. Handing on a step never gives a cook two things at once, or changes when a table lands.
 
 ## Other rules
 The game's `help` gives the commands and how reviews are scored, and `recipes` gives the dishes.
 
 - A dish that has begun runs through its steps with no pause, so it's only started if all of them
   can be booked. Until a step begins, the kitchen may give it to another cook, burner or pan.
-- Each extra portion of a dish adds a minute to its first step. A party has one to four guests.
+- A batch is portions of one dish for one table, in one pan. Nothing else is ever shared.
+- Each extra portion of a batch adds a minute to its first step. A party has one to four guests.
 - A suggestion lands the table as soon as it can, and starts each dish as late as it can. Of the
   ways to land then, it prefers one in which none of the dishes that it starts is tired. It allows for
   what's booked, but not for other tables' suggestions, and none is made if the table would have left
@@ -42,16 +33,31 @@ The game's `help` gives the commands and how reviews are scored, and `recipes` g
 - A delayed table is said to wait for whichever kind of cook or equipment would hold it up longest by
   itself. Others may add to the wait.
 - A table is served by itself, in the first minute that it can be, even the one in which it would leave.
-- A hold takes back the table's dishes that haven't begun, and costs $2 a guest. It's refused once
+- A hold stalls a table with bread. Its wait stops counting for a while, and none of its dishes may
+  begin until then. It takes back those that haven't begun, and costs $2 a guest. It's refused once
   they've all begun.
-- A cook who's moved hands coming steps to a free colleague, finishes the rest, and then takes two
-  minutes to change over. Cooks keep their stations from one day to the next.
+- A cook who's moved hands each coming step to a colleague who's at its station and free for all of
+  it, finishes the rest, and then takes two minutes to change over. The steps are offered again after
+  each later move, and whenever work is called off, until no more can be handed on. No step changes
+  its minutes, and none that has begun changes hands.
+- Cooks keep their stations from one day to the next.
 - Ingredients are set aside when a table orders, and go back if it leaves before the dish begins. A
   guest isn't offered a dish that would leave a companion with nothing, and a party that can't all be
   fed leaves at once.
-- A dish that spoils or is binned has to be started again, from new ingredients. If they've run out,
-  its guests all take one dish that the table doesn't have yet, whichever lets down the fewest. The
-  whole table leaves if there's none.
+- A batch that spoils or is binned has to be started again, from new ingredients. If there aren't
+  enough for all of it, each of its guests takes a portion of anything on the menu that can still be
+  made, and the news says how many of each. The choice lets down the fewest guests. Among those, it
+  prefers a single dish that the table doesn't have yet, then one that needs no second batch, then the
+  fewest dishes, and then what's first on the menu.
+- If there's no such choice, the table's batches that haven't begun are taken back, and their guests
+  choose again too. The whole table leaves if even that won't feed it. Batches that spoil in the same
+  minute are replaced one at a time, from the top of the ticket.
+- Portions that are added or made again join the table's batch of that dish that hasn't begun, which
+  loses any starting time. If it has begun, they're a second batch, with its own cook, heat, pan and
+  row, and the table waits for both.
+- `start TABLE DISH` means the batch that hasn't begun. `bin TABLE DISH` means, of those that have
+  begun, the one that would spoil first, or on a tie the one begun first.
+- Scallops and mussels are plural wherever they're spoken of.
 - Who was let down is judged by the plates that are served, which the guests share out as suits them.
 - A table that leaves unfed pays nothing, and gives one star.
 - The afternoon has 300 minutes of prep, which can be revised freely until opening. Braise, cheese,
@@ -59,3 +65,4 @@ The game's `help` gives the commands and how reviews are scored, and `recipes` g
   are paid for once, on the day that they're prepared.
 - The game begins with $500 and 18 guests. Wages are $200 a night. The crowd stays between 8 and 60,
   and arrives between 19:00 and 20:00.
+- There's no ending and no save. Days go on until the player quits, even in debt.
