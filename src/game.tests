@@ -269,3 +269,22 @@ test "over days of any play, every dollar and every portion is accounted for" (s
     expect worth(game, tomorrow.kept) == expected
   }
 }
+
+// With this seed, the three guests of table 1 all come for fish.
+fn fish_night(lines: [Str]) -> Game {
+  var game = Game.new(3)
+  _ = game.play(lines)
+  game
+}
+
+// Only lets time pass, and returns the night's report.
+fn Game.wait_for_report(edit self) -> Text {
+  while @phase is :service(_, _) { _ = @answer("wait") }
+  @answer("look")
+}
+
+test "a review says that the scallops were perfect" {
+  var game = fish_night(["menu steak scallops souffle risotto", "prep auto", "open", "start 1"])
+  expect game.wait_for_report()
+    .contains("***** \"It all arrived at once, and the scallops were perfect.\"\n\nTable 2")
+}

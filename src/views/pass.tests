@@ -43,7 +43,7 @@ test "the news says what spoiled, and what the guest will have instead" {
   play_until(edit service, 39)
   expect news_since(service, 1).lines() == [
     "19:13  Table 1 waited too long for the rest: the scallops spoiled!",
-    "19:13  Table 1 will have risotto, since the scallops has run out.",
+    "19:13  Table 1 will have risotto, since the scallops have run out.",
     "19:38  Table 1 gives up and walks out!",
   ]
 }
