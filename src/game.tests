@@ -288,3 +288,37 @@ test "a review says that the scallops were perfect" {
   expect game.wait_for_report()
     .contains("***** \"It all arrived at once, and the scallops were perfect.\"\n\nTable 2")
 }
+
+// Checks the verb that follows each dish's name, and the pronouns that stand for a dish.
+fn expect_dishes_read_properly(answer: Str) {
+  words = answer.words().list()
+  var is_plural = false
+  for at, word in words {
+    next = words.get(at + 1) else ""
+    if Dish.from_name(word.trim_suffix(":")) is some(dish) {
+      if at > 0 and words[at - 1] is "of" | "and" { continue }  // It may be an ingredient.
+      is_plural = dish is :scallops | :mussels
+      if next is "is" | "was" | "has" { expect not is_plural }
+      if next is "are" | "were" | "have" { expect is_plural }
+    }
+
+    if (word, next) is ("bin", "it.") | ("It", "holds") { expect not is_plural }
+    if (word, next) is ("bin", "them.") | ("They", "hold") { expect is_plural }
+  }
+}
+
+test "every dish reads properly, on good nights and bad" {
+  set_time_limit(120s)
+  dish = each(Dish.all)
+  for seed in 0..8 {
+    var rng = random.new(seed), game = Game.new(seed)
+    _ = game.play(["menu {dish.name} {if seed % 2 == 0 { "pie" } else { "" }}", "prep auto"])
+    expect_dishes_read_properly(game.answer("recipe {dish.name}"))
+    var good = copy game
+    expect_dishes_read_properly(good.play_night())
+    _ = game.answer("open")
+    while game.phase is :service(_, _) {
+      expect_dishes_read_properly(game.answer(random_line(game, edit rng)))
+    }
+  }
+}
