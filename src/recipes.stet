@@ -38,19 +38,19 @@ pub type Craving = meat | fish | veg
 // `holds` is how many minutes a finished plate can wait before it's spoiled. A portion of a dish
 // takes one portion of each of its two ingredients.
 pub table Dish | craving: Craving | price: Dollars | holds: Size | main: Ingredient
-    | side: Ingredient {
-  steak    | :meat | 29 | 6  | :beef      | :potatoes
-  duck     | :meat | 28 | 8  | :duck      | :greens
-  stew     | :meat | 21 | 20 | :braise    | :potatoes
-  pie      | :meat | 22 | 18 | :braise    | :dough
-  scallops | :fish | 29 | 3  | :scallops  | :greens
-  mussels  | :fish | 22 | 8  | :mussels   | :stock
-  bream    | :fish | 26 | 8  | :bream     | :potatoes
-  chowder  | :fish | 19 | 18 | :mussels   | :potatoes
-  risotto  | :veg  | 22 | 5  | :mushrooms | :stock
-  ravioli  | :veg  | 21 | 7  | :mushrooms | :dough
-  souffle  | :veg  | 24 | 2  | :cheese    | :greens
-  salad    | :veg  | 16 | 12 | :cheese    | :greens
+    | side: Ingredient | is_plural: Bool {
+  steak    | :meat | 29 | 6  | :beef      | :potatoes | false
+  duck     | :meat | 28 | 8  | :duck      | :greens   | false
+  stew     | :meat | 21 | 20 | :braise    | :potatoes | false
+  pie      | :meat | 22 | 18 | :braise    | :dough    | false
+  scallops | :fish | 29 | 3  | :scallops  | :greens   | true
+  mussels  | :fish | 22 | 8  | :mussels   | :stock    | true
+  bream    | :fish | 26 | 8  | :bream     | :potatoes | false
+  chowder  | :fish | 19 | 18 | :mussels   | :potatoes | false
+  risotto  | :veg  | 22 | 5  | :mushrooms | :stock    | false
+  ravioli  | :veg  | 21 | 7  | :mushrooms | :dough    | false
+  souffle  | :veg  | 24 | 2  | :cheese    | :greens   | false
+  salad    | :veg  | 16 | 12 | :cheese    | :greens   | false
 }
 
 // A plate that waits longer than this is tired. It can still be served, but the guests notice.

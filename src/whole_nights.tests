@@ -291,7 +291,9 @@ fn expect_advice_works(take service: Service, number: Int) {
   _ = service.suggest(number) catch reason {
     :blocked(:spoils_first(dish)) = reason else return
     advice = pass.objection(service, number, reason)
-    if advice.ends_with("You could bin it.") {
+    if advice.ends_with(
+      "You could bin {if dish is :scallops | :mussels { "them" } else { "it" }}."
+    ) {
       expect service.cancel(number) fails _
       expect service.bin(number, dish) succeeds
     } else {

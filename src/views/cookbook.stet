@@ -1,6 +1,7 @@
 // Shows the recipe book.
 import unicode
 import /src/recipes { Batch, Dish, Step }
+import ./format { agreeing }
 
 // The mark for one minute of a step, wherever a dish is drawn along a line of time.
 fn step_mark(step: Step) -> Str {
@@ -41,5 +42,6 @@ pub fn recipe(dish: Dish) -> Text {
 
   "{dish.name}: ${dish.price}, made of {dish.main.name} and {dish.side.name}\n"
     + unicode.format_table(rows, [:left, :right])
-    + "It holds for {dish.holds} minutes. Each extra portion adds a minute to the first step.\n"
+    + "{agreeing(dish, "It holds", "They hold")} for {dish.holds} minutes. "
+    + "Each extra portion adds a minute to the first step.\n"
 }

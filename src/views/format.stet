@@ -1,6 +1,6 @@
 // Small pieces of wording and layout that the views share.
 import unicode
-import /src/recipes { Batch, Dollars }
+import /src/recipes { Batch, Dish, Dollars }
 
 pub const line_width = 80
 
@@ -10,6 +10,11 @@ pub fn money(amount: Dollars) -> Text {
 
 pub fn batch_name(batch: Batch) -> Text {
   if batch.portions == 1 { batch.dish.name } else { "{batch.dish.name} x{batch.portions}" }
+}
+
+// Whichever wording agrees with the dish's name.
+pub fn agreeing(dish: Dish, singular: Str, plural: Str) -> Text {
+  if dish.is_plural { plural } else { singular }
 }
 
 pub fn heading(title: Str) -> Text { "\n" + "== {title} ".pad_end(line_width - 8, '=') + "\n" }

@@ -4,7 +4,7 @@ import /src/planner { Obstacle, Plan }
 import /src/schedule { Minute }
 import /src/service { Event, Objection, Service, Table, hold_minutes }
 import /src/ticket { Item }
-import ./format { batch_name, heading, indented, indented_table, series }
+import ./format { agreeing, batch_name, heading, indented, indented_table, series }
 
 fn news(service: Service, event: Event) -> Text {
   party = service.tables[event.table_number - 1].party
@@ -16,7 +16,9 @@ fn news(service: Service, event: Event) -> Text {
     :walked_out => "gives up and walks out!"
     :lost(batch, :spoiled) => "waited too long for the rest: the {batch_name(batch)} spoiled!"
     :lost(batch, _) => "has its {batch_name(batch)} thrown away."
-    :substituted(wanted, given) => "will have {given.name}, since the {wanted.name} has run out."
+    :substituted(wanted, given) => {
+      "will have {given.name}, since the {wanted.name} {agreeing(wanted, "has", "have")} run out."
+    }
   }
 
   "{time(event.at)}  Table {event.table_number} {what}\n"
@@ -53,7 +55,7 @@ fn obstacle(cause: Obstacle, table: Table, now: Minute) -> Text {
       remedy = if table.ticket.can_call_off(now) {
         "Try 'cancel {table.number}'"
       } else {
-        "You could bin it"
+        "You could bin {agreeing(dish, "it", "them")}"
       }
 
       "The {dish.name} will spoil before the rest can be ready. {remedy}."

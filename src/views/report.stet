@@ -4,18 +4,18 @@ import /src/clock { time }
 import /src/recipes { Resource }
 import /src/reviews { Meal, Review, review }
 import /src/service { Service, Table }
-import ./format { Load, batch_name, heading, indented, indented_table, load_chart, money }
+import ./format { Load, agreeing, batch_name, heading, indented, indented_table, load_chart, money }
 import ./timeline
 
 // The table's number picks the wording, so that a good night doesn't read as one line over again.
 fn praise(table: Table) -> Text {
-  dish = table.ticket.items[table.number % table.ticket.items.size].batch.dish.name
+  dish = table.ticket.items[table.number % table.ticket.items.size].batch.dish
   match table.number % 5 {
-    0 => "I'd cross town for the {dish}."
-    1 => "It all arrived at once, and the {dish} was perfect."
-    2 => "Still thinking about the {dish}."
-    3 => "That kitchen runs like a clock. Have the {dish}."
-    else => "Best {dish} in years. We've booked again."
+    0 => "I'd cross town for the {dish.name}."
+    1 => "It all arrived at once, and the {dish.name} {agreeing(dish, "was", "were")} perfect."
+    2 => "Still thinking about the {dish.name}."
+    3 => "That kitchen runs like a clock. Have the {dish.name}."
+    else => "Best {dish.name} in years. We've booked again."
   }
 }
 
