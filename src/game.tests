@@ -322,3 +322,29 @@ test "every dish reads properly, on good nights and bad" {
     }
   }
 }
+
+// Who has table 1's step that begins in that minute at that station.
+fn Game.cook_of(self, station: Station, minute: Int) -> Unit? {
+  :service(service, _) = @phase else panic("the doors aren't open")
+  service.kitchen.schedule.bookings.first_where(booking => {
+    booking.job.table_number == 1 and booking.resource == station and booking.from == minute
+  })?.unit
+}
+
+test "two cooks swap stations in two minutes, whichever is moved first" {
+  var game = opened()
+  _ = game.answer("start 1")
+  moves = each(["move cal stove", "move bo counter"], ["move bo counter", "move cal stove"])
+  expect game.play(moves)
+    == "Cooks: Ana on stove, Bo on counter (19:02) and Cal on stove (19:02).\n"
+  expect game.cook_of(:counter, 14) == :bo
+  expect game.wait_for_report().contains("Came at 19:00, served at 19:15.")
+}
+
+test "a moved cook goes once a cancel frees a colleague" {
+  var game = opened()
+  expect game.play(["start 1 risotto", "next", "start 1 steak 19:06", "move bo counter"])
+    .contains("Bo on counter (19:17)")
+  expect game.play(["cancel 1", "look"]).contains("Bo on counter (19:05)")
+  expect game.cook_of(:stove, 6) == :ana and game.cook_of(:stove, 13) == :ana
+}
