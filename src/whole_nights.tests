@@ -3,7 +3,7 @@
 import random
 import ./accounts
 import ./guests
-import ./kitchen { changeover_minutes, usual_posts }
+import ./kitchen { Kitchen, changeover_minutes, usual_posts }
 import ./pantry { Pantry }
 import ./plain_planner { expect_best_suggestion, expect_fair_blame }
 import ./recipes { Batch, Dish, Ingredient, Resource }
@@ -38,11 +38,13 @@ fn act_on_table(
   _ = promises.swap_remove(table.number)
 }
 
+fn move_a_cook(edit service: Service, edit rng: random.Rng) {
+  station = if rng.below(2) == 0 { Resource.stove } else { Resource.counter }
+  service.move_cook(usual_posts[rng.below(3)].cook, station)
+}
+
 fn act(edit service: Service, edit promises: Promises, edit rng: random.Rng) {
-  if rng.below(10) == 0 {
-    station = if rng.below(2) == 0 { Resource.stove } else { Resource.counter }
-    return service.move_cook(usual_posts[rng.below(3)].cook, station)
-  }
+  if rng.below(10) == 0 { return move_a_cook(edit service, edit rng) }
 
   table = rng.choice(service.tables.filter(table => table.ticket.is_waiting())) else return
   before = service
@@ -253,6 +255,52 @@ test "every suggestion is the best that a plain search can find" (seed: u32) {
     }
 
     service.play_turn()
+  }
+}
+
+// No cook is staying behind for a step that a colleague at its station is free to do.
+fn expect_nobody_stays_needlessly(service: Service) {
+  Kitchen { posts, schedule } = service.kitchen
+  for step in schedule.bookings.filter(booking => booking.from >= service.now) {
+    if not posts.any(post => post.cook == step.unit and step.from < post.from) { continue }
+    for colleague in posts.filter(
+      post => post.station == step.resource and post.from <= step.from
+    ) {
+      expect schedule.bookings.any(other => {
+        other.unit == colleague.cook and max(other.from, step.from) < min(other.to, step.to)
+      })
+    }
+  }
+}
+
+// What's booked for which minutes, and who has it if it has begun.
+fn bookings_by_minute(service: Service) -> Set<(Job, Resource, Minute, Minute, Unit?)> {
+  Set.of(service.kitchen.schedule.bookings.map(booking => {
+    unit: Unit? = if booking.from < service.now { booking.unit } else { none }
+    (booking.job, booking.resource, booking.from, booking.to, unit)
+  }))
+}
+
+test "steps are handed on after every move, and whenever work is called off" (seed: u32) {
+  set_time_limit(120s)
+  var rng = random.new(seed), promises = Promises()
+  var service = random_night(edit rng).0
+  while not service.is_over() {
+    before = service
+    match rng.below(6) {
+      0 => service.play_turn()
+      1 => {
+        move_a_cook(edit service, edit rng)
+        expect_nobody_stays_needlessly(service)
+        expect bookings_by_minute(service) == bookings_by_minute(before)
+      }
+      else => act(edit service, edit promises, edit rng)
+    }
+
+    booked = service.kitchen.schedule.bookings.sum(booking => booking.to - booking.from)
+    if booked < before.kitchen.schedule.bookings.sum(booking => booking.to - booking.from) {
+      expect_nobody_stays_needlessly(service)
+    }
   }
 }
 
