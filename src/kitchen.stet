@@ -13,7 +13,7 @@ pub type Station = Resource where it.is_cook()
 pub const changeover_minutes = 2
 
 // A cook takes work at the station from minute `from`. Any of their bookings that begin before then
-// are left over from where they were, and stay theirs.
+// are left over from where they were, and stay theirs until a colleague is free to take them.
 pub data Post { cook: Unit, station: Station, from: Minute = 0 }
 
 pub const usual_posts: List<Post> = [
@@ -367,19 +367,51 @@ fn arrival(schedule: Schedule, cook: Unit, station: Station, now: Minute) -> Min
   schedule.done_at(cook, arrives, booking => booking.from < arrives)
 }
 
-// A cook who was staying behind for this job can change stations sooner.
+// Offers each coming step that keeps a cook from a new post to the colleagues at its station.
+fn Kitchen.offer_left_overs(edit self, now: Minute) {
+  coming = @schedule.take_out(booking => booking.from >= now and is_left_over(booking, @posts))
+  for booking in coming {
+    // allow(slow-guard): a night has only a few hundred bookings.
+    @schedule.add(@find_unit(Task.of(booking)) else booking)
+  }
+}
+
+// Has each cook take up their post as soon as their steps allow, and returns whether any is sooner.
+fn Kitchen.bring_posts_forward(edit self, now: Minute) -> Bool {
+  posts = @posts.map(post => {
+    Post { ..post, from: min(post.from, arrival(@schedule, post.cook, post.station, now)) }
+  })
+
+  is_sooner = posts != @posts
+  @posts = posts
+  is_sooner
+}
+
+// Lets each moved cook go as soon as they can. One who then arrives sooner may be in time to take
+// another's steps, so this goes on until nobody does.
+fn Kitchen.hand_on(edit self, now: Minute) {
+  loop {
+    @offer_left_overs(now)
+    if not @bring_posts_forward(now) { return }
+  }
+}
+
+// A cook who was staying behind for this job, or for a colleague who was busy with it, can change
+// stations sooner.
 pub fn Kitchen.release(edit self, job: Job, now: Minute) {
   claim every booking in @schedule.bookings { booking.job != job or booking.to <= now }
   claim every booking in old @schedule.bookings {
-    booking.job == job or @schedule.bookings.has(booking)
+    booking.job == job or is_booked(@schedule, Task.of(booking))
+  }
+
+  claim every booking in old @schedule.bookings {
+    booking.job == job or booking.from >= now or @schedule.bookings.has(booking)
   }
 
   claim every post in @posts { arrives_promptly(post, @schedule, now) }
 
   @schedule.release(job, now)
-  for edit post in @posts {
-    post.from = min(post.from, arrival(@schedule, post.cook, post.station, now))
-  }
+  @hand_on(now)
 }
 
 // Sends the cook to the station. Their coming steps go to another cook wherever one is free, and
@@ -389,7 +421,7 @@ pub fn Kitchen.move_cook(edit self, cook: Unit, station: Station, now: Minute) {
     post.cook == cook and post.station == station and post.from >= now + changeover_minutes
   }
 
-  claim every post in @posts { post.cook != cook or arrives_promptly(post, @schedule, now) }
+  claim every post in @posts { arrives_promptly(post, @schedule, now) }
 
   // Every step is still booked, for the same minutes, and nothing that has begun changes hands.
   claim every booking in old @schedule.bookings { is_booked(@schedule, Task.of(booking)) }
@@ -400,19 +432,8 @@ pub fn Kitchen.move_cook(edit self, cook: Unit, station: Station, now: Minute) {
   claim @schedule.bookings.size == old @schedule.bookings.size
 
   index = @posts.find_where(post => post.cook == cook) else panic("only a cook is moved")
-  coming = @schedule.take_out(booking => booking.unit == cook and booking.from >= now)
 
-  // While they're between stations, nobody's steps can be given to them.
+  // While they're between stations, all their steps are left over, and they can be given no others.
   @posts[index] = Post { cook, station, from: Minute.max_value() }
-  for at, booking in coming {
-    invariant every done in coming[..at] { is_booked(@schedule, Task.of(done)) }
-    invariant every i in at..coming.size {
-      every other in @schedule.bookings { not clash(coming[i], other) }
-    }
-
-    // allow(slow-guard): a night has only a few hundred bookings.
-    @schedule.add(@find_unit(Task.of(booking)) else booking)
-  }
-
-  @posts[index].from = arrival(@schedule, cook, station, now)
+  @hand_on(now)
 }

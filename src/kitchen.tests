@@ -135,3 +135,19 @@ test "a cook who's been moved is on hand at the old station just while finishing
   expect kitchen.on_hand(:stove, minute) == if minute < 19 { 2 } else { 3 }
   expect kitchen.on_hand(:oven, minute) == 2
 }
+
+test "a cook who's let go arrives in time to let another go" {
+  var kitchen = Kitchen.new(usual_posts)
+  kitchen.start(1, :risotto, 0)
+  kitchen.start(2, :stew, 0)
+  kitchen.start(3, :pie, 0)
+
+  // Ana and Bo both have a step in minute 14, and Cal plates the pie at 16.
+  kitchen.move_cook(:cal, :stove, 3)
+  kitchen.move_cook(:ana, :counter, 3)
+  expect kitchen.posts.map(post => post.from) == [17, 0, 19]
+
+  // Bo takes over the risotto, and so Ana is at the counter in time to plate the pie.
+  kitchen.release(Job { table_number: 2, dish: :stew }, 3)
+  expect kitchen.posts.map(post => post.from) == [5, 0, 5]
+}
