@@ -100,6 +100,10 @@ pub data Slot { batch: Batch, start: Minute }
 
 pub fn Slot.ready(self) -> Minute { @start + @batch.minutes() }
 
+fn Slot.job(self, table_number: Int) -> Job {
+  Job { table_number, dish: @batch.dish, start: @start }
+}
+
 // The batch's needs, in minutes of the night.
 pub fn Slot.needs(self) -> List<Need> {
   @batch.needs().map(need => Need { ..need, from: @start + need.from, to: @start + need.to })
@@ -219,7 +223,7 @@ spec fn is_booked(schedule: Schedule, task: Task) -> Bool {
 pub spec fn Kitchen.has_booked(self, table_number: Int, batch: Batch, start: Minute) -> Bool {
   every need in batch.needs() {
     any booking in @schedule.bookings {
-      booking.job == Job { table_number, dish: batch.dish }
+      booking.job == Job { table_number, dish: batch.dish, start }
         and booking.resource == need.resource
         and booking.from == start + need.from
         and booking.to == start + need.to
@@ -236,7 +240,7 @@ pub fn Kitchen.book(edit self, table_number: Int, slot: Slot, now: Minute) {
   claim if succeeds { @has_booked(table_number, slot.batch, slot.start) }
   claim if succeeds {
     every need in slot.needs() {
-      is_booked(@schedule, Task { job: Job { table_number, dish: slot.batch.dish }, need })
+      is_booked(@schedule, Task { job: slot.job(table_number), need })
     }
   }
 
@@ -257,7 +261,7 @@ pub fn Kitchen.book(edit self, table_number: Int, slot: Slot, now: Minute) {
 
   if @shortage([slot]) is some(shortage) { fail shortage }
 
-  job = Job { table_number, dish: slot.batch.dish }
+  job = slot.job(table_number)
   movable = @schedule.take_out(booking => booking.from >= now and not is_left_over(booking, @posts))
   fresh = slot.needs().map(need => Task { job, need })
   moved = movable.map(booking => Task.of(booking))

@@ -66,7 +66,7 @@ test "a cook who's moved first finishes what nobody else can, unless it's called
   kitchen.move_cook(:cal, :stove, 3)
   expect kitchen.posts[2].from == 19
   expect kitchen.start(2, :salad, 5) fails Shortage { resource: :counter, minute: 5 }
-  kitchen.release(Job { table_number: 1, dish: :pie }, 6)
+  kitchen.release(Job { table_number: 1, dish: :pie, start: 0 }, 6)
   expect kitchen.posts[2].from == 8
 }
 
@@ -104,7 +104,7 @@ test "a step at the new station doesn't keep a cook at the old one" {
   }
 
   kitchen.book(4, Slot { batch: one(:stew), start: 19 }, 3)
-  kitchen.release(Job { table_number: 1, dish: :pie }, 6)
+  kitchen.release(Job { table_number: 1, dish: :pie, start: 0 }, 6)
   expect kitchen.posts[2].from == 8
 }
 
@@ -119,7 +119,7 @@ test "a cook who's sent back isn't kept away once the work elsewhere is called o
   kitchen.book(4, Slot { batch: one(:stew), start: 19 }, 3)
   kitchen.move_cook(:cal, :counter, 3)
   for (table_number, dish) in [(2, Dish.mussels), (3, Dish.mussels), (4, Dish.stew)] {
-    kitchen.release(Job { table_number, dish }, 3)
+    kitchen.release(Job { table_number, dish, start: 19 }, 3)
   }
 
   // All that Cal has left is to plate the pie, at the counter.
@@ -148,6 +148,6 @@ test "a cook who's let go arrives in time to let another go" {
   expect kitchen.posts.map(post => post.from) == [17, 0, 19]
 
   // Bo takes over the risotto, and so Ana is at the counter in time to plate the pie.
-  kitchen.release(Job { table_number: 2, dish: :stew }, 3)
+  kitchen.release(Job { table_number: 2, dish: :stew, start: 0 }, 3)
   expect kitchen.posts.map(post => post.from) == [5, 0, 5]
 }

@@ -26,8 +26,8 @@ pub table Unit | label: Str  | gear: Resource? {
   tray3        | "tray 3"    | :tray
 }
 
-// A table has each dish only once, so this names one batch.
-pub data Job { table_number: Int, dish: Dish }
+// A table's batches of one dish never start in the same minute, so this names one batch.
+pub data Job { table_number: Int, dish: Dish, start: Minute }
 
 // The unit serves as that resource from minute `from`, and is free again at minute `to`.
 pub data Booking { job: Job, unit: Unit, resource: Resource, from: Minute, to: Minute }

@@ -1,5 +1,5 @@
-const steak = Job { table_number: 1, dish: :steak }
-const duck = Job { table_number: 2, dish: :duck }
+const steak = Job { table_number: 1, dish: :steak, start: 0 }
+const duck = Job { table_number: 2, dish: :duck, start: 0 }
 
 fn on_burner(job: Job, from: Minute, to: Minute) -> Booking {
   Booking { job, unit: :front1, resource: :front, from, to }

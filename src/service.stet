@@ -42,8 +42,6 @@ fn Table.replacement(self, position: Size, menu: [Dish], pantry: Pantry) -> Dish
   choices.min_by(dish => @party.let_down_by([Batch { ..lost, dish }] + copy others))
 }
 
-fn Table.job(self, batch: Batch) -> Job { Job { table_number: @number, dish: batch.dish } }
-
 pub data Event { at: Minute, table_number: Int, news: News }
 
 pub type News =
@@ -308,26 +306,34 @@ fn Service.seat_arrivals(edit self) {
 fn Service.attend(edit self, index: Size) {
   if not @tables[index].ticket.is_waiting() { return }
   if @tables[index].ticket.serve(@now) { return @record(index, :served) }
-  if @now >= @tables[index].leaves_at() { return @see_out(index, :walked_out) }
+  if @now >= @tables[index].leaves_at() {
+    return @see_out(index, @tables[index].ticket, :walked_out)
+  }
 
   while @tables[index].ticket.first_spoiled(@now) is some(position) {
     @throw_away(index, position, :spoiled)
   }
 }
 
-fn Service.call_off(edit self, index: Size) {
-  edit table = @tables[index]
-  for item in table.ticket.items {
-    invariant every booking in old @kitchen.schedule.bookings {
-      @kitchen.schedule.bookings.has(booking) or any other in table.ticket.items {
-        not other.has_begun(@now) and booking.job == table.job(other.batch)
-      }
-    }
+// Gives the table this version of its ticket, and frees what was booked for any batch that's been
+// taken off it or has lost its starting time.
+fn Service.amend(edit self, index: Size, take ticket: Ticket) {
+  claim leaves_others_alone(old @tables, @tables, index + 1)
 
-    if not item.has_begun(@now) { @kitchen.release(table.job(item.batch), @now) }
+  for item in @tables[index].ticket.items {
+    if item.timing is some(timing) and not ticket.items.has(item) {
+      job = Job { table_number: index + 1, dish: item.batch.dish, start: timing.start }
+      @kitchen.release(job, @now)
+    }
   }
 
-  table.ticket.call_off(@now)
+  @tables[index].ticket = ticket
+}
+
+fn Service.call_off(edit self, index: Size) {
+  var ticket = @tables[index].ticket
+  ticket.call_off(@now)
+  @amend(index, ticket)
 }
 
 // Throws away a batch that has begun, and sets aside the ingredients to make it again. If they've
@@ -335,34 +341,32 @@ fn Service.call_off(edit self, index: Size) {
 fn Service.throw_away(edit self, index: Size, position: Size, cause: Cause) {
   claim leaves_others_alone(old @tables, @tables, index + 1)
 
-  batch = @tables[index].ticket.items[position].batch
-  @kitchen.release(@tables[index].job(batch), @now)
-  @tables[index].ticket.stop(position, @now, cause)
+  var ticket = @tables[index].ticket
+  batch = ticket.items[position].batch
+  ticket.stop(position, @now, cause)
   @record(index, :lost(batch, cause))
-  if @pantry.withdraw(batch) { return }
+  if @pantry.withdraw(batch) { return @amend(index, ticket) }
 
-  dish = @tables[index].replacement(position, @menu, @pantry)
-    else return @see_out(index, :nothing_to_eat, sold_out: position)
+  dish = @tables[index].replacement(position, @menu, @pantry) else {
+    ticket.strike_off(position)
+    return @see_out(index, ticket, :nothing_to_eat)
+  }
+
   if not @pantry.withdraw(Batch { ..batch, dish }) { panic("a replacement is in stock") }
-  @tables[index].ticket.substitute(position, dish)
+  ticket.substitute(position, dish)
+  @amend(index, ticket)
   @record(index, :substituted(batch.dish, dish))
 }
 
-// `sold_out` is the position of an item that has no ingredients set aside, and so none to put back.
-fn Service.see_out(edit self, index: Size, news: News, sold_out: Size? = none) {
+// The table leaves, with this as the last version of its ticket.
+fn Service.see_out(edit self, index: Size, take ticket: Ticket, news: News) {
   claim leaves_others_alone(old @tables, @tables, index + 1)
 
-  edit table = @tables[index]
-  if sold_out is some(position) { table.ticket.strike_off(position) }
-  for item in table.ticket.items {
-    invariant every booking in old @kitchen.schedule.bookings {
-      booking.job.table_number == table.number or @kitchen.schedule.bookings.has(booking)
-    }
-
-    @kitchen.release(table.job(item.batch), @now)
+  for item in ticket.items {
     if not item.has_begun(@now) { @pantry.deposit(item.batch) }
   }
 
-  table.ticket.abandon(@now)
+  ticket.abandon(@now)
+  @amend(index, ticket)
   @record(index, news)
 }

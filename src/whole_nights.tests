@@ -57,14 +57,14 @@ data Attempt { job: Job, batch: Batch, start: Minute, stop: Minute }
 fn attempts(table: Table) -> List<Attempt> {
   var found = List<Attempt>()
   for loss in table.ticket.losses {
-    job = Job { table_number: table.number, dish: loss.batch.dish }
+    job = Job { table_number: table.number, dish: loss.batch.dish, start: loss.timing.start }
     found.push(Attempt { job, batch: loss.batch, start: loss.timing.start, stop: loss.at })
   }
 
   :served(stop) = table.ticket.outcome else return found
   for item in table.ticket.items {
-    job = Job { table_number: table.number, dish: item.batch.dish }
     start = item.timing?.start else panic("a dish was served without being cooked")
+    job = Job { table_number: table.number, dish: item.batch.dish, start }
     found.push(Attempt { job, batch: item.batch, start, stop })
   }
 
