@@ -6,6 +6,7 @@ import ./guests
 import ./kitchen { Kitchen, changeover_minutes, usual_posts }
 import ./pantry { Pantry }
 import ./plain_planner { expect_best_suggestion, expect_fair_blame }
+import ./plain_replacement { expect_best_replacement, guests_let_down, plates_of }
 import ./recipes { Batch, Dish, Ingredient, Resource }
 import ./reviews { review }
 import ./schedule { Job, Minute, Unit }
@@ -135,18 +136,6 @@ table hopes_and_patience(mood: guests.Mood) -> (Int, Int) {
   :critic  => (22, 38)
 }
 
-// Hands each plate to a guest who came for its kind, and counts the guests who are left over.
-fn guests_let_down(table: Table, batches: [Batch]) -> Int {
-  var wishes = table.party.guests.map(guest => guest.craving)
-  for batch in batches {
-    for _ in 0..batch.portions {
-      if wishes.find(batch.dish.craving) is some(index) { _ = wishes.remove(index) }
-    }
-  }
-
-  wishes.size
-}
-
 // How the table's evening ended, what the player was told of it, and the review that it left.
 fn expect_a_fair_ending(service: Service, table: Table) {
   story = service.events.filter(event => event.table_number == table.number)
@@ -165,7 +154,7 @@ fn expect_a_fair_ending(service: Service, table: Table) {
     tired = table.ticket.items.any(
       item => 2 * (at - (item.timing?.ready else at)) > item.batch.dish.holds
     )
-    let_down = guests_let_down(table, table.ticket.items.map(item => item.batch))
+    let_down = guests_let_down(table, plates_of(table.ticket.items))
     expect opinion.stars() == max(5 - late - Int(tired) - let_down, 1)
   } else {
     expect table.ticket.outcome == :left(last.at) and opinion.stars() == 1
@@ -215,7 +204,19 @@ fn expect_every_portion_is_accounted_for(service: Service, stock: Pantry) {
 fn random_night(edit rng: random.Rng) -> (Service, Pantry) {
   var stock = Pantry.new()
   menu = rng.sample(Dish.all, rng.between(1, 8))
-  for ingredient in Ingredient.all { stock.set(ingredient, rng.below(16)) }
+  is_lopsided = rng.chance(0.5)  // Some things soon run out, and there's plenty of the rest.
+  for ingredient in Ingredient.all {
+    portions = if not is_lopsided {
+      rng.below(16)
+    } else if rng.chance(0.3) {
+      rng.below(6)
+    } else {
+      40
+    }
+
+    stock.set(ingredient, portions)
+  }
+
   parties = guests.reservations(edit rng, rng.between(8, 40))
   (Service.open(menu, stock, usual_posts, parties), stock)
 }
@@ -304,21 +305,7 @@ test "steps are handed on after every move, and whenever work is called off" (se
   }
 }
 
-// Bins the dish, and if it's replaced, compares the replacement with each that was possible.
-fn expect_best_replacement(take service: Service, table: Table, lost: Batch) {
-  pantry = service.pantry
-  service.bin(table.number, lost.dish)
-  :substituted(_, given) = service.events[service.events.size - 1].news else return
-  others = table.ticket.items.map(item => item.batch).filter(batch => batch != lost)
-  let_down = guests_let_down(table, others + [Batch { ..lost, dish: given }])
-  for dish in service.menu {
-    if table.ticket.find(dish) is none and pantry.can_make(Batch { ..lost, dish }) {
-      expect let_down <= guests_let_down(table, others + [Batch { ..lost, dish }])
-    }
-  }
-}
-
-test "a dish that has run out is replaced by one that lets down the fewest guests" (seed: u32) {
+test "a lost batch is replaced by the best choice there is, if there is any" (seed: u32) {
   set_time_limit(120s)
   var rng = random.new(seed), promises = Promises()
   var service = random_night(edit rng).0
@@ -326,7 +313,7 @@ test "a dish that has run out is replaced by one that lets down the fewest guest
     for _ in 0..rng.below(5) { act(edit service, edit promises, edit rng) }
     for table in service.tables.filter(table => table.ticket.is_waiting()) {
       for item in table.ticket.items {
-        if item.has_begun(service.now) { expect_best_replacement(service, table, item.batch) }
+        if item.has_begun(service.now) { expect_best_replacement(service, table, item.batch.dish) }
       }
     }
 
