@@ -56,7 +56,8 @@ const help = """
     hold TABLE               stall it with bread, once: for 9 minutes nothing of
                              theirs may begin, and they don't mind the wait
     cancel TABLE             take back its dishes that haven't begun
-    bin TABLE DISH           throw a dish away, to make it again
+    bin TABLE DISH           throw a dish away, to make it again. Of two batches
+                             that have begun, this takes the first to spoil
     board                    show who and what is booked, by table (b)
     next                     let three minutes pass (n, or an empty line)
     wait                     let turns pass until there's a dish to start (w)

@@ -317,6 +317,12 @@ test "every dish reads properly, on good nights and bad" {
     var good = copy game
     expect_dishes_read_properly(good.play_night())
     _ = game.answer("open")
+    var wasteful = copy game
+    for _ in 0..12 {
+      _ = wasteful.play(["start 1", "next"])
+      expect_dishes_read_properly(wasteful.answer("bin 1 {dish.name}"))
+    }
+
     while game.phase is :service(_, _) {
       expect_dishes_read_properly(game.answer(random_line(game, edit rng)))
     }
@@ -431,6 +437,6 @@ test "what's left of a lost dish goes to a guest who came for it" {
   var game = fish_night(["menu steak scallops", "prep scallops 4", "prep greens 4"])
   _ = game.play(["prep beef 3", "prep potatoes 3", "open"])
   expect game.play(["start 1", "next", "bin 1 scallops"])
-    .contains("Table 1 will have steak x2 and scallops, since the scallops have run short.\n")
+    .contains("Table 1 will have steak x2 and scallops, since the scallops have run low.\n")
   expect game.expect_first_table("19:16", 87).contains("***-- \"Not what we came for.\"\n\nTable 2")
 }

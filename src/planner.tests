@@ -12,7 +12,7 @@ fn single(dish: Dish, start: Minute) -> Slot { Slot { batch: Batch { dish, porti
 
 fn follow(edit kitchen: Kitchen, edit ticket: Ticket, slot: Slot) {
   kitchen.book(1, slot, 0)
-  ticket.start(ticket.find(slot.batch.dish) else panic("not on the ticket"), slot.start)
+  ticket.start(ticket.find_unbegun(slot.batch.dish, 0) else panic("not on the ticket"), slot.start)
 }
 
 test "in an idle kitchen, the quick dish starts later" {

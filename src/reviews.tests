@@ -47,11 +47,12 @@ test "each guest whose kind of dish had sold out when they ordered costs a star"
 }
 
 test "each guest whose dish was lost and couldn't be made again costs a star" {
-  var service = night([party(0, [:meat, :meat])], portions: each(2, 3))
+  spare = each(0, 1)
+  var service = night([party(0, [:meat, :meat])], portions: 2 + spare)
   service.start_table(1)
   service.play_turn()
   service.bin(1, :steak)
-  expect review_of_only_table(service).stars() == 3
+  expect review_of_only_table(service).stars() == 3 + spare
 }
 
 test "a guest who was let down on ordering still counts when another's dish runs out" {

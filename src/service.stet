@@ -4,6 +4,7 @@ import ./kitchen { Kitchen, Post, Shortage, Slot, Station, first_fits, is_crew }
 import ./pantry { Pantry }
 import ./planner { Delay, Obstacle, Plan }
 import ./recipes { Batch, Dish, Resource }
+import ./replacement
 import ./schedule { Job, Minute, Unit }
 import ./ticket { Cause, Item, Ticket, is_good_at }
 
@@ -30,18 +31,6 @@ pub fn Table.needs_starting(self) -> Bool {
 
 pub fn Table.let_down(self) -> Size { @party.let_down_by(@ticket.batches()) }
 
-// Of the dishes that the table doesn't have yet, the one that lets down the fewest guests if it
-// takes the place of the item at that position.
-fn Table.replacement(self, position: Size, menu: [Dish], pantry: Pantry) -> Dish? {
-  claim if result is some(dish) { @ticket.find(dish) is none }
-
-  var others = @ticket.batches()
-  lost = others.remove(position)
-  choices =
-    menu.filter(dish => @ticket.find(dish) is none and pantry.can_make(Batch { ..lost, dish }))
-  choices.min_by(dish => @party.let_down_by([Batch { ..lost, dish }] + copy others))
-}
-
 pub data Event { at: Minute, table_number: Int, news: News }
 
 pub type News =
@@ -51,7 +40,8 @@ pub type News =
   | served
   | walked_out
   | lost(Batch, Cause)
-  | substituted(Dish, Dish)  // The first has run out, so they'll have the second.
+  // There's too little of the dish, so its guests will have these.
+  | substituted(Dish, List<Batch>)
 
 // Why the kitchen won't do as it's told.
 pub type Objection =
@@ -215,7 +205,8 @@ pub fn Service.start_dish(edit self, table_number: Int, dish: Dish, start: Minut
   claim leaves_others_alone(old @tables, @tables, table_number)
 
   index = @find_waiting(table_number)
-  position = @tables[index].ticket.find(dish) else fail Objection.not_ordered(dish)
+  if not @tables[index].ticket.has(dish) { fail Objection.not_ordered(dish) }
+  position = @tables[index].ticket.find_unbegun(dish, @now) else fail Objection.already_started
   item = @tables[index].ticket.items[position]
   if item.timing is not none { fail Objection.already_started }
   earliest = @tables[index].earliest_start(@now)
@@ -258,8 +249,8 @@ pub fn Service.bin(edit self, table_number: Int, dish: Dish) {
   claim leaves_others_alone(old @tables, @tables, table_number)
 
   index = @find_waiting(table_number)
-  position = @tables[index].ticket.find(dish) else fail Objection.not_ordered(dish)
-  if not @tables[index].ticket.items[position].has_begun(@now) { fail Objection.not_begun }
+  if not @tables[index].ticket.has(dish) { fail Objection.not_ordered(dish) }
+  position = @tables[index].ticket.find_oldest(dish, @now) else fail Objection.not_begun
   @throw_away(index, position, :binned)
 }
 
@@ -336,26 +327,29 @@ fn Service.call_off(edit self, index: Size) {
   @amend(index, ticket)
 }
 
-// Throws away a batch that has begun, and sets aside the ingredients to make it again. If they've
-// run out, the guests take a dish that the table doesn't have yet, or else they all leave.
+// Throws away a batch that has begun, and sets aside the ingredients to make it again. If there
+// aren't enough, its guests take whatever can still be made, or else the whole table leaves.
 fn Service.throw_away(edit self, index: Size, position: Size, cause: Cause) {
   claim leaves_others_alone(old @tables, @tables, index + 1)
 
   var ticket = @tables[index].ticket
-  batch = ticket.items[position].batch
-  ticket.stop(position, @now, cause)
-  @record(index, :lost(batch, cause))
-  if @pantry.withdraw(batch) { return @amend(index, ticket) }
-
-  dish = @tables[index].replacement(position, @menu, @pantry) else {
-    ticket.strike_off(position)
-    return @see_out(index, ticket, :nothing_to_eat)
+  lost = ticket.items[position].batch
+  ticket.lose(position, @now, cause)
+  @record(index, :lost(lost, cause))
+  if @pantry.withdraw(lost) {
+    ticket.add(lost, position, @now)
+    return @amend(index, ticket)
   }
 
-  if not @pantry.withdraw(Batch { ..batch, dish }) { panic("a replacement is in stock") }
-  ticket.substitute(position, dish)
+  choice = replacement.choose(@tables[index].party, ticket, @menu, @pantry, @now)
+    else return @see_out(index, ticket, :nothing_to_eat)
+  for batch in choice {
+    if not @pantry.withdraw(batch) { panic("a replacement is in stock") }
+    ticket.add(batch, ticket.items.size, @now)
+  }
+
   @amend(index, ticket)
-  @record(index, :substituted(batch.dish, dish))
+  @record(index, :substituted(lost.dish, choice))
 }
 
 // The table leaves, with this as the last version of its ticket.

@@ -1,4 +1,6 @@
 import ./fixtures { night, party, play_until }
+import ./kitchen { usual_posts }
+import ./recipes { Craving }
 
 fn Service.story(self) -> List<(Minute, News)> { @events.map(event => (event.at, event.news)) }
 
@@ -28,7 +30,8 @@ test "if a spoiled dish has run out, the guest takes another, and at last the ta
   var service = night([party(0, [:meat, :fish])], portions: 1)
   service.start_dish(1, :scallops, 0)
   play_until(edit service, 15)
-  expect service.story().last() == (13, :substituted(:scallops, :risotto))
+  expect service.story().last()
+    == (13, :substituted(:scallops, [Batch { dish: :risotto, portions: 1 }]))
   service.start_dish(1, :risotto, 15)
   play_until(edit service, 36)
   expect service.story().last() == (36, :nothing_to_eat)
@@ -139,4 +142,49 @@ test "binning a dish frees its burner at once, and costs its ingredients" {
   service.bin(1, :scallops)
   expect service.kitchen.idle_from() == 3 and service.pantry.count(:scallops) == 8
   expect service.suggest(1).landing == 12
+}
+
+// The party comes for veg and for meat. The steaks are binned at 19:03, when there's only risotto.
+fn with_two_batches(risottos: Int, steaks: Int, risotto_at: Minute) -> Service {
+  var pantry = Pantry.new()
+  pantry.deposit(Batch { dish: :steak, portions: steaks })
+  for _ in 0..2 { pantry.deposit(Batch { dish: :risotto, portions: 4 }) }
+  cravings = List.filled(risottos, Craving.veg) + List.filled(steaks, Craving.meat)
+  var service = Service.open([:steak, :risotto], pantry, usual_posts, [party(0, cravings)])
+  service.start_dish(1, :steak, 0)
+  service.start_dish(1, :risotto, risotto_at)
+  service.play_turn()
+  service.bin(1, :steak)
+  service
+}
+
+test "of two batches, start means the one that hasn't begun, and bin the one that has" {
+  var service = with_two_batches(1, 1, 0)
+  service.start_dish(1, :risotto, 5)
+  expect service.start_dish(1, :risotto, 6) fails :already_started
+  expect service.tables[0].ticket.items.map(item => item.timing?.start) == [0, 5]
+  service.bin(1, :risotto)
+  expect service.tables[0].ticket.items == [Item { batch: Batch { dish: :risotto, portions: 2 } }]
+  expect service.kitchen.idle_from() == 3
+}
+
+test "of two batches that have begun, the first to spoil is binned, or else the first begun" {
+  // Three portions from 19:02 are ready at 19:19. One takes 15 minutes.
+  second_at = each(3, 4, 5)
+  var service = with_two_batches(3, 1, 2)
+  service.start_dish(1, :risotto, second_at)
+  service.play_turn()
+  service.bin(1, :risotto)
+  expect service.tables[0].ticket.losses[1].timing.start == if second_at == 3 { 3 } else { 2 }
+}
+
+test "canceling a second batch leaves the first one's bookings alone" {
+  var service = with_two_batches(1, 1, 0)
+  before = service.kitchen.schedule.bookings.map(booking => (booking.job, booking.from, booking.to))
+  service.start_dish(1, :risotto, 5)
+  service.cancel(1)
+  expect service.kitchen.schedule.bookings
+      .map(booking => (booking.job, booking.from, booking.to))
+      .sorted_by(step => (step.1, step.2, Int(step.0.dish)))
+    == before.sorted_by(step => (step.1, step.2, Int(step.0.dish)))
 }

@@ -44,7 +44,8 @@ pub type Ticket {
     if item.timing is some(timing) { timing.ready == timing.start + item.batch.minutes() }
   }
 
-  claim @items.all_distinct(item => item.batch.dish)
+  // No two batches of a dish start in the same minute, and only one is ever waiting to be started.
+  claim @items.all_distinct(item => (item.batch.dish, item.timing?.start))
 
 pub spec fn is_good_at(item: Item, at: Minute) -> Bool {
   item.timing is some(timing) and 0 <= at - timing.ready <= item.batch.dish.holds
@@ -60,7 +61,21 @@ pub spec fn Ticket.portions(self) -> Int { @items.sum(item => item.batch.portion
 
 pub fn Ticket.is_waiting(self) -> Bool { @outcome is :waiting }
 
-pub fn Ticket.find(self, dish: Dish) -> Size? { @items.find_where(item => item.batch.dish == dish) }
+pub fn Ticket.has(self, dish: Dish) -> Bool { @items.any(item => item.batch.dish == dish) }
+
+// Only one batch of a dish is ever yet to begin, since any more portions join it.
+pub fn Ticket.find_unbegun(self, dish: Dish, now: Minute) -> Size? {
+  @items.find_where(item => item.batch.dish == dish and not item.has_begun(now))
+}
+
+// Of the dish's batches that have begun, the first to spoil, or on a tie the first that was begun.
+pub fn Ticket.find_oldest(self, dish: Dish, now: Minute) -> Size? {
+  timings = @items
+    .filter(item => item.batch.dish == dish and item.has_begun(now))
+    .filter_map(item => item.timing)
+  oldest = try timings.min_by(timing => (timing.ready, timing.start))
+  @items.find_where(item => item.batch.dish == dish and item.timing == oldest)
+}
 
 pub fn Ticket.batches(self) -> List<Batch> { @items.map(item => item.batch) }
 
@@ -73,20 +88,27 @@ pub fn Ticket.first_spoiled(self, now: Minute) -> Size? {
   @items.find_where(item => item.is_spoiled(now))
 }
 
-// The guests who ordered that item will have this dish instead.
-pub fn Ticket.substitute(edit self, index: Size, dish: Dish) {
+// Takes a batch that has begun off the ticket, and records it as a loss.
+pub fn Ticket.lose(edit self, index: Size, now: Minute, cause: Cause) {
   require @is_waiting(), index < @items.size
-  proved require @find(dish) is none
-  claim @portions() == (old self).portions()
 
-  replaced = @items.remove(index)
-  @items.push(Item { batch: Batch { ..replaced.batch, dish } })
+  Item { batch, timing } = @items.remove(index)
+  @losses.push(Loss {
+    batch,
+    timing: timing else panic("only what has begun is lost"),
+    at: now,
+    cause,
+  })
 }
 
-pub fn Ticket.strike_off(edit self, index: Size) {
-  require @is_waiting(), index < @items.size
+// The portions join the dish's batch that hasn't begun, which loses any starting time. If there's
+// none, they're a new batch at that position.
+pub fn Ticket.add(edit self, batch: Batch, position: Size, now: Minute) {
+  require @is_waiting(), position <= @items.size
 
-  _ = @items.remove(index)
+  index = @find_unbegun(batch.dish, now) else return @items.insert(position, Item { batch })
+  portions = @items[index].batch.portions + batch.portions
+  @items[index] = Item { batch: Batch { ..batch, portions } }
 }
 
 pub fn Ticket.start(edit self, index: Size, start: Minute) {
@@ -115,18 +137,6 @@ pub fn Ticket.call_off(edit self, now: Minute) {
   }
 }
 
-// Leaves the item to be started again. If it had begun, that attempt is recorded as a loss.
-pub fn Ticket.stop(edit self, index: Size, now: Minute, cause: Cause) {
-  require @is_waiting(), index < @items.size
-
-  Item { batch, timing } = @items[index]
-  if timing is some(planned) and planned.start < now {
-    @losses.push(Loss { batch, timing: planned, at: now, cause })
-  }
-
-  @items[index].timing = none
-}
-
 // Serves the table if it can be served, and returns whether it was.
 pub fn Ticket.serve(edit self, now: Minute) -> Bool {
   require @is_waiting()
@@ -139,10 +149,15 @@ pub fn Ticket.serve(edit self, now: Minute) -> Bool {
   true
 }
 
+// What had begun is lost, and the rest stays on the ticket, never to be started.
 pub fn Ticket.abandon(edit self, now: Minute) {
   require @is_waiting()
   claim @outcome == :left(now) and every item in @items { item.timing is none }
 
-  for index in 0..@items.size { @stop(index, now, :abandoned) }
+  @call_off(now)
+  while @items.find_where(item => item.timing is not none) is some(index) {
+    @lose(index, now, :abandoned)
+  }
+
   @outcome = :left(now)
 }

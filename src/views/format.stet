@@ -26,8 +26,11 @@ pub fn series(words: [Text]) -> Text {
 }
 
 // Breaks the text at spaces, into whole lines that fit the screen.
-pub fn indented(text: Str) -> Text {
-  var done = "", line = " "
+pub fn indented(text: Str) -> Text { wrapped(" ", text) }
+
+// The same, with `lead` and a space before the first word.
+pub fn wrapped(lead: Str, text: Str) -> Text {
+  var done = "", line: Text = lead
   for word in text.words() {
     if line.size + 1 + word.size > line_width {
       done += "{line}\n"

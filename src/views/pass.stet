@@ -4,7 +4,7 @@ import /src/planner { Obstacle, Plan }
 import /src/schedule { Minute }
 import /src/service { Event, Objection, Service, Table, hold_minutes }
 import /src/ticket { Item }
-import ./format { agreeing, batch_name, heading, indented, indented_table, series }
+import ./format { agreeing, batch_name, heading, indented, indented_table, series, wrapped }
 
 fn news(service: Service, event: Event) -> Text {
   party = service.tables[event.table_number - 1].party
@@ -17,11 +17,13 @@ fn news(service: Service, event: Event) -> Text {
     :lost(batch, :spoiled) => "waited too long for the rest: the {batch_name(batch)} spoiled!"
     :lost(batch, _) => "has its {batch_name(batch)} thrown away."
     :substituted(wanted, given) => {
-      "will have {given.name}, since the {wanted.name} {agreeing(wanted, "has", "have")} run out."
+      how = if given.any(batch => batch.dish == wanted) { "low" } else { "out" }
+      "will have {series(given.map(batch => batch_name(batch)))}, "
+        + "since the {wanted.name} {agreeing(wanted, "has", "have")} run {how}."
     }
   }
 
-  "{time(event.at)}  Table {event.table_number} {what}\n"
+  wrapped("{time(event.at)} ", "Table {event.table_number} {what}")
 }
 
 // Tells the events from that position on.
@@ -80,7 +82,7 @@ fn progress(item: Item, now: Minute) -> Text {
 
 fn dish_row(item: Item, plan: Plan?, now: Minute) -> List<Text> {
   dish = item.batch.dish
-  slot = (plan?.slots else []).first_where(slot => slot.batch == item.batch)
+  slot = (plan?.slots else []).first_where(slot => item == Item { batch: slot.batch })
   state = if slot is some(found) { "suggest {time(found.start)}" } else { progress(item, now) }
   var row: List<Text> = [batch_name(item.batch), state]
   ready = slot.map(found => found.ready()) else item.timing?.ready else return row

@@ -48,5 +48,13 @@ test "the news says what spoiled, and what the guest will have instead" {
   ]
 }
 
+test "long news is broken into lines that fit" {
+  var service = night([party(0, [:fish, :fish, :fish, :fish])], portions: 4)
+  given = [Batch { dish: :steak, portions: 2 }, Batch { dish: :risotto, portions: 2 }]
+  expect news(service, Event { at: 3, table_number: 1, news: :substituted(:scallops, given) })
+      .lines()
+    == ["19:03  Table 1 will have steak x2 and risotto x2, since the scallops have run", "    out."]
+}
+
 expect objection(night([]), 2, :short_of(Shortage { resource: :front, minute: 7 }))
   == "It needs a free front burner at 19:07."

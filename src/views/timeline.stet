@@ -39,9 +39,7 @@ pub fn timeline(table: Table) -> Text {
   for item in table.ticket.items {
     if item.timing is some(timing) {
       rows += row(batch_name(item.batch), marks(item.batch, timing, arrived, end) + "|")
-    } else if not table.ticket.losses.any(
-      loss => loss.batch == item.batch and loss.cause is :abandoned
-    ) {
+    } else {
       rows += row(batch_name(item.batch), ".".repeat(end - arrived))
     }
   }

@@ -24,3 +24,20 @@ test "a timeline stops where the table walked out" {
     "  scallops x2 ......................................",
   ]
 }
+
+test "a second batch that was never started has its own row when the table walks out" {
+  var service = night([party(0, [:meat, :veg])], portions: 2, menu: [:steak, :risotto])
+  for start in [0, 27] {
+    play_until(edit service, start)
+    service.start_dish(1, :steak, start)
+    if start > 0 { service.start_dish(1, :risotto, start) }
+    service.play_turn()
+    service.bin(1, :steak)
+  }
+
+  play_until(edit service, 39)
+  expect timeline(service.tables[0]).lines()[3..] == [
+    "  risotto     ...........................##~~~~###~~x",
+    "  risotto     ......................................",
+  ]
+}

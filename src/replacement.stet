@@ -1,0 +1,40 @@
+// What guests have instead, when their batch is lost and can't all be made again.
+import ./guests { Party }
+import ./pantry { Pantry }
+import ./recipes { Batch, Dish, Portions }
+import ./schedule { Minute }
+import ./ticket { Ticket }
+
+// Every way to make that many portions from these dishes, with those first that favor the first.
+fn choices(portions: Size, dishes: [Dish], pantry: Pantry) -> List<List<Batch>> {
+  if portions == 0 { return [[]] }
+  dish = dishes.first() else return []
+  var found = List<List<Batch>>()
+  for count in reverse 1..=portions {
+    var remaining = copy pantry
+    batch = Batch { dish, portions: count }
+    if remaining.withdraw(batch) {
+      found += choices(portions - count, dishes[1..], remaining).map(rest => [batch] + copy rest)
+    }
+  }
+
+  found + choices(portions, dishes[1..], pantry)
+}
+
+// The best choice for the guests who have nothing on the ticket, or none if they can't all be fed.
+pub fn choose(
+  party: Party,
+  ticket: Ticket,
+  menu: [Dish],
+  pantry: Pantry,
+  now: Minute,
+) -> List<Batch>? {
+  unfed = party.guests.size - ticket.items.sum(item => item.batch.portions)
+  choices(unfed, menu, pantry).min_by(choice => {
+    is_one_new_dish = choice.size == 1 and not ticket.has(choice[0].dish)
+    needs_second_batch =
+      choice.any(batch => ticket.has(batch.dish) and ticket.find_unbegun(batch.dish, now) is none)
+    let_down = party.let_down_by(ticket.batches() + choice)
+    (let_down, not is_one_new_dish, needs_second_batch, choice.size)
+  })
+}
