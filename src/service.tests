@@ -188,3 +188,22 @@ test "canceling a second batch leaves the first one's bookings alone" {
       .sorted_by(step => (step.1, step.2, Int(step.0.dish)))
     == before.sorted_by(step => (step.1, step.2, Int(step.0.dish)))
 }
+
+// The first guest orders the stew, which has the steak's potatoes and the pie's braise.
+fn with_one_stew() -> Service {
+  var pantry = Pantry.new(), guests = party(0, [:meat, :veg])
+  for dish in [Dish.steak, Dish.pie, Dish.risotto] { pantry.deposit(Batch { dish, portions: 1 }) }
+  guests.guests[0].whim = 1
+  Service.open([:steak, :stew, :pie, :risotto], pantry, usual_posts, [guests])
+}
+
+test "a table doesn't leave while a companion's order is holding what would feed them both" {
+  var service = with_one_stew()
+  service.start_dish(1, :risotto, 0)
+  service.start_dish(1, :stew, 3)
+  service.play_turn()
+  service.bin(1, :risotto)
+  expect service.tables[0].ticket.is_waiting() and service.kitchen.idle_from() == 3
+  expect service.tables[0].ticket.unstarted().map(batch => batch.dish) == [:steak, :pie]
+  expect service.pantry.cost() == 0
+}
