@@ -73,6 +73,30 @@ fn expect_plates_join(others: [Item], added: [Dish], after: [Item], now: Minute)
   expect after.size == expected.size and expected.all(item => after.has(item))
 }
 
+// The table stays just if what hasn't been cooked would feed all who have nothing cooking.
+fn expect_fed_if_at_all_possible(before: Service, after: Service, table: Table, others: [Item]) {
+  now = before.now
+  begun = others.filter(item => has_begun(item, now))
+  set_aside = plates_of(others.filter(item => not has_begun(item, now)))
+  var uncooked = copy before.pantry
+  for each in Ingredient.all {
+    uncooked.set(each, uncooked.count(each) + portions_in(set_aside, each))
+  }
+
+  possible = ways(table.party.guests.size - plates_of(begun).size, before.menu, uncooked)
+  ticket = after.tables[table.number - 1].ticket
+  expect ticket.is_waiting() == not possible.is_empty()
+  if possible.is_empty() { return }
+
+  added = plates_of(ticket.items.filter(item => not has_begun(item, now)))
+  expect_plates_join(begun, added, ticket.items, now)
+  expect faults(table, begun, added, now)
+    == possible.map(plates => faults(table, begun, plates, now)).min()
+  for each in Ingredient.all {
+    expect after.pantry.count(each) == uncooked.count(each) - portions_in(added, each)
+  }
+}
+
 // Bins a dish that has begun, and compares what the table then has with all that it could have had.
 pub fn expect_best_replacement(before: Service, table: Table, dish: Dish) {
   var service = copy before, others = copy table.ticket.items
@@ -84,9 +108,9 @@ pub fn expect_best_replacement(before: Service, table: Table, dish: Dish) {
   expect Item { batch: loss.batch, timing: loss.timing } == lost
 
   possible = ways(lost.batch.portions, before.menu, before.pantry)
-  expect after.is_waiting() == not possible.is_empty()
-  if possible.is_empty() { return }
+  if possible.is_empty() { return expect_fed_if_at_all_possible(before, service, table, others) }
 
+  expect after.is_waiting()
   var added = plates_of(after.items)
   for plate in plates_of(others) {
     _ = added.remove(added.find(plate) else panic("a companion's plate has gone"))

@@ -305,19 +305,41 @@ test "steps are handed on after every move, and whenever work is called off" (se
   }
 }
 
+// Tries binning each dish that has begun.
+fn expect_best_replacements(service: Service) {
+  for table in service.tables.filter(table => table.ticket.is_waiting()) {
+    for item in table.ticket.items {
+      if item.has_begun(service.now) { expect_best_replacement(service, table, item.batch.dish) }
+    }
+  }
+}
+
 test "a lost batch is replaced by the best choice there is, if there is any" (seed: u32) {
   set_time_limit(120s)
   var rng = random.new(seed), promises = Promises()
   var service = random_night(edit rng).0
   while not service.is_over() {
     for _ in 0..rng.below(5) { act(edit service, edit promises, edit rng) }
-    for table in service.tables.filter(table => table.ticket.is_waiting()) {
-      for item in table.ticket.items {
-        if item.has_begun(service.now) { expect_best_replacement(service, table, item.batch.dish) }
-      }
+    expect_best_replacements(service)
+    service.play_turn()
+  }
+}
+
+test "a table is fed from a nearly bare pantry, if it can be" (seed: u32) {
+  set_time_limit(120s)
+  var rng = random.new(seed), promises = Promises()
+  for party in guests.reservations(edit rng, 60) {
+    var stock = Pantry.new()
+    for ingredient in Ingredient.all { stock.set(ingredient, rng.below(3)) }
+    menu = rng.sample(Dish.all, rng.between(4, 12))
+    var service = Service.open(menu, stock, usual_posts, [guests.Party { ..party, arrives: 0 }])
+    while not service.is_over() {
+      act(edit service, edit promises, edit rng)
+      expect_best_replacements(service)
+      service.play_turn()
     }
 
-    service.play_turn()
+    expect_every_portion_is_accounted_for(service, stock)
   }
 }
 
