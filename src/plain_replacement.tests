@@ -108,7 +108,9 @@ pub fn expect_best_replacement(before: Service, table: Table, dish: Dish) {
   expect Item { batch: loss.batch, timing: loss.timing } == lost
 
   possible = ways(lost.batch.portions, before.menu, before.pantry)
-  if possible.is_empty() { return expect_fed_if_at_all_possible(before, service, table, others) }
+  if possible.is_empty() {
+    return expect_fed_if_at_all_possible(before, service, table, others)
+  }
 
   expect after.is_waiting()
   var added = plates_of(after.items)

@@ -41,6 +41,7 @@ pub type News =
   | walked_out
   | lost(Batch, Cause)
   // There's too little of the dish, so its guests will have these.
+  | reordered(Dish, List<Batch>)  // The same, but these also replace all that hadn't begun.
   | substituted(Dish, List<Batch>)
 
 // Why the kitchen won't do as it's told.
@@ -341,15 +342,31 @@ fn Service.throw_away(edit self, index: Size, position: Size, cause: Cause) {
     return @amend(index, ticket)
   }
 
-  choice = replacement.choose(@tables[index].party, ticket, @menu, @pantry, @now)
+  if replacement.choose(@tables[index].party, ticket, @menu, @pantry, @now) is some(choice) {
+    @add_to_order(index, ticket, choice)
+    return @record(index, :substituted(lost.dish, choice))
+  }
+
+  // Dishes share ingredients, so one that hasn't begun may be holding the makings of two others.
+  var cooking = copy ticket, uncooked = @pantry
+  for batch in cooking.strike_off_unbegun(@now) { uncooked.deposit(batch) }
+  choice = replacement.choose(@tables[index].party, cooking, @menu, uncooked, @now)
     else return @see_out(index, ticket, :nothing_to_eat)
-  for batch in choice {
+  @pantry = uncooked
+  @add_to_order(index, cooking, choice)
+  @record(index, :reordered(lost.dish, choice))
+}
+
+// Sets aside the ingredients for the batches, and gives the table this ticket with them added.
+fn Service.add_to_order(edit self, index: Size, take ticket: Ticket, batches: [Batch]) {
+  claim leaves_others_alone(old @tables, @tables, index + 1)
+
+  for batch in batches {
     if not @pantry.withdraw(batch) { panic("a replacement is in stock") }
     ticket.add(batch, ticket.items.size, @now)
   }
 
   @amend(index, ticket)
-  @record(index, :substituted(lost.dish, choice))
 }
 
 // The table leaves, with this as the last version of its ticket.

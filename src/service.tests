@@ -206,4 +206,24 @@ test "a table doesn't leave while a companion's order is holding what would feed
   expect service.tables[0].ticket.is_waiting() and service.kitchen.idle_from() == 3
   expect service.tables[0].ticket.unstarted().map(batch => batch.dish) == [:steak, :pie]
   expect service.pantry.cost() == 0
+  expect service.story().last() == (3, :reordered(:risotto, service.tables[0].ticket.unstarted()))
+}
+
+test "a batch that's made again doesn't starve another that spoils in the same minute" {
+  var pantry = Pantry.new(), guests = party(0, [:meat, :veg, :fish])
+  for dish in [Dish.steak, Dish.stew, Dish.pie, Dish.souffle, Dish.scallops] {
+    pantry.deposit(Batch { dish, portions: 1 })
+  }
+
+  guests.guests[0].whim = 1
+  menu: List<Dish> = [:steak, :stew, :pie, :souffle, :scallops]
+  var service = Service.open(menu, pantry, usual_posts, [guests])
+
+  // Both are good until 19:35, and the scallops are good for longer.
+  service.start_dish(1, :stew, 0)
+  service.start_dish(1, :souffle, 19)
+  service.start_dish(1, :scallops, 28)
+  play_until(edit service, 36)
+  expect service.tables[0].ticket.losses.map(loss => loss.at) == [36, 36]
+  expect service.tables[0].ticket.unstarted().map(batch => batch.dish) == [:steak, :pie]
 }

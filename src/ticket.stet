@@ -111,6 +111,15 @@ pub fn Ticket.add(edit self, batch: Batch, position: Size, now: Minute) {
   @items[index] = Item { batch: Batch { ..batch, portions } }
 }
 
+// Takes the batches that haven't begun off the ticket, and returns them.
+pub fn Ticket.strike_off_unbegun(edit self, now: Minute) -> List<Batch> {
+  require @is_waiting()
+
+  unbegun = @items.filter(item => not item.has_begun(now)).map(item => item.batch)
+  @items.retain(item => item.has_begun(now))
+  unbegun
+}
+
 pub fn Ticket.start(edit self, index: Size, start: Minute) {
   require @is_waiting(), index < @items.size, @items[index].timing is none
 

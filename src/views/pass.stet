@@ -1,10 +1,17 @@
 // Shows the service: what has just happened, and where each waiting table stands.
 import /src/clock { time }
 import /src/planner { Obstacle, Plan }
+import /src/recipes { Batch, Dish }
 import /src/schedule { Minute }
 import /src/service { Event, Objection, Service, Table, hold_minutes }
 import /src/ticket { Item }
 import ./format { agreeing, batch_name, heading, indented, indented_table, series, wrapped }
+
+fn instead(wanted: Dish, given: [Batch]) -> Text {
+  how = if given.any(batch => batch.dish == wanted) { "low" } else { "out" }
+  "will have {series(given.map(batch => batch_name(batch)))}, "
+    + "since the {wanted.name} {agreeing(wanted, "has", "have")} run {how}."
+}
 
 fn news(service: Service, event: Event) -> Text {
   party = service.tables[event.table_number - 1].party
@@ -16,11 +23,8 @@ fn news(service: Service, event: Event) -> Text {
     :walked_out => "gives up and walks out!"
     :lost(batch, :spoiled) => "waited too long for the rest: the {batch_name(batch)} spoiled!"
     :lost(batch, _) => "has its {batch_name(batch)} thrown away."
-    :substituted(wanted, given) => {
-      how = if given.any(batch => batch.dish == wanted) { "low" } else { "out" }
-      "will have {series(given.map(batch => batch_name(batch)))}, "
-        + "since the {wanted.name} {agreeing(wanted, "has", "have")} run {how}."
-    }
+    :substituted(wanted, given) => instead(wanted, given)
+    :reordered(wanted, given) => "takes back what hasn't begun, and {instead(wanted, given)}"
   }
 
   wrapped("{time(event.at)} ", "Table {event.table_number} {what}")

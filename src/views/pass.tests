@@ -1,6 +1,5 @@
 import /src/fixtures { night, party, play_until }
 import /src/kitchen { Shortage }
-import /src/recipes { Batch }
 import /src/ticket { Timing }
 
 test "a dish is shown at the step that it has reached, and then with its last good minute" {
@@ -54,6 +53,15 @@ test "long news is broken into lines that fit" {
   expect news(service, Event { at: 3, table_number: 1, news: :substituted(:scallops, given) })
       .lines()
     == ["19:03  Table 1 will have steak x2 and risotto x2, since the scallops have run", "    out."]
+}
+
+test "the news says when a companion's order has changed too" {
+  given = [Batch { dish: :steak, portions: 1 }, Batch { dish: :pie, portions: 1 }]
+  event = Event { at: 3, table_number: 1, news: :reordered(:risotto, given) }
+  expect news(night([party(0, [:meat, :veg])]), event).lines() == [
+    "19:03  Table 1 takes back what hasn't begun, and will have steak and pie, since",
+    "    the risotto has run out.",
+  ]
 }
 
 expect objection(night([]), 2, :short_of(Shortage { resource: :front, minute: 7 }))
