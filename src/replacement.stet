@@ -7,6 +7,8 @@ import ./ticket { Ticket }
 
 // Every way to make that many portions from these dishes, with those first that favor the first.
 fn choices(portions: Size, dishes: [Dish], pantry: Pantry) -> List<List<Batch>> {
+  claim every choice in result { choice.sum(batch => batch.portions) == portions }
+
   if portions == 0 { return [[]] }
   dish = dishes.first() else return []
   var found = List<List<Batch>>()
@@ -29,6 +31,10 @@ pub fn choose(
   pantry: Pantry,
   now: Minute,
 ) -> List<Batch>? {
+  claim if result is some(choice) {
+    ticket.portions() + choice.sum(batch => batch.portions) == party.guests.size
+  }
+
   unfed = party.guests.size - ticket.items.sum(item => item.batch.portions)
   choices(unfed, menu, pantry).min_by(choice => {
     is_one_new_dish = choice.size == 1 and not ticket.has(choice[0].dish)

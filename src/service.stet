@@ -1,6 +1,6 @@
 // One night's service, minute by minute: tables arrive, dishes cook, and plates go out or spoil.
 import ./guests { Party, take_order, turn_minutes }
-import ./kitchen { Kitchen, Post, Shortage, Slot, Station, first_fits, is_crew }
+import ./kitchen { Kitchen, Post, Shortage, Slot, Station, first_fits, is_crew, total_demand }
 import ./pantry { Pantry }
 import ./planner { Delay, Obstacle, Plan }
 import ./recipes { Batch, Dish, Resource }
@@ -79,6 +79,9 @@ pub type Service {
   }
 
   claim every index, table in @tables { table.number == index + 1 }
+
+  // Portions of a dish that haven't begun are all in one batch.
+  claim every table in @tables { table.ticket.is_merged(@now) }
 
   // A ticket's plates are ready by the minute that it's served, and that minute has really come.
   claim every table in @tables {
@@ -190,8 +193,16 @@ pub fn Service.start_table(edit self, table_number: Int) {
 
     invariant @kitchen.fits(shown.slots[at..])
 
+    spec earlier = @tables[index].ticket.items
+    spec position = earlier.find(Item { batch: slot.batch }) else 0
+    prove earlier[position] == Item { batch: slot.batch }
     proof first_fits(@kitchen, shown.slots[at..])
     @start_dish(table_number, slot.batch.dish, slot.start)
+    prove every item in earlier {
+      item == Item { batch: slot.batch } or @tables[index].ticket.items.has(item)
+    }
+
+    prove is_started(@tables[index].ticket, slot)
   }
 }
 
@@ -204,6 +215,42 @@ spec fn is_started(ticket: Ticket, slot: Slot) -> Bool {
 pub fn Service.start_dish(edit self, table_number: Int, dish: Dish, start: Minute) {
   claim if fails { identical(self, old self) }
   claim leaves_others_alone(old @tables, @tables, table_number)
+
+  // It's the dish's batch with no starting time that's started, if there's time and room for it.
+  claim if (old @tables).get(table_number - 1) is some(table) and table.ticket.is_waiting() {
+    every item in table.ticket.items {
+      if item.batch.dish == dish and item.timing is none {
+        succeeds
+          == (table.earliest_start(@now) <= start < table.leaves_at()
+            and (old @kitchen).fits([Slot { batch: item.batch, start }]))
+      }
+    }
+  }
+
+  claim if succeeds {
+    every i, item in (old @tables)[table_number - 1].ticket.items {
+      if item.batch.dish == dish and item.timing is none {
+        @tables[table_number - 1].ticket.items[i].batch == item.batch
+          and @tables[table_number - 1].ticket.items[i].timing?.start == start
+      } else {
+        @tables[table_number - 1].ticket.items[i] == item
+      }
+    }
+  }
+
+  claim if succeeds {
+    every item in (old @tables)[table_number - 1].ticket.items {
+      if item.batch.dish == dish and item.timing is none {
+        every resource: Resource {
+          every minute: Minute {
+            @kitchen.spare(resource, minute)
+              == (old @kitchen).spare(resource, minute)
+                - total_demand([Slot { batch: item.batch, start }], resource, minute)
+          }
+        }
+      }
+    }
+  }
 
   index = @find_waiting(table_number)
   if not @tables[index].ticket.has(dish) { fail Objection.not_ordered(dish) }
@@ -307,9 +354,18 @@ fn Service.attend(edit self, index: Size) {
   }
 }
 
+spec fn Service.could_amend(self, index: Size, ticket: Ticket) -> Bool {
+  index < @tables.size
+    and ticket.is_merged(@now)
+    and ticket.starts_no_more_than(@tables[index].ticket)
+}
+
 // Gives the table this version of its ticket, and frees what was booked for any batch that's been
 // taken off it or has lost its starting time.
 fn Service.amend(edit self, index: Size, take ticket: Ticket) {
+  proved require @could_amend(index, ticket)
+  proved require ticket.outcome is :left(_)
+    or (ticket.is_waiting() and ticket.portions() == @tables[index].party.guests.size)
   claim leaves_others_alone(old @tables, @tables, index + 1)
 
   for item in @tables[index].ticket.items {
@@ -323,6 +379,9 @@ fn Service.amend(edit self, index: Size, take ticket: Ticket) {
 }
 
 fn Service.call_off(edit self, index: Size) {
+  claim leaves_others_alone(old @tables, @tables, index + 1)
+  claim every item in @tables[index].ticket.items { item.timing is none or item.has_begun(@now) }
+
   var ticket = @tables[index].ticket
   ticket.call_off(@now)
   @amend(index, ticket)
@@ -359,9 +418,16 @@ fn Service.throw_away(edit self, index: Size, position: Size, cause: Cause) {
 
 // Sets aside the ingredients for the batches, and gives the table this ticket with them added.
 fn Service.add_to_order(edit self, index: Size, take ticket: Ticket, batches: [Batch]) {
+  proved require @could_amend(index, ticket) and ticket.is_waiting()
+  proved require ticket.portions() + batches.sum(batch => batch.portions)
+    == @tables[index].party.guests.size
   claim leaves_others_alone(old @tables, @tables, index + 1)
 
-  for batch in batches {
+  for at, batch in batches {
+    invariant @could_amend(index, ticket) and ticket.is_waiting()
+    invariant ticket.portions() + batches[at..].sum(each => each.portions)
+      == @tables[index].party.guests.size
+
     if not @pantry.withdraw(batch) { panic("a replacement is in stock") }
     ticket.add(batch, ticket.items.size, @now)
   }
@@ -371,6 +437,7 @@ fn Service.add_to_order(edit self, index: Size, take ticket: Ticket, batches: [B
 
 // The table leaves, with this as the last version of its ticket.
 fn Service.see_out(edit self, index: Size, take ticket: Ticket, news: News) {
+  proved require @could_amend(index, ticket)
   claim leaves_others_alone(old @tables, @tables, index + 1)
 
   for item in ticket.items {

@@ -59,6 +59,20 @@ pub fn Ticket.new(batches: [Batch]) -> Ticket {
 
 pub spec fn Ticket.portions(self) -> Int { @items.sum(item => item.batch.portions) }
 
+// No dish has two batches that are yet to begin.
+pub spec fn Ticket.is_merged(self, now: Minute) -> Bool {
+  every i, item in @items {
+    every j, other in @items {
+      i == j or item.batch.dish != other.batch.dish or item.has_begun(now) or other.has_begun(now)
+    }
+  }
+}
+
+// Each batch that has a starting time is just as it was on the earlier ticket.
+pub spec fn Ticket.starts_no_more_than(self, earlier: Ticket) -> Bool {
+  every item in @items { item.timing is none or earlier.items.has(item) }
+}
+
 pub fn Ticket.is_waiting(self) -> Bool { @outcome is :waiting }
 
 pub fn Ticket.has(self, dish: Dish) -> Bool { @items.any(item => item.batch.dish == dish) }
@@ -91,6 +105,7 @@ pub fn Ticket.first_spoiled(self, now: Minute) -> Size? {
 // Takes a batch that has begun off the ticket, and records it as a loss.
 pub fn Ticket.lose(edit self, index: Size, now: Minute, cause: Cause) {
   require @is_waiting(), index < @items.size
+  claim @items == (old @items)[..index] + (old @items)[index + 1..] and @is_waiting()
 
   Item { batch, timing } = @items.remove(index)
   @losses.push(Loss {
@@ -105,6 +120,9 @@ pub fn Ticket.lose(edit self, index: Size, now: Minute, cause: Cause) {
 // none, they're a new batch at that position.
 pub fn Ticket.add(edit self, batch: Batch, position: Size, now: Minute) {
   require @is_waiting(), position <= @items.size
+  proved require @is_merged(now)
+  claim @is_waiting() and @is_merged(now) and @starts_no_more_than(old self)
+  claim @portions() == (old self).portions() + batch.portions
 
   index = @find_unbegun(batch.dish, now) else return @items.insert(position, Item { batch })
   portions = @items[index].batch.portions + batch.portions
@@ -114,6 +132,7 @@ pub fn Ticket.add(edit self, batch: Batch, position: Size, now: Minute) {
 // Takes the batches that haven't begun off the ticket, and returns them.
 pub fn Ticket.strike_off_unbegun(edit self, now: Minute) -> List<Batch> {
   require @is_waiting()
+  claim @is_waiting() and @is_merged(now) and @starts_no_more_than(old self)
 
   unbegun = @items.filter(item => not item.has_begun(now)).map(item => item.batch)
   @items.retain(item => item.has_begun(now))
@@ -122,6 +141,9 @@ pub fn Ticket.strike_off_unbegun(edit self, now: Minute) -> List<Batch> {
 
 pub fn Ticket.start(edit self, index: Size, start: Minute) {
   require @is_waiting(), index < @items.size, @items[index].timing is none
+  proved require every item in @items {
+    item.batch.dish != @items[index].batch.dish or item.timing?.start != start
+  }
 
   @items[index].timing = Timing { start, ready: start + @items[index].batch.minutes() }
 }
@@ -134,6 +156,7 @@ pub fn Ticket.can_call_off(self, now: Minute) -> Bool {
 // Takes back the starting time of each item that hasn't begun.
 pub fn Ticket.call_off(edit self, now: Minute) {
   require @is_waiting()
+  proved require @is_merged(now)
   claim @is_waiting() and @items.size == old @items.size
   claim every i, item in old @items {
     @items[i] == if item.has_begun(now) { item } else { Item { batch: item.batch } }
@@ -161,6 +184,7 @@ pub fn Ticket.serve(edit self, now: Minute) -> Bool {
 // What had begun is lost, and the rest stays on the ticket, never to be started.
 pub fn Ticket.abandon(edit self, now: Minute) {
   require @is_waiting()
+  proved require @is_merged(now)
   claim @outcome == :left(now) and every item in @items { item.timing is none }
 
   @call_off(now)
