@@ -1,22 +1,82 @@
 // What guests have instead, when their batch is lost and can't all be made again.
 import ./guests { Party }
 import ./pantry { Pantry }
-import ./recipes { Batch, Dish, Portions }
+import ./recipes { Batch, Dish, Ingredient }
 import ./schedule { Minute }
 import ./ticket { Ticket }
+
+spec fn portions_in(plates: [Dish], ingredient: Ingredient) -> Int {
+  plates.count(dish => dish.main == ingredient or dish.side == ingredient)
+}
+
+// There are that many plates, all of these dishes, and the pantry has enough for them all.
+spec fn would_feed(plates: [Dish], guests: Int, dishes: [Dish], pantry: Pantry) -> Bool {
+  plates.size == guests
+    and (every plate in plates { dishes.has(plate) })
+    and every each: Ingredient { portions_in(plates, each) <= pantry.count(each) }
+}
+
+pub spec fn cannot_feed(guests: Int, dishes: [Dish], pantry: Pantry) -> Bool {
+  every plates: List<Dish> { not would_feed(plates, guests, dishes, pantry) }
+}
+
+// Plates that would feed the guests are some of the first dish, and others that would feed the
+// rest.
+proof fn split_off_first(plates: [Dish], dishes: [Dish], pantry: Pantry, remaining: Pantry) {
+  require dishes.size > 0, would_feed(plates, plates.size, dishes, pantry)
+  require every each: Ingredient {
+    remaining.count(each)
+      == pantry.count(each) - portions_in(plates.filter(plate => plate == dishes[0]), each)
+  }
+
+  claim would_feed(
+    plates.filter(plate => plate != dishes[0]),
+    plates.size - plates.count(plate => plate == dishes[0]),
+    dishes[1..],
+    remaining,
+  )
+}
 
 // Every way to make that many portions from these dishes, with those first that favor the first.
 fn choices(portions: Size, dishes: [Dish], pantry: Pantry) -> List<List<Batch>> {
   claim every choice in result { choice.sum(batch => batch.portions) == portions }
+  claim if result.is_empty() { cannot_feed(portions, dishes, pantry) }
 
   if portions == 0 { return [[]] }
   dish = dishes.first() else return []
   var found = List<List<Batch>>()
-  for count in reverse 1..=portions {
+  for count in reverse 1..portions + 1 {
+    invariant if found.is_empty() {
+      every plates: List<Dish> {
+        if would_feed(plates, portions, dishes, pantry) {
+          plates.count(plate => plate == dish) < count
+        }
+      }
+    }
+
     var remaining = copy pantry
     batch = Batch { dish, portions: count }
     if remaining.withdraw(batch) {
       found += choices(portions - count, dishes[1..], remaining).map(rest => [batch] + copy rest)
+    }
+
+    prove every plates: List<Dish> {
+      if found.is_empty() and would_feed(plates, portions, dishes, pantry) {
+        plates.count(plate => plate == dish) != count
+      }
+    } by {
+      if found.is_empty()
+          and would_feed(plates, portions, dishes, pantry)
+          and plates.count(plate => plate == dish) == count {
+        prove portions_in(plates, dish.main) >= count and portions_in(plates, dish.side) >= count
+        split_off_first(plates, dishes, pantry, remaining)
+      }
+    }
+  }
+
+  prove every plates: List<Dish> {
+    if found.is_empty() and would_feed(plates, portions, dishes, pantry) {
+      would_feed(plates, portions, dishes[1..], pantry)
     }
   }
 
@@ -33,6 +93,10 @@ pub fn choose(
 ) -> List<Batch>? {
   claim if result is some(choice) {
     ticket.portions() + choice.sum(batch => batch.portions) == party.guests.size
+  }
+
+  claim if result is none {
+    cannot_feed(party.guests.size - ticket.portions(), menu, pantry)
   }
 
   unfed = party.guests.size - ticket.items.sum(item => item.batch.portions)

@@ -4,7 +4,7 @@ import ./kitchen { Kitchen, Post, Shortage, Slot, Station, first_fits, is_crew, 
 import ./pantry { Pantry }
 import ./planner { Delay, Obstacle, Plan }
 import ./recipes { Batch, Dish, Resource }
-import ./replacement
+import ./replacement { cannot_feed }
 import ./schedule { Job, Minute, Unit }
 import ./ticket { Cause, Item, Ticket, is_good_at }
 
@@ -391,6 +391,10 @@ fn Service.call_off(edit self, index: Size) {
 // aren't enough, its guests take whatever can still be made, or else the whole table leaves.
 fn Service.throw_away(edit self, index: Size, position: Size, cause: Cause) {
   claim leaves_others_alone(old @tables, @tables, index + 1)
+
+  // The table doesn't leave while the pantry could make something for each of the batch's guests.
+  claim @tables[index].ticket.is_waiting()
+    or cannot_feed((old @tables)[index].ticket.items[position].batch.portions, @menu, old @pantry)
 
   var ticket = @tables[index].ticket
   lost = ticket.items[position].batch
