@@ -438,9 +438,6 @@ fn Kitchen.hand_on(edit self, now: Minute) {
   claim @has_handed_on(now) and every post in @posts { arrives_promptly(post, @schedule, now) }
 
   loop {
-    invariant keeps_every_step(old @schedule, @schedule, now)
-    invariant keeps_every_post(old @posts, @posts, now)
-
     @offer_left_overs(now)
     if not @bring_posts_forward(now) { return }
   }

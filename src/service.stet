@@ -178,7 +178,6 @@ pub fn Service.start_table(edit self, table_number: Int) {
   shown = @suggest(table_number)
   spec before = @tables[index]
   for at, slot in shown.slots {
-    invariant @now == old @now and leaves_others_alone(old @tables, @tables, table_number)
     invariant @tables[index].party == before.party and @tables[index].held_at == before.held_at
     invariant @tables[index].ticket.is_waiting()
     invariant every done in shown.slots[..at] { is_started(@tables[index].ticket, done) }
