@@ -1,43 +1,14 @@
 // What guests have instead, when their batch is lost and can't all be made again.
+part proofs/replacement
+
 import ./guests { Party }
 import ./pantry { Pantry }
 import ./recipes { Batch, Dish, Ingredient }
 import ./schedule { Minute }
 import ./ticket { Ticket }
 
-spec fn portions_in(plates: [Dish], ingredient: Ingredient) -> Int {
-  plates.count(dish => dish.main == ingredient or dish.side == ingredient)
-}
-
-// There are that many plates, all of these dishes, and the pantry has enough for them all.
-spec fn would_feed(plates: [Dish], guests: Int, dishes: [Dish], pantry: Pantry) -> Bool {
-  plates.size == guests
-    and (every plate in plates { dishes.has(plate) })
-    and every each: Ingredient { portions_in(plates, each) <= pantry.count(each) }
-}
-
-pub spec fn cannot_feed(guests: Int, dishes: [Dish], pantry: Pantry) -> Bool {
-  every plates: List<Dish> { not would_feed(plates, guests, dishes, pantry) }
-}
-
-// Plates that would feed the guests are some of the first dish, and others that would feed the
-// rest.
-proof fn split_off_first(plates: [Dish], dishes: [Dish], pantry: Pantry, remaining: Pantry) {
-  require dishes.size > 0, would_feed(plates, plates.size, dishes, pantry)
-  require every each: Ingredient {
-    remaining.count(each)
-      == pantry.count(each) - portions_in(plates.filter(plate => plate == dishes[0]), each)
-  }
-
-  claim would_feed(
-    plates.filter(plate => plate != dishes[0]),
-    plates.size - plates.count(plate => plate == dishes[0]),
-    dishes[1..],
-    remaining,
-  )
-}
-
-// Every way to make that many portions from these dishes, with those first that favor the first.
+// Every way to make that many portions from these dishes. Those with more of an earlier dish come
+// first, which is what settles a tie.
 fn choices(portions: Size, dishes: [Dish], pantry: Pantry) -> List<List<Batch>> {
   claim every choice in result { choice.sum(batch => batch.portions) == portions }
   claim if result.is_empty() { cannot_feed(portions, dishes, pantry) }

@@ -409,6 +409,10 @@ fn Service.throw_away(edit self, index: Size, position: Size, cause: Cause) {
     return @record(index, :substituted(lost.dish, choice))
   }
 
+  // Only the lost batch's guests were looking for food.
+  prove @tables[index].party.guests.size - ticket.portions() == lost.portions
+  prove identical(@pantry, old @pantry) and cannot_feed(lost.portions, @menu, @pantry)
+
   // Dishes share ingredients, so one that hasn't begun may be holding the makings of two others.
   var cooking = copy ticket, uncooked = @pantry
   for batch in cooking.strike_off_unbegun(@now) { uncooked.deposit(batch) }
