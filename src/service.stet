@@ -366,6 +366,7 @@ fn Service.amend(edit self, index: Size, take ticket: Ticket) {
   proved require ticket.outcome is :left(_)
     or (ticket.is_waiting() and ticket.portions() == @tables[index].party.guests.size)
   claim leaves_others_alone(old @tables, @tables, index + 1)
+  claim @tables[index].ticket == old ticket
 
   for item in @tables[index].ticket.items {
     if item.timing is some(timing) and not ticket.items.has(item) {
@@ -412,6 +413,7 @@ fn Service.throw_away(edit self, index: Size, position: Size, cause: Cause) {
   // Only the lost batch's guests were looking for food.
   prove @tables[index].party.guests.size - ticket.portions() == lost.portions
   prove identical(@pantry, old @pantry) and cannot_feed(lost.portions, @menu, @pantry)
+  prove cannot_feed((old @tables)[index].ticket.items[position].batch.portions, @menu, old @pantry)
 
   // Dishes share ingredients, so one that hasn't begun may be holding the makings of two others.
   var cooking = copy ticket, uncooked = @pantry
@@ -429,6 +431,7 @@ fn Service.add_to_order(edit self, index: Size, take ticket: Ticket, batches: [B
   proved require ticket.portions() + batches.sum(batch => batch.portions)
     == @tables[index].party.guests.size
   claim leaves_others_alone(old @tables, @tables, index + 1)
+  claim @tables[index].ticket.is_waiting()
 
   for at, batch in batches {
     invariant @could_amend(index, ticket) and ticket.is_waiting()
