@@ -37,6 +37,22 @@ month 'steak duck stew pie scallops mussels bream chowder risotto ravioli souffl
 timeout 50 "$PROGRAM" --seed 7 < in > out
 expect_text 'Day 31, afternoon'
 
+# The longest search for a replacement: every dish is on the menu, and is binned until it runs out.
+dishes='steak duck stew pie scallops mussels bream chowder risotto ravioli souffle salad'
+{
+  printf '%s\n' "menu $dishes" 'prep auto' open
+  for turn in $(seq 40); do
+    for table in $(seq 10); do
+      for dish in $dishes; do echo "bin $table $dish"; done
+      echo "start $table"
+    done
+    echo next
+  done
+} > in
+timeout 50 "$PROGRAM" --seed 7 < in > out
+expect_text 'will have'
+expect_text 'Day 1, closed'
+
 # The same seed and the same lines give the same game.
 month 'steak chowder souffle' > in
 "$PROGRAM" --seed 7 < in > first
