@@ -12,7 +12,8 @@ cooks that menu will strain. Guests come wanting meat, fish or veg, and most lef
 
 During **service**, a turn is three minutes. Take the suggested starting times or choose your own,
 hold a table with bread so that another can go first, or move a cook to the other station. A soufflé
-spoils after two minutes on the pass, and a stew after twenty.
+spoils after two minutes on the pass, and a stew after twenty. A dish that's lost is made again, or if
+it has run out, its guests take whatever is left, which may mean a second batch of a companion's dish.
 
 The **night ends** with each table's timeline and review, the waste bill, and tomorrow's crowd.
 
@@ -28,16 +29,21 @@ Then type `start 1`, and `wait` for the next table. `help` lists the rest.
 ## What's proved
 - No cook, burner, oven shelf or pan is ever booked for two things in the same minute. Each booking
   has equipment of the right kind, or a cook.
-- A dish that has a starting time has everything on its list of needs booked, whatever happens to
-  other dishes. Moving a cook loses no booking. Neither that nor starting another dish takes the cook,
-  burner or pan from a step that has begun.
-- A table is served only when it has a portion for every guest, each dish has had its whole cooking
+- A batch that has a starting time has everything on its list of needs booked for it alone, whatever
+  happens to other batches. Moving a cook and handing on steps lose no booking and change no minutes.
+  Neither they nor starting another dish take the cook, burner or pan from a step that has begun.
+- A table is served only when it has a portion for every guest, each batch has had its whole cooking
   time, and none has spoiled.
+- A table's portions of a dish that haven't begun are all in one batch, and that's the one that
+  `start TABLE DISH` starts.
+- A table doesn't leave over a lost batch while the pantry could make something on the menu for each
+  of that batch's guests.
 - If a suggestion has dishes to start, `start TABLE` is never refused, and books exactly the suggested
   times. All the table's plates are then due to be ready and unspoiled at the landing.
 - Work that the kitchen counts as fitting always finds a particular cook, burner or pan.
 - A cook who's moved is only kept from the new station by steps that they still have and the
-  changeover, even after a dish is called off.
+  changeover, even after a dish is called off. After each move, and each time that the kitchen frees a
+  batch's bookings, no step that's still keeping them could go to a free colleague at its station.
 - A start, hold, cancel or bin changes no other table's ticket. If it's refused, it changes nothing.
 - None of a table's dishes begins while it's on hold.
 - The minutes that are counted for prep never come to more than the afternoon has.
@@ -57,9 +63,12 @@ printing the answer are only tested. So are these, mostly on whole nights and da
   checks this, and what a delay is blamed on, looking at each cook and pan.
 - As the minutes pass, a table is served in the promised minute, a plate is thrown out when it spoils,
   and a table leaves when its patience ends.
-- A cook takes two minutes between stations, and keeps the new one on later days.
-- A party is turned away only if no choice of dishes would feed it, and a dish that has run out is
-  replaced by one that lets down the fewest guests.
+- A cook takes two minutes between stations, and keeps the new one on later days. Whatever calls work
+  off also frees its bookings, and so has steps handed on.
+- A party is turned away only if no choice of dishes would feed it. A lost batch is made again if it
+  can be, or else replaced by a choice that lets down the fewest guests. Before a table leaves, the
+  guests whose dishes haven't begun choose again too. A slow, plain search checks these, and which
+  batch is binned.
 - The time that a table hopes to eat by follows from its mood and any hold, and each complaint costs
   the stars that `help` says.
 - The minutes that are counted for prep match the prep list's rates.
@@ -72,4 +81,4 @@ such as that only a finished table is reviewed, are checked as it runs.
 ## The code
 src/main.stet reads and prints lines, and src/game.stet answers them. The rules are in the other
 modules of src/, and the screens are in src/views/. To add a dish, see src/recipes.stet.
-src/proofs/ has the kitchen's lemmas, and proofs/found/ keeps the proofs that took a long search.
+src/proofs/ has the lemmas, and proofs/found/ keeps the proofs that took a long search.
