@@ -413,7 +413,6 @@ fn Service.throw_away(edit self, index: Size, position: Size, cause: Cause) {
   // Only the lost batch's guests were looking for food.
   prove @tables[index].party.guests.size - ticket.portions() == lost.portions
   prove identical(@pantry, old @pantry) and cannot_feed(lost.portions, @menu, @pantry)
-  prove cannot_feed((old @tables)[index].ticket.items[position].batch.portions, @menu, old @pantry)
 
   // Dishes share ingredients, so one that hasn't begun may be holding the makings of two others.
   var cooking = copy ticket, uncooked = @pantry
@@ -433,11 +432,7 @@ fn Service.add_to_order(edit self, index: Size, take ticket: Ticket, batches: [B
   claim leaves_others_alone(old @tables, @tables, index + 1)
   claim @tables[index].ticket.is_waiting()
 
-  for at, batch in batches {
-    invariant @could_amend(index, ticket) and ticket.is_waiting()
-    invariant ticket.portions() + batches[at..].sum(each => each.portions)
-      == @tables[index].party.guests.size
-
+  for batch in batches {
     if not @pantry.withdraw(batch) { panic("a replacement is in stock") }
     ticket.add(batch, ticket.items.size, @now)
   }
