@@ -4,6 +4,8 @@
 - **May a companion's order change, to keep a table from leaving?** Dishes share ingredients, so a
   stew that hasn't begun can be holding what would make a steak and a pie. Rule 8 is read as covering
   that: as a last resort, every guest whose dish hasn't begun chooses again.
+- **Should two moved cooks trade their steps?** Here a colleague has to be at the station already by
+  then. So if each of two cooks is staying for a step that only the other could take, both stay.
 
 ## Rules that must always hold
 1. A cook does one hands-on step at a time, and no pan, burner or oven shelf has two dishes at once.
