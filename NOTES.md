@@ -6,6 +6,8 @@
   that: as a last resort, every guest whose dish hasn't begun chooses again.
 - **Should two moved cooks trade their steps?** Here a colleague has to be at the station already by
   then. So if each of two cooks is staying for a step that only the other could take, both stay.
+- **Does rule 9 cover a landing that's only suggested?** Here it covers what's been started. A
+  colleague who takes a step is then busy, so a suggestion for a dish with no starting time can change.
 
 ## Rules that must always hold
 1. A cook does one hands-on step at a time, and no pan, burner or oven shelf has two dishes at once.
