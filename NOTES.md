@@ -1,13 +1,14 @@
 # Notes
 
 ## Open questions
-- **May a companion's order change, to keep a table from leaving?** Dishes share ingredients, so a
-  stew that hasn't begun can be holding what would make a steak and a pie. Rule 8 is read as covering
-  that: as a last resort, every guest whose dish hasn't begun chooses again.
-- **Should two moved cooks trade their steps?** Here a colleague has to be at the station already by
-  then. So if each of two cooks is staying for a step that only the other could take, both stay.
-- **Does rule 9 cover a landing that's only suggested?** Here it covers what's been started. A
-  colleague who takes a step is then busy, so a suggestion for a dish with no starting time can change.
+- **Should guests be offered an order that the kitchen can't land?** With one front burner, say, some
+  dishes can never be ready together. Here guests order as they always have. The table is shown with
+  what the kitchen has too few of, and in the end it walks out.
+- **What does `shop` quote once the doors have opened?** Here the day's deals are final by then, so it
+  gives tomorrow's prices: a burner that was bought today is shown as selling for half.
+- **Does a move count as easing the bottleneck?** Here it's only offered when Dee and Eli are both
+  hired, and the other station would still be the less busy. Trading one burner for another takes two
+  commands, so with six the forecast just names the limit.
 
 ## Rules that must always hold
 1. A cook does one hands-on step at a time, and no pan, burner or oven shelf has two dishes at once.
@@ -20,8 +21,15 @@
 6. Better reviews never bring a smaller crowd, and a longer wait never brings a better review by
    itself. A later meal may review better by being fresher, letting down fewer guests or being held.
 7. A command that's refused changes nothing.
-8. A table leaves for lack of food only if no choice of dishes would feed it.
-9. Handing on a step never gives a cook two things at once, or changes when a table lands.
+8. A table leaves for lack of food only if no choice of dishes would feed it, even one that changes a
+   companion's order that hasn't begun.
+9. Handing on a step never gives a cook two things at once, or changes when a table that's been started
+   lands. It may change the suggestion for a dish with no starting time.
+10. No dish is ever booked on a cook or a piece of equipment that I don't have that night, and all these
+    rules hold in every kitchen that I can have.
+11. Buying, selling, hiring and dismissing never bring me back to the same kitchen and crew with more
+    money from those deals. Within one afternoon, they bring me back to exactly the same money.
+12. The kitchen is always within its limits, and my prep always fits the afternoon.
 
 ## Other rules
 The game's `help` gives the commands and how reviews are scored, and `recipes` gives the dishes.
@@ -44,6 +52,7 @@ The game's `help` gives the commands and how reviews are scored, and `recipes` g
   it, finishes the rest, and then takes two minutes to change over. The steps are offered again after
   each later move, and whenever work is called off, until no more can be handed on. No step changes
   its minutes, and none that has begun changes hands.
+- Two moved cooks don't trade steps. If each is staying for one that only the other could take, both stay.
 - Cooks keep their stations from one day to the next.
 - Ingredients are set aside when a table orders, and go back if it leaves before the dish begins. A
   guest isn't offered a dish that would leave a companion with nothing, and a party that can't all be
@@ -64,9 +73,15 @@ The game's `help` gives the commands and how reviews are scored, and `recipes` g
 - Scallops and mussels are plural wherever they're spoken of.
 - Who was let down is judged by the plates that are served, which the guests share out as suits them.
 - A table that leaves unfed pays nothing, and gives one star.
-- The afternoon has 300 minutes of prep, which can be revised freely until opening. Braise, cheese,
-  stock and dough keep for any number of days, and other leftovers go on the waste bill. Ingredients
-  are paid for once, on the day that they're prepared.
-- The game begins with $500 and 18 guests. Wages are $200 a night. The crowd stays between 8 and 60,
-  and arrives between 19:00 and 20:00.
+- The afternoon has 300 minutes of prep, and 100 more for each hired cook. Prep can be revised freely
+  until opening. Braise, cheese, stock and dough keep for any number of days, and other leftovers go on
+  the waste bill. Ingredients are paid for once, at the end of the day that they're prepared, so prep
+  takes nothing from what's in hand for a deal.
+- The game begins with $500 and 18 guests. Wages are $200 a night, and $70 more for each hired cook.
+  The crowd stays between 8 and 60, and arrives between 19:00 and 20:00.
+- A purchase that's both over a limit and too dear is refused for the limit. Front and back burners
+  share a limit, but are different kinds when a deal is undone.
+- The line under the forecast is about the bar that's marked as the bottleneck, or an empty station if
+  there are no bars. It's given even if I can't afford it. Of Dee and Eli it names the cheaper, or Dee.
+- The report's profit leaves out prices, sales and fees. Their total has its own line, unless it's zero.
 - There's no ending and no save. Days go on until the player quits, even in debt.
