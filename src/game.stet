@@ -3,6 +3,7 @@ import random
 import ./accounts
 import ./afternoon { Afternoon }
 import ./command { Call, Command, Prep, Refusal, TableCall, refusal }
+import ./equipment { usual_equipment }
 import ./guests
 import ./kitchen { Post, Station, is_crew, usual_posts }
 import ./pantry { Pantry }
@@ -130,8 +131,8 @@ fn Game.open(edit self) -> Text {
   }
 
   var rng = random.stream(@seed, @day)
-  service =
-    Service.open(afternoon.menu, stock, @posts, guests.reservations(edit rng, afternoon.crowd))
+  parties = guests.reservations(edit rng, afternoon.crowd)
+  service = Service.open(afternoon.menu, stock, @posts, usual_equipment, parties)
   @phase = :service(service, afternoon.prep.cost())
   pass.news_since(service, 0) + @look()
 }

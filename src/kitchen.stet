@@ -4,6 +4,7 @@
 // settled again whenever a dish is booked, so an early choice never stands in a later dish's way.
 part proofs/kitchen
 
+import ./equipment { Equipment }
 import ./recipes { Batch, Need, Resource }
 import ./schedule { Booking, Job, Minute, Schedule, Unit, clash }
 
@@ -22,9 +23,18 @@ pub const usual_posts: List<Post> = [
   Post { cook: :cal, station: :counter },
 ]
 
-pub type Kitchen { pub readonly posts: List<Post>, pub readonly schedule: Schedule }
+pub type Kitchen {
+  pub readonly posts: List<Post>,
+  pub readonly equipment: Equipment,
+  pub readonly schedule: Schedule,
+}
   claim is_crew(@posts)
   claim every booking in @schedule.bookings { is_well_placed(booking, @posts) }
+
+  // Nothing is booked on a cook or a piece of equipment that the kitchen doesn't have.
+  claim every booking in @schedule.bookings {
+    @equipment.has(booking.unit) or any post in @posts { post.cook == booking.unit }
+  }
 
 // Only cooks have posts, and none has two.
 pub spec fn is_crew(posts: [Post]) -> Bool {
@@ -43,22 +53,27 @@ spec fn is_well_placed(booking: Booking, posts: [Post]) -> Bool {
       }))
 }
 
-pub fn Kitchen.new(posts: [Post]) -> Kitchen {
+pub fn Kitchen.new(posts: [Post], equipment: Equipment) -> Kitchen {
   proved require is_crew(posts)
 
-  Kitchen { posts: copy posts, schedule: Schedule.new() }
+  Kitchen { posts: copy posts, equipment, schedule: Schedule.new() }
+}
+
+// The cooks, and then the equipment, kind by kind.
+pub fn Kitchen.units(self) -> List<Unit> {
+  Unit.all.filter(unit => @equipment.has(unit) or @posts.any(post => post.cook == unit))
 }
 
 // The kitchen as it would be if nothing but that resource were booked.
 pub fn Kitchen.with_only(self, resource: Resource) -> Kitchen {
   var schedule = @schedule
   _ = schedule.take_out(booking => booking.resource != resource)
-  Kitchen { posts: @posts, schedule }
+  Kitchen { posts: @posts, equipment: @equipment, schedule }
 }
 
 fn Kitchen.provides(self, unit: Unit, resource: Resource, minute: Minute) -> Bool {
-  unit.gear == resource
-    or @posts.any(post => post.cook == unit and post.station == resource and post.from <= minute)
+  if unit.gear is some(kind) { return kind == resource and @equipment.has(unit) }
+  @posts.any(post => post.cook == unit and post.station == resource and post.from <= minute)
 }
 
 // How many cooks are at that station in that minute, or how much equipment there is of that kind.

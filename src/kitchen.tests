@@ -1,3 +1,4 @@
+import ./equipment { usual_equipment }
 import ./recipes { Dish }
 
 fn one(dish: Dish) -> Batch { Batch { dish, portions: 1 } }
@@ -7,35 +8,42 @@ fn Kitchen.start(edit self, table_number: Int, dish: Dish, start: Minute) {
 }
 
 test "any dish can be cooked in an idle kitchen" {
-  var kitchen = Kitchen.new(usual_posts)
+  var kitchen = Kitchen.new(usual_posts, usual_equipment)
   batch = Batch { dish: each(Dish.all), portions: each(1..=4) }
   kitchen.book(1, Slot { batch, start: 0 }, 0)
   expect kitchen.schedule.bookings.size == batch.needs().size
 }
 
 test "a third steak waits for a front burner" {
-  var kitchen = Kitchen.new(usual_posts)
+  var kitchen = Kitchen.new(usual_posts, usual_equipment)
   kitchen.start(1, :steak, 0)
   kitchen.start(2, :steak, 1)  // A minute later, since one cook carves both.
   expect kitchen.start(3, :steak, 2) fails Shortage { resource: :front, minute: 2 }
   kitchen.start(3, :steak, 9)
 }
 
+test "as many stews simmer at once as there are back burners" {
+  back = each(1..=5)
+  var kitchen = Kitchen.new(usual_posts, Equipment { ..usual_equipment, front: 1, back, pot: 5 })
+  for number in 1..=back { kitchen.start(number, :stew, number) }
+  expect kitchen.start(6, :stew, 6) fails Shortage { resource: :back, minute: 6 }
+}
+
 test "a dish is refused if its cook would be busy for a later step" {
-  var kitchen = Kitchen.new(usual_posts)
+  var kitchen = Kitchen.new(usual_posts, usual_equipment)
   kitchen.start(1, :salad, 10)
   expect kitchen.start(2, :steak, 0) fails Shortage { resource: :counter, minute: 11 }
 }
 
 test "a cook does other work while a dish cooks unattended" {
-  var kitchen = Kitchen.new(usual_posts)
+  var kitchen = Kitchen.new(usual_posts, usual_equipment)
   kitchen.start(1, :pie, 0)
   kitchen.start(2, :salad, 3)
   expect kitchen.supply(:counter, 3) == 1
 }
 
 test "dishes that haven't begun change burners to make room" {
-  var kitchen = Kitchen.new(usual_posts)
+  var kitchen = Kitchen.new(usual_posts, usual_equipment)
   kitchen.start(1, :stew, 0)
   kitchen.start(2, :stew, 25)
   kitchen.start(3, :stew, 20)
@@ -43,7 +51,7 @@ test "dishes that haven't begun change burners to make room" {
 }
 
 test "a dish that has begun keeps its burner" {
-  var kitchen = Kitchen.new(usual_posts)
+  var kitchen = Kitchen.new(usual_posts, usual_equipment)
   kitchen.start(1, :stew, 0)
   kitchen.start(2, :stew, 1)
   begun = kitchen.schedule.bookings.filter(booking => booking.from < 14)
@@ -52,7 +60,7 @@ test "a dish that has begun keeps its burner" {
 }
 
 test "a cook who's moved hands coming steps to another, and arrives after the changeover" {
-  var kitchen = Kitchen.new(usual_posts)
+  var kitchen = Kitchen.new(usual_posts, usual_equipment)
   kitchen.start(1, :steak, 0)
   kitchen.move_cook(:ana, :counter, 1)
   expect kitchen.posts[0] == Post { cook: :ana, station: :counter, from: 4 }
@@ -61,7 +69,7 @@ test "a cook who's moved hands coming steps to another, and arrives after the ch
 }
 
 test "a cook who's moved first finishes what nobody else can, unless it's called off" {
-  var kitchen = Kitchen.new(usual_posts)
+  var kitchen = Kitchen.new(usual_posts, usual_equipment)
   kitchen.start(1, :pie, 0)
   kitchen.move_cook(:cal, :stove, 3)
   expect kitchen.posts[2].from == 19
@@ -71,7 +79,7 @@ test "a cook who's moved first finishes what nobody else can, unless it's called
 }
 
 test "a cook who's sent straight back loses only the changeover" {
-  var kitchen = Kitchen.new(usual_posts)
+  var kitchen = Kitchen.new(usual_posts, usual_equipment)
   kitchen.start(1, :pie, 0)
   kitchen.move_cook(:cal, :stove, 3)
   kitchen.move_cook(:cal, :counter, 3)
@@ -79,7 +87,7 @@ test "a cook who's sent straight back loses only the changeover" {
 }
 
 test "a cook who's moved hands over a step that's due in that very minute" {
-  var kitchen = Kitchen.new(usual_posts)
+  var kitchen = Kitchen.new(usual_posts, usual_equipment)
   kitchen.start(1, :stew, 3)
   kitchen.move_cook(:ana, :counter, 3)
   expect kitchen.posts[0].from == 5
@@ -88,7 +96,7 @@ test "a cook who's moved hands over a step that's due in that very minute" {
 
 test "a cook who's sent back does the steps that fall in the changeover, and isn't held up by more" {
   start = each(0..=3)
-  var kitchen = Kitchen.new(usual_posts)
+  var kitchen = Kitchen.new(usual_posts, usual_equipment)
   kitchen.start(1, :pie, start)
   kitchen.move_cook(:cal, :stove, 0)
   kitchen.move_cook(:cal, :counter, 0)
@@ -96,7 +104,7 @@ test "a cook who's sent back does the steps that fall in the changeover, and isn
 }
 
 test "a step at the new station doesn't keep a cook at the old one" {
-  var kitchen = Kitchen.new(usual_posts)
+  var kitchen = Kitchen.new(usual_posts, usual_equipment)
   kitchen.start(1, :pie, 0)
   kitchen.move_cook(:cal, :stove, 3)
   for number in 2..=3 {
@@ -109,7 +117,7 @@ test "a step at the new station doesn't keep a cook at the old one" {
 }
 
 test "a cook who's sent back isn't kept away once the work elsewhere is called off" {
-  var kitchen = Kitchen.new(usual_posts)
+  var kitchen = Kitchen.new(usual_posts, usual_equipment)
   kitchen.start(1, :pie, 0)
   kitchen.move_cook(:cal, :stove, 3)
   for number in 2..=3 {
@@ -127,7 +135,7 @@ test "a cook who's sent back isn't kept away once the work elsewhere is called o
 }
 
 test "a cook who's been moved is on hand at the old station just while finishing a step there" {
-  var kitchen = Kitchen.new(usual_posts)
+  var kitchen = Kitchen.new(usual_posts, usual_equipment)
   kitchen.start(1, :pie, 0)
   kitchen.move_cook(:cal, :stove, 3)
   minute = each(3..22)
@@ -137,7 +145,7 @@ test "a cook who's been moved is on hand at the old station just while finishing
 }
 
 test "a cook who's let go arrives in time to let another go" {
-  var kitchen = Kitchen.new(usual_posts)
+  var kitchen = Kitchen.new(usual_posts, usual_equipment)
   kitchen.start(1, :risotto, 0)
   kitchen.start(2, :stew, 0)
   kitchen.start(3, :pie, 0)

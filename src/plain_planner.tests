@@ -1,8 +1,24 @@
 // A slow, plain way to find a table's soonest landing, to check the suggestions against. It looks
 // at each cook and pan in each minute, and uses neither the planner nor the kitchen's counts.
+import ./equipment { Equipment }
 import ./recipes { Batch, Resource }
 import ./schedule { Minute, Unit }
 import ./service { Service, Table }
+
+// Finds each piece by its label.
+pub fn pieces_of(equipment: Equipment) -> List<Unit> {
+  Equipment { front, back, oven, skillet, pot, tray } = equipment
+  counts = [front, back, oven, skillet, pot, tray]
+  var pieces = List<Unit>()
+  for at, kind in ["front", "back", "oven", "skillet", "pot", "tray"] {
+    for number in 1..=counts[at] {
+      label = "{kind} {number}"
+      pieces.push(Unit.all.first_where(unit => unit.label == label) else panic("no such piece"))
+    }
+  }
+
+  pieces
+}
 
 // How many cooks or pieces of equipment have nothing to do.
 type Spare = Map<(Resource, Minute), Int>
@@ -15,8 +31,9 @@ fn spare_until(service: Service, end: Minute, counted: [Resource]) -> Spare {
     for minute in max(booking.from, service.now)..booking.to { busy.add((booking.unit, minute)) }
   }
 
+  units = service.kitchen.posts.map(post => post.cook) + pieces_of(service.kitchen.equipment)
   for minute in service.now..end {
-    for unit in Unit.all {
+    for unit in units {
       post = service.kitchen.posts.first_where(post => post.cook == unit and post.from <= minute)
       resource = unit.gear else post?.station else continue
       if not busy.has((unit, minute)) { spare.increment((resource, minute)) }

@@ -121,7 +121,10 @@ pub fn plan(kitchen: Kitchen, ticket: Ticket, earliest: Minute) -> Plan {
 pub data Delay { minutes: Int, resource: Resource }
 
 pub fn delay(kitchen: Kitchen, ticket: Ticket, earliest: Minute) -> Delay? {
-  ideal = plan(Kitchen.new(kitchen.posts), ticket, earliest) catch _ { return none }
+  ideal = plan(Kitchen.new(kitchen.posts, kitchen.equipment), ticket, earliest) catch _ {
+    return none
+  }
+
   real = plan(kitchen, ticket, earliest) catch _ { return none }
   if real.landing <= ideal.landing { return none }
 

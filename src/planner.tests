@@ -1,3 +1,4 @@
+import ./equipment { Equipment, usual_equipment }
 import ./kitchen { Post, usual_posts }
 import ./recipes { max_party }
 
@@ -16,13 +17,13 @@ fn follow(edit kitchen: Kitchen, edit ticket: Ticket, slot: Slot) {
 }
 
 test "in an idle kitchen, the quick dish starts later" {
-  found = plan(Kitchen.new(usual_posts), ticket_for([:pie, :scallops]), 0)
+  found = plan(Kitchen.new(usual_posts, usual_equipment), ticket_for([:pie, :scallops]), 0)
   expect found.landing == 17
   expect found.starts() == [(:scallops, 8), (:pie, 0)]
 }
 
 test "a suggestion waits for burners that other tables are using" {
-  var kitchen = Kitchen.new(usual_posts)
+  var kitchen = Kitchen.new(usual_posts, usual_equipment)
   for table_number in 1..=2 { kitchen.book(table_number, single(:stew, 0), 0) }
 
   // The back burners are free at 14, but both stove cooks are dishing up stew until 15.
@@ -35,7 +36,7 @@ test "a suggestion waits for burners that other tables are using" {
 }
 
 test "a long wait for the oven isn't blamed on a cook who's busy for a moment" {
-  var kitchen = Kitchen.new(usual_posts)
+  var kitchen = Kitchen.new(usual_posts, usual_equipment)
   kitchen.book(1, single(:pie, 0), 0)
   kitchen.book(2, single(:pie, 3), 0)
 
@@ -43,8 +44,18 @@ test "a long wait for the oven isn't blamed on a cook who's busy for a moment" {
   expect delay(kitchen, ticket_for([:bream]), 3) == Delay { minutes: 10, resource: :oven }
 }
 
+test "a delay is measured and blamed in the kitchen that there is" {
+  var kitchen = Kitchen.new(usual_posts, Equipment { ..usual_equipment, pot: 1 })
+
+  // Taking turns with the only pot isn't a wait for another table's work.
+  expect plan(kitchen, ticket_for([:stew, :risotto]), 0).landing == 30
+  expect delay(kitchen, ticket_for([:stew, :risotto]), 0) is none
+  kitchen.book(1, single(:stew, 0), 0)
+  expect delay(kitchen, ticket_for([:risotto]), 0) == Delay { minutes: 15, resource: :pot }
+}
+
 test "a table whose dishes only have to start differently isn't said to be delayed" {
-  var kitchen = Kitchen.new(usual_posts)
+  var kitchen = Kitchen.new(usual_posts, usual_equipment)
   kitchen.book(1, single(:salad, 8), 0)
 
   // The counter cook is busy at 8, so the scallops are seasoned a minute sooner.
@@ -54,7 +65,7 @@ test "a table whose dishes only have to start differently isn't said to be delay
 }
 
 test "a dish that's already cooking sets the landing, or spoils first" {
-  var kitchen = Kitchen.new(usual_posts), ticket = ticket_for([:souffle, :mussels])
+  var kitchen = Kitchen.new(usual_posts, usual_equipment), ticket = ticket_for([:souffle, :mussels])
   follow(edit kitchen, edit ticket, single(:souffle, 0))
   expect plan(kitchen, ticket, 0).starts() == [(:mussels, 4)]
   expect plan(kitchen, ticket, 6).landing == 16
@@ -62,7 +73,7 @@ test "a dish that's already cooking sets the landing, or spoils first" {
 }
 
 test "a dish starts a little sooner, if that saves another plate from being tired" {
-  var kitchen = Kitchen.new(usual_posts)
+  var kitchen = Kitchen.new(usual_posts, usual_equipment)
   kitchen.book(1, single(:pie, 0), 0)
   kitchen.book(2, single(:stew, 0), 0)
 
@@ -73,7 +84,7 @@ test "a dish starts a little sooner, if that saves another plate from being tire
 }
 
 test "a station with no cook is named" {
-  kitchen = Kitchen.new(usual_posts.map(post => Post { ..post, station: :stove }))
+  kitchen = Kitchen.new(usual_posts.map(post => Post { ..post, station: :stove }), usual_equipment)
   expect plan(kitchen, ticket_for([:steak]), 0) fails :nobody_at(:counter)
 }
 
@@ -81,12 +92,12 @@ test "some orders need a second cook at the stove" {
   var posts = usual_posts
   posts[1].station = :counter
   ticket = ticket_for([:steak, :scallops, :mussels, :risotto])
-  expect plan(Kitchen.new(posts), ticket, 0) fails :too_much_at_once
+  expect plan(Kitchen.new(posts, usual_equipment), ticket, 0) fails :too_much_at_once
 }
 
 // Tries the order, and each larger one that adds some of these dishes.
 fn expect_all_land(order: [Dish], dishes: [Dish]) {
-  expect plan(Kitchen.new(usual_posts), ticket_for(order), 0).landing <= 30
+  expect plan(Kitchen.new(usual_posts, usual_equipment), ticket_for(order), 0).landing <= 30
   if order.size == max_party { return }
   for index, dish in dishes { expect_all_land(order + [dish], dishes[index..]) }
 }
@@ -103,7 +114,7 @@ fn Order.ticket(self) -> Ticket {
 }
 
 fn expect_plans_keep_their_word(orders: [Order], turn: u8) {
-  var kitchen = Kitchen.new(usual_posts), now = 0
+  var kitchen = Kitchen.new(usual_posts, usual_equipment), now = 0
   for order in orders {
     now += order.gap
     var ticket = order.ticket()
@@ -128,7 +139,7 @@ test "following a plan in any order serves the table at its landing" (
 }
 
 fn expect_soonest_pair(orders: [Order], one: Dish, other: Dish) {
-  var kitchen = Kitchen.new(usual_posts)
+  var kitchen = Kitchen.new(usual_posts, usual_equipment)
   for number, order in orders {
     for slot in plan(kitchen, order.ticket(), order.gap).slots { kitchen.book(number, slot, 0) }
   }

@@ -4,26 +4,41 @@ import ./recipes { Dish, Resource }
 // Minutes since the doors opened.
 pub type Minute = Int
 
-// One cook, or one piece of equipment. A cook has no `gear`, since a cook can change stations.
-pub table Unit | label: Str  | gear: Resource? {
-  ana          | "Ana"       | none
-  bo           | "Bo"        | none
-  cal          | "Cal"       | none
-  front1       | "front 1"   | :front
-  front2       | "front 2"   | :front
-  back1        | "back 1"    | :back
-  back2        | "back 2"    | :back
-  oven1        | "oven 1"    | :oven
-  oven2        | "oven 2"    | :oven
-  skillet1     | "skillet 1" | :skillet
-  skillet2     | "skillet 2" | :skillet
-  skillet3     | "skillet 3" | :skillet
-  pot1         | "pot 1"     | :pot
-  pot2         | "pot 2"     | :pot
-  pot3         | "pot 3"     | :pot
-  tray1        | "tray 1"    | :tray
-  tray2        | "tray 2"    | :tray
-  tray3        | "tray 3"    | :tray
+// One cook, or one piece of equipment, that a kitchen could have. A cook has no `gear`, since a
+// cook can change stations.
+pub table Unit | label: Str  | gear: Resource? | number: Size {
+  ana          | "Ana"       | none            | 0
+  bo           | "Bo"        | none            | 0
+  cal          | "Cal"       | none            | 0
+  front1       | "front 1"   | :front          | 1
+  front2       | "front 2"   | :front          | 2
+  front3       | "front 3"   | :front          | 3
+  front4       | "front 4"   | :front          | 4
+  front5       | "front 5"   | :front          | 5
+  back1        | "back 1"    | :back           | 1
+  back2        | "back 2"    | :back           | 2
+  back3        | "back 3"    | :back           | 3
+  back4        | "back 4"    | :back           | 4
+  back5        | "back 5"    | :back           | 5
+  oven1        | "oven 1"    | :oven           | 1
+  oven2        | "oven 2"    | :oven           | 2
+  oven3        | "oven 3"    | :oven           | 3
+  oven4        | "oven 4"    | :oven           | 4
+  skillet1     | "skillet 1" | :skillet        | 1
+  skillet2     | "skillet 2" | :skillet        | 2
+  skillet3     | "skillet 3" | :skillet        | 3
+  skillet4     | "skillet 4" | :skillet        | 4
+  skillet5     | "skillet 5" | :skillet        | 5
+  pot1         | "pot 1"     | :pot            | 1
+  pot2         | "pot 2"     | :pot            | 2
+  pot3         | "pot 3"     | :pot            | 3
+  pot4         | "pot 4"     | :pot            | 4
+  pot5         | "pot 5"     | :pot            | 5
+  tray1        | "tray 1"    | :tray           | 1
+  tray2        | "tray 2"    | :tray           | 2
+  tray3        | "tray 3"    | :tray           | 3
+  tray4        | "tray 4"    | :tray           | 4
+  tray5        | "tray 5"    | :tray           | 5
 }
 
 // A table's batches of one dish never start in the same minute, so this names one batch.

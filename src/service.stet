@@ -1,4 +1,5 @@
 // One night's service, minute by minute: tables arrive, dishes cook, and plates go out or spoil.
+import ./equipment { Equipment }
 import ./guests { Party, take_order, turn_minutes }
 import ./kitchen { Kitchen, Post, Shortage, Slot, Station, first_fits, is_crew, total_demand }
 import ./pantry { Pantry }
@@ -105,12 +106,18 @@ pub type Service {
   }
 
 // The parties have to be in order of arrival.
-pub fn Service.open(menu: [Dish], take pantry: Pantry, posts: [Post], parties: [Party]) -> Service {
+pub fn Service.open(
+  menu: [Dish],
+  take pantry: Pantry,
+  posts: [Post],
+  equipment: Equipment,
+  parties: [Party],
+) -> Service {
   proved require menu.all_distinct(dish => dish), is_crew(posts)
 
   var service = Service {
     menu: copy menu,
-    kitchen: Kitchen.new(posts),
+    kitchen: Kitchen.new(posts, equipment),
     pantry,
     expected: copy parties,
   }

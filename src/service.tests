@@ -1,3 +1,4 @@
+import ./equipment { usual_equipment }
 import ./fixtures { night, party, play_until }
 import ./kitchen { usual_posts }
 import ./recipes { Craving }
@@ -150,7 +151,8 @@ fn with_two_batches(risottos: Int, steaks: Int, risotto_at: Minute) -> Service {
   pantry.deposit(Batch { dish: :steak, portions: steaks })
   for _ in 0..2 { pantry.deposit(Batch { dish: :risotto, portions: 4 }) }
   cravings = List.filled(risottos, Craving.veg) + List.filled(steaks, Craving.meat)
-  var service = Service.open([:steak, :risotto], pantry, usual_posts, [party(0, cravings)])
+  var service =
+    Service.open([:steak, :risotto], pantry, usual_posts, usual_equipment, [party(0, cravings)])
   service.start_dish(1, :steak, 0)
   service.start_dish(1, :risotto, risotto_at)
   service.play_turn()
@@ -194,7 +196,7 @@ fn with_one_stew() -> Service {
   var pantry = Pantry.new(), guests = party(0, [:meat, :veg])
   for dish in [Dish.steak, Dish.pie, Dish.risotto] { pantry.deposit(Batch { dish, portions: 1 }) }
   guests.guests[0].whim = 1
-  Service.open([:steak, :stew, :pie, :risotto], pantry, usual_posts, [guests])
+  Service.open([:steak, :stew, :pie, :risotto], pantry, usual_posts, usual_equipment, [guests])
 }
 
 test "a table doesn't leave while a companion's order is holding what would feed them both" {
@@ -217,7 +219,7 @@ test "a batch that's made again doesn't starve another that spoils in the same m
 
   guests.guests[0].whim = 1
   menu: List<Dish> = [:steak, :stew, :pie, :souffle, :scallops]
-  var service = Service.open(menu, pantry, usual_posts, [guests])
+  var service = Service.open(menu, pantry, usual_posts, usual_equipment, [guests])
 
   // Both are good until 19:35, and the scallops are good for longer.
   service.start_dish(1, :stew, 0)

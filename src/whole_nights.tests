@@ -2,10 +2,11 @@
 // record, one minute at a time. It calls none of the code that enforces them.
 import random
 import ./accounts
+import ./equipment { Equipment, usual_equipment }
 import ./guests
 import ./kitchen { Kitchen, changeover_minutes, usual_posts }
 import ./pantry { Pantry }
-import ./plain_planner { expect_best_suggestion, expect_fair_blame }
+import ./plain_planner { expect_best_suggestion, expect_fair_blame, pieces_of }
 import ./plain_replacement { expect_best_replacement, guests_let_down, plates_of }
 import ./recipes { Batch, Dish, Ingredient, Resource }
 import ./reviews { review }
@@ -200,7 +201,21 @@ fn expect_every_portion_is_accounted_for(service: Service, stock: Pantry) {
   expect eaten_cost + books.waste_bill() + books.kept.cost() == stock.cost()
 }
 
-// Opens with any menu and crowd, and returns what was in stock too.
+// Anything within the limits.
+fn random_equipment(edit rng: random.Rng) -> Equipment {
+  burners = rng.between(2, 6)
+  front = rng.between(1, burners - 1)
+  Equipment {
+    front,
+    back: burners - front,
+    oven: rng.between(1, 4),
+    skillet: rng.between(1, 5),
+    pot: rng.between(1, 5),
+    tray: rng.between(1, 5),
+  }
+}
+
+// Opens with any menu, crowd and kitchen, and returns what was in stock too.
 fn random_night(edit rng: random.Rng) -> (Service, Pantry) {
   var stock = Pantry.new()
   menu = rng.sample(Dish.all, rng.between(1, 8))
@@ -218,15 +233,18 @@ fn random_night(edit rng: random.Rng) -> (Service, Pantry) {
   }
 
   parties = guests.reservations(edit rng, rng.between(8, 40))
-  (Service.open(menu, stock, usual_posts, parties), stock)
+  equipment = if rng.chance(0.25) { usual_equipment } else { random_equipment(edit rng) }
+  (Service.open(menu, stock, usual_posts, equipment, parties), stock)
 }
 
 test "the rules hold however a night is played" (seed: u32) {
   set_time_limit(120s)
   var rng = random.new(seed), promises = Promises()
   var (service, stock) = random_night(edit rng)
+  owned = service.kitchen.posts.map(post => post.cook) + pieces_of(service.kitchen.equipment)
   while not service.is_over() {
     for _ in 0..rng.below(5) { act(edit service, edit promises, edit rng) }
+    expect service.kitchen.schedule.bookings.all(booking => owned.has(booking.unit))
     service.play_turn()
   }
 
@@ -261,7 +279,7 @@ test "every suggestion is the best that a plain search can find" (seed: u32) {
 
 // No cook is staying behind for a step that a colleague at its station is free to do.
 fn expect_nobody_stays_needlessly(service: Service) {
-  Kitchen { posts, schedule } = service.kitchen
+  Kitchen { posts, schedule, .. } = service.kitchen
   for step in schedule.bookings.filter(booking => booking.from >= service.now) {
     if not posts.any(post => post.cook == step.unit and step.from < post.from) { continue }
     for colleague in posts.filter(
@@ -332,7 +350,9 @@ test "a table is fed from a nearly bare pantry, if it can be" (seed: u32) {
     var stock = Pantry.new()
     for ingredient in Ingredient.all { stock.set(ingredient, rng.below(3)) }
     menu = rng.sample(Dish.all, rng.between(4, 12))
-    var service = Service.open(menu, stock, usual_posts, [guests.Party { ..party, arrives: 0 }])
+    var service = Service.open(menu, stock, usual_posts, usual_equipment, [
+      guests.Party { ..party, arrives: 0 },
+    ])
     while not service.is_over() {
       act(edit service, edit promises, edit rng)
       expect_best_replacements(service)

@@ -1,6 +1,6 @@
 // Draws the next half hour, with a row for each cook and each piece of equipment.
 import /src/clock { time }
-import /src/schedule { Booking, Minute, Unit }
+import /src/schedule { Booking, Minute }
 import /src/service { Service }
 
 const span_minutes = 30
@@ -38,7 +38,7 @@ pub fn board(service: Service) -> Text {
   }
 
   var text = row("", ruler)
-  for unit in Unit.all {
+  for unit in service.kitchen.units() {
     bookings = service.kitchen.schedule.bookings.filter(booking => booking.unit == unit)
     text += row(unit.label, lane(bookings, service.now))
   }

@@ -1,3 +1,4 @@
+import /src/equipment { Equipment }
 import /src/fixtures { night, party }
 
 test "the board shows what's left of each booking, under its table's number" {
@@ -14,4 +15,11 @@ test "the board shows what's left of each booking, under its table's number" {
     "front 2",
     "back 1                                             2 risotto-----------",
   ]
+}
+
+test "the board has a row for each piece that the kitchen has" {
+  equipment = Equipment { front: 1, back: 5, oven: 1, skillet: 1, pot: 4, tray: 2 }
+  expect board(night([], equipment: equipment)).lines()[1..].join(",")
+    == "Ana,Bo,Cal,front 1,back 1,back 2,back 3,back 4,back 5,oven 1,skillet 1,"
+      + "pot 1,pot 2,pot 3,pot 4,tray 1,tray 2"
 }

@@ -1,5 +1,6 @@
 // Shows the afternoon: the menu, the prep, and the strain that they'll put on the kitchen.
 import /src/afternoon { Afternoon, afternoon_minutes, minutes_for, prep_minutes }
+import /src/equipment { usual_equipment }
 import /src/guests { rush_minutes }
 import /src/kitchen { Kitchen, Post, is_crew }
 import /src/recipes { Batch, Ingredient, Resource }
@@ -68,7 +69,7 @@ pub fn crew(posts: [Post]) -> Text {
 pub fn forecast(afternoon: Afternoon, posts: [Post]) -> Text {
   proved require is_crew(posts)
 
-  kitchen = Kitchen.new(posts)
+  kitchen = Kitchen.new(posts, usual_equipment)
   var loads = List<Load>(), warnings = ""
   for resource in Resource.all {
     wanted = afternoon.expected_minutes(resource)
