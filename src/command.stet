@@ -1,8 +1,10 @@
 // Turns a line that the player typed into a command.
 import printf
 import ./clock
+import ./equipment { Gear, all_gear }
 import ./kitchen { Station }
 import ./recipes { Dish, Ingredient, Resource }
+import ./restaurant { Deal }
 import ./schedule { Minute, Unit }
 
 pub type Command =
@@ -13,10 +15,11 @@ pub type Command =
   | recipe(Dish)
   | open
   | move_cook(Unit, Station)
+  | deal(Deal)
   | prep(Prep)
   | call(Call)
 
-// The commands of the afternoon.
+// The commands for the afternoon's menu and prep.
 pub type Prep = menu(List<Dish>) | prep(Ingredient, Size) | prep_auto
 
 // The commands of the service.
@@ -50,6 +53,11 @@ fn parse_station(word: Str) -> Station {
     else fail not_a("the stove or the counter", word)
 }
 
+fn parse_gear(word: Str) -> Gear {
+  all_gear.first_where(kind => kind.name == word)
+    else fail not_a("front, back, oven, skillet, pot or tray", word)
+}
+
 fn parse_count(what: Str, word: Str) -> Size {
   number = word.to_int() else fail not_a(what, word)
   Size.of(number) else fail not_a(what, word)
@@ -78,6 +86,8 @@ pub fn parse(line: Str) -> Command {
       :prep(:prep(parse_ingredient(ingredient), parse_count("a number of portions", portions)))
     }
     ["move", cook, station] => :move_cook(parse_cook(cook), parse_station(station))
+    ["buy", kind] => :deal(:buy(parse_gear(kind)))
+    ["sell", kind] => :deal(:sell(parse_gear(kind)))
     ["open"] => :open
     [] | ["next" | "n"] => :call(:next)
     ["board" | "b"] => :call(:board)

@@ -3,11 +3,11 @@ import random
 import ./accounts
 import ./afternoon { Afternoon }
 import ./command { Call, Command, Prep, Refusal, TableCall, refusal }
-import ./equipment { usual_equipment }
 import ./guests
-import ./kitchen { Post, Station, is_crew, usual_posts }
+import ./kitchen { Station }
 import ./pantry { Pantry }
 import ./recipes { Batch, Dollars }
+import ./restaurant { Deal, Restaurant }
 import ./reviews { Crowd, next_crowd, review }
 import ./schedule { Unit }
 import ./service { Service }
@@ -17,7 +17,9 @@ import ./views/format { heading, money }
 import ./views/pass
 import ./views/prep_list
 import ./views/report { report }
+import ./views/shop
 
+const first_cash = 500
 const first_crowd = 18
 
 type Phase =
@@ -28,13 +30,11 @@ type Phase =
 pub type Game {
   seed: Int,
   day: Int = 1,
-  cash: Dollars = 500,
   crowd: Crowd = first_crowd,
-  posts: List<Post> = usual_posts,
+  restaurant: Restaurant = Restaurant.new(first_cash),
   phase: Phase,
   pub readonly is_over: Bool = false,
 }
-  claim is_crew(@posts)
 
 pub fn Game.new(seed: Int) -> Game {
   Game { seed, phase: :afternoon(Afternoon.new(first_crowd, [], Pantry.new())) }
@@ -50,7 +50,10 @@ const help = """
     menu DISH DISH ...       write tonight's menu
     prep INGREDIENT N        prepare N portions in all today
     prep auto                prepare about enough for the crowd
-    open                     buy it all, and open the doors
+    buy THING                add a front, back, oven, skillet, pot or tray
+    sell THING               give one up for half its price
+    open                     buy it all, and open the doors. Until then, undoing
+                             one of today's deals undoes its money exactly
   During service
     start TABLE              start its dishes at the suggested times (s)
     start TABLE DISH [TIME]  start one dish now, or at a time such as 19:05
@@ -81,29 +84,26 @@ pub fn Game.welcome(self) -> Text {
 fn Game.look(self) -> Text {
   match @phase {
     :afternoon(afternoon) => {
-      heading("Day {@day}, afternoon: {afternoon.crowd} guests booked, {money(@cash)} in hand")
-        + overview(afternoon, @posts)
+      heading(
+        "Day {@day}, afternoon: {afternoon.crowd} guests booked, {money(@restaurant.cash)} in hand"
+      ) + overview(afternoon, @restaurant)
     }
     :service(service, _) => pass.overview(service)
     :closed(text, _) => text
   }
 }
 
-fn overview(afternoon: Afternoon, posts: [Post]) -> Text {
-  proved require is_crew(posts)
-
+fn overview(afternoon: Afternoon, restaurant: Restaurant) -> Text {
   menu = prep_list.menu(afternoon)
   if afternoon.menu.is_empty() { return menu }
-  "{menu}\n{prep_list.forecast(afternoon, posts)}\n{prep_list.prep(afternoon)}"
+  "{menu}\n{prep_list.forecast(afternoon, restaurant)}\n{prep_list.prep(afternoon)}"
 }
 
-fn obey_in_afternoon(edit afternoon: Afternoon, posts: [Post], order: Prep) -> Text {
-  proved require is_crew(posts)
-
+fn obey_in_afternoon(edit afternoon: Afternoon, restaurant: Restaurant, order: Prep) -> Text {
   match order {
     :menu(dishes) => {
       afternoon.write_menu(dishes)
-      overview(afternoon, posts)
+      overview(afternoon, restaurant)
     }
     :prep(ingredient, portions) => {
       afternoon.prepare(ingredient, portions) catch e {
@@ -123,6 +123,16 @@ fn obey_in_afternoon(edit afternoon: Afternoon, posts: [Post], order: Prep) -> T
   }
 }
 
+fn Game.make_deal(edit self, deal: Deal) -> Text {
+  :afternoon(afternoon) = @phase else fail refusal("That has to wait for the afternoon.")
+  cost = @restaurant.cost(deal)
+  @restaurant.make(deal) catch reason { fail refusal(shop.objection(@restaurant, reason)) }
+
+  receipt = shop.receipt(@restaurant, deal, cost)
+  if afternoon.menu.is_empty() { return receipt }
+  receipt + prep_list.forecast(afternoon, @restaurant)
+}
+
 fn Game.open(edit self) -> Text {
   :afternoon(afternoon) = @phase else fail refusal("The doors have already opened today.")
   stock = afternoon.stock()
@@ -132,7 +142,8 @@ fn Game.open(edit self) -> Text {
 
   var rng = random.stream(@seed, @day)
   parties = guests.reservations(edit rng, afternoon.crowd)
-  service = Service.open(afternoon.menu, stock, @posts, usual_equipment, parties)
+  service = Service.open(afternoon.menu, stock, @restaurant.posts, @restaurant.equipment, parties)
+  @restaurant.make_final()
   @phase = :service(service, afternoon.prep.cost())
   pass.news_since(service, 0) + @look()
 }
@@ -141,11 +152,11 @@ fn Game.close(edit self, service: Service, prep_cost: Dollars) {
   books = accounts.settle(service, prep_cost)
   opinions = service.tables.map(table => review(table))
   crowd = next_crowd(@crowd, opinions)
-  @cash += books.profit()
+  @restaurant.earn(books.profit())
 
   average = F64(opinions.sum(opinion => opinion.stars())) / F64(opinions.size)
   text = report(@day, service, books)
-    + "\nYou have {money(@cash)}. Reviews averaged {average.to_fixed(1)} stars, and tomorrow's crowd is\n"
+    + "\nYou have {money(@restaurant.cash)}. Reviews averaged {average.to_fixed(1)} stars, and tomorrow's crowd is\n"
     + "{crowd} guests, after {@crowd} tonight. Type 'next' to go on.\n"
   @crowd = crowd
   @phase = :closed(text, Afternoon.new(crowd, service.menu, books.kept))
@@ -153,16 +164,16 @@ fn Game.close(edit self, service: Service, prep_cost: Dollars) {
 
 // A cook stays at the new station on later days too.
 fn Game.move_cook(edit self, cook: Unit, station: Station) -> Text {
-  edit post = @posts.first_where(post => post.cook == cook) else panic("every cook has a post")
-  if post.station == station {
+  if @restaurant.station_of(cook) == station {
     fail refusal("{cook.label} is already on the {station.name}.")
   }
 
-  post.station = station
+  @restaurant.move_cook(cook, station)
 
   match edit @phase {
-    :afternoon(afternoon) if not afternoon.menu.is_empty() => prep_list.forecast(afternoon, @posts)
-    :afternoon(_) | :closed(_, _) => "You'll open with {prep_list.crew(@posts)}.\n"
+    :afternoon(afternoon) if not afternoon.menu.is_empty() =>
+      prep_list.forecast(afternoon, @restaurant)
+    :afternoon(_) | :closed(_, _) => "You'll open with {prep_list.crew(@restaurant.posts)}.\n"
     :service(service, _) => {
       service.move_cook(cook, station)
       pass.crew(service) + pass.to_start(service)
@@ -227,9 +238,10 @@ fn Game.obey(edit self, order: Command) -> Text {
     :recipe(dish) => cookbook.recipe(dish)
     :move_cook(cook, station) => @move_cook(cook, station)
     :open => @open()
+    :deal(deal) => @make_deal(deal)
     :prep(prep) => {
       :afternoon(afternoon) = edit @phase else fail refusal("That has to wait for the afternoon.")
-      obey_in_afternoon(edit afternoon, @posts, prep)
+      obey_in_afternoon(edit afternoon, @restaurant, prep)
     }
     :call(call) => @obey_call(call)
   }

@@ -152,7 +152,7 @@ test "what was kept from last night can be cooked, and isn't paid for again" {
   _ = game.answer("next")
   crowd = game.crowd
   expect game.play_night().contains("Waste bill: $0\n")
-  expect game.cash == 500 - 164 + crowd * 22 - 200
+  expect game.restaurant.cash == 500 - 164 + crowd * 22 - 200
 }
 
 test "tomorrow's crowd grows or shrinks from tonight's" {
@@ -228,7 +228,7 @@ test "any play gets whole lines that fit the screen, and a refusal changes nothi
 
 // What the cash and the ingredients that have been paid for are worth together.
 fn worth(game: Game, kept: Pantry) -> Dollars {
-  game.cash + Ingredient.all.sum(each => kept.count(each) * each.cost)
+  game.restaurant.cash + Ingredient.all.sum(each => kept.count(each) * each.cost)
 }
 
 // What a night should add to that, worked out from its record without the game's accounts.
@@ -439,4 +439,79 @@ test "what's left of a lost dish goes to a guest who came for it" {
   expect game.play(["start 1", "next", "bin 1 scallops"])
     .contains("Table 1 will have steak x2 and scallops, since the scallops have run low.\n")
   expect game.expect_first_table("19:16", 87).contains("***-- \"Not what we came for.\"\n\nTable 2")
+}
+
+// The share of the rush that the chart gives for that kind of cook or equipment.
+fn load_of(screen: Str, label: Str) -> Text {
+  row = screen.lines().first_where(line => line.starts_with("  {label}  ")) else return ""
+  row.words().first_where(word => word.ends_with("%")) else ""
+}
+
+fn Game.expect_refusal(edit self, line: Str, reason: Str) {
+  before = self
+  expect @answer(line) == "{reason}\n"
+  expect self == before
+}
+
+fn Game.cash_after(edit self, lines: [Str]) -> Dollars {
+  _ = @play(lines)
+  @restaurant.cash
+}
+
+test "a burner that's bought eases the forecast, and selling it that day undoes it all" {
+  var game = Game.new(1)
+  screen = game.answer("menu steak bream risotto")
+  expect bottleneck(screen) == "back burner" and load_of(screen, "back burner") == "65%"
+
+  bought = game.answer("buy back")
+  expect bought.starts_with("You buy another back burner for $400, and have $100 in hand.\n")
+  expect load_of(bought, "back burner") == "43%"
+  expect bottleneck(bought) == "counter cook" and load_of(bought, "counter cook") == "60%"
+  game.expect_refusal("buy oven", "That costs $300, and you have $100 in hand.")
+
+  sold = game.answer("sell back")
+  expect sold.starts_with("You sell one back burner for $400, and have $500 in hand.\n")
+  expect load_of(sold, "back burner") == "65%"
+}
+
+test "a third back burner lands three simmering dishes sooner" {
+  var game = Game.new(7), usual = Game.new(7)
+  expect usual.play(["menu stew chowder risotto", "prep auto", "open"])
+    .contains("'start 1' lands it at 19:27")
+  expect game.play(["menu stew chowder risotto", "buy back", "prep auto", "open"])
+    .contains("'start 1' lands it at 19:15")
+  screen = game.play(["start 1", "board"])
+  busy = screen.lines().filter(row => row.starts_with("back") and row.ends_with("-"))
+  expect busy.map(row => row[..6]) == ["back 1", "back 2", "back 3"]
+  game.expect_refusal("buy pot", "That has to wait for the afternoon.")
+  expect game.wait_for_report().contains("Came at 19:00, served at 19:15.")
+  game.expect_refusal("sell pot", "That has to wait for the afternoon.")
+}
+
+test "a burner that's sold is gone for good once the doors open" {
+  var game = Game.new(1), usual = Game.new(1)
+  expect game.answer("sell back") == "You sell one back burner for $200, and have $700 in hand.\n"
+  game.expect_refusal("sell back", "You have to keep at least one back burner.")
+  _ = game.play(["menu stew risotto", "prep auto"])
+  var undone = copy game
+  expect undone.cash_after(["buy back"]) == 500
+
+  expect usual.play(["menu stew risotto", "prep auto", "open"]).contains("lands it at 19:15")
+  expect game.answer("open").contains("'start 1' lands it at 19:29")
+  expect not game.answer("board").contains("back 2")
+  _ = game.wait_for_report()
+  _ = game.answer("next")
+  expect game.restaurant.equipment.back == 1 and game.restaurant.cost(:buy(:back)) == 400
+}
+
+test "there are six burners at most, between the front and the back" {
+  var game = Game.new(1)
+  _ = game.play(["sell oven", "sell skillet", "sell skillet", "sell tray", "sell tray"])
+  expect game.cash_after(["sell pot"]) == 800
+  expect game.cash_after(["buy back", "buy back"]) == 0
+  game.expect_refusal("buy pot", "That costs $30, and you have $0 in hand.")
+  expect game.cash_after(["sell back"]) == 400
+  expect game.cash_after(["buy front"]) == 0
+  game.restaurant.earn(400)
+  game.expect_refusal(each("buy front", "buy back"), "You're at the limit of 6 burners in all.")
 }

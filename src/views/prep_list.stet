@@ -1,9 +1,9 @@
 // Shows the afternoon: the menu, the prep, and the strain that they'll put on the kitchen.
 import /src/afternoon { Afternoon, afternoon_minutes, minutes_for, prep_minutes }
-import /src/equipment { usual_equipment }
 import /src/guests { rush_minutes }
-import /src/kitchen { Kitchen, Post, is_crew }
+import /src/kitchen { Kitchen, Post }
 import /src/recipes { Batch, Ingredient, Resource }
+import /src/restaurant { Restaurant }
 import ./format { Load, indented, indented_table, load_chart, money, series }
 
 pub fn menu(afternoon: Afternoon) -> Text {
@@ -66,10 +66,8 @@ pub fn crew(posts: [Post]) -> Text {
   series(posts.map(post => "{post.cook.label} at the {post.station.name}"))
 }
 
-pub fn forecast(afternoon: Afternoon, posts: [Post]) -> Text {
-  proved require is_crew(posts)
-
-  kitchen = Kitchen.new(posts, usual_equipment)
+pub fn forecast(afternoon: Afternoon, restaurant: Restaurant) -> Text {
+  kitchen = Kitchen.new(restaurant.posts, restaurant.equipment)
   var loads = List<Load>(), warnings = ""
   for resource in Resource.all {
     wanted = afternoon.expected_minutes(resource)
@@ -84,5 +82,5 @@ pub fn forecast(afternoon: Afternoon, posts: [Post]) -> Text {
     loads.push(Load { label: resource.label, percent })
   }
 
-  "Likely load with {crew(posts)}:\n{load_chart(loads)}{warnings}"
+  "Likely load with {crew(restaurant.posts)}:\n{load_chart(loads)}{warnings}"
 }
