@@ -1,10 +1,12 @@
 // The money side of a night that has ended: takings, costs and waste.
 import ./pantry { Pantry }
 import ./recipes { Batch, Dollars, Ingredient }
+import ./restaurant { for_hire }
 import ./service { Service }
 import ./ticket { Loss }
 
-pub const wages: Dollars = 200
+const usual_wages: Dollars = 200
+pub const hired_cook_wages: Dollars = 70
 pub const bread_per_guest: Dollars = 2
 
 pub type Waste =
@@ -27,11 +29,12 @@ pub data Accounts {
   takings: Dollars,
   ingredients: Dollars,
   bread: Dollars,
+  wages: Dollars,
   waste: List<Waste>,
   kept: Pantry,
 }
 
-pub fn Accounts.profit(self) -> Dollars { @takings - @ingredients - @bread - wages }
+pub fn Accounts.profit(self) -> Dollars { @takings - @ingredients - @bread - @wages }
 
 pub fn Accounts.waste_bill(self) -> Dollars { @waste.sum(waste => waste.cost()) }
 
@@ -59,5 +62,7 @@ pub fn settle(service: Service, ingredients: Dollars) -> Accounts {
     }
   }
 
-  Accounts { takings, ingredients, bread, waste, kept }
+  hired = service.kitchen.posts.count(post => for_hire.has(post.cook))
+  wages = usual_wages + hired * hired_cook_wages
+  Accounts { takings, ingredients, bread, wages, waste, kept }
 }

@@ -2,21 +2,20 @@
 import ./pantry { Pantry }
 import ./recipes { Batch, Craving, Dish, Ingredient, Resource }
 
-pub const afternoon_minutes = 300
-
 pub type Afternoon {
   pub readonly crowd: Size,
+  pub readonly minutes: Size,
   pub readonly menu: List<Dish>,
   pub readonly kept: Pantry,  // from last night
   pub readonly prep: Pantry = Pantry.new(),
 }
-  claim minutes_for(@prep) <= afternoon_minutes
+  claim minutes_for(@prep) <= @minutes
   claim @menu.all_distinct(dish => dish)
 
-pub fn Afternoon.new(crowd: Size, menu: [Dish], take kept: Pantry) -> Afternoon {
+pub fn Afternoon.new(crowd: Size, minutes: Size, menu: [Dish], take kept: Pantry) -> Afternoon {
   proved require menu.all_distinct(dish => dish)
 
-  Afternoon { crowd, menu: copy menu, kept }
+  Afternoon { crowd, minutes, menu: copy menu, kept }
 }
 
 pub fn prep_minutes(ingredient: Ingredient, portions: Size) -> Int {
@@ -43,7 +42,7 @@ pub fn Afternoon.write_menu(edit self, dishes: [Dish]) {
 fn Afternoon.try_prep(edit self, ingredient: Ingredient, portions: Size) -> Bool {
   var prep = @prep
   prep.set(ingredient, portions)
-  if minutes_for(prep) > afternoon_minutes { return false }
+  if minutes_for(prep) > @minutes { return false }
   @prep = prep
   true
 }
@@ -54,9 +53,20 @@ pub fn Afternoon.prepare(edit self, ingredient: Ingredient, portions: Size) {
   if not @uses(ingredient) { fail PrepRefusal.not_on_menu }
   if not @try_prep(ingredient, portions) {
     others = minutes_for(@prep) - prep_minutes(ingredient, @prep.count(ingredient))
-    spare = afternoon_minutes - others - ingredient.setup
+    spare = @minutes - others - ingredient.setup
     fail PrepRefusal.only_time_for(max(spare / ingredient.per_portion, 0))
   }
+}
+
+pub fn Afternoon.lengthen(edit self, minutes: Size) { @minutes += minutes }
+
+// The prep would be too long by that much.
+pub data Overrun { minutes: Int }
+
+pub fn Afternoon.shorten(edit self, minutes: Size) {
+  over = minutes_for(@prep) - (@minutes - minutes)
+  if over > 0 { fail Overrun { minutes: over } }
+  @minutes -= minutes
 }
 
 // What there will be when the doors open.

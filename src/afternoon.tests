@@ -1,5 +1,5 @@
 fn with_menu(menu: [Dish], crowd: Size = 18) -> Afternoon {
-  var afternoon = Afternoon.new(crowd, [], Pantry.new())
+  var afternoon = Afternoon.new(crowd, 300, [], Pantry.new())
   afternoon.write_menu(menu)
   afternoon
 }
@@ -42,9 +42,18 @@ test "a craving that the menu misses is spread over every dish" {
 test "preparing for the crowd counts what was kept" {
   var kept = Pantry.new()
   kept.set(:stock, 30)
-  var afternoon = Afternoon.new(18, [:steak, :mussels, :risotto], kept)
+  var afternoon = Afternoon.new(18, 300, [:steak, :mussels, :risotto], kept)
   afternoon.prepare_for_crowd()
   expect afternoon.prep.count(:beef) == 8 and afternoon.prep.count(:stock) == 0
+}
+
+test "preparing for a full house uses a longer afternoon" {
+  var afternoon = with_menu(Dish.all, crowd: 60)
+  afternoon.lengthen(each(100, 200))
+  afternoon.prepare_for_crowd()
+
+  // All that this crowd calls for takes 480 minutes.
+  expect minutes_for(afternoon.prep) == min(afternoon.minutes, 480)
 }
 
 test "preparing for the crowd replaces the prep so far" {

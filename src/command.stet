@@ -4,7 +4,7 @@ import ./clock
 import ./equipment { Gear, all_gear }
 import ./kitchen { Station }
 import ./recipes { Dish, Ingredient, Resource }
-import ./restaurant { Deal }
+import ./restaurant { Cook, Deal }
 import ./schedule { Minute, Unit }
 
 pub type Command =
@@ -14,7 +14,7 @@ pub type Command =
   | recipes
   | recipe(Dish)
   | open
-  | move_cook(Unit, Station)
+  | move_cook(Cook, Station)
   | deal(Deal)
   | prep(Prep)
   | call(Call)
@@ -43,9 +43,9 @@ fn parse_ingredient(word: Str) -> Ingredient {
   Ingredient.from_name(word) else fail not_a("an ingredient", word)
 }
 
-fn parse_cook(word: Str) -> Unit {
+fn parse_cook(word: Str) -> Cook {
   Unit.all.first_where(unit => unit.gear is none and unit.name == word)
-    else fail not_a("Ana, Bo or Cal", word)
+    else fail not_a("Ana, Bo, Cal, Dee or Eli", word)
 }
 
 fn parse_station(word: Str) -> Station {
@@ -88,6 +88,9 @@ pub fn parse(line: Str) -> Command {
     ["move", cook, station] => :move_cook(parse_cook(cook), parse_station(station))
     ["buy", kind] => :deal(:buy(parse_gear(kind)))
     ["sell", kind] => :deal(:sell(parse_gear(kind)))
+    ["hire", cook, station] => :deal(:hire(parse_cook(cook), parse_station(station)))
+    ["hire", _] => fail refusal("Name a cook and a station, as in 'hire dee stove'.")
+    ["dismiss", cook] => :deal(:dismiss(parse_cook(cook)))
     ["open"] => :open
     [] | ["next" | "n"] => :call(:next)
     ["board" | "b"] => :call(:board)

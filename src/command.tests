@@ -9,5 +9,5 @@ expect parse("") == :call(:next)
 expect parse("s 2 pie 19:07") == :call(:table(2, :start(:pie, 7)))
 expect parse("start 2 pie soon") fails Refusal { message: "'soon' isn't a time such as 19:05." }
 expect parse("move Bo counter") == :move_cook(:bo, :counter)
-expect parse("move pot1 stove") fails Refusal { message: "'pot1' isn't Ana, Bo or Cal." }
+expect parse("move pot1 stove") fails Refusal { message: "'pot1' isn't Ana, Bo, Cal, Dee or Eli." }
 expect parse("move bo oven") fails Refusal { message: "'oven' isn't the stove or the counter." }

@@ -7,13 +7,12 @@ import ./guests
 import ./kitchen { Station }
 import ./pantry { Pantry }
 import ./recipes { Batch, Dollars }
-import ./restaurant { Deal, Restaurant }
+import ./restaurant { Cook, Deal, Restaurant }
 import ./reviews { Crowd, next_crowd, review }
-import ./schedule { Unit }
 import ./service { Service }
 import ./views/board { board }
 import ./views/cookbook
-import ./views/format { heading, money }
+import ./views/format { heading, money, wrapped }
 import ./views/pass
 import ./views/prep_list
 import ./views/report { report }
@@ -31,20 +30,22 @@ pub type Game {
   seed: Int,
   day: Int = 1,
   crowd: Crowd = first_crowd,
-  restaurant: Restaurant = Restaurant.new(first_cash),
+  restaurant: Restaurant,
   phase: Phase,
   pub readonly is_over: Bool = false,
 }
 
 pub fn Game.new(seed: Int) -> Game {
-  Game { seed, phase: :afternoon(Afternoon.new(first_crowd, [], Pantry.new())) }
+  restaurant = Restaurant.new(first_cash)
+  afternoon = Afternoon.new(first_crowd, restaurant.afternoon_minutes(), [], Pantry.new())
+  Game { seed, restaurant, phase: :afternoon(afternoon) }
 }
 
 const help = """
   At any time
     look                     show where things stand
     recipes, recipe DISH     list the dishes, or show one's steps
-    move COOK STATION        send Ana, Bo or Cal to the stove or the counter
+    move COOK STATION        send one of your cooks to the stove or the counter
     help, quit
   In the afternoon
     menu DISH DISH ...       write tonight's menu
@@ -52,6 +53,9 @@ const help = """
     prep auto                prepare about enough for the crowd
     buy THING                add a front, back, oven, skillet, pot or tray
     sell THING               give one up for half its price
+    hire COOK STATION        take on Dee or Eli, for $200 and $70 a night. Each
+                             adds 100 minutes to the afternoon
+    dismiss COOK             let Dee or Eli go, with no refund
     open                     buy it all, and open the doors. Until then, undoing
                              one of today's deals undoes its money exactly
   During service
@@ -124,9 +128,11 @@ fn obey_in_afternoon(edit afternoon: Afternoon, restaurant: Restaurant, order: P
 }
 
 fn Game.make_deal(edit self, deal: Deal) -> Text {
-  :afternoon(afternoon) = @phase else fail refusal("That has to wait for the afternoon.")
+  :afternoon(afternoon) = edit @phase else fail refusal("That has to wait for the afternoon.")
   cost = @restaurant.cost(deal)
-  @restaurant.make(deal) catch reason { fail refusal(shop.objection(@restaurant, reason)) }
+  @restaurant.make(deal, edit afternoon) catch reason {
+    fail refusal(shop.objection(@restaurant, reason))
+  }
 
   receipt = shop.receipt(@restaurant, deal, cost)
   if afternoon.menu.is_empty() { return receipt }
@@ -159,12 +165,15 @@ fn Game.close(edit self, service: Service, prep_cost: Dollars) {
     + "\nYou have {money(@restaurant.cash)}. Reviews averaged {average.to_fixed(1)} stars, and tomorrow's crowd is\n"
     + "{crowd} guests, after {@crowd} tonight. Type 'next' to go on.\n"
   @crowd = crowd
-  @phase = :closed(text, Afternoon.new(crowd, service.menu, books.kept))
+  tomorrow = Afternoon.new(crowd, @restaurant.afternoon_minutes(), service.menu, books.kept)
+  @phase = :closed(text, tomorrow)
 }
 
 // A cook stays at the new station on later days too.
-fn Game.move_cook(edit self, cook: Unit, station: Station) -> Text {
-  if @restaurant.station_of(cook) == station {
+fn Game.move_cook(edit self, cook: Cook, station: Station) -> Text {
+  current =
+    @restaurant.station_of(cook) else fail refusal(shop.objection(@restaurant, :not_hired(cook)))
+  if current == station {
     fail refusal("{cook.label} is already on the {station.name}.")
   }
 
@@ -173,7 +182,8 @@ fn Game.move_cook(edit self, cook: Unit, station: Station) -> Text {
   match edit @phase {
     :afternoon(afternoon) if not afternoon.menu.is_empty() =>
       prep_list.forecast(afternoon, @restaurant)
-    :afternoon(_) | :closed(_, _) => "You'll open with {prep_list.crew(@restaurant.posts)}.\n"
+    :afternoon(_) | :closed(_, _) =>
+      wrapped("You'll open with", "{prep_list.crew(@restaurant.posts)}.")
     :service(service, _) => {
       service.move_cook(cook, station)
       pass.crew(service) + pass.to_start(service)

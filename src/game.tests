@@ -1,4 +1,5 @@
 import ./recipes { Dish, Ingredient }
+import ./schedule { Unit }
 
 // Types each line, and returns the answer to the last.
 fn Game.play(edit self, lines: [Str]) -> Text {
@@ -213,7 +214,12 @@ test "any play gets whole lines that fit the screen, and a refusal changes nothi
 ) {
   set_time_limit(120s)
   var rng = random.new(seed)
-  var game = Game { seed, crowd, phase: :afternoon(Afternoon.new(crowd, [], Pantry.new())) }
+  var game = Game {
+    ..Game.new(seed),
+    crowd,
+    phase: :afternoon(Afternoon.new(crowd, 300, [], Pantry.new())),
+  }
+
   for _ in 0..200 {
     before = game
     answer = game.obey(command.parse(random_line(game, edit rng))) catch Refusal { message } {
@@ -484,6 +490,7 @@ test "a third back burner lands three simmering dishes sooner" {
   busy = screen.lines().filter(row => row.starts_with("back") and row.ends_with("-"))
   expect busy.map(row => row[..6]) == ["back 1", "back 2", "back 3"]
   game.expect_refusal("buy pot", "That has to wait for the afternoon.")
+  game.expect_refusal("hire dee stove", "That has to wait for the afternoon.")
   expect game.wait_for_report().contains("Came at 19:00, served at 19:15.")
   game.expect_refusal("sell pot", "That has to wait for the afternoon.")
 }
@@ -514,4 +521,69 @@ test "there are six burners at most, between the front and the back" {
   expect game.cash_after(["buy front"]) == 0
   game.restaurant.earn(400)
   game.expect_refusal(each("buy front", "buy back"), "You're at the limit of 6 burners in all.")
+}
+
+test "a hired cook lengthens the afternoon, and stays while the prep needs them" {
+  var game = Game.new(1)
+  hired = game.play(["menu steak bream risotto", "hire dee counter"])
+  expect hired.starts_with("You hire Dee at the counter for $200, and have $300 in hand.\n")
+  expect load_of(hired, "counter cook") == "30%"
+  expect game.answer("prep auto").contains("Prep takes 183 of 400 minutes")
+  game.expect_refusal("prep beef 81", "There's only time for 80 portions.")
+  _ = game.answer("prep beef 48")
+  game.expect_refusal("dismiss dee", "Without Dee, today's prep would be 3 minutes too long.")
+  expect game.play(["prep beef 47", "dismiss dee"])
+    .starts_with("You dismiss Dee, get $200 back, and have $500 in hand.\n")
+  expect game.answer("look").contains("Prep takes 300 of 300 minutes")
+}
+
+test "a hired cook takes over a step from one who's moved" {
+  var game = Game.new(1), usual = opened()
+  expect usual.play(["start 1", "move cal stove"]).contains("Cal on stove (19:17)")
+  _ = game.play(["menu steak bream risotto", "hire dee counter", "prep auto", "open"])
+  expect game.play(["start 1", "move cal stove"]).contains("Cal on stove (19:02)")
+  expect game.cook_of(:counter, 14) == :dee
+  expect game.wait_for_report().contains("Came at 19:00, served at 19:15.")
+}
+
+test "a hired cook is paid, and debt only stops the deals that cost something" {
+  var game = Game.new(1)
+  _ = game.play(["menu steak bream risotto", "hire dee counter", "buy pot", "prep auto", "open"])
+  screen = game.wait_for_report()
+  expect screen.contains("  wages                        -$270\n")
+  expect screen.contains("Profit: -$444\n") and screen.contains("You have -$204.")
+  expect game.answer("next").contains("Prep takes 0 of 400 minutes")
+  game.expect_refusal("buy tray", "That costs $60, and you have -$204 in hand.")
+  expect game.cash_after(["sell pot"]) == -174
+  expect game.answer("dismiss dee").starts_with("You dismiss Dee, get $0 back, and have -$174")
+  expect game.answer("hire dee stove")
+    .starts_with("You hire Dee at the stove for $0, and have -$174")
+}
+
+test "only Dee and Eli come and go, in either order" {
+  var game = Game.new(1)
+  game.expect_refusal("move dee stove", "Dee hasn't been hired.")
+  game.expect_refusal("dismiss eli", "Eli hasn't been hired.")
+  game.expect_refusal("dismiss ana", "Ana can't be dismissed. Only Dee and Eli can.")
+  game.expect_refusal("hire bo stove", "Bo already works here.")
+  game.expect_refusal("hire dee", "Name a cook and a station, as in 'hire dee stove'.")
+  game.expect_refusal("buy stove", "'stove' isn't front, back, oven, skillet, pot or tray.")
+  game.expect_refusal("sell ana", "'ana' isn't front, back, oven, skillet, pot or tray.")
+  expect game.cash_after(["hire eli stove"]) == 300
+  game.expect_refusal("hire eli counter", "Eli already works here.")
+  expect game.play(["menu pie", "prep auto", "open", "board"]).contains("\nCal\nEli\nfront 1\n")
+  game.expect_refusal("move dee stove", "Dee hasn't been hired.")
+}
+
+test "five cooks are listed in order, on lines that fit" {
+  var game = Game.new(1)
+  expect game.play(["hire eli counter", "hire dee stove", "move dee counter"]).lines() == [
+    "You'll open with Ana at the stove, Bo at the stove, Cal at the counter, Dee at",
+    "    the counter and Eli at the counter.",
+  ]
+
+  expect game.play(["menu pie", "prep auto", "open", "move eli stove"]).lines()[..2] == [
+    "Cooks: Ana on stove, Bo on stove, Cal on counter, Dee on counter and Eli on",
+    "    stove (19:02).",
+  ]
 }

@@ -1,21 +1,35 @@
 // What the player has from day to day, which is money, cooks and equipment, and the deals that
 // trade one for another.
+import ./afternoon { Afternoon }
 import ./equipment { Equipment, Gear, price, usual_equipment }
 import ./kitchen { Post, Station, is_crew, usual_posts }
 import ./recipes { Dollars }
 import ./schedule { Unit }
 
-pub type Deal = buy(Gear) | sell(Gear)
+pub type Cook = Unit where it.gear is none
+
+pub const for_hire: List<Cook> = [:dee, :eli]
+pub const hiring_fee: Dollars = 200
+
+// What each cook adds to the afternoon.
+pub const minutes_per_cook = 100
+
+pub type Deal = buy(Gear) | sell(Gear) | hire(Cook, Station) | dismiss(Cook)
 
 pub type DealRefusal =
   | at_limit(Gear)
   | last_one(Gear)
+  | already_hired(Cook)
+  | not_hired(Cook)
+  | permanent(Cook)
+  | needed_for_prep(cook: Cook, minutes_over: Int)
   | too_dear(Dollars)  // This is what it would cost.
 
 pub type Restaurant {
   pub readonly cash: Dollars,
   pub readonly posts: List<Post> = usual_posts,
   pub readonly equipment: Equipment = usual_equipment,
+  morning_posts: List<Post> = usual_posts,
   morning_equipment: Equipment = usual_equipment,
 }
   claim is_crew(@posts)
@@ -23,16 +37,33 @@ pub type Restaurant {
 
 pub fn Restaurant.new(cash: Dollars) -> Restaurant { Restaurant { cash } }
 
+pub fn Restaurant.employs(self, cook: Unit) -> Bool { @posts.any(post => post.cook == cook) }
+
+pub fn Restaurant.afternoon_minutes(self) -> Size { @posts.size * minutes_per_cook }
+
 // What it costs to end the afternoon with that many more than in the morning. Fewer bring half.
 fn cost_of_change(kind: Gear, more: Int) -> Dollars {
   more * if more > 0 { price(kind) } else { price(kind) / 2 }
 }
 
+// What it would cost to have that many more than now.
+fn Restaurant.cost_to_add(self, kind: Gear, more: Int) -> Dollars {
+  so_far = @equipment.count(kind) - @morning_equipment.count(kind)
+  cost_of_change(kind, so_far + more) - cost_of_change(kind, so_far)
+}
+
+fn Restaurant.fee_for(self, cook: Unit) -> Dollars {
+  if @morning_posts.any(post => post.cook == cook) { 0 } else { hiring_fee }
+}
+
 // What the deal would cost now, which is negative if it would bring money in.
 pub fn Restaurant.cost(self, deal: Deal) -> Dollars {
-  :buy(kind) | :sell(kind) = deal
-  more = @equipment.count(kind) - @morning_equipment.count(kind)
-  cost_of_change(kind, more + if deal is :buy(_) { 1 } else { -1 }) - cost_of_change(kind, more)
+  match deal {
+    :buy(kind) => @cost_to_add(kind, 1)
+    :sell(kind) => @cost_to_add(kind, -1)
+    :hire(cook, _) => @fee_for(cook)
+    :dismiss(cook) => -@fee_for(cook)
+  }
 }
 
 // Why the deal couldn't be made with any amount of money.
@@ -40,25 +71,43 @@ pub fn Restaurant.limit_on(self, deal: Deal) -> DealRefusal? {
   match deal {
     :buy(kind) if not @equipment.has_room_for(kind) => :at_limit(kind)
     :sell(kind) if @equipment.count(kind) == 1 => :last_one(kind)
+    :hire(cook, _) if @employs(cook) => :already_hired(cook)
+    :dismiss(cook) if not for_hire.has(cook) => :permanent(cook)
+    :dismiss(cook) if not @employs(cook) => :not_hired(cook)
     else => none
   }
 }
 
 // Makes the deal, or fails with a DealRefusal and changes nothing.
-pub fn Restaurant.make(edit self, deal: Deal) {
+pub fn Restaurant.make(edit self, deal: Deal, edit afternoon: Afternoon) {
   if @limit_on(deal) is some(reason) { fail reason }
   cost = @cost(deal)
   if cost > 0 and cost > @cash { fail DealRefusal.too_dear(cost) }
 
-  @cash -= cost
   match deal {
     :buy(kind) => @equipment = @equipment.with_count(kind, @equipment.count(kind) + 1)
     :sell(kind) => @equipment = @equipment.with_count(kind, @equipment.count(kind) - 1)
+    :hire(cook, station) => {
+      afternoon.lengthen(minutes_per_cook)
+      @posts.insert(@posts.count(post => Int(post.cook) < Int(cook)), Post { cook, station })
+    }
+    :dismiss(cook) => {
+      afternoon.shorten(minutes_per_cook) catch overrun {
+        fail DealRefusal.needed_for_prep(cook, overrun.minutes)
+      }
+
+      @posts.retain(post => post.cook != cook)
+    }
   }
+
+  @cash -= cost
 }
 
 // Today's deals can't be undone after this.
-pub fn Restaurant.make_final(edit self) { @morning_equipment = @equipment }
+pub fn Restaurant.make_final(edit self) {
+  @morning_posts = @posts
+  @morning_equipment = @equipment
+}
 
 pub fn Restaurant.earn(edit self, profit: Dollars) { @cash += profit }
 

@@ -10,6 +10,8 @@ pub table Unit | label: Str  | gear: Resource? | number: Size {
   ana          | "Ana"       | none            | 0
   bo           | "Bo"        | none            | 0
   cal          | "Cal"       | none            | 0
+  dee          | "Dee"       | none            | 0
+  eli          | "Eli"       | none            | 0
   front1       | "front 1"   | :front          | 1
   front2       | "front 2"   | :front          | 2
   front3       | "front 3"   | :front          | 3

@@ -4,7 +4,7 @@ import random
 import ./accounts
 import ./equipment { Equipment, usual_equipment }
 import ./guests
-import ./kitchen { Kitchen, changeover_minutes, usual_posts }
+import ./kitchen { Kitchen, Post, changeover_minutes, usual_posts }
 import ./pantry { Pantry }
 import ./plain_planner { expect_best_suggestion, expect_fair_blame, pieces_of }
 import ./plain_replacement { expect_best_replacement, guests_let_down, plates_of }
@@ -42,7 +42,8 @@ fn act_on_table(
 
 fn move_a_cook(edit service: Service, edit rng: random.Rng) {
   station = if rng.below(2) == 0 { Resource.stove } else { Resource.counter }
-  service.move_cook(usual_posts[rng.below(3)].cook, station)
+  posts = service.kitchen.posts
+  service.move_cook(posts[rng.below(posts.size)].cook, station)
 }
 
 fn act(edit service: Service, edit promises: Promises, edit rng: random.Rng) {
@@ -215,6 +216,17 @@ fn random_equipment(edit rng: random.Rng) -> Equipment {
   }
 }
 
+fn random_crew(edit rng: random.Rng) -> List<Post> {
+  var posts = usual_posts
+  for cook in [Unit.dee, Unit.eli] {
+    if rng.chance(0.5) {
+      posts.push(Post { cook, station: if rng.chance(0.5) { :stove } else { :counter } })
+    }
+  }
+
+  posts
+}
+
 // Opens with any menu, crowd and kitchen, and returns what was in stock too.
 fn random_night(edit rng: random.Rng) -> (Service, Pantry) {
   var stock = Pantry.new()
@@ -233,8 +245,11 @@ fn random_night(edit rng: random.Rng) -> (Service, Pantry) {
   }
 
   parties = guests.reservations(edit rng, rng.between(8, 40))
-  equipment = if rng.chance(0.25) { usual_equipment } else { random_equipment(edit rng) }
-  (Service.open(menu, stock, usual_posts, equipment, parties), stock)
+  if rng.chance(0.25) {
+    return (Service.open(menu, stock, usual_posts, usual_equipment, parties), stock)
+  }
+
+  (Service.open(menu, stock, random_crew(edit rng), random_equipment(edit rng), parties), stock)
 }
 
 test "the rules hold however a night is played" (seed: u32) {

@@ -155,7 +155,7 @@ pub fn crew(service: Service) -> Text {
     "{post.cook.label} on {post.station.name}{when}"
   })
 
-  "Cooks: {series(posts)}.\n"
+  wrapped("Cooks:", "{series(posts)}.")
 }
 
 pub fn overview(service: Service) -> Text {

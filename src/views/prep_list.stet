@@ -1,10 +1,10 @@
 // Shows the afternoon: the menu, the prep, and the strain that they'll put on the kitchen.
-import /src/afternoon { Afternoon, afternoon_minutes, minutes_for, prep_minutes }
+import /src/afternoon { Afternoon, minutes_for, prep_minutes }
 import /src/guests { rush_minutes }
 import /src/kitchen { Kitchen, Post }
 import /src/recipes { Batch, Ingredient, Resource }
 import /src/restaurant { Restaurant }
-import ./format { Load, indented, indented_table, load_chart, money, series }
+import ./format { Load, indented, indented_table, load_chart, money, series, wrapped }
 
 pub fn menu(afternoon: Afternoon) -> Text {
   if afternoon.menu.is_empty() {
@@ -51,7 +51,7 @@ pub fn prep(afternoon: Afternoon) -> Text {
 pub fn prep_total(afternoon: Afternoon) -> Text {
   stock = afternoon.stock()
   missing = afternoon.menu.filter(dish => not stock.can_make(Batch { dish, portions: 1 }))
-  var text = "Prep takes {minutes_for(afternoon.prep)} of {afternoon_minutes} minutes, "
+  var text = "Prep takes {minutes_for(afternoon.prep)} of {afternoon.minutes} minutes, "
     + "and costs {money(afternoon.prep.cost())}.\n"
   if afternoon.prep.cost() == 0 and not missing.is_empty() {
     text += "Type 'prep auto' to prepare for the crowd, or 'prep INGREDIENT N'.\n"
@@ -82,5 +82,5 @@ pub fn forecast(afternoon: Afternoon, restaurant: Restaurant) -> Text {
     loads.push(Load { label: resource.label, percent })
   }
 
-  "Likely load with {crew(restaurant.posts)}:\n{load_chart(loads)}{warnings}"
+  wrapped("Likely load with", "{crew(restaurant.posts)}:") + load_chart(loads) + warnings
 }

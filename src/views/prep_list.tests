@@ -3,7 +3,7 @@ import /src/pantry { Pantry }
 test "the prep list prices each ingredient, and says which will keep" {
   var kept = Pantry.new()
   kept.set(:cheese, 4)
-  var afternoon = Afternoon.new(18, [:risotto], kept)
+  var afternoon = Afternoon.new(18, 300, [:risotto], kept)
   afternoon.prepare(:mushrooms, 5)
   afternoon.prepare(:stock, 3)
   expect prep(afternoon).lines() == [
@@ -16,6 +16,6 @@ test "the prep list prices each ingredient, and says which will keep" {
 }
 
 test "the menu warns of a craving that it misses" {
-  expect menu(Afternoon.new(18, [:steak, :risotto], Pantry.new()))
+  expect menu(Afternoon.new(18, 300, [:steak, :risotto], Pantry.new()))
     .ends_with("Guests who came for fish will be let down.\n")
 }

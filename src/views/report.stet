@@ -1,5 +1,5 @@
 // Shows the end of the night: each table's timeline and review, the waste and the money.
-import /src/accounts { Accounts, Waste, wages }
+import /src/accounts { Accounts, Waste }
 import /src/clock { time }
 import /src/recipes { Resource }
 import /src/reviews { Meal, Review, review }
@@ -88,7 +88,7 @@ fn profit(accounts: Accounts) -> Text {
     ["takings", money(accounts.takings)],
     ["ingredients, with the waste", money(-accounts.ingredients)],
     ["bread for held tables", money(-accounts.bread)],
-    ["wages", money(-wages)],
+    ["wages", money(-accounts.wages)],
   ]
 
   "Profit: {money(accounts.profit())}\n" + indented_table(rows, [:left, :right])
