@@ -24,12 +24,14 @@ pub fn Waste.cost(self) -> Dollars {
   }
 }
 
-// The waste was paid for with the other ingredients, so it isn't taken off the profit again.
+// The waste was paid for with the other ingredients, so it isn't taken off the profit again. Nor is
+// `deals`, which is the day's prices and fees, less its sales.
 pub data Accounts {
   takings: Dollars,
   ingredients: Dollars,
   bread: Dollars,
   wages: Dollars,
+  deals: Dollars,
   waste: List<Waste>,
   kept: Pantry,
 }
@@ -39,7 +41,7 @@ pub fn Accounts.profit(self) -> Dollars { @takings - @ingredients - @bread - @wa
 pub fn Accounts.waste_bill(self) -> Dollars { @waste.sum(waste => waste.cost()) }
 
 // `ingredients` is what this afternoon's prep cost.
-pub fn settle(service: Service, ingredients: Dollars) -> Accounts {
+pub fn settle(service: Service, ingredients: Dollars, deals: Dollars = 0) -> Accounts {
   require service.is_over()
 
   var takings = 0, bread = 0, waste = List<Waste>(), kept = Pantry.new()
@@ -64,5 +66,5 @@ pub fn settle(service: Service, ingredients: Dollars) -> Accounts {
 
   hired = service.kitchen.posts.count(post => for_hire.has(post.cook))
   wages = usual_wages + hired * hired_cook_wages
-  Accounts { takings, ingredients, bread, wages, waste, kept }
+  Accounts { takings, ingredients, bread, wages, deals, waste, kept }
 }

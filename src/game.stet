@@ -21,9 +21,12 @@ import ./views/shop
 const first_cash = 500
 const first_crowd = 18
 
+// What the afternoon's prep and deals came to.
+data Outlay { prep: Dollars, deals: Dollars }
+
 type Phase =
   | afternoon(Afternoon)
-  | service(service: Service, prep_cost: Dollars)
+  | service(service: Service, outlay: Outlay)
   | closed(report: Text, tomorrow: Afternoon)
 
 pub type Game {
@@ -149,13 +152,13 @@ fn Game.open(edit self) -> Text {
   var rng = random.stream(@seed, @day)
   parties = guests.reservations(edit rng, afternoon.crowd)
   service = Service.open(afternoon.menu, stock, @restaurant.posts, @restaurant.equipment, parties)
+  @phase = :service(service, Outlay { prep: afternoon.prep.cost(), deals: @restaurant.spent })
   @restaurant.make_final()
-  @phase = :service(service, afternoon.prep.cost())
   pass.news_since(service, 0) + @look()
 }
 
-fn Game.close(edit self, service: Service, prep_cost: Dollars) {
-  books = accounts.settle(service, prep_cost)
+fn Game.close(edit self, service: Service, outlay: Outlay) {
+  books = accounts.settle(service, outlay.prep, outlay.deals)
   opinions = service.tables.map(table => review(table))
   crowd = next_crowd(@crowd, opinions)
   @restaurant.earn(books.profit())
@@ -221,10 +224,10 @@ fn obey_in_service(edit service: Service, call: Call) -> Text {
 fn Game.obey_call(edit self, call: Call) -> Text {
   match edit @phase {
     :afternoon(_) => fail refusal("The doors are shut. Type 'open' when you're ready.")
-    :service(service, prep_cost) => {
+    :service(service, outlay) => {
       text = obey_in_service(edit service, call)
       if not service.is_over() { return text }
-      @close(copy service, prep_cost)
+      @close(copy service, outlay)
       text + @look()
     }
     :closed(_, tomorrow) => {

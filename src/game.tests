@@ -552,6 +552,7 @@ test "a hired cook is paid, and debt only stops the deals that cost something" {
   screen = game.wait_for_report()
   expect screen.contains("  wages                        -$270\n")
   expect screen.contains("Profit: -$444\n") and screen.contains("You have -$204.")
+  expect screen.contains("\nSpent on the kitchen: $260, which the profit leaves out.\n")
   expect game.answer("next").contains("Prep takes 0 of 400 minutes")
   game.expect_refusal("buy tray", "That costs $60, and you have -$204 in hand.")
   expect game.cash_after(["sell pot"]) == -174
@@ -586,4 +587,15 @@ test "five cooks are listed in order, on lines that fit" {
     "Cooks: Ana on stove, Bo on stove, Cal on counter, Dee on counter and Eli on",
     "    stove (19:02).",
   ]
+}
+
+test "the report totals just that day's deals, unless they come to nothing" {
+  var game = Game.new(1)
+  _ = game.play(["menu steak bream risotto", "prep auto", "sell oven", "buy pot", "open"])
+  screen = game.wait_for_report()
+  expect screen.contains("Profit: -$374\n") and screen.contains("You have $216.")
+  expect screen.contains("\nRaised from the kitchen: $90, which the profit leaves out.\n")
+
+  _ = game.play(["next", "prep auto", "sell front", "hire eli stove", "open"])
+  expect game.wait_for_report().contains("-$270\n\nYou have")
 }

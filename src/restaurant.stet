@@ -29,6 +29,7 @@ pub type Restaurant {
   pub readonly cash: Dollars,
   pub readonly posts: List<Post> = usual_posts,
   pub readonly equipment: Equipment = usual_equipment,
+  pub readonly spent: Dollars = 0,  // on the deals since this morning, less what they brought
   morning_posts: List<Post> = usual_posts,
   morning_equipment: Equipment = usual_equipment,
 }
@@ -101,10 +102,12 @@ pub fn Restaurant.make(edit self, deal: Deal, edit afternoon: Afternoon) {
   }
 
   @cash -= cost
+  @spent += cost
 }
 
 // Today's deals can't be undone after this.
 pub fn Restaurant.make_final(edit self) {
+  @spent = 0
   @morning_posts = @posts
   @morning_equipment = @equipment
 }

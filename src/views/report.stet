@@ -1,7 +1,7 @@
 // Shows the end of the night: each table's timeline and review, the waste and the money.
 import /src/accounts { Accounts, Waste }
 import /src/clock { time }
-import /src/recipes { Resource }
+import /src/recipes { Dollars, Resource }
 import /src/reviews { Meal, Review, review }
 import /src/service { Service, Table }
 import ./format { Load, agreeing, batch_name, heading, indented, indented_table, load_chart, money }
@@ -94,10 +94,16 @@ fn profit(accounts: Accounts) -> Text {
   "Profit: {money(accounts.profit())}\n" + indented_table(rows, [:left, :right])
 }
 
+fn deals(total: Dollars) -> Text {
+  if total == 0 { return "" }
+  what = if total > 0 { "Spent on the kitchen" } else { "Raised from the kitchen" }
+  "{what}: {money(total.abs())}, which the profit leaves out.\n"
+}
+
 pub fn report(day: Int, service: Service, accounts: Accounts) -> Text {
   heading("Day {day}, closed at {time(service.now)}")
     + timeline.legend
     + service.tables.map(table => table_story(table)).join("")
     + "\nHow busy the kitchen was:\n{load_chart(loads(service))}"
-    + "\n{waste_bill(accounts)}\n{profit(accounts)}"
+    + "\n{waste_bill(accounts)}\n{profit(accounts)}{deals(accounts.deals)}"
 }
