@@ -13,6 +13,7 @@ pub type Command =
   | look
   | recipes
   | recipe(Dish)
+  | shop
   | open
   | move_cook(Cook, Station)
   | deal(Deal)
@@ -86,6 +87,7 @@ pub fn parse(line: Str) -> Command {
       :prep(:prep(parse_ingredient(ingredient), parse_count("a number of portions", portions)))
     }
     ["move", cook, station] => :move_cook(parse_cook(cook), parse_station(station))
+    ["shop"] => :shop
     ["buy", kind] => :deal(:buy(parse_gear(kind)))
     ["sell", kind] => :deal(:sell(parse_gear(kind)))
     ["hire", cook, station] => :deal(:hire(parse_cook(cook), parse_station(station)))

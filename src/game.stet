@@ -49,6 +49,7 @@ const help = """
     look                     show where things stand
     recipes, recipe DISH     list the dishes, or show one's steps
     move COOK STATION        send one of your cooks to the stove or the counter
+    shop                     list equipment and cooks, with limits and prices
     help, quit
   In the afternoon
     menu DISH DISH ...       write tonight's menu
@@ -250,6 +251,7 @@ fn Game.obey(edit self, order: Command) -> Text {
     :recipes => cookbook.all_recipes()
     :recipe(dish) => cookbook.recipe(dish)
     :move_cook(cook, station) => @move_cook(cook, station)
+    :shop => shop.price_list(@restaurant)
     :open => @open()
     :deal(deal) => @make_deal(deal)
     :prep(prep) => {

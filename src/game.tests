@@ -491,6 +491,7 @@ test "a third back burner lands three simmering dishes sooner" {
   expect busy.map(row => row[..6]) == ["back 1", "back 2", "back 3"]
   game.expect_refusal("buy pot", "That has to wait for the afternoon.")
   game.expect_refusal("hire dee stove", "That has to wait for the afternoon.")
+  expect game.answer("shop").contains("  back        3  6 burners in all  $400  $200\n")
   expect game.wait_for_report().contains("Came at 19:00, served at 19:15.")
   game.expect_refusal("sell pot", "That has to wait for the afternoon.")
 }
@@ -508,7 +509,8 @@ test "a burner that's sold is gone for good once the doors open" {
   expect not game.answer("board").contains("back 2")
   _ = game.wait_for_report()
   _ = game.answer("next")
-  expect game.restaurant.equipment.back == 1 and game.restaurant.cost(:buy(:back)) == 400
+  expect game.answer("shop")
+    .contains("  back        1  6 burners in all  $400  $200  must keep it\n")
 }
 
 test "there are six burners at most, between the front and the back" {
@@ -598,4 +600,23 @@ test "the report totals just that day's deals, unless they come to nothing" {
 
   _ = game.play(["next", "prep auto", "sell front", "hire eli stove", "open"])
   expect game.wait_for_report().contains("-$270\n\nYou have")
+}
+
+test "the shop quotes what each deal would come to now" {
+  var game = Game.new(1)
+  game.restaurant.earn(1000)
+  _ = game.play(["sell front", "buy back", "buy back", "buy back", "sell pot", "hire eli stove"])
+  expect game.answer("shop").lines() == [
+    "  thing    have  limit              buy  sell",
+    "  front       1  6 burners in all  $200  $200  at the limit, must keep it",
+    "  back        5  6 burners in all  $400  $400  at the limit",
+    "  oven        2  4 oven shelves    $300  $150",
+    "  skillet     3  5 skillets         $60   $30",
+    "  pot         2  5 pots             $30   $30",
+    "  tray        3  5 trays            $60   $30",
+    "Dee isn't hired. Hiring costs $200.",
+    "Eli is at the stove. Dismissing returns $200.",
+    "Each adds $70 to a night's wages, and 100 minutes to the afternoon.",
+    "You have $330 in hand.",
+  ]
 }

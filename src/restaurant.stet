@@ -53,7 +53,8 @@ fn Restaurant.cost_to_add(self, kind: Gear, more: Int) -> Dollars {
   cost_of_change(kind, so_far + more) - cost_of_change(kind, so_far)
 }
 
-fn Restaurant.fee_for(self, cook: Unit) -> Dollars {
+// What hiring the cook would cost, or dismissing them would return.
+pub fn Restaurant.fee_for(self, cook: Unit) -> Dollars {
   if @morning_posts.any(post => post.cook == cook) { 0 } else { hiring_fee }
 }
 

@@ -1,8 +1,46 @@
 // Shows what can be bought and sold, and how a deal went.
-import /src/equipment { Gear, most }
+import /src/accounts { hired_cook_wages }
+import /src/equipment { Gear, all_gear, most }
 import /src/recipes { Dollars }
-import /src/restaurant { Deal, DealRefusal, Restaurant }
-import ./format { money }
+import /src/restaurant { Cook, Deal, DealRefusal, Restaurant, for_hire, minutes_per_cook }
+import ./format { indented_table, money }
+
+fn gear_row(restaurant: Restaurant, kind: Gear) -> List<Text> {
+  var notes = List<Text>()
+  if restaurant.limit_on(:buy(kind)) is not none { notes.push("at the limit") }
+  if restaurant.limit_on(:sell(kind)) is not none { notes.push("must keep it") }
+
+  [
+    kind.name,
+    "{restaurant.equipment.count(kind)}",
+    limit(kind),
+    money(restaurant.cost(:buy(kind))),
+    money(-restaurant.cost(:sell(kind))),
+    notes.join(", "),
+  ]
+}
+
+fn cook_line(restaurant: Restaurant, cook: Cook) -> Text {
+  fee = money(restaurant.fee_for(cook))
+  station =
+    restaurant.station_of(cook) else return "{cook.label} isn't hired. Hiring costs {fee}.\n"
+  "{cook.label} is at the {station.name}. Dismissing returns {fee}.\n"
+}
+
+pub fn price_list(restaurant: Restaurant) -> Text {
+  rows = all_gear.map(kind => gear_row(restaurant, kind))
+  indented_table([["thing", "have", "limit", "buy", "sell"]] + rows, [
+    :left,
+    :right,
+    :left,
+    :right,
+    :right,
+  ])
+    + for_hire.map(cook => cook_line(restaurant, cook)).join("")
+    + "Each adds {money(hired_cook_wages)} to a night's wages, "
+    + "and {minutes_per_cook} minutes to the afternoon.\n"
+    + "You have {money(restaurant.cash)} in hand.\n"
+}
 
 // The deal has just been made, at that cost.
 pub fn receipt(restaurant: Restaurant, deal: Deal, cost: Dollars) -> Text {
