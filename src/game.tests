@@ -468,11 +468,13 @@ test "a burner that's bought eases the forecast, and selling it that day undoes 
   var game = Game.new(1)
   screen = game.answer("menu steak bream risotto")
   expect bottleneck(screen) == "back burner" and load_of(screen, "back burner") == "65%"
+  expect screen.contains("%\n'buy back' would ease the bottleneck, for $400.\n")
 
   bought = game.answer("buy back")
   expect bought.starts_with("You buy another back burner for $400, and have $100 in hand.\n")
   expect load_of(bought, "back burner") == "43%"
   expect bottleneck(bought) == "counter cook" and load_of(bought, "counter cook") == "60%"
+  expect bought.ends_with("%\n'hire dee counter' would ease the bottleneck, for $200.\n")
   game.expect_refusal("buy oven", "That costs $300, and you have $100 in hand.")
 
   sold = game.answer("sell back")
@@ -619,4 +621,31 @@ test "the shop quotes what each deal would come to now" {
     "Each adds $70 to a night's wages, and 100 minutes to the afternoon.",
     "You have $330 in hand.",
   ]
+}
+
+fn remedy(screen: Str) -> Text {
+  screen.lines().first_where(line => line.contains("ease the bottleneck")) else ""
+}
+
+test "the forecast prices a purchase as the shop does, or names the limit" {
+  var game = Game.new(1)
+  game.restaurant.earn(1000)
+  expect remedy(game.play(["menu stew", "sell back"]))
+    == "'buy back' would ease the bottleneck, for $200."
+  expect remedy(game.play(["buy front", "buy front", "buy front"]))
+    == "No command would ease the bottleneck. You're at the limit of 6 burners in all."
+}
+
+test "the forecast points to the cheaper cook, and with nobody left to hire, to a move" {
+  var game = Game.new(1)
+  game.restaurant.earn(1000)
+  _ = game.play(["hire eli stove", "menu salad", "prep auto", "open"])
+  _ = game.wait_for_report()
+  expect remedy(game.play(["next", "dismiss eli"]))
+    == "'hire eli counter' would ease the bottleneck, for $0."
+  expect remedy(game.play(["hire eli stove", "hire dee stove", each("look", "move cal stove")]))
+    == "'move eli counter' would ease the bottleneck, for $0."
+  for cook in ["ana", "bo", "cal", "dee", "eli"] { _ = game.answer("move {cook} counter") }
+  expect remedy(game.answer("look"))
+    == "No command would ease the bottleneck. You're at the limit of 5 cooks."
 }

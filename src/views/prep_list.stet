@@ -1,10 +1,12 @@
 // Shows the afternoon: the menu, the prep, and the strain that they'll put on the kitchen.
 import /src/afternoon { Afternoon, minutes_for, prep_minutes }
 import /src/guests { rush_minutes }
-import /src/kitchen { Kitchen, Post }
-import /src/recipes { Batch, Ingredient, Resource }
-import /src/restaurant { Restaurant }
+import /src/kitchen { Kitchen, Post, Station }
+import /src/recipes { Batch, Dollars, Ingredient, Resource }
+import /src/restaurant { Restaurant, for_hire }
+import /src/schedule { Unit }
 import ./format { Load, indented, indented_table, load_chart, money, series, wrapped }
+import ./shop
 
 pub fn menu(afternoon: Afternoon) -> Text {
   if afternoon.menu.is_empty() {
@@ -66,21 +68,66 @@ pub fn crew(posts: [Post]) -> Text {
   series(posts.map(post => "{post.cook.label} at the {post.station.name}"))
 }
 
+// How busy each of that many cooks or pieces would be through the rush.
+fn percent_busy(afternoon: Afternoon, resource: Resource, supply: Int) -> Size {
+  share = afternoon.expected_minutes(resource) / F64(supply * rush_minutes)
+  (100.0 * share).round().to_int() else panic("a crowd's work is finite")
+}
+
+// A cook who could come to the station, and leave the other less busy than this one is now.
+fn spare_cook(afternoon: Afternoon, posts: [Post], station: Station) -> Unit? {
+  others = posts.filter(post => post.station != station)
+  last = try others.last()
+  if afternoon.expected_minutes(last.station) == 0.0 { return last.cook }
+  if others.size == 1 { return none }
+
+  here = percent_busy(afternoon, station, posts.size - others.size)
+  there = percent_busy(afternoon, last.station, others.size - 1)
+  if there < here { last.cook } else { none }
+}
+
+fn tip(command: Str, cost: Dollars) -> Text {
+  "'{command}' would ease the bottleneck, for {money(cost)}.\n"
+}
+
+fn remedy(afternoon: Afternoon, restaurant: Restaurant, bottleneck: Resource) -> Text {
+  if not bottleneck.is_cook() {
+    if restaurant.limit_on(:buy(bottleneck)) is some(reason) {
+      return "No command would ease the bottleneck. {shop.objection(restaurant, reason)}\n"
+    }
+
+    return tip("buy {bottleneck.name}", restaurant.cost(:buy(bottleneck)))
+  }
+
+  available = for_hire.filter(cook => not restaurant.employs(cook))
+  if available.min_by(cook => restaurant.fee_for(cook)) is some(cook) {
+    return tip("hire {cook.name} {bottleneck.name}", restaurant.fee_for(cook))
+  }
+
+  spare = spare_cook(afternoon, restaurant.posts, bottleneck)
+    else return "No command would ease the bottleneck. You're at the limit of {restaurant.posts.size} cooks.\n"
+  tip("move {spare.name} {bottleneck.name}", 0)
+}
+
 pub fn forecast(afternoon: Afternoon, restaurant: Restaurant) -> Text {
+  require not afternoon.menu.is_empty()
+
   kitchen = Kitchen.new(restaurant.posts, restaurant.equipment)
-  var loads = List<Load>(), warnings = ""
-  for resource in Resource.all {
-    wanted = afternoon.expected_minutes(resource)
-    if wanted == 0.0 { continue }
+  wanted = Resource.all.filter(resource => afternoon.expected_minutes(resource) > 0.0)
+  var loads = List<Load>(), warnings = "", bottleneck = wanted[0]
+  for resource in wanted {
     if kitchen.supply(resource, 0) == 0 {
       warnings += "Nobody is at the {resource.name}, and this menu needs a cook there.\n"
       continue
     }
 
-    share = wanted / F64(kitchen.supply(resource, 0) * rush_minutes)
-    percent = (100.0 * share).round().to_int() else panic("a crowd's work is finite")
+    percent = percent_busy(afternoon, resource, kitchen.supply(resource, 0))
+    if loads.all(load => load.percent < percent) { bottleneck = resource }
     loads.push(Load { label: resource.label, percent })
   }
 
-  wrapped("Likely load with", "{crew(restaurant.posts)}:") + load_chart(loads) + warnings
+  wrapped("Likely load with", "{crew(restaurant.posts)}:")
+    + load_chart(loads)
+    + remedy(afternoon, restaurant, bottleneck)
+    + warnings
 }
