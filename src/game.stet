@@ -12,7 +12,7 @@ import ./reviews { Crowd, next_crowd, review }
 import ./service { Service }
 import ./views/board { board }
 import ./views/cookbook
-import ./views/format { heading, money, wrapped }
+import ./views/format { heading, money, paragraph }
 import ./views/pass
 import ./views/prep_list
 import ./views/report { report }
@@ -187,7 +187,7 @@ fn Game.move_cook(edit self, cook: Cook, station: Station) -> Text {
     :afternoon(afternoon) if not afternoon.menu.is_empty() =>
       prep_list.forecast(afternoon, @restaurant)
     :afternoon(_) | :closed(_, _) =>
-      wrapped("You'll open with", "{prep_list.crew(@restaurant.posts)}.")
+      paragraph("You'll open with {prep_list.crew(@restaurant.posts)}.")
     :service(service, _) => {
       service.move_cook(cook, station)
       pass.crew(service) + pass.to_start(service)
@@ -212,7 +212,7 @@ fn obey_in_service(edit service: Service, call: Call) -> Text {
     :next => service.play_turn()
     :wait => service.play_until_needed()
     :table(number, table_call) => obey_at_table(edit service, number, table_call) catch reason {
-      fail refusal(pass.objection(service, number, reason))
+      fail refusal(paragraph(pass.objection(service, number, reason)).trim_end())
     }
   }
 

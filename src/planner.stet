@@ -1,7 +1,8 @@
 // Suggests when to start a table's dishes, so that they land together as soon as the work that's
 // already booked allows.
-import ./kitchen { Kitchen, Slot }
-import ./recipes { Batch, Dish, Resource }
+import ./equipment { Equipment, Gear, all_gear }
+import ./kitchen { Kitchen, Post, Slot }
+import ./recipes { Batch, Dish, Resource, max_party }
 import ./schedule { Minute }
 import ./ticket { Item, Ticket, is_good_at }
 
@@ -11,7 +12,8 @@ pub data Plan { landing: Minute, slots: List<Slot> }
 pub type Obstacle =
   | nobody_at(Resource)
   | spoils_first(Dish)  // This dish, which is already started, can't wait for the others.
-  | too_much_at_once    // Not even an idle kitchen could do it, with the cooks where they are.
+  | too_few_cooks(Resource)  // Not even an idle kitchen could do it, with the cooks where they are.
+  | too_little(List<Gear>)  // Nor with the cooks anywhere else, though it could with more of these.
 
 // What every dish of a plan has to meet.
 data Target { earliest: Minute, landing: Minute, keep_fresh: Bool }
@@ -65,6 +67,47 @@ fn empty_station(kitchen: Kitchen, batches: [Batch]) -> Resource? {
   needs.first_where(need => kitchen.supply(need.resource, kitchen.idle_from()) == 0)?.resource
 }
 
+// The longest before a landing that any of the batches could start.
+fn reach(batches: [Batch]) -> Int {
+  batches.map(batch => batch.minutes() + batch.dish.holds).max() else 0
+}
+
+// How many of the kitchen's cooks have to be at the stove for the batches to land together, with
+// that equipment and nothing else to do. It's none if no number would do.
+fn stove_cooks_needed(kitchen: Kitchen, equipment: Equipment, batches: [Batch]) -> Int? {
+  target = Target { earliest: 0, landing: reach(batches), keep_fresh: false }
+  var posts = kitchen.posts.map(post => Post { cook: post.cook, station: :counter })
+  for at_stove in 0..=posts.size {
+    if at_stove > 0 { posts[at_stove - 1].station = :stove }
+    if fit_best(Kitchen.new(posts, equipment), batches, target) is not none { return at_stove }
+  }
+
+  none
+}
+
+// Why the batches can't land together, even when the kitchen is idle. A cook can be moved tonight,
+// so equipment is only blamed if no move would do.
+fn what_is_lacking(kitchen: Kitchen, batches: [Batch]) -> Obstacle {
+  if stove_cooks_needed(kitchen, kitchen.equipment, batches) is some(needed) {
+    at_stove = kitchen.posts.count(post => post.station == :stove)
+    return :too_few_cooks(if needed > at_stove { :stove } else { :counter })
+  }
+
+  // Begins with plenty of everything, and takes back each kind that can be done without.
+  var enough = kitchen.equipment, lacking = List<Gear>()
+  for kind in all_gear { enough = enough.with_count(kind, max_party) }
+  for kind in all_gear {
+    less = enough.with_count(kind, kitchen.equipment.count(kind))
+    if stove_cooks_needed(kitchen, less, batches) is none {
+      lacking.push(kind)
+    } else {
+      enough = less
+    }
+  }
+
+  :too_little(lacking)
+}
+
 // No dish of the plan starts before `earliest`.
 pub fn plan(kitchen: Kitchen, ticket: Ticket, earliest: Minute) -> Plan {
   claim if succeeds {
@@ -102,8 +145,7 @@ pub fn plan(kitchen: Kitchen, ticket: Ticket, earliest: Minute) -> Plan {
   }
 
   // By this minute every start that's tried falls in an idle kitchen, so a later one is no better.
-  reach = batches.map(batch => batch.minutes() + batch.dish.holds).max() else 0
-  horizon = max(soonest, kitchen.idle_from()) + reach
+  horizon = max(soonest, kitchen.idle_from()) + reach(batches)
 
   for landing in soonest..=horizon {
     if ticket.items.first_where(item => item.is_spoiled(landing)) is some(spoiled) {
@@ -114,7 +156,7 @@ pub fn plan(kitchen: Kitchen, ticket: Ticket, earliest: Minute) -> Plan {
     if fit_best(kitchen, batches, target) is some(slots) { return Plan { landing, slots } }
   }
 
-  fail Obstacle.too_much_at_once
+  fail what_is_lacking(kitchen, batches)
 }
 
 // How much later a table lands because of other work, and what would hold it up longest by itself.

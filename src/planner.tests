@@ -1,6 +1,7 @@
+import random
 import ./equipment { Equipment, usual_equipment }
-import ./kitchen { Post, usual_posts }
-import ./recipes { max_party }
+import ./kitchen { usual_posts }
+import ./schedule { Unit }
 
 fn ticket_for(dishes: [Dish]) -> Ticket {
   groups = Dish.all.filter(dish => dishes.has(dish))
@@ -92,7 +93,7 @@ test "some orders need a second cook at the stove" {
   var posts = usual_posts
   posts[1].station = :counter
   ticket = ticket_for([:steak, :scallops, :mussels, :risotto])
-  expect plan(Kitchen.new(posts, usual_equipment), ticket, 0) fails :too_much_at_once
+  expect plan(Kitchen.new(posts, usual_equipment), ticket, 0) fails :too_few_cooks(:stove)
 }
 
 // Tries the order, and each larger one that adds some of these dishes.
@@ -104,6 +105,56 @@ fn expect_all_land(order: [Dish], dishes: [Dish]) {
 
 test "every order that a party could place lands within half an hour in an idle kitchen" {
   for index, dish in Dish.all { expect_all_land([dish], Dish.all[index..]) }
+}
+
+const least_equipment = Equipment { front: 1, back: 1, oven: 1, skillet: 1, pot: 1, tray: 1 }
+
+test "an order that the equipment can't land isn't blamed on the cooks" {
+  kitchen = Kitchen.new(usual_posts, Equipment { ..usual_equipment, pot: 1 })
+  expect plan(kitchen, ticket_for([:mussels, :risotto]), 0) fails :too_little([:pot])
+}
+
+// Does as the obstacle says, until the table lands.
+fn expect_advice_lands_it(take posts: List<Post>, take equipment: Equipment, ticket: Ticket) {
+  for _ in 0..=posts.size {
+    _ = plan(Kitchen.new(posts, equipment), ticket, 0) catch obstacle {
+      match obstacle {
+        :nobody_at(station) | :too_few_cooks(station) => {
+          edit post =
+            posts.first_where(post => post.station != station) else panic("nobody can come")
+          post.station = station
+        }
+        :too_little(kinds) => {
+          expect not kinds.is_empty()
+          for kind in kinds {
+            users =
+              ticket.batches().count(batch => batch.needs().any(need => need.resource == kind))
+            expect users > equipment.count(kind)
+            equipment = equipment.with_count(kind, users)
+          }
+        }
+        :spoils_first(_) => panic("nothing has been started")
+      }
+
+      continue
+    }
+
+    return
+  }
+
+  panic("the advice goes round in circles")
+}
+
+test "what an order is said to lack is what it takes to land it" (seed: u32) {
+  set_time_limit(120s)
+  var rng = random.new(seed), equipment = least_equipment
+  for kind in all_gear { equipment = equipment.with_count(kind, rng.between(1, 2)) }
+  var posts = Unit.all[..rng.between(3, 5)].map(cook => Post { cook, station: :counter })
+  for at in 0..rng.between(1, posts.size - 1) { posts[at].station = :stove }
+  for _ in 0..10 {
+    order = List.filled_by(max_party, _ => Dish.all[rng.below(Dish.all.size)])
+    expect_advice_lands_it(posts, equipment, ticket_for(order))
+  }
 }
 
 data Order { first: Dish, second: Dish?, third: Dish?, fourth: Dish?, gap: Gap }

@@ -1,6 +1,6 @@
 // Small pieces of wording and layout that the views share.
 import unicode
-import /src/recipes { Batch, Dish, Dollars }
+import /src/recipes { Batch, Dish, Dollars, Resource }
 
 pub const line_width = 80
 
@@ -17,6 +17,10 @@ pub fn agreeing(dish: Dish, singular: Str, plural: Str) -> Text {
   if dish.is_plural { plural } else { singular }
 }
 
+pub fn plural(resource: Resource) -> Text {
+  if resource is :oven { "oven shelves" } else { "{resource.label}s" }
+}
+
 pub fn heading(title: Str) -> Text { "\n" + "== {title} ".pad_end(line_width - 8, '=') + "\n" }
 
 // Joins words as in "a, b and c".
@@ -27,6 +31,12 @@ pub fn series(words: [Text]) -> Text {
 
 // Breaks the text at spaces, into whole lines that fit the screen.
 pub fn indented(text: Str) -> Text { wrapped(" ", text) }
+
+// The same, from the left edge.
+pub fn paragraph(text: Str) -> Text {
+  (first, rest) = text.cut(' ')
+  wrapped(first, rest else "")
+}
 
 // The same, with `lead` and a space before the first word.
 pub fn wrapped(lead: Str, text: Str) -> Text {

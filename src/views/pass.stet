@@ -5,7 +5,9 @@ import /src/recipes { Batch, Dish }
 import /src/schedule { Minute }
 import /src/service { Event, Objection, Service, Table, hold_minutes }
 import /src/ticket { Item }
-import ./format { agreeing, batch_name, heading, indented, indented_table, series, wrapped }
+import ./format {
+  agreeing, batch_name, heading, indented, indented_table, paragraph, plural, series, wrapped,
+}
 
 fn instead(wanted: Dish, given: [Batch]) -> Text {
   how = if given.any(batch => batch.dish == wanted) { "low" } else { "out" }
@@ -49,16 +51,16 @@ pub fn objection(service: Service, table_number: Int, reason: Objection) -> Text
     :after_leaving(leaves) => "Table {table_number} will have left by then, at {time(leaves)}."
     :too_late(landing) => "It can't land until {time(landing)}, and they'll have left by then."
     :short_of(shortage) => "It needs a free {shortage.resource.label} at {time(shortage.minute)}."
-    :blocked(cause) => obstacle(cause, service.tables[table_number - 1], service.now)
+    :blocked(cause) => obstacle(service, service.tables[table_number - 1], cause)
   }
 }
 
-fn obstacle(cause: Obstacle, table: Table, now: Minute) -> Text {
+fn obstacle(service: Service, table: Table, cause: Obstacle) -> Text {
   match cause {
     :nobody_at(station) => "Nobody is at the {station.name}. Move a cook there."
     :spoils_first(dish) => {
       // Canceling wastes nothing, so it's worth trying first.
-      remedy = if table.ticket.can_call_off(now) {
+      remedy = if table.ticket.can_call_off(service.now) {
         "Try 'cancel {table.number}'"
       } else {
         "You could bin {agreeing(dish, "it", "them")}"
@@ -66,7 +68,12 @@ fn obstacle(cause: Obstacle, table: Table, now: Minute) -> Text {
 
       "The {dish.name} will spoil before the rest can be ready. {remedy}."
     }
-    :too_much_at_once => "These dishes can't land together. Put a second cook at the stove."
+    :too_few_cooks(station) => {
+      is_alone = service.kitchen.posts.count(post => post.station == station) == 1
+      "These dishes can't land together. "
+        + "Put {if is_alone { "a second" } else { "another" }} cook at the {station.name}."
+    }
+    :too_little(kinds) => "These dishes can't land together. They'd need more {series(kinds.map(kind => plural(kind)))}."
   }
 }
 
@@ -155,7 +162,7 @@ pub fn crew(service: Service) -> Text {
     "{post.cook.label} on {post.station.name}{when}"
   })
 
-  wrapped("Cooks:", "{series(posts)}.")
+  paragraph("Cooks: {series(posts)}.")
 }
 
 pub fn overview(service: Service) -> Text {

@@ -1,3 +1,4 @@
+import /src/equipment { Equipment }
 import /src/fixtures { night, party, play_until }
 import /src/kitchen { Shortage }
 import /src/ticket { Timing }
@@ -62,6 +63,22 @@ test "the news says when a companion's order has changed too" {
     "19:03  Table 1 takes back what hasn't begun, and will have steak and pie, since",
     "    the risotto has run out.",
   ]
+}
+
+test "a table that a small kitchen can't land is told what it would take" {
+  equipment = Equipment { front: 1, back: 1, oven: 1, skillet: 1, pot: 1, tray: 1 }
+  service = night([party(0, [:fish, :veg])], menu: [:mussels, :risotto], equipment: equipment)
+  expect to_start(service)
+    .ends_with("  ! These dishes can't land together. They'd need more pots.\n")
+}
+
+test "a cook is asked for at the station that has too few" {
+  var service = night([party(0, [:meat])])
+  service.move_cook(:bo, :counter)
+  expect objection(service, 1, :blocked(:too_few_cooks(:stove)))
+    == "These dishes can't land together. Put a second cook at the stove."
+  expect objection(service, 1, :blocked(:too_few_cooks(:counter)))
+    == "These dishes can't land together. Put another cook at the counter."
 }
 
 expect objection(night([]), 2, :short_of(Shortage { resource: :front, minute: 7 }))

@@ -5,7 +5,7 @@ import /src/kitchen { Kitchen, Post, Station }
 import /src/recipes { Batch, Dollars, Ingredient, Resource }
 import /src/restaurant { Restaurant, for_hire }
 import /src/schedule { Unit }
-import ./format { Load, indented, indented_table, load_chart, money, series, wrapped }
+import ./format { Load, indented, indented_table, load_chart, money, paragraph, series }
 import ./shop
 
 pub fn menu(afternoon: Afternoon) -> Text {
@@ -126,7 +126,7 @@ pub fn forecast(afternoon: Afternoon, restaurant: Restaurant) -> Text {
     loads.push(Load { label: resource.label, percent })
   }
 
-  wrapped("Likely load with", "{crew(restaurant.posts)}:")
+  paragraph("Likely load with {crew(restaurant.posts)}:")
     + load_chart(loads)
     + remedy(afternoon, restaurant, bottleneck)
     + warnings

@@ -3,7 +3,7 @@ import /src/accounts { hired_cook_wages }
 import /src/equipment { Gear, all_gear, most }
 import /src/recipes { Dollars }
 import /src/restaurant { Cook, Deal, DealRefusal, Restaurant, for_hire, minutes_per_cook }
-import ./format { indented_table, money }
+import ./format { indented_table, money, plural }
 
 fn gear_row(restaurant: Restaurant, kind: Gear) -> List<Text> {
   var notes = List<Text>()
@@ -55,11 +55,7 @@ pub fn receipt(restaurant: Restaurant, deal: Deal, cost: Dollars) -> Text {
 }
 
 fn limit(kind: Gear) -> Text {
-  match kind {
-    :front | :back => "{most(kind)} burners in all"
-    :oven => "{most(kind)} oven shelves"
-    else => most(kind).with_noun(kind.label)
-  }
+  "{most(kind)} {if kind is :front | :back { "burners in all" } else { plural(kind) }}"
 }
 
 pub fn objection(restaurant: Restaurant, reason: DealRefusal) -> Text {
