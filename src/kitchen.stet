@@ -86,7 +86,7 @@ fn is_left_over(booking: Booking, posts: [Post]) -> Bool {
 }
 
 // How much of that supply is booked.
-fn Kitchen.load(self, resource: Resource, minute: Minute) -> Int {
+pub fn Kitchen.load(self, resource: Resource, minute: Minute) -> Int {
   @schedule.bookings.count(booking => {
     booking.resource == resource
       and booking.from <= minute < booking.to

@@ -1,6 +1,7 @@
 // Suggests when to start a table's dishes, so that they land together as soon as the work that's
 // already booked allows.
 import ./equipment { Equipment, Gear, all_gear }
+import ./headroom { Headroom }
 import ./kitchen { Kitchen, Post, Slot }
 import ./recipes { Batch, Dish, Resource, max_party }
 import ./schedule { Minute }
@@ -25,8 +26,15 @@ spec fn is_on_time(slot: Slot, earliest: Minute, landing: Minute) -> Bool {
 }
 
 // The first batches already have the chosen slots, and this finds slots for the rest. It tries the
-// latest start first, and backs up when a later batch has no room.
-fn fit(kitchen: Kitchen, batches: [Batch], target: Target, chosen: [Slot] = []) -> List<Slot>? {
+// latest start first, and backs up when a later batch has no room. `room` is what the chosen slots
+// leave, and is left as it was. It only rules starts out, and the kitchen has the last word.
+fn fit(
+  kitchen: Kitchen,
+  edit room: Headroom,
+  batches: [Batch],
+  target: Target,
+  chosen: [Slot] = [],
+) -> List<Slot>? {
   proved require chosen.size <= batches.size and follows(chosen, batches, target)
   claim if result is some(slots) {
     slots.size == batches.size
@@ -35,13 +43,20 @@ fn fit(kitchen: Kitchen, batches: [Batch], target: Target, chosen: [Slot] = []) 
       and kitchen.fits(slots)
   }
 
-  if kitchen.shortage(chosen) is not none { return none }
-  batch = batches.get(chosen.size) else return chosen
+  batch = batches.get(chosen.size) else {
+    return if kitchen.shortage(chosen) is none { chosen } else { none }
+  }
+
+  needs = batch.needs()
   latest = target.landing - batch.minutes()
   longest_wait = if target.keep_fresh { batch.dish.fresh_for() } else { batch.dish.holds }
   for wait in 0..=min(longest_wait, latest - target.earliest) {
     slot = Slot { batch, start: latest - wait }
-    if fit(kitchen, batches, target, chosen + [slot]) is some(slots) { return slots }
+    if not room.allows(needs, slot.start) { continue }
+    room.set_aside(needs, slot.start)
+    found = fit(kitchen, edit room, batches, target, chosen + [slot])
+    room.give_back(needs, slot.start)
+    if found is not none { return found }
   }
 
   none
@@ -54,12 +69,17 @@ spec fn follows(slots: [Slot], batches: [Batch], target: Target) -> Bool {
 }
 
 // Of the ways to land at that minute, prefers one with no tired plate.
-fn fit_best(kitchen: Kitchen, batches: [Batch], target: Target) -> List<Slot>? {
+fn fit_best(
+  kitchen: Kitchen,
+  edit room: Headroom,
+  batches: [Batch],
+  target: Target,
+) -> List<Slot>? {
   // Most minutes are ruled out by one dish alone, which is far quicker to find.
-  for batch in batches { _ = try fit(kitchen, [batch], target) }
+  for batch in batches { _ = try fit(kitchen, edit room, [batch], target) }
 
-  slots = try fit(kitchen, batches, target)
-  fit(kitchen, batches, Target { ..target, keep_fresh: true }) else slots
+  slots = try fit(kitchen, edit room, batches, target)
+  fit(kitchen, edit room, batches, Target { ..target, keep_fresh: true }) else slots
 }
 
 fn empty_station(kitchen: Kitchen, batches: [Batch]) -> Resource? {
@@ -79,7 +99,9 @@ fn stove_cooks_needed(kitchen: Kitchen, equipment: Equipment, batches: [Batch]) 
   var posts = kitchen.posts.map(post => Post { cook: post.cook, station: :counter })
   for at_stove in 0..=posts.size {
     if at_stove > 0 { posts[at_stove - 1].station = :stove }
-    if fit_best(Kitchen.new(posts, equipment), batches, target) is not none { return at_stove }
+    idle = Kitchen.new(posts, equipment)
+    var room = Headroom.new(idle, 0, target.landing)
+    if fit(idle, edit room, batches, target) is not none { return at_stove }
   }
 
   none
@@ -147,13 +169,16 @@ pub fn plan(kitchen: Kitchen, ticket: Ticket, earliest: Minute) -> Plan {
   // By this minute every start that's tried falls in an idle kitchen, so a later one is no better.
   horizon = max(soonest, kitchen.idle_from()) + reach(batches)
 
+  var room = Headroom.new(kitchen, earliest, horizon)
   for landing in soonest..=horizon {
     if ticket.items.first_where(item => item.is_spoiled(landing)) is some(spoiled) {
       fail Obstacle.spoils_first(spoiled.batch.dish)
     }
 
     target = Target { earliest, landing, keep_fresh: false }
-    if fit_best(kitchen, batches, target) is some(slots) { return Plan { landing, slots } }
+    if fit_best(kitchen, edit room, batches, target) is some(slots) {
+      return Plan { landing, slots }
+    }
   }
 
   fail what_is_lacking(kitchen, batches)

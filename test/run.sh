@@ -17,10 +17,12 @@ expect_text '19:09  Table 2 sits down and orders.'
 
 # Prints thirty days of play with that menu. Each turn tries to start every table, and the lines
 # that don't apply are refused. A cook moves every few turns, which makes the searches longest.
+# Any more arguments are lines to type each afternoon.
 month() {
   echo "menu $1"
+  shift
   for day in $(seq 30); do
-    printf '%s\n' 'prep auto' open
+    printf '%s\n' "$@" 'prep auto' open
     for turn in $(seq 40); do
       for table in $(seq 20); do echo "start $table"; done
       case $turn in
@@ -52,6 +54,23 @@ dishes='steak duck stew pie scallops mussels bream chowder risotto ravioli souff
 timeout 50 "$PROGRAM" --seed 7 < in > out
 expect_text 'will have'
 expect_text 'Day 1, closed'
+
+# Profits build the largest kitchen and fill the house. Then it's all sold, and that crowd meets the
+# smallest kitchen, with the dishes that have the most starting times to try.
+{
+  month 'steak bream risotto' 'buy back' 'hire dee counter' 'buy pot' 'buy oven'
+  month 'steak bream risotto' 'hire eli stove' 'buy skillet' 'buy tray' 'buy oven' shop
+  sales=$(for piece in 1 2 3 4; do printf 'sell %s\n' front back oven skillet pot tray; done)
+  month 'stew pie chowder salad risotto' 'dismiss dee' 'dismiss eli' "$sales" shop
+} > in
+timeout 50 "$PROGRAM" --seed 7 < in > out
+expect_text '60 guests booked'
+expect_text 'Eli is at the stove.'
+for row in 'back        4' 'oven        4' 'skillet     5' 'pot         5' 'tray        5'; do
+  expect_text "  $row  "
+  expect_text "  ${row%?}1  "
+done
+expect_text 'Day 91, afternoon'
 
 # The same seed and the same lines give the same game.
 month 'steak chowder souffle' > in
