@@ -183,7 +183,20 @@ fn one_of(edit rng: random.Rng, words: [Text]) -> Text { words[rng.below(words.s
 // Mostly lines that make sense at that point in the game, though not always good ones.
 fn random_line(game: Game, edit rng: random.Rng) -> Text {
   dishes: List<Text> = Dish.all.map(dish => "{dish.name}")
-  move = "move {one_of(edit rng, ["ana", "bo", "cal"])} {one_of(edit rng, ["stove", "counter"])}"
+  cook = one_of(edit rng, ["ana", "bo", "cal", "dee", "eli"])
+  station = one_of(edit rng, ["stove", "counter"])
+  thing = one_of(edit rng, ["front", "back", "oven", "skillet", "pot", "tray"])
+  if rng.chance(if game.phase is :afternoon(_) { 0.5 } else { 0.05 }) {
+    return one_of(edit rng, [
+      "buy {thing}",
+      "sell {thing}",
+      "hire {cook} {station}",
+      "dismiss {cook}",
+      "shop",
+    ])
+  }
+
+  move = "move {cook} {station}"
   :service(service, _) = game.phase else {
     menu = "menu {rng.sample(dishes, rng.between(1, 12)).join(" ")}"
     prep = "prep {Ingredient.all[rng.below(Ingredient.all.size)].name} {rng.below(99)}"
@@ -220,7 +233,7 @@ test "any play gets whole lines that fit the screen, and a refusal changes nothi
     phase: :afternoon(Afternoon.new(crowd, 300, [], Pantry.new())),
   }
 
-  for _ in 0..200 {
+  for _ in 0..300 {
     before = game
     answer = game.obey(command.parse(random_line(game, edit rng))) catch Refusal { message } {
       expect game == before
@@ -239,7 +252,7 @@ fn worth(game: Game, kept: Pantry) -> Dollars {
 
 // What a night should add to that, worked out from its record without the game's accounts.
 fn gain(service: Service) -> Dollars {
-  var total = -200
+  var total = -200 - 70 * (service.kitchen.posts.size - 3)
   for table in service.tables {
     if table.held_at is not none { total -= 2 * table.party.guests.size }
     for loss in table.ticket.losses {
@@ -257,13 +270,27 @@ fn gain(service: Service) -> Dollars {
   total - binned.sum(each => service.pantry.count(each) * each.cost)
 }
 
+// What the answer says that a deal has cost, if it's about one.
+fn quoted_cost(answer: Str) -> Dollars {
+  words = answer.words().list()
+  ["You", verb, ..] = words else return 0
+  if verb is not ("buy" | "sell" | "hire" | "dismiss") { return 0 }
+  amount = words
+      .first_where(word => word.starts_with("$"))
+      ?.trim_prefix("$")
+      .trim_suffix(",")
+      .to_int()
+    else panic("a deal has a price")
+  if verb is "buy" | "hire" { amount } else { -amount }
+}
+
 test "over days of any play, every dollar and every portion is accounted for" (seed: u32) {
   set_time_limit(120s)
   var rng = random.new(seed), game = Game.new(seed), expected: Dollars = 500
   while game.day <= 3 {
     line = random_line(game, edit rng)
     before = game.phase
-    _ = game.answer(line)
+    expected -= quoted_cost(game.answer(line))
     :closed(_, tomorrow) = game.phase else continue
 
     // The game doesn't keep a night that has closed, so its last move is played again on a copy.
