@@ -64,7 +64,7 @@ pub fn settle(service: Service, ingredients: Dollars, deals: Dollars = 0) -> Acc
     }
   }
 
-  hired = service.kitchen.posts.count(post => for_hire.has(post.cook))
+  hired = for_hire.count(cook => service.kitchen.units().has(cook))
   wages = usual_wages + hired * hired_cook_wages
   Accounts { takings, ingredients, bread, wages, deals, waste, kept }
 }

@@ -37,6 +37,11 @@ pub type Game {
   phase: Phase,
   pub readonly is_over: Bool = false,
 }
+  // The afternoon has 100 minutes for each cook, and the night has just the player's own kitchen.
+  claim match @phase {
+    :afternoon(day) | :closed(_, day) => day.minutes == 100 * @restaurant.posts.size
+    :service(service, _) => service.kitchen.is_made_of(@restaurant.posts, @restaurant.equipment)
+  }
 
 pub fn Game.new(seed: Int) -> Game {
   restaurant = Restaurant.new(first_cash)
@@ -206,6 +211,8 @@ fn obey_at_table(edit service: Service, number: Int, call: TableCall) {
 }
 
 fn obey_in_service(edit service: Service, call: Call) -> Text {
+  claim service.kitchen.is_made_of(old service.kitchen.posts, old service.kitchen.equipment)
+
   seen = service.events.size
   match call {
     :board => return board(service)

@@ -36,6 +36,8 @@ pub type Kitchen {
     @equipment.has(booking.unit) or any post in @posts { post.cook == booking.unit }
   }
 
+  claim every method { @is_made_of(old @posts, old @equipment) }
+
 // Only cooks have posts, and none has two.
 pub spec fn is_crew(posts: [Post]) -> Bool {
   posts.all_distinct(post => post.cook) and every post in posts { post.cook.gear is none }
@@ -57,6 +59,13 @@ pub fn Kitchen.new(posts: [Post], equipment: Equipment) -> Kitchen {
   proved require is_crew(posts)
 
   Kitchen { posts: copy posts, equipment, schedule: Schedule.new() }
+}
+
+// It has just that equipment and those cooks, wherever they're stationed.
+pub spec fn Kitchen.is_made_of(self, posts: [Post], equipment: Equipment) -> Bool {
+  @equipment == equipment
+    and @posts.size == posts.size
+    and every i, post in posts { @posts[i].cook == post.cook }
 }
 
 // The cooks, and then the equipment, kind by kind.

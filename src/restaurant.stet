@@ -1,5 +1,7 @@
 // What the player has from day to day, which is money, cooks and equipment, and the deals that
 // trade one for another.
+part proofs/restaurant
+
 import ./afternoon { Afternoon }
 import ./equipment { Equipment, Gear, price, usual_equipment }
 import ./kitchen { Post, Station, is_crew, usual_posts }
@@ -35,6 +37,10 @@ pub type Restaurant {
 }
   claim is_crew(@posts)
   claim @equipment.is_within_limits() and @morning_equipment.is_within_limits()
+  claim is_in(@posts, :ana) and is_in(@posts, :bo) and is_in(@posts, :cal)
+
+  // The day's deals come to the same, whichever way they got here.
+  claim @spent == @bill(@equipment, @posts)
 
 pub fn Restaurant.new(cash: Dollars) -> Restaurant { Restaurant { cash } }
 
@@ -44,11 +50,23 @@ pub fn Restaurant.afternoon_minutes(self) -> Size { @posts.size * minutes_per_co
 
 // What it costs to end the afternoon with that many more than in the morning. Fewer bring half.
 fn cost_of_change(kind: Gear, more: Int) -> Dollars {
+  claim result == match kind {
+    :front | :back => bill_for(400, 0, more)
+    :oven => bill_for(300, 0, more)
+    else => bill_for(60, 0, more)
+  }
+
   more * if more > 0 { price(kind) } else { price(kind) / 2 }
 }
 
 // What it would cost to have that many more than now.
 fn Restaurant.cost_to_add(self, kind: Gear, more: Int) -> Dollars {
+  claim if -1 <= more <= 1 {
+    @spent + result == @bill(@equipment.with_count(kind, @equipment.count(kind) + more), @posts)
+  } by {
+    cases kind
+  }
+
   so_far = @equipment.count(kind) - @morning_equipment.count(kind)
   cost_of_change(kind, so_far + more) - cost_of_change(kind, so_far)
 }
@@ -82,6 +100,17 @@ pub fn Restaurant.limit_on(self, deal: Deal) -> DealRefusal? {
 
 // Makes the deal, or fails with a DealRefusal and changes nothing.
 pub fn Restaurant.make(edit self, deal: Deal, edit afternoon: Afternoon) {
+  claim if fails {
+    identical(self, old self) and identical(afternoon, old afternoon)
+  }
+
+  claim if succeeds { @cash == old @cash - (old self).cost(deal) }
+  claim @cash + @spent == old @cash + old @spent
+
+  // A deal never makes a debt, or deepens one.
+  claim @cash >= min(old @cash, 0)
+  claim afternoon.minutes - 100 * @posts.size == old afternoon.minutes - 100 * old @posts.size
+
   if @limit_on(deal) is some(reason) { fail reason }
   cost = @cost(deal)
   if cost > 0 and cost > @cash { fail DealRefusal.too_dear(cost) }
@@ -92,6 +121,9 @@ pub fn Restaurant.make(edit self, deal: Deal, edit afternoon: Afternoon) {
     :hire(cook, station) => {
       afternoon.lengthen(minutes_per_cook)
       @posts.insert(@posts.count(post => Int(post.cook) < Int(cook)), Post { cook, station })
+      prove every other: Unit {
+        is_in(@posts, other) == (other == cook or is_in(old @posts, other))
+      }
     }
     :dismiss(cook) => {
       afternoon.shorten(minutes_per_cook) catch overrun {
@@ -99,6 +131,9 @@ pub fn Restaurant.make(edit self, deal: Deal, edit afternoon: Afternoon) {
       }
 
       @posts.retain(post => post.cook != cook)
+      prove every other: Unit {
+        is_in(@posts, other) == (other != cook and is_in(old @posts, other))
+      }
     }
   }
 

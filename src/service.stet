@@ -105,6 +105,11 @@ pub type Service {
     }
   }
 
+  // No cook or piece of equipment comes or goes during the night.
+  claim every method {
+    @kitchen.is_made_of(old @kitchen.posts, old @kitchen.equipment)
+  }
+
 // The parties have to be in order of arrival.
 pub fn Service.open(
   menu: [Dish],
