@@ -44,6 +44,8 @@ The game's `help` gives the commands and how reviews are scored, and `recipes` g
   by then.
 - A delayed table is said to wait for whichever kind of cook or equipment would hold it up longest by
   itself. Others may add to the wait.
+- If not even an idle kitchen could land an order, I'm told where to put a cook, if moving cooks would
+  do. Otherwise I'm told which kinds of equipment it would take more of.
 - A table is served by itself, in the first minute that it can be, even the one in which it would leave.
 - A hold stalls a table with bread. Its wait stops counting for a while, and none of its dishes may
   begin until then. It takes back those that haven't begun, and costs $2 a guest. It's refused once

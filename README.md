@@ -1,7 +1,7 @@
 # Everything Lands Together
 
-Run a small restaurant kitchen, one typed line at a time. You have three cooks, two front burners,
-two back burners, two oven shelves and nine pans, and all of a table's dishes must go out at once.
+Run a small restaurant kitchen, one typed line at a time. You begin with three cooks, two front
+burners, two back burners, two oven shelves and nine pans. All of a table's dishes must go out at once.
 
     stet release
     out/main             # or `out/main --seed 1`, which brings the same guests each time
@@ -26,9 +26,33 @@ With `--seed 1`, type `menu steak bream risotto`, `prep auto` and `open`:
 
 Then type `start 1`, and `wait` for the next table. `help` lists the rest.
 
+## Growing the kitchen
+A line under the forecast says what would ease the bottleneck, and `shop` lists what you have and what
+each deal would come to. Deals are made in the afternoon, are paid for at once, and last from day to day.
+
+`buy THING` adds one, and `sell THING` gives one up for half its price. You keep at least one of each.
+
+| THING | Price | Most |
+|-|-|-|
+| front, back | $400 | six burners in all |
+| oven | $300 | four shelves |
+| skillet, pot, tray | $60 | five of each |
+
+`hire COOK STATION` takes on Dee or Eli for $200. Each adds $70 to a night's wages, and 100 minutes to
+the afternoon. `dismiss COOK` lets one of them go with no refund, if today's prep would still fit.
+
+You can't spend more than you have in hand, but debt doesn't stop you selling, dismissing or opening.
+Until `open`, undoing one of the day's deals undoes its money exactly. Sell with care: some orders can't
+land together in a small kitchen, and guests still place them.
+
 ## What's proved
 - No cook, burner, oven shelf or pan is ever booked for two things in the same minute. Each booking
   has equipment of the right kind, or a cook.
+- A night's kitchen has just the cooks and equipment that you own, and nothing is booked on any other.
+- The equipment is always within its limits, and you always have Ana, Bo and Cal.
+- Deals that bring you back to the same kitchen and crew never leave you with more money, apart from
+  the nights' profits. If the doors haven't opened in between, they leave exactly the same.
+- A deal never makes or deepens a debt. If it's refused, it changes nothing.
 - A batch that has a starting time has everything on its list of needs booked for it alone, whatever
   happens to other batches. Moving a cook and handing on steps lose no booking and change no minutes.
   Neither they nor starting another dish take the cook, burner or pan from a step that has begun.
@@ -46,7 +70,8 @@ Then type `start 1`, and `wait` for the next table. `help` lists the rest.
   batch's bookings, no step that's still keeping them could go to a free colleague at its station.
 - A start, hold, cancel or bin changes no other table's ticket. If it's refused, it changes nothing.
 - None of a table's dishes begins while it's on hold.
-- The minutes that are counted for prep never come to more than the afternoon has.
+- The minutes that are counted for prep never come to more than the afternoon has, which is 100 for
+  each cook.
 - A table gets five stars just when it's served by the time it hoped, with no tired plate, and with
   the meat, fish or veg that each guest came for. One that leaves gets one star, and a critic's review
   counts three times.
@@ -54,8 +79,12 @@ Then type `start 1`, and `wait` for the next table. `help` lists the rest.
   let-down, or they were held differently. More stars never bring a smaller crowd.
 
 ## Where the proofs stop
-The proofs are about the kitchen, the tickets and the reviews. Reading a line, passing it to them and
-printing the answer are only tested. So are these, mostly on whole nights and days of random play:
+The proofs are about the kitchen, the deals, the tickets and the reviews. Reading a line, passing it to
+them and printing the answer are only tested. So are these, mostly on whole nights and days of random
+play, in kitchens of every size:
+- A deal is accepted whenever the limits, the money and the prep allow, and `open` makes it final. A
+  plain model checks the limits and the money. Wages, the shop and the forecast's advice have examples.
+- An order that can't land together would land with the cook or the equipment that it's said to need.
 - A dish's list of needs and its cooking time match its recipe's steps. Every dish is tried, at every
   number of portions.
 - There's a suggestion whenever the table could be fed before it leaves. It lands as soon as any

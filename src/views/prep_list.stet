@@ -114,6 +114,8 @@ pub fn forecast(afternoon: Afternoon, restaurant: Restaurant) -> Text {
 
   kitchen = Kitchen.new(restaurant.posts, restaurant.equipment)
   wanted = Resource.all.filter(resource => afternoon.expected_minutes(resource) > 0.0)
+
+  // The bottleneck is the chart's top bar. If there are no bars, it's a station with no cook.
   var loads = List<Load>(), warnings = "", bottleneck = wanted[0]
   for resource in wanted {
     if kitchen.supply(resource, 0) == 0 {
