@@ -84,6 +84,7 @@ them and printing the answer are only tested. So are these, mostly on whole nigh
 play, in kitchens of every size:
 - A deal is accepted whenever the limits, the money and the prep allow, and `open` makes it final. A
   plain model checks the limits and the money. Wages, the shop and the forecast's advice have examples.
+- Owning three pots means owning pot 1, pot 2 and pot 3, and those are the board's rows.
 - An order that can't land together would land with the cook or the equipment that it's said to need.
 - A dish's list of needs and its cooking time match its recipe's steps. Every dish is tried, at every
   number of portions.

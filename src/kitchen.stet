@@ -418,6 +418,7 @@ fn Kitchen.offer_left_overs(edit self, now: Minute) {
 
   coming = @schedule.take_out(booking => booking.from >= now and is_left_over(booking, @posts))
   for at, booking in coming {
+    // Putting a step back only makes cooks busier, so one that nobody could take stays that way.
     invariant @has_handed_on(now)
     invariant @schedule.bookings.size + coming.size - at == old @schedule.bookings.size
     invariant every done in coming[..at] { is_booked(@schedule, Task.of(done)) }

@@ -63,8 +63,6 @@ fn cost_of_change(kind: Gear, more: Int) -> Dollars {
 fn Restaurant.cost_to_add(self, kind: Gear, more: Int) -> Dollars {
   claim if -1 <= more <= 1 {
     @spent + result == @bill(@equipment.with_count(kind, @equipment.count(kind) + more), @posts)
-  } by {
-    cases kind
   }
 
   so_far = @equipment.count(kind) - @morning_equipment.count(kind)
