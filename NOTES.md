@@ -1,14 +1,12 @@
 # Notes
 
 ## Open questions
-- **Should guests be offered an order that the kitchen can't land?** With one front burner, say, some
-  dishes can never be ready together. Here guests order as they always have. The table is shown with
-  what the kitchen has too few of, and in the end it walks out.
-- **What does `shop` quote once the doors have opened?** Here the day's deals are final by then, so it
-  gives tomorrow's prices: a burner that was bought today is shown as selling for half.
-- **Does a move count as easing the bottleneck?** Here it's only offered when Dee and Eli are both
-  hired, and the other station would still be the less busy. Trading one burner for another takes two
-  commands, so with six the forecast just names the limit.
+- **Should `sell back` and `buy front` in one afternoon come to $100, as a trade does?** Here they do,
+  though they used to come to $200. At $200, I could undo them, trade instead, and be back at the same
+  kitchen with $100 more, which rule 11 forbids. To keep $200, that rule would have to leave out trades.
+- **Should a trade cost $100 even when it undoes one of the day's deals?** Here rule 11 comes first.
+  Trading back returns the $100. Otherwise a trade is free if it gives up a burner that I bought today,
+  or brings back one that I sold today, just as the sale and the purchase would be together.
 
 ## Rules that must always hold
 1. A cook does one hands-on step at a time, and no pan, burner or oven shelf has two dishes at once.
@@ -27,9 +25,11 @@
    lands. It may change the suggestion for a dish with no starting time.
 10. No dish is ever booked on a cook or a piece of equipment that I don't have that night, and all these
     rules hold in every kitchen that I can have.
-11. Buying, selling, hiring and dismissing never bring me back to the same kitchen and crew with more
-    money from those deals. Within one afternoon, they bring me back to exactly the same money.
+11. Buying, selling, trading, hiring and dismissing never bring me back to the same kitchen and crew with
+    more money from those deals. Within one afternoon, they bring me back to exactly the same money.
 12. The kitchen is always within its limits, and my prep always fits the afternoon.
+13. A trade never changes how many burners I have in all.
+14. A trade that the forecast offers is accepted, at the cost shown, if I have the money.
 
 ## Other rules
 The game's `help` gives the commands and how reviews are scored, and `recipes` gives the dishes.
@@ -44,6 +44,8 @@ The game's `help` gives the commands and how reviews are scored, and `recipes` g
   by then.
 - A delayed table is said to wait for whichever kind of cook or equipment would hold it up longest by
   itself. Others may add to the wait.
+- Guests order the same in any kitchen, even what it can never land together. That table walks out in
+  the end.
 - If not even an idle kitchen could land an order, I'm told where to put a cook, if moving cooks would
   do. Otherwise I'm told which kinds of equipment it would take more of.
 - A table is served by itself, in the first minute that it can be, even the one in which it would leave.
@@ -83,7 +85,17 @@ The game's `help` gives the commands and how reviews are scored, and `recipes` g
   The crowd stays between 8 and 60, and arrives between 19:00 and 20:00.
 - A purchase that's both over a limit and too dear is refused for the limit. Front and back burners
   share a limit, but are different kinds when a deal is undone.
+- A burner that's sold and one of the other kind that's bought in the same afternoon count as a trade.
+  So the second of those deals costs or brings $300, and so does undoing either half of a trade.
+- Once the doors have opened, the day's deals are final, so `shop` gives tomorrow's prices. A burner
+  that was bought today is then shown as selling for half.
 - The line under the forecast is about the bar that's marked as the bottleneck, or an empty station if
   there are no bars. It's given even if I can't afford it. Of Dee and Eli it names the cheaper, or Dee.
-- The report's profit leaves out prices, sales and fees. Their total has its own line, unless it's zero.
+- That line only offers a move when Dee and Eli are both hired, and the other station would still be
+  the less busy.
+- It only offers a trade when I have six burners, and the other kind, with one fewer, would show a lower
+  percentage than the bottleneck does now, and I'd still have one. A kind with no bar counts as 0%.
+  Otherwise, with six, it names the limit.
+- A trade that would take my last burner of a kind is refused for that, even if it's also too dear.
+- The report's profit leaves out the day's deals. Their total has its own line, unless it's zero.
 - There's no ending and no save. Days go on until the player quits, even in debt.
