@@ -48,6 +48,10 @@ pub fn Equipment.with_count(self, kind: Gear, count: Size) -> Equipment {
   }
 }
 
+pub fn Equipment.with_more(self, kind: Gear, more: Int) -> Equipment {
+  @with_count(kind, @count(kind) + more)
+}
+
 pub fn Equipment.has_room_for(self, kind: Gear) -> Bool {
   (if kind is :front | :back { @front + @back } else { @count(kind) }) < most(kind)
 }

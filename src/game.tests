@@ -637,7 +637,7 @@ test "the shop quotes what each deal would come to now" {
   _ = game.play(["sell front", "buy back", "buy back", "buy back", "sell pot", "hire eli stove"])
   expect game.answer("shop").lines() == [
     "  thing    have  limit              buy  sell",
-    "  front       1  6 burners in all  $200  $200  at the limit, must keep it",
+    "  front       1  6 burners in all  $300  $300  at the limit, must keep it",
     "  back        5  6 burners in all  $400  $400  at the limit",
     "  oven        2  4 oven shelves    $300  $150",
     "  skillet     3  5 skillets         $60   $30",
@@ -646,7 +646,7 @@ test "the shop quotes what each deal would come to now" {
     "Dee isn't hired. Hiring costs $200.",
     "Eli is at the stove. Dismissing returns $200.",
     "Each adds $70 to a night's wages, and 100 minutes to the afternoon.",
-    "You have $330 in hand.",
+    "You have $430 in hand.",
   ]
 }
 
@@ -675,4 +675,14 @@ test "the forecast points to the cheaper cook, and with nobody left to hire, to 
   for cook in ["ana", "bo", "cal", "dee", "eli"] { _ = game.answer("move {cook} counter") }
   expect remedy(game.answer("look"))
     == "No command would ease the bottleneck. You're at the limit of 5 cooks."
+}
+
+test "a burner sold and one of the other kind bought come to $100, but only on the same day" {
+  var game = Game.new(1)
+  expect game.cash_after(each(["sell back", "buy front"], ["buy front", "sell back"])) == 400
+  expect game.cash_after(each(["sell front", "buy back"], ["buy back", "sell front"])) == 500
+
+  _ = game.play(["sell back", "menu steak mussels ravioli", "prep auto"])
+  _ = game.play_night()
+  expect game.play(["next", "buy front"]).starts_with("You buy another front burner for $400,")
 }

@@ -3,7 +3,7 @@
 part proofs/restaurant
 
 import ./afternoon { Afternoon }
-import ./equipment { Equipment, Gear, price, usual_equipment }
+import ./equipment { Equipment, Gear, all_gear, price, usual_equipment }
 import ./kitchen { Post, Station, is_crew, usual_posts }
 import ./recipes { Dollars }
 import ./schedule { Unit }
@@ -12,6 +12,7 @@ pub type Cook = Unit where it.gear is none
 
 pub const for_hire: List<Cook> = [:dee, :eli]
 pub const hiring_fee: Dollars = 200
+const trade_price: Dollars = 100
 
 // What each cook adds to the afternoon.
 pub const minutes_per_cook = 100
@@ -59,14 +60,22 @@ fn cost_of_change(kind: Gear, more: Int) -> Dollars {
   more * if more > 0 { price(kind) } else { price(kind) / 2 }
 }
 
-// What it would cost to have that many more than now.
-fn Restaurant.cost_to_add(self, kind: Gear, more: Int) -> Dollars {
-  claim if -1 <= more <= 1 {
-    @spent + result == @bill(@equipment.with_count(kind, @equipment.count(kind) + more), @posts)
-  }
+// What it costs to end the afternoon with that equipment. Each burner that has given way to one of
+// the other kind is priced as a trade, whichever deals did it, so that no round trip pays.
+fn cost_of_refit(morning: Equipment, evening: Equipment) -> Dollars {
+  more_front = evening.front - morning.front
+  more_back = evening.back - morning.back
+  trades = max(min(more_front, -more_back), 0) + max(min(more_back, -more_front), 0)
+  saving = cost_of_change(:front, 1) + cost_of_change(:back, -1) - trade_price
+  all_gear.sum(kind => cost_of_change(kind, evening.count(kind) - morning.count(kind)))
+    - trades * saving
+}
 
-  so_far = @equipment.count(kind) - @morning_equipment.count(kind)
-  cost_of_change(kind, so_far + more) - cost_of_change(kind, so_far)
+// What it would cost to have that equipment in place of what there is now.
+fn Restaurant.cost_to_have(self, equipment: Equipment) -> Dollars {
+  claim @spent + result == @bill(equipment, @posts)
+
+  cost_of_refit(@morning_equipment, equipment) - cost_of_refit(@morning_equipment, @equipment)
 }
 
 // What hiring the cook would cost, or dismissing them would return.
@@ -77,8 +86,8 @@ pub fn Restaurant.fee_for(self, cook: Unit) -> Dollars {
 // What the deal would cost now, which is negative if it would bring money in.
 pub fn Restaurant.cost(self, deal: Deal) -> Dollars {
   match deal {
-    :buy(kind) => @cost_to_add(kind, 1)
-    :sell(kind) => @cost_to_add(kind, -1)
+    :buy(kind) => @cost_to_have(@equipment.with_more(kind, 1))
+    :sell(kind) => @cost_to_have(@equipment.with_more(kind, -1))
     :hire(cook, _) => @fee_for(cook)
     :dismiss(cook) => -@fee_for(cook)
   }
@@ -114,8 +123,8 @@ pub fn Restaurant.make(edit self, deal: Deal, edit afternoon: Afternoon) {
   if cost > 0 and cost > @cash { fail DealRefusal.too_dear(cost) }
 
   match deal {
-    :buy(kind) => @equipment = @equipment.with_count(kind, @equipment.count(kind) + 1)
-    :sell(kind) => @equipment = @equipment.with_count(kind, @equipment.count(kind) - 1)
+    :buy(kind) => @equipment = @equipment.with_more(kind, 1)
+    :sell(kind) => @equipment = @equipment.with_more(kind, -1)
     :hire(cook, station) => {
       afternoon.lengthen(minutes_per_cook)
       @posts.insert(@posts.count(post => Int(post.cook) < Int(cook)), Post { cook, station })

@@ -1,6 +1,5 @@
 // Checks the deals against a plain model, which follows the rules one sentence at a time.
 import random
-import ./equipment { all_gear }
 import ./pantry { Pantry }
 
 // How many there are of each thing, by its name. Dee and Eli count 1 while they're hired.
@@ -22,6 +21,14 @@ fn Model.cost(self, name: Str, change: Int) -> Int {
   had = count(@morning, name)
   if name is "dee" | "eli" {
     return if had == 1 { 0 } else { 200 * change }
+  }
+
+  if name is "front" | "back" {
+    // A deal may complete a trade, or undo half of one.
+    other = if name == "front" { "back" } else { "front" }
+    ahead = change * (count(@now, name) - had)
+    other_behind = change * (count(@morning, other) - count(@now, other))
+    if 0 <= ahead < other_behind or other_behind <= ahead < 0 { return 300 * change }
   }
 
   full = if name is "front" | "back" { 400 } else if name == "oven" { 300 } else { 60 }

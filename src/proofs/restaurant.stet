@@ -1,9 +1,14 @@
 // Why going round in a circle never pays. Fix any kitchen and crew, and ask what would be in hand
-// after trading to them now. No deal changes that amount, and opening can only lower it.
+// after dealing for them now. No deal changes that amount, and opening can only lower it.
 part of restaurant
 
 spec fn bill_for(price: Int, had: Int, has: Int) -> Int {
   if has >= had { (has - had) * price } else { -(had - has) * (price / 2) }
+}
+
+// A trade comes to $100, where its sale and its purchase would come to $200.
+spec fn saved_by_trading(gained: Int, lost: Int) -> Int {
+  if gained > 0 and lost > 0 { 100 * min(gained, lost) } else { 0 }
 }
 
 spec fn is_in(posts: [Post], cook: Unit) -> Bool {
@@ -12,12 +17,15 @@ spec fn is_in(posts: [Post], cook: Unit) -> Bool {
 
 // What it comes to, to go from this morning's kitchen and crew to those.
 spec fn Restaurant.bill(self, equipment: Equipment, posts: [Post]) -> Int {
-  bill_for(400, @morning_equipment.front, equipment.front)
-    + bill_for(400, @morning_equipment.back, equipment.back)
-    + bill_for(300, @morning_equipment.oven, equipment.oven)
-    + bill_for(60, @morning_equipment.skillet, equipment.skillet)
-    + bill_for(60, @morning_equipment.pot, equipment.pot)
-    + bill_for(60, @morning_equipment.tray, equipment.tray)
+  had = @morning_equipment
+  bill_for(400, had.front, equipment.front)
+    + bill_for(400, had.back, equipment.back)
+    - saved_by_trading(equipment.front - had.front, had.back - equipment.back)
+    - saved_by_trading(equipment.back - had.back, had.front - equipment.front)
+    + bill_for(300, had.oven, equipment.oven)
+    + bill_for(60, had.skillet, equipment.skillet)
+    + bill_for(60, had.pot, equipment.pot)
+    + bill_for(60, had.tray, equipment.tray)
     + (if is_in(posts, :dee) and not is_in(@morning_posts, :dee) { 200 } else { 0 })
     + (if is_in(posts, :eli) and not is_in(@morning_posts, :eli) { 200 } else { 0 })
 }
