@@ -90,6 +90,9 @@ pub fn parse(line: Str) -> Command {
     ["shop"] => :shop
     ["buy", kind] => :deal(:buy(parse_gear(kind)))
     ["sell", kind] => :deal(:sell(parse_gear(kind)))
+    ["trade", "back", "front"] => :deal(:trade(:back))
+    ["trade", "front", "back"] => :deal(:trade(:front))
+    ["trade", ..] => fail refusal("The only trades are 'trade back front' and 'trade front back'.")
     ["hire", cook, station] => :deal(:hire(parse_cook(cook), parse_station(station)))
     ["hire", _] => fail refusal("Name a cook and a station, as in 'hire dee stove'.")
     ["dismiss", cook] => :deal(:dismiss(parse_cook(cook)))

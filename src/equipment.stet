@@ -7,6 +7,12 @@ pub type Gear = Resource where not it.is_cook()
 
 pub const all_gear: List<Gear> = [:front, :back, :oven, :skillet, :pot, :tray]
 
+pub type Burner = Gear where it is :front | :back
+
+pub fn other_burner(kind: Burner) -> Burner {
+  if kind is :front { :back } else { :front }
+}
+
 pub table price(kind: Gear) -> Dollars {
   :front or :back => 400
   :oven           => 300
@@ -50,6 +56,10 @@ pub fn Equipment.with_count(self, kind: Gear, count: Size) -> Equipment {
 
 pub fn Equipment.with_more(self, kind: Gear, more: Int) -> Equipment {
   @with_count(kind, @count(kind) + more)
+}
+
+pub fn Equipment.after_trading(self, given: Burner) -> Equipment {
+  @with_more(given, -1).with_more(other_burner(given), 1)
 }
 
 pub fn Equipment.has_room_for(self, kind: Gear) -> Bool {

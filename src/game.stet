@@ -62,6 +62,9 @@ const help = """
     prep auto                prepare about enough for the crowd
     buy THING                add a front, back, oven, skillet, pot or tray
     sell THING               give one up for half its price
+    trade back front         swap a back burner for a front one, for $100
+    trade front back         or the other way. Selling one kind and buying the
+                             other on the same day comes to the same
     hire COOK STATION        take on Dee or Eli, for $200 and $70 a night. Each
                              adds 100 minutes to the afternoon
     dismiss COOK             let Dee or Eli go, with no refund

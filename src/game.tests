@@ -190,6 +190,8 @@ fn random_line(game: Game, edit rng: random.Rng) -> Text {
     return one_of(edit rng, [
       "buy {thing}",
       "sell {thing}",
+      "trade back front",
+      "trade front back",
       "hire {cook} {station}",
       "dismiss {cook}",
       "shop",
@@ -274,14 +276,14 @@ fn gain(service: Service) -> Dollars {
 fn quoted_cost(answer: Str) -> Dollars {
   words = answer.words().list()
   ["You", verb, ..] = words else return 0
-  if verb is not ("buy" | "sell" | "hire" | "dismiss") { return 0 }
+  if verb is not ("buy" | "sell" | "trade" | "hire" | "dismiss") { return 0 }
   amount = words
       .first_where(word => word.starts_with("$"))
       ?.trim_prefix("$")
       .trim_suffix(",")
       .to_int()
     else panic("a deal has a price")
-  if verb is "buy" | "hire" { amount } else { -amount }
+  if verb is "buy" | "hire" or words.has("pay") { amount } else { -amount }
 }
 
 test "over days of any play, every dollar and every portion is accounted for" (seed: u32) {
@@ -685,4 +687,74 @@ test "a burner sold and one of the other kind bought come to $100, but only on t
   _ = game.play(["sell back", "menu steak mussels ravioli", "prep auto"])
   _ = game.play_night()
   expect game.play(["next", "buy front"]).starts_with("You buy another front burner for $400,")
+}
+
+test "a trade costs $100 and eases the forecast, but never takes the last burner of a kind" {
+  var game = Game.new(1)
+  screen = game.answer("menu steak mussels ravioli")
+  expect load_of(screen, "front burner") == "120%"
+  expect remedy(screen) == "'buy front' would ease the bottleneck, for $400."
+
+  traded = game.answer("trade back front")
+  expect traded.starts_with(
+    "You trade a back burner for a front one, pay $100, and have $400 in hand.\n"
+  )
+  expect load_of(traded, "front burner") == "80%"
+  game.restaurant.earn(each(0, -400))
+  game.expect_refusal("trade back front", "You have to keep at least one back burner.")
+}
+
+test "a trade is left out of the profit, and is final once the doors open" {
+  var game = Game.new(1)
+  _ = game.play(["menu steak mussels ravioli", "trade back front", "prep auto"])
+  screen = game.play_night()
+  expect screen.contains("Profit: $71\n") and screen.contains("You have $471.")
+  expect screen.contains("\nSpent on the kitchen: $100, which the profit leaves out.\n")
+  game.expect_refusal("trade front back", "That has to wait for the afternoon.")
+
+  prices = game.play(["next", "shop"])
+  expect prices.contains("  front       3  ") and prices.contains("  back        1  ")
+  expect game.cash_after(["trade front back"]) == 371
+  expect game.restaurant.equipment.front == 2 and game.restaurant.equipment.back == 2
+}
+
+test "the night is cooked on the burners that a trade leaves" {
+  var game = Game.new(7)
+  expect game.play(["menu stew chowder risotto", "trade front back", "prep auto", "open"])
+    .contains("'start 1' lands it at 19:15")
+  screen = game.answer("board")
+  expect screen.contains("back 3") and not screen.contains("front 2")
+  game.expect_refusal("trade back front", "That has to wait for the afternoon.")
+}
+
+test "only a burner can be traded, and only for the other kind" {
+  var game = Game.new(1)
+  game.expect_refusal(
+    "trade {each("", "front", "front front", "oven back", "pot tray", "back dee", "back front 2")}",
+    "The only trades are 'trade back front' and 'trade front back'.",
+  )
+}
+
+test "a trade needs its price in hand, and no more" {
+  var short = Game.new(1), enough = Game.new(1)
+  expect short.cash_after(["buy oven", "buy pot", "buy pot"]) == 80
+  short.expect_refusal("trade back front", "That costs $100, and you have $80 in hand.")
+  expect enough.cash_after(["hire dee stove", "hire eli counter"]) == 100
+  expect enough.cash_after(["trade back front"]) == 0
+  expect enough.answer("trade front back")
+    == "You trade a front burner for a back one, get $100 back, and have $100 in hand.\n"
+}
+
+test "a sale and a purchase undo a trade exactly, and a trade undoes them" {
+  var game = Game.new(1)
+  expect game.cash_after(["trade back front", "sell front", "buy back"]) == 500
+  expect game.cash_after(["sell back", "buy front", "trade front back"]) == 500
+}
+
+test "a trade is free if it only changes which burner was bought or sold today" {
+  var bought = Game.new(1), sold = Game.new(1)
+  expect bought.cash_after(["buy back", "trade back front"]) == 100
+  expect bought.cash_after(["sell front"]) == 500
+  expect sold.cash_after(["sell front", "trade back front"]) == 700
+  expect sold.cash_after(["buy back"]) == 500
 }

@@ -1,9 +1,9 @@
 // What the player has from day to day, which is money, cooks and equipment, and the deals that
-// trade one for another.
+// exchange one for another.
 part proofs/restaurant
 
 import ./afternoon { Afternoon }
-import ./equipment { Equipment, Gear, all_gear, price, usual_equipment }
+import ./equipment { Burner, Equipment, Gear, all_gear, price, usual_equipment }
 import ./kitchen { Post, Station, is_crew, usual_posts }
 import ./recipes { Dollars }
 import ./schedule { Unit }
@@ -17,7 +17,7 @@ const trade_price: Dollars = 100
 // What each cook adds to the afternoon.
 pub const minutes_per_cook = 100
 
-pub type Deal = buy(Gear) | sell(Gear) | hire(Cook, Station) | dismiss(Cook)
+pub type Deal = buy(Gear) | sell(Gear) | trade(given: Burner) | hire(Cook, Station) | dismiss(Cook)
 
 pub type DealRefusal =
   | at_limit(Gear)
@@ -88,6 +88,7 @@ pub fn Restaurant.cost(self, deal: Deal) -> Dollars {
   match deal {
     :buy(kind) => @cost_to_have(@equipment.with_more(kind, 1))
     :sell(kind) => @cost_to_have(@equipment.with_more(kind, -1))
+    :trade(given) => @cost_to_have(@equipment.after_trading(given))
     :hire(cook, _) => @fee_for(cook)
     :dismiss(cook) => -@fee_for(cook)
   }
@@ -98,6 +99,7 @@ pub fn Restaurant.limit_on(self, deal: Deal) -> DealRefusal? {
   match deal {
     :buy(kind) if not @equipment.has_room_for(kind) => :at_limit(kind)
     :sell(kind) if @equipment.count(kind) == 1 => :last_one(kind)
+    :trade(given) if @equipment.count(given) == 1 => :last_one(given)
     :hire(cook, _) if @employs(cook) => :already_hired(cook)
     :dismiss(cook) if not for_hire.has(cook) => :permanent(cook)
     :dismiss(cook) if not @employs(cook) => :not_hired(cook)
@@ -125,6 +127,7 @@ pub fn Restaurant.make(edit self, deal: Deal, edit afternoon: Afternoon) {
   match deal {
     :buy(kind) => @equipment = @equipment.with_more(kind, 1)
     :sell(kind) => @equipment = @equipment.with_more(kind, -1)
+    :trade(given) => @equipment = @equipment.after_trading(given)
     :hire(cook, station) => {
       afternoon.lengthen(minutes_per_cook)
       @posts.insert(@posts.count(post => Int(post.cook) < Int(cook)), Post { cook, station })

@@ -39,11 +39,24 @@ fn Model.cost(self, name: Str, change: Int) -> Int {
   if count(@now, name) > had { -full } else { -full / 2 }
 }
 
+// A trade's price goes by how many of its two halves undo one of the day's deals.
+fn Model.trade(edit self, given: Str, gained: Str) -> Bool {
+  was_bought = count(@now, given) > count(@morning, given)
+  was_sold = count(@now, gained) < count(@morning, gained)
+  cost = if was_bought and was_sold { -100 } else if was_bought or was_sold { 0 } else { 100 }
+
+  var after = @now
+  after[given] = count(@now, given) - 1
+  after[gained] = count(@now, gained) + 1
+  @change_to(after, cost)
+}
+
 // Returns whether the deal is accepted.
 fn Model.make(edit self, deal: Deal) -> Bool {
   (name, change) = match deal {
     :buy(kind) => (kind.name, 1)
     :sell(kind) => (kind.name, -1)
+    :trade(given) => return @trade(given.name, if given is :front { "back" } else { "front" })
     :hire(cook, _) => (cook.name, 1)
     :dismiss(cook) => (cook.name, -1)
   }
@@ -51,7 +64,10 @@ fn Model.make(edit self, deal: Deal) -> Bool {
   if not @now.has(name) { return false }
   var after = @now
   after[name] = count(@now, name) + change
-  cost = @cost(name, change)
+  @change_to(after, @cost(name, change))
+}
+
+fn Model.change_to(edit self, take after: Counts, cost: Int) -> Bool {
   if not is_allowed(after) or (cost > 0 and @cash < cost) { return false }
   @cash -= cost
   @now = after
@@ -71,11 +87,13 @@ fn counts_of(restaurant: Restaurant) -> Counts {
 fn random_deal(edit rng: random.Rng, kinds: [Gear]) -> Deal {
   kind = kinds[rng.below(kinds.size)]
   cook = Unit.all[rng.below(5)]
-  match rng.below(6) {
+  match rng.below(8) {
     0 => :hire(cook, :stove)
     1 => :dismiss(cook)
     2 | 3 => :buy(kind)
-    else => :sell(kind)
+    4 | 5 => :sell(kind)
+    6 => :trade(:back)
+    else => :trade(:front)
   }
 }
 

@@ -1,6 +1,6 @@
 // Shows what can be bought and sold, and how a deal went.
 import /src/accounts { hired_cook_wages }
-import /src/equipment { Gear, all_gear, most }
+import /src/equipment { Gear, all_gear, most, other_burner }
 import /src/recipes { Dollars }
 import /src/restaurant { Cook, Deal, DealRefusal, Restaurant, for_hire, minutes_per_cook }
 import ./format { indented_table, money, plural }
@@ -47,6 +47,10 @@ pub fn receipt(restaurant: Restaurant, deal: Deal, cost: Dollars) -> Text {
   what = match deal {
     :buy(kind) => "You buy another {kind.label} for {money(cost)}"
     :sell(kind) => "You sell one {kind.label} for {money(-cost)}"
+    :trade(given) => {
+      terms = if cost < 0 { "get {money(-cost)} back" } else { "pay {money(cost)}" }
+      "You trade a {given.label} for a {other_burner(given).name} one, {terms}"
+    }
     :hire(cook, station) => "You hire {cook.label} at the {station.name} for {money(cost)}"
     :dismiss(cook) => "You dismiss {cook.label}, get {money(-cost)} back"
   }
