@@ -645,6 +645,8 @@ test "the shop quotes what each deal would come to now" {
     "  skillet     3  5 skillets         $60   $30",
     "  pot         2  5 pots             $30   $30",
     "  tray        3  5 trays            $60   $30",
+    "'trade back front' returns $100.",
+    "'trade front back' costs $100. You have to keep at least one front burner.",
     "Dee isn't hired. Hiring costs $200.",
     "Eli is at the stove. Dismissing returns $200.",
     "Each adds $70 to a night's wages, and 100 minutes to the afternoon.",
@@ -757,4 +759,13 @@ test "a trade is free if it only changes which burner was bought or sold today" 
   expect bought.cash_after(["sell front"]) == 500
   expect sold.cash_after(["sell front", "trade back front"]) == 700
   expect sold.cash_after(["buy back"]) == 500
+}
+
+test "the shop quotes both trades at $100, except while one would undo the other" {
+  var game = Game.new(1)
+  expect game.answer("shop")
+    .contains("'trade back front' costs $100.\n'trade front back' costs $100.\n")
+  expect game.play(["trade back front", "shop"]).contains("'trade front back' returns $100.\n")
+  expect game.play(["menu steak", "prep auto", "open", "shop"])
+    .contains("'trade front back' costs $100.\n")
 }

@@ -1,6 +1,6 @@
 // Shows what can be bought and sold, and how a deal went.
 import /src/accounts { hired_cook_wages }
-import /src/equipment { Gear, all_gear, most, other_burner }
+import /src/equipment { Burner, Gear, all_gear, most, other_burner }
 import /src/recipes { Dollars }
 import /src/restaurant { Cook, Deal, DealRefusal, Restaurant, for_hire, minutes_per_cook }
 import ./format { indented_table, money, plural }
@@ -20,6 +20,16 @@ fn gear_row(restaurant: Restaurant, kind: Gear) -> List<Text> {
   ]
 }
 
+pub fn trade_command(given: Burner) -> Text { "trade {given.name} {other_burner(given).name}" }
+
+fn trade_line(restaurant: Restaurant, given: Burner) -> Text {
+  cost = restaurant.cost(:trade(given))
+  quote =
+    "'{trade_command(given)}' {if cost < 0 { "returns" } else { "costs" }} {money(cost.abs())}."
+  reason = restaurant.limit_on(:trade(given)) else return "{quote}\n"
+  "{quote} {objection(restaurant, reason)}\n"
+}
+
 fn cook_line(restaurant: Restaurant, cook: Cook) -> Text {
   fee = money(restaurant.fee_for(cook))
   station =
@@ -36,6 +46,8 @@ pub fn price_list(restaurant: Restaurant) -> Text {
     :right,
     :right,
   ])
+    + trade_line(restaurant, :back)
+    + trade_line(restaurant, :front)
     + for_hire.map(cook => cook_line(restaurant, cook)).join("")
     + "Each adds {money(hired_cook_wages)} to a night's wages, "
     + "and {minutes_per_cook} minutes to the afternoon.\n"
