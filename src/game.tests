@@ -658,13 +658,18 @@ fn remedy(screen: Str) -> Text {
   screen.lines().first_where(line => line.contains("ease the bottleneck")) else ""
 }
 
-test "the forecast prices a purchase as the shop does, or names the limit" {
+test "the forecast prices a deal as the shop does, or names the limit" {
   var game = Game.new(1)
   game.restaurant.earn(1000)
   expect remedy(game.play(["menu stew", "sell back"]))
     == "'buy back' would ease the bottleneck, for $200."
   expect remedy(game.play(["buy front", "buy front", "buy front"]))
-    == "No command would ease the bottleneck. You're at the limit of 6 burners in all."
+    == "'trade front back' would ease the bottleneck, and return $100."
+
+  // Three back burners are at 60% here, and two front ones would be too.
+  expect remedy(game.play([
+    "trade front back", "trade front back", "buy pot", "menu steak chowder",
+  ])) == "No command would ease the bottleneck. You're at the limit of 6 burners in all."
 }
 
 test "the forecast points to the cheaper cook, and with nobody left to hire, to a move" {
@@ -768,4 +773,91 @@ test "the shop quotes both trades at $100, except while one would undo the other
   expect game.play(["trade back front", "shop"]).contains("'trade front back' returns $100.\n")
   expect game.play(["menu steak", "prep auto", "open", "shop"])
     .contains("'trade front back' costs $100.\n")
+}
+
+fn fifth_day_with_six_burners() -> Game {
+  var game = Game.new(1)
+  _ = game.answer("menu steak bream risotto")
+  for line in ["buy back", "look", "look", "buy front"] {
+    _ = game.play([line, "prep auto"])
+    _ = game.play_night()
+    _ = game.answer("next")
+  }
+
+  game
+}
+
+test "with six burners, the forecast points to trades until the bottleneck moves" {
+  var game = fifth_day_with_six_burners()
+  expect game.answer("look").contains("Day 5, afternoon: 36 guests booked, $370 in hand")
+  for (line, load) in [("menu steak mussels ravioli", "160%"), ("trade back front", "120%")] {
+    screen = game.answer(line)
+    expect load_of(screen, "front burner") == load
+    expect remedy(screen) == "'trade back front' would ease the bottleneck, for $100."
+  }
+
+  expect remedy(game.answer("trade back front")) == "'buy pot' would ease the bottleneck, for $60."
+  expect game.restaurant.equipment.front == 5 and game.restaurant.equipment.back == 1
+  expect game.restaurant.cash == 170
+}
+
+test "no trade is offered if it would make a worse bottleneck" {
+  var game = fifth_day_with_six_burners()
+  var screen = game.answer("menu duck scallops risotto")
+  expect bottleneck(screen) == "back burner" and load_of(screen, "back burner") == "133%"
+  expect remedy(screen) == "'trade front back' would ease the bottleneck, for $100."
+
+  screen = game.play(["menu steak chowder ravioli", "buy pot", "buy pot"])
+  expect bottleneck(screen) == "front burner" and load_of(screen, "front burner") == "100%"
+  expect remedy(screen)
+    == "No command would ease the bottleneck. You're at the limit of 6 burners in all."
+  expect load_of(game.answer("trade back front"), "back burner") == "120%"
+}
+
+// A kind that the menu doesn't use has no bar.
+fn percent_of(screen: Str, label: Str) -> Int {
+  load_of(screen, label).trim_suffix("%").to_int() else 0
+}
+
+test "a trade is offered just when making it shows a lower bar, and costs what was shown" (
+  seed: u32,
+  crowd: Crowd,
+) {
+  var rng = random.new(seed)
+  var game = Game {
+    ..Game.new(seed),
+    phase: :afternoon(Afternoon.new(crowd, 300, [], Pantry.new())),
+  }
+
+  game.restaurant.earn(2000)
+  for _ in 0..2 { _ = game.answer(one_of(edit rng, ["buy front", "buy back"])) }
+
+  for _ in 0..30 {
+    if rng.chance(0.2) { game.restaurant.make_final() }
+    dishes = rng.sample(Dish.all, rng.between(1, 4)).map(dish => "{dish.name}")
+    screen = game.answer("menu {dishes.join(" ")}")
+    (line, other) = match bottleneck(screen) {
+      "front burner" => ("trade back front", "back burner")
+      "back burner" => ("trade front back", "front burner")
+      else => {
+        expect not screen.contains("trade")
+        continue
+      }
+    }
+
+    had = game.restaurant.cash
+    after = game.answer(line)
+    paid = had - game.restaurant.cash
+    game.restaurant.earn(paid)  // There's always enough for the next one.
+    has_helped = after.starts_with("You trade")
+      and percent_of(after, other) < percent_of(screen, bottleneck(screen))
+    expect remedy(screen)
+      == if not has_helped {
+        "No command would ease the bottleneck. You're at the limit of 6 burners in all."
+      } else if paid < 0 {
+        "'{line}' would ease the bottleneck, and return ${-paid}."
+      } else {
+        "'{line}' would ease the bottleneck, for ${paid}."
+      }
+  }
 }

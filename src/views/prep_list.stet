@@ -1,5 +1,6 @@
 // Shows the afternoon: the menu, the prep, and the strain that they'll put on the kitchen.
 import /src/afternoon { Afternoon, minutes_for, prep_minutes }
+import /src/equipment { Burner, other_burner }
 import /src/guests { rush_minutes }
 import /src/kitchen { Kitchen, Post, Station }
 import /src/recipes { Batch, Dollars, Ingredient, Resource }
@@ -86,11 +87,29 @@ fn spare_cook(afternoon: Afternoon, posts: [Post], station: Station) -> Unit? {
   if there < here { last.cook } else { none }
 }
 
+// The kind of burner to trade in, if there's no room to buy one and that kind would still be less
+// busy than the bottleneck is now.
+fn spare_burner(afternoon: Afternoon, restaurant: Restaurant, bottleneck: Resource) -> Burner? {
+  if bottleneck is not (:front | :back) { return none }
+  owned = restaurant.equipment
+  other = other_burner(bottleneck)
+  if owned.has_room_for(bottleneck) or owned.count(other) == 1 { return none }
+
+  here = percent_busy(afternoon, bottleneck, owned.count(bottleneck))
+  there = percent_busy(afternoon, other, owned.count(other) - 1)
+  if there < here { other } else { none }
+}
+
 fn tip(command: Str, cost: Dollars) -> Text {
-  "'{command}' would ease the bottleneck, for {money(cost)}.\n"
+  terms = if cost < 0 { "and return {money(-cost)}" } else { "for {money(cost)}" }
+  "'{command}' would ease the bottleneck, {terms}.\n"
 }
 
 fn remedy(afternoon: Afternoon, restaurant: Restaurant, bottleneck: Resource) -> Text {
+  if spare_burner(afternoon, restaurant, bottleneck) is some(given) {
+    return tip(shop.trade_command(given), restaurant.cost(:trade(given)))
+  }
+
   if not bottleneck.is_cook() {
     if restaurant.limit_on(:buy(bottleneck)) is some(reason) {
       return "No command would ease the bottleneck. {shop.objection(restaurant, reason)}\n"
