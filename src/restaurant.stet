@@ -3,7 +3,7 @@
 part proofs/restaurant
 
 import ./afternoon { Afternoon }
-import ./equipment { Burner, Equipment, Gear, all_gear, price, usual_equipment }
+import ./equipment { Burner, Equipment, Gear, all_gear, other_burner, price, usual_equipment }
 import ./kitchen { Post, Station, is_crew, usual_posts }
 import ./recipes { Dollars }
 import ./schedule { Unit }
@@ -85,6 +85,15 @@ pub fn Restaurant.fee_for(self, cook: Unit) -> Dollars {
 
 // What the deal would cost now, which is negative if it would bring money in.
 pub fn Restaurant.cost(self, deal: Deal) -> Dollars {
+  // A trade costs $100, less $100 for each half of it that undoes one of the day's deals.
+  claim if deal is :trade(given) {
+    gained = other_burner(given)
+    result
+      == 100
+        - (if @equipment.count(given) > @morning_equipment.count(given) { 100 } else { 0 })
+        - (if @equipment.count(gained) < @morning_equipment.count(gained) { 100 } else { 0 })
+  }
+
   match deal {
     :buy(kind) => @cost_to_have(@equipment.with_more(kind, 1))
     :sell(kind) => @cost_to_have(@equipment.with_more(kind, -1))
@@ -119,6 +128,20 @@ pub fn Restaurant.make(edit self, deal: Deal, edit afternoon: Afternoon) {
   // A deal never makes a debt, or deepens one.
   claim @cash >= min(old @cash, 0)
   claim afternoon.minutes - 100 * @posts.size == old afternoon.minutes - 100 * old @posts.size
+
+  // A trade is only refused for the last burner of a kind, or for want of money.
+  claim if deal is :trade(given) {
+    succeeds == ((old @equipment).count(given) > 1 and (old self).cost(deal) <= max(old @cash, 0))
+  }
+
+  // It gives up one burner of that kind, and never changes how many there are, or anything else.
+  claim if deal is :trade(given) {
+    @equipment.count(given) == (old @equipment).count(given) - (if succeeds { 1 } else { 0 })
+      and @equipment.front + @equipment.back == old @equipment.front + old @equipment.back
+      and @equipment
+        == Equipment { ..old @equipment, front: @equipment.front, back: @equipment.back }
+      and @posts == old @posts
+  }
 
   if @limit_on(deal) is some(reason) { fail reason }
   cost = @cost(deal)

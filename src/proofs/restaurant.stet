@@ -11,21 +11,28 @@ spec fn saved_by_trading(gained: Int, lost: Int) -> Int {
   if gained > 0 and lost > 0 { 100 * min(gained, lost) } else { 0 }
 }
 
+spec fn burner_bill(had: Equipment, has: Equipment) -> Int {
+  bill_for(400, had.front, has.front)
+    + bill_for(400, had.back, has.back)
+    - saved_by_trading(has.front - had.front, had.back - has.back)
+    - saved_by_trading(has.back - had.back, had.front - has.front)
+}
+
+proof fn a_stop_on_the_way_saves_nothing(first: Equipment, stop: Equipment, last: Equipment) {
+  claim burner_bill(first, last) <= burner_bill(first, stop) + burner_bill(stop, last)
+}
+
 spec fn is_in(posts: [Post], cook: Unit) -> Bool {
   any post in posts { post.cook == cook }
 }
 
 // What it comes to, to go from this morning's kitchen and crew to those.
 spec fn Restaurant.bill(self, equipment: Equipment, posts: [Post]) -> Int {
-  had = @morning_equipment
-  bill_for(400, had.front, equipment.front)
-    + bill_for(400, had.back, equipment.back)
-    - saved_by_trading(equipment.front - had.front, had.back - equipment.back)
-    - saved_by_trading(equipment.back - had.back, had.front - equipment.front)
-    + bill_for(300, had.oven, equipment.oven)
-    + bill_for(60, had.skillet, equipment.skillet)
-    + bill_for(60, had.pot, equipment.pot)
-    + bill_for(60, had.tray, equipment.tray)
+  burner_bill(@morning_equipment, equipment)
+    + bill_for(300, @morning_equipment.oven, equipment.oven)
+    + bill_for(60, @morning_equipment.skillet, equipment.skillet)
+    + bill_for(60, @morning_equipment.pot, equipment.pot)
+    + bill_for(60, @morning_equipment.tray, equipment.tray)
     + (if is_in(posts, :dee) and not is_in(@morning_posts, :dee) { 200 } else { 0 })
     + (if is_in(posts, :eli) and not is_in(@morning_posts, :eli) { 200 } else { 0 })
 }
@@ -54,7 +61,10 @@ pub fn a_round_trip_never_pays(start: Restaurant, history: [Happening]) -> Proof
         now.make(deal, edit today) catch _ {}
       }
       :move_cook(cook, station) => now.move_cook(cook, station)
-      :open => now.make_final()
+      :open => {
+        proof a_stop_on_the_way_saves_nothing(now.morning_equipment, now.equipment, start.equipment)
+        now.make_final()
+      }
       :earn(profit) => {
         now.earn(profit)
         spec earned += profit

@@ -90,6 +90,13 @@ fn spare_cook(afternoon: Afternoon, posts: [Post], station: Station) -> Unit? {
 // The kind of burner to trade in, if there's no room to buy one and that kind would still be less
 // busy than the bottleneck is now.
 fn spare_burner(afternoon: Afternoon, restaurant: Restaurant, bottleneck: Resource) -> Burner? {
+  // It's never the last of its kind, so Restaurant.make could only refuse it for want of money.
+  claim if result is some(given) {
+    restaurant.equipment.count(given) > 1
+      and other_burner(given) == bottleneck
+      and restaurant.equipment.front + restaurant.equipment.back == 6
+  }
+
   if bottleneck is not (:front | :back) { return none }
   owned = restaurant.equipment
   other = other_burner(bottleneck)
