@@ -38,12 +38,17 @@ each deal would come to. Deals are made in the afternoon, are paid for at once, 
 | oven | $300 | four shelves |
 | skillet, pot, tray | $60 | five of each |
 
+`trade back front` gives up a back burner for a front one, for $100, and `trade front back` goes the other
+way. It works with six burners too, and then the forecast offers it if it would help. Selling one kind
+and buying the other in the same afternoon counts as a trade, and comes to the same $100.
+
 `hire COOK STATION` takes on Dee or Eli for $200. Each adds $70 to a night's wages, and 100 minutes to
 the afternoon. `dismiss COOK` lets one of them go with no refund, if today's prep would still fit.
 
 You can't spend more than you have in hand, but debt doesn't stop you selling, dismissing or opening.
-Until `open`, undoing one of the day's deals undoes its money exactly. Sell with care: some orders can't
-land together in a small kitchen, and guests still place them.
+Until `open`, undoing one of the day's deals undoes its money exactly. So trading back returns the $100,
+and a trade that only changes which burner you bought or sold today is free. Sell and trade with care:
+some orders can't land together in a small kitchen, and guests still place them.
 
 ## What's proved
 - No cook, burner, oven shelf or pan is ever booked for two things in the same minute. Each booking
@@ -53,6 +58,12 @@ land together in a small kitchen, and guests still place them.
 - Deals that bring you back to the same kitchen and crew never leave you with more money, apart from
   the nights' profits. If the doors haven't opened in between, they leave exactly the same.
 - A deal never makes or deepens a debt. If it's refused, it changes nothing.
+- A trade gives up one burner for one of the other kind, so it never changes how many you have in all.
+  In the afternoon, it's accepted just when it leaves one of each kind, and you can pay what it costs.
+  That's $100, less $100 if you have more of the kind that goes than you had this morning, and less
+  $100 if you have fewer of the kind that comes.
+- The forecast only picks a trade when you have six burners, and never one that takes your last of a
+  kind. So that trade is accepted if you have the money.
 - A batch that has a starting time has everything on its list of needs booked for it alone, whatever
   happens to other batches. Moving a cook and handing on steps lose no booking and change no minutes.
   Neither they nor starting another dish take the cook, burner or pan from a step that has begun.
@@ -84,6 +95,8 @@ them and printing the answer are only tested. So are these, mostly on whole nigh
 play, in kitchens of every size:
 - A deal is accepted whenever the limits, the money and the prep allow, and `open` makes it final. A
   plain model checks the limits and the money. Wages, the shop and the forecast's advice have examples.
+- A trade is offered just when it would leave the other kind less busy than the bottleneck was, and the
+  cost that's printed is what you pay. Random menus check this by making the trade.
 - Owning three pots means owning pot 1, pot 2 and pot 3, and those are the board's rows.
 - An order that can't land together would land with the cook or the equipment that it's said to need.
 - A dish's list of needs and its cooking time match its recipe's steps. Every dish is tried, at every
