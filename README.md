@@ -51,38 +51,48 @@ and a trade that only changes which burner you bought or sold today is free. Sel
 some orders can't land together in a small kitchen, and guests still place them.
 
 ## What's proved
-- No cook, burner, oven shelf or pan is ever booked for two things in the same minute. Each booking
-  has equipment of the right kind, or a cook.
-- A night's kitchen has just the cooks and equipment that you own, and nothing is booked on any other.
+A *batch* is one table's portions of a dish, cooked together in one pan.
+
+**Deals and prep**
 - The equipment is always within its limits, and you always have Ana, Bo and Cal.
 - Deals that bring you back to the same kitchen and crew never leave you with more money, apart from
   the nights' profits. If the doors haven't opened in between, they leave exactly the same.
 - A deal never makes or deepens a debt. If it's refused, it changes nothing.
 - A trade gives up one burner for one of the other kind, so it never changes how many you have in all.
-  In the afternoon, it's accepted just when it leaves one of each kind, and you can pay what it costs.
-  That's $100, less $100 if you have more of the kind that goes than you had this morning, and less
-  $100 if you have fewer of the kind that comes.
-- The forecast only picks a trade when you have six burners, and never one that takes your last of a
+  In the afternoon, it's refused only if it would take your last of a kind, or you can't pay for it.
+- A trade costs $100, unless it undoes some of the day's deals. It's free if you've gained the kind
+  that goes since this morning, or lost the kind that comes. If both are so, it returns $100.
+- The forecast only offers a trade when you have six burners, and never one that takes your last of a
   kind. So that trade is accepted if you have the money.
-- A batch that has a starting time has everything on its list of needs booked for it alone, whatever
-  happens to other batches. Moving a cook and handing on steps lose no booking and change no minutes.
-  Neither they nor starting another dish take the cook, burner or pan from a step that has begun.
+- The minutes that are counted for prep always fit the afternoon, which has 100 for each cook.
+
+**Cooks and equipment**
+- No cook, burner, oven shelf or pan is ever booked for two things in the same minute.
+- A night's kitchen has just the cooks and equipment that you own, and nothing is booked on any other.
+- A batch that has a starting time has all that it needs booked for it alone: a cook for its hands-on
+  steps, and the right kinds of heat and pan.
+- If enough cooks and equipment are free in every minute of a dish, the kitchen can always share out
+  the work among them.
+- Moving a cook or starting another dish never drops a booked step or changes its minutes. Nor does it
+  take the cook, burner or pan from a step that has begun.
+- A cook who's moved is kept from the new station only by the changeover, and by steps that have begun
+  or that no colleague at the right station is free to take. This holds after each move, and each time
+  that a batch's bookings are freed. That calling off a dish frees them is only tested.
+
+**Tables**
 - A table is served only when it has a portion for every guest, each batch has had its whole cooking
   time, and none has spoiled.
+- If a suggestion has dishes to start, `start TABLE` is never refused, and books exactly the suggested
+  times. All the table's plates are then due to be ready and unspoiled at the time that it gives.
 - A table's portions of a dish that haven't begun are all in one batch, and that's the one that
   `start TABLE DISH` starts.
-- A table doesn't leave over a lost batch while the pantry could make something on the menu for each
-  of that batch's guests.
-- If a suggestion has dishes to start, `start TABLE` is never refused, and books exactly the suggested
-  times. All the table's plates are then due to be ready and unspoiled at the landing.
-- Work that the kitchen counts as fitting always finds a particular cook, burner or pan.
-- A cook who's moved is only kept from the new station by steps that they still have and the
-  changeover, even after a dish is called off. After each move, and each time that the kitchen frees a
-  batch's bookings, no step that's still keeping them could go to a free colleague at its station.
-- A start, hold, cancel or bin changes no other table's ticket. If it's refused, it changes nothing.
+- When a batch spoils or is binned, its table doesn't leave for lack of food if each of that batch's
+  guests could have something on the menu. Ingredients that are set aside for an order don't count.
+- A start, hold, cancel or bin changes no other table's dishes or starting times. If it's refused, it
+  changes nothing.
 - None of a table's dishes begins while it's on hold.
-- The minutes that are counted for prep never come to more than the afternoon has, which is 100 for
-  each cook.
+
+**Reviews**
 - A table gets five stars just when it's served by the time it hoped, with no tired plate, and with
   the meat, fish or veg that each guest came for. One that leaves gets one star, and a critic's review
   counts three times.
@@ -90,24 +100,24 @@ some orders can't land together in a small kitchen, and guests still place them.
   let-down, or they were held differently. More stars never bring a smaller crowd.
 
 ## Where the proofs stop
-The proofs are about the kitchen, the deals, the tickets and the reviews. Reading a line, passing it to
-them and printing the answer are only tested. So are these, mostly on whole nights and days of random
-play, in kitchens of every size:
+The proofs are about the deals, the kitchen, the tables and the reviews, and not the code that joins
+them up. Reading a line, obeying it with the right rule, printing the answer, and carrying your money,
+kitchen and reviews into the next day are only tested. So are these, mostly on whole nights and days of
+random play, in kitchens of every size:
 - A deal is accepted whenever the limits, the money and the prep allow, and `open` makes it final. A
   plain model checks the limits and the money. Wages, the shop and the forecast's advice have examples.
 - A trade is offered just when it would leave the other kind less busy than the bottleneck was, and the
   cost that's printed is what you pay. Random menus check this by making the trade.
 - Owning three pots means owning pot 1, pot 2 and pot 3, and those are the board's rows.
 - An order that can't land together would land with the cook or the equipment that it's said to need.
-- A dish's list of needs and its cooking time match its recipe's steps. Every dish is tried, at every
-  number of portions.
+- What a batch is said to need, and its cooking time, match its recipe's steps. Every dish is tried, at
+  every number of portions.
 - There's a suggestion whenever the table could be fed before it leaves. It lands as soon as any
   starting times could, and starts no dish so soon that it's needlessly tired. A slow, plain search
   checks this, and what a delay is blamed on, looking at each cook and pan.
 - As the minutes pass, a table is served in the promised minute, a plate is thrown out when it spoils,
   and a table leaves when its patience ends.
-- A cook takes two minutes between stations, and keeps the new one on later days. Whatever calls work
-  off also frees its bookings, and so has steps handed on.
+- A cook takes two minutes between stations, and keeps the new one on later days.
 - A party is turned away only if no choice of dishes would feed it. A lost batch is made again if it
   can be, or else replaced by a choice that lets down the fewest guests. Before a table leaves, the
   guests whose dishes haven't begun choose again too. A slow, plain search checks these, and which
@@ -118,8 +128,8 @@ play, in kitchens of every size:
 - Every portion is eaten, kept or on the waste bill, and is paid for once.
 - Any other refused command changes nothing.
 
-It isn't proved that the game never stops. Arithmetic, indexes and a few `require` and `panic` lines,
-such as that only a finished table is reviewed, are checked as it runs.
+It isn't proved that the game never crashes. Arithmetic, indexes and a few assumptions, such as that
+only a finished table is reviewed, are checked as it runs, and it stops if one fails.
 
 ## The code
 src/main.stet reads and prints lines, and src/game.stet answers them. The rules are in the other
