@@ -1,5 +1,55 @@
 # Reviews
 
+## 2027-01-08, at 45dfce1
+A second look, at what the review below didn't try. It found one small bug. The program hasn't changed,
+so that review's two bugs and four questions still stand.
+
+### Bugs
+1. **A moved cook stays to plate the scallops, though an idle colleague could.** With `--seed 1`, type
+   `menu scallops`, `prep auto`, `open`, `start 1`, `next`, `next`, `move ana counter`, `board`.
+   - Right: Ana is on the counter from 19:11. `recipe scallops` lists "sear" and "plate" as two steps.
+     She's searing until 19:09, the plating hasn't begun, and Bo is at the stove with nothing to do.
+     NOTES.md and the ticket "Feed a table while there's food, and let a moved cook go" (c8c89c9) have
+     a colleague take each coming step that they're free for.
+   - Seen: "Ana on counter (19:12)". The board has her busy until 19:10, and Bo's row is empty. It's the
+     same with a third `next`, when the plating is due in that very minute.
+   - It costs just a minute, and no other dish has two hands-on steps in a row. But README.md lists the
+     rule as proved ("A cook who's moved is kept from the new station only by…"), and for scallops that
+     sentence is false.
+
+### For the owner to decide
+- **Should "Reviews averaged" count a critic three times?** `help` says that a critic's review does,
+  and the crowd follows that, but the average counts it once. With `--seed 124`, type
+  `menu steak bream risotto`, `prep auto`, `open`, and `wait` to the end with a `start` for each table
+  as it sits down. The report says "Reviews averaged 4.3 stars", and that the crowd falls from 18 to 14.
+  With the critic's one star counted three times, the average is 3.6.
+- **An order that can never land can't be changed, and the advice on it can mislead.** NOTES.md allows
+  such orders. With `--seed 7`, type `sell pot` twice, `menu mussels risotto`, `prep auto`, `open`.
+  The forecast shows the pots overloaded, but not that these two dishes can never go out together, and
+  table 1 orders both. After `start 1 risotto` and `next`, the warning about pots gives way to "The
+  risotto will spoil before the rest can be ready. You could bin it." Binning brings back "These dishes
+  can't land together."
+- **The report leaves out the minutes that a moved cook spends waiting for a last step.** With
+  `--seed 1`, type `menu steak bream risotto`, `prep auto`, `open`, `start 1`, `move cal stove`, and
+  `wait` to the end. Cal stays at the counter for 15 minutes and works for one, and the report has the
+  counter cook 100% busy, as the bottleneck.
+
+### What was tried
+- 359 random games of the built program, 835 nights in all, in kitchens of mixed sizes. A separate
+  script took the recipes from the game's screens, and agreed with all of these:
+  - About 30,000 suggestions, by a search of the board. Each landing was possible, none could be
+    sooner, and no plate was needlessly tired. This left out landings past the board's half hour, tables
+    that were partly started, and turns with a cook between stations.
+  - Each bar of the forecast, and about 4,700 timelines, against the recipes and the news.
+  - The report's busy chart, against the timelines, but for the cooks' bars on nights with a move.
+- In those games, an advised `start`, `cancel` or `bin` was never refused, and no line of the service
+  or the report was over 80 columns. Each game printed the same when it was replayed without its
+  refused commands, `look`s and `board`s.
+- 24 nights of 58 to 60 guests, most with much of the equipment sold and with dishes that hold long, to
+  make the search for a suggestion slow. The slowest reply took 0.15 s.
+- A real terminal with Ctrl-C and Ctrl-D, the game piped into itself, a full disk, a closed input, a
+  folder as input, and Windows line endings.
+
 ## 2027-01-08, at aa76199
 Two small bugs, both in what's printed. No crash, wrong sum or broken promise of a landing was found.
 
