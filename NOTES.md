@@ -1,12 +1,7 @@
 # Notes
 
 ## Open questions
-- **Should `sell back` and `buy front` in one afternoon come to $100, as a trade does?** Here they do,
-  though they used to come to $200. At $200, I could undo them, trade instead, and be back at the same
-  kitchen with $100 more, which rule 11 forbids. To keep $200, that rule would have to leave out trades.
-- **Should a trade cost $100 even when it undoes one of the day's deals?** Here rule 11 comes first.
-  Trading back returns the $100. Otherwise a trade is free if it gives up a burner that I bought today,
-  or brings back one that I sold today, just as the sale and the purchase would be together.
+None.
 
 ## Rules that must always hold
 1. A cook does one hands-on step at a time, and no pan, burner or oven shelf has two dishes at once.
@@ -44,11 +39,14 @@ The game's `help` gives the commands and how reviews are scored, and `recipes` g
   by then.
 - A delayed table is said to wait for whichever kind of cook or equipment would hold it up longest by
   itself. Others may add to the wait.
-- Guests order the same in any kitchen, even what it can never land together. That table walks out in
-  the end.
+- Guests order the same in any kitchen, even what it can never land together. The order isn't changed,
+  and that table walks out in the end. Once a dish of it is started, the warning may be about spoiling
+  instead.
 - If not even an idle kitchen could land an order, I'm told where to put a cook, if moving cooks would
   do. Otherwise I'm told which kinds of equipment it would take more of.
 - A table is served by itself, in the first minute that it can be, even the one in which it would leave.
+- Within a minute, tables are dealt with in order of arrival, so one can't use the food that a later
+  table gives back in that minute.
 - A hold stalls a table with bread. Its wait stops counting for a while, and none of its dishes may
   begin until then. It takes back those that haven't begun, and costs $2 a guest. It's refused once
   they've all begun.
@@ -85,17 +83,22 @@ The game's `help` gives the commands and how reviews are scored, and `recipes` g
   The crowd stays between 8 and 60, and arrives between 19:00 and 20:00.
 - A purchase that's both over a limit and too dear is refused for the limit. Front and back burners
   share a limit, but are different kinds when a deal is undone.
-- A burner that's sold and one of the other kind that's bought in the same afternoon count as a trade.
-  So the second of those deals costs or brings $300, and so does undoing either half of a trade.
+- A burner that's sold and one of the other kind that's bought in the same afternoon count as a trade,
+  and come to $100. So the second of those deals costs or brings $300, and so does undoing either half
+  of a trade.
+- Trading back on the same afternoon returns the $100. Otherwise a trade is free if it gives up a burner
+  that I bought today, or brings back one that I sold today.
 - Once the doors have opened, the day's deals are final, so `shop` gives tomorrow's prices. A burner
   that was bought today is then shown as selling for half.
-- The line under the forecast is about the bar that's marked as the bottleneck, or an empty station if
-  there are no bars. It's given even if I can't afford it. Of Dee and Eli it names the cheaper, or Dee.
+- The line under the forecast is about the bar that's marked as the bottleneck, even when a station is
+  empty. It's about an empty station only if there are no bars. It's given even if I can't afford it. Of
+  Dee and Eli it names the cheaper, or Dee.
 - That line only offers a move when Dee and Eli are both hired, and the other station would still be
   the less busy.
 - It only offers a trade when I have six burners, and the other kind, with one fewer, would show a lower
   percentage than the bottleneck does now, and I'd still have one. A kind with no bar counts as 0%.
   Otherwise, with six, it names the limit.
 - A trade that would take my last burner of a kind is refused for that, even if it's also too dear.
+- In the report's chart, a moved cook counts at the old station only while working there.
 - The report's profit leaves out the day's deals. Their total has its own line, unless it's zero.
 - There's no ending and no save. Days go on until the player quits, even in debt.
