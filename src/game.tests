@@ -594,6 +594,36 @@ test "a hired cook is paid, and debt only stops the deals that cost something" {
     .starts_with("You hire Dee at the stove for $0, and have -$174")
 }
 
+fn second_day_in_debt() -> Game {
+  var game = Game.new(1)
+  _ = game.play(["menu steak bream risotto", "hire dee counter", "buy pot", "prep auto", "open"])
+  _ = game.wait_for_report()
+  expect game.cash_after(["next"]) == -204
+  game
+}
+
+test "in debt, a sale can be undone" {
+  var game = second_day_in_debt()
+  expect game.cash_after(["sell oven"]) == -54
+  expect game.cash_after(["buy oven"]) == -204
+  expect game.restaurant.equipment.oven == 2
+  game.expect_refusal("buy pot", "That costs $60, and you have -$204 in hand.")
+}
+
+test "in debt, what the day's deals have raised can be spent, and no more" {
+  var game = second_day_in_debt()
+  expect game.cash_after(["sell oven", "buy tray", "buy tray"]) == -174
+  game.expect_refusal("buy skillet", "That costs $60, and you have -$174 in hand.")
+  game.expect_refusal("buy oven", "That costs $150, and you have -$174 in hand.")
+  expect game.cash_after(["sell tray", "sell tray", "buy oven"]) == -204
+}
+
+test "a day that begins with money can't be dealt into debt" {
+  var game = Game.new(1)
+  _ = game.answer("buy oven")
+  game.expect_refusal("buy back", "That costs $400, and you have $200 in hand.")
+}
+
 test "only Dee and Eli come and go, in either order" {
   var game = Game.new(1)
   game.expect_refusal("move dee stove", "Dee hasn't been hired.")
