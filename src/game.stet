@@ -43,6 +43,9 @@ pub type Game {
     :service(service, _) => service.kitchen.is_made_of(@restaurant.posts, @restaurant.equipment)
   }
 
+  // A day's deals never make or deepen a debt, and they're final before the night's profit comes.
+  claim @restaurant.is_within_means() and (@phase is :afternoon(_) or @restaurant.spent == 0)
+
 pub fn Game.new(seed: Int) -> Game {
   restaurant = Restaurant.new(first_cash)
   afternoon = Afternoon.new(first_crowd, restaurant.afternoon_minutes(), [], Pantry.new())
@@ -167,6 +170,8 @@ fn Game.open(edit self) -> Text {
 }
 
 fn Game.close(edit self, service: Service, outlay: Outlay) {
+  proved require @restaurant.spent == 0
+
   books = accounts.settle(service, outlay.prep, outlay.deals)
   opinions = service.tables.map(table => review(table))
   crowd = next_crowd(@crowd, opinions)

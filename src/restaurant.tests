@@ -5,7 +5,7 @@ import ./pantry { Pantry }
 // How many there are of each thing, by its name. Dee and Eli count 1 while they're hired.
 type Counts = Map<Text, Int>
 
-data Model { cash: Int, now: Counts, morning: Counts }
+data Model { cash: Int, morning_cash: Int, now: Counts, morning: Counts }
 
 fn count(counts: Counts, name: Str) -> Int { counts.get(name) else panic("no such thing") }
 
@@ -68,8 +68,9 @@ fn Model.make(edit self, deal: Deal) -> Bool {
 }
 
 fn Model.change_to(edit self, take after: Counts, cost: Int) -> Bool {
-  if not is_allowed(after) or (cost > 0 and @cash < cost) { return false }
-  @cash -= cost
+  left = @cash - cost
+  if not is_allowed(after) or (left < 0 and left < @morning_cash) { return false }
+  @cash = left
   @now = after
   true
 }
@@ -105,7 +106,7 @@ test "days of deals go as the model says, and going round in a circle never pays
   for day in 1..=10 {
     morning = counts_of(restaurant)
     morning_cash = restaurant.cash
-    var model = Model { cash: morning_cash, now: morning, morning }
+    var model = Model { cash: morning_cash, morning_cash, now: morning, morning }
     var afternoon = Afternoon.new(18, restaurant.afternoon_minutes(), [], Pantry.new())
     for _ in 0..rng.below(40) {
       deal = random_deal(edit rng, kinds)

@@ -77,3 +77,31 @@ pub fn a_round_trip_never_pays(start: Restaurant, history: [Happening]) -> Proof
   spec gain = now.cash - earned - start.cash
   proof_only(not is_back or if history.has(:open) { gain <= 0 } else { gain == 0 })
 }
+
+// The day's deals, taken together, haven't made a debt or deepened one.
+pub spec fn Restaurant.is_within_means(self) -> Bool { @cash >= 0 or @spent <= 0 }
+
+// Nothing calls this either. The deal that's just been made can be undone, for exactly its money,
+// unless the prep has since come to need the cook who was hired.
+pub fn a_deal_can_be_undone(
+  start: Restaurant,
+  deal: Deal,
+  station: Station,
+  take afternoon: Afternoon,
+  take later: Afternoon,
+) -> ProofOnly<Bool> {
+  claim if start.is_within_means() { result }
+
+  undo: Deal = match deal {
+    :buy(kind) => :sell(kind)
+    :sell(kind) => :buy(kind)
+    :trade(given) => :trade(other_burner(given))
+    :hire(cook, _) => :dismiss(cook)
+    :dismiss(cook) => :hire(cook, station)
+  }
+
+  var now = start
+  now.make(deal, edit afternoon) catch _ { return proof_only(true) }
+  now.make(undo, edit later) catch reason { return proof_only(reason is :needed_for_prep(_, _)) }
+  proof_only(now.cash == start.cash and now.equipment == start.equipment)
+}
