@@ -25,6 +25,8 @@ None.
 12. The kitchen is always within its limits, and my prep always fits the afternoon.
 13. A trade never changes how many burners I have in all.
 14. A trade that the forecast offers is accepted, at the cost shown, if I have the money.
+15. The deal that I've just made is never too dear to undo that afternoon, and a day's deals, taken
+    together, never make or deepen a debt.
 
 ## Other rules
 The game's `help` gives the commands and how reviews are scored, and `recipes` gives the dishes.

@@ -45,7 +45,8 @@ and buying the other in the same afternoon counts as a trade, and comes to the s
 `hire COOK STATION` takes on Dee or Eli for $200. Each adds $70 to a night's wages, and 100 minutes to
 the afternoon. `dismiss COOK` lets one of them go with no refund, if today's prep would still fit.
 
-You can't spend more than you have in hand, but debt doesn't stop you selling, dismissing or opening.
+A deal is too dear only if it would leave you both below $0 and below what you had this morning. So in
+debt you can still sell, dismiss and open, and spend what that day's deals have raised.
 Until `open`, undoing one of the day's deals undoes its money exactly. So trading back returns the $100,
 and a trade that only changes which burner you bought or sold today is free. Sell and trade with care:
 some orders can't land together in a small kitchen, and guests still place them.
@@ -57,7 +58,10 @@ A *batch* is one table's portions of a dish, cooked together in one pan.
 - The equipment is always within its limits, and you always have Ana, Bo and Cal.
 - Deals that bring you back to the same kitchen and crew never leave you with more money, apart from
   the nights' profits. If the doors haven't opened in between, they leave exactly the same.
-- A deal never makes or deepens a debt. If it's refused, it changes nothing.
+- A day's deals, taken together, never make or deepen a debt. A deal that the limits allow is refused
+  for money just when it would break that rule. If it's refused, it changes nothing.
+- The deal that you've just made can be undone that afternoon, for exactly its money, unless it was a
+  hire and your prep has come to need that cook.
 - A trade gives up one burner for one of the other kind, so it never changes how many you have in all.
   In the afternoon, it's refused only if it would take your last of a kind, or you can't pay for it.
 - A trade costs $100, unless it undoes some of the day's deals. It's free if you've gained the kind

@@ -579,7 +579,7 @@ test "a hired cook takes over a step from one who's moved" {
   expect game.wait_for_report().contains("Came at 19:00, served at 19:15.")
 }
 
-test "a hired cook is paid, and debt only stops the deals that cost something" {
+test "a hired cook is paid, and debt doesn't stop the deals that cost nothing" {
   var game = Game.new(1)
   _ = game.play(["menu steak bream risotto", "hire dee counter", "buy pot", "prep auto", "open"])
   screen = game.wait_for_report()

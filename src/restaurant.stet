@@ -125,13 +125,16 @@ pub fn Restaurant.make(edit self, deal: Deal, edit afternoon: Afternoon) {
   claim if succeeds { @cash == old @cash - (old self).cost(deal) }
   claim @cash + @spent == old @cash + old @spent
 
-  // A deal never makes a debt, or deepens one.
-  claim @cash >= min(old @cash, 0)
+  // It's refused for money just if it would leave less than nothing, and less than this morning.
+  claim (fails DealRefusal.too_dear(_))
+    == ((old self).limit_on(deal) is none and (old self).would_overspend((old self).cost(deal)))
   claim afternoon.minutes - 100 * @posts.size == old afternoon.minutes - 100 * old @posts.size
 
   // A trade is only refused for the last burner of a kind, or for want of money.
   claim if deal is :trade(given) {
-    succeeds == ((old @equipment).count(given) > 1 and (old self).cost(deal) <= max(old @cash, 0))
+    succeeds
+      == ((old @equipment).count(given) > 1
+        and not (old self).would_overspend((old self).cost(deal)))
   }
 
   // It gives up one burner of that kind, and never changes how many there are, or anything else.
@@ -145,7 +148,8 @@ pub fn Restaurant.make(edit self, deal: Deal, edit afternoon: Afternoon) {
 
   if @limit_on(deal) is some(reason) { fail reason }
   cost = @cost(deal)
-  if cost > 0 and cost > @cash { fail DealRefusal.too_dear(cost) }
+  morning_cash = @cash + @spent
+  if @cash - cost < min(morning_cash, 0) { fail DealRefusal.too_dear(cost) }
 
   match deal {
     :buy(kind) => @equipment = @equipment.with_more(kind, 1)

@@ -81,6 +81,8 @@ pub fn a_round_trip_never_pays(start: Restaurant, history: [Happening]) -> Proof
 // The day's deals, taken together, haven't made a debt or deepened one.
 pub spec fn Restaurant.is_within_means(self) -> Bool { @cash >= 0 or @spent <= 0 }
 
+spec fn Restaurant.would_overspend(self, cost: Int) -> Bool { cost > @cash and @spent + cost > 0 }
+
 // Nothing calls this either. The deal that's just been made can be undone, for exactly its money,
 // unless the prep has since come to need the cook who was hired.
 pub fn a_deal_can_be_undone(
@@ -102,6 +104,17 @@ pub fn a_deal_can_be_undone(
 
   var now = start
   now.make(deal, edit afternoon) catch _ { return proof_only(true) }
+
+  // The undoing leads back to the same kitchen and crew, and so to the same bill.
+  prove now.limit_on(undo) is none
+  prove if deal is :buy(_) | :sell(_) | :trade(_) {
+    now.cost(undo) == now.cost_to_have(start.equipment)
+  } by {
+    cases deal
+  }
+
+  prove now.bill(start.equipment, start.posts) == start.spent
+  prove now.spent + now.cost(undo) == start.spent by { cases deal }
   now.make(undo, edit later) catch reason { return proof_only(reason is :needed_for_prep(_, _)) }
   proof_only(now.cash == start.cash and now.equipment == start.equipment)
 }
