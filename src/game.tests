@@ -167,6 +167,13 @@ test "tomorrow's crowd grows or shrinks from tonight's" {
   expect game.answer("next").contains("afternoon: {25 + stars.sum(each => each - 4)} guests booked")
 }
 
+test "the average counts a critic three times, as the crowd does" {
+  var game = Game.new(124)
+  _ = game.play(["menu steak bream risotto", "prep auto"])
+  expect game.play_night()
+    .contains("Reviews averaged 3.6 stars, and tomorrow's crowd is\n14 guests, after 18 tonight.")
+}
+
 fn guests_on(seed: Int, day: Int) -> List<guests.Party> {
   var game = Game { ..Game.new(seed), day }
   _ = game.play(["menu steak", "prep auto", "open"])
