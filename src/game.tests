@@ -174,6 +174,25 @@ test "the average counts a critic three times, as the crowd does" {
     .contains("Reviews averaged 3.6 stars, and tomorrow's crowd is\n14 guests, after 18 tonight.")
 }
 
+// The stars under each table's timeline, with a critic's listed three times.
+fn stars_in(screen: Str) -> List<Int> {
+  screen.split_text("\n\n").filter(part => part.starts_with("Table")).flat_map(story => {
+    List.filled(if story.contains("a critic") { 3 } else { 1 }, Int(story.count("*")))
+  })
+}
+
+test "any report's average is that of its reviews, and the crowd goes the same way" (seed: u32) {
+  set_time_limit(120s)
+  var rng = random.new(seed), game = Game.new(seed)
+  dishes = rng.sample(Dish.all, rng.between(2, 5)).map(dish => "{dish.name}")
+  _ = game.play(["menu {dishes.join(" ")}", "prep auto"])
+  screen = game.play_night()
+  stars = stars_in(screen)
+  average = F64(stars.sum()) / F64(stars.size)
+  expect screen.contains("Reviews averaged {average.to_fixed(1)} stars")
+  expect (game.crowd > 18) == (average > 4.0) and (game.crowd < 18) == (average < 4.0)
+}
+
 fn guests_on(seed: Int, day: Int) -> List<guests.Party> {
   var game = Game { ..Game.new(seed), day }
   _ = game.play(["menu steak", "prep auto", "open"])
