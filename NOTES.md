@@ -27,6 +27,7 @@ None.
 14. A trade that the forecast offers is accepted, at the cost shown, if I have the money.
 15. The deal that I've just made is never too dear to undo that afternoon, and a day's deals, taken
     together, never make or deepen a debt.
+16. The crowd never falls after an average above four stars, or grows after one below four.
 
 ## Other rules
 The game's `help` gives the commands and how reviews are scored, and `recipes` gives the dishes.
@@ -101,6 +102,8 @@ The game's `help` gives the commands and how reviews are scored, and `recipes` g
   percentage than the bottleneck does now, and I'd still have one. A kind with no bar counts as 0%.
   Otherwise, with six, it names the limit.
 - A trade that would take my last burner of a kind is refused for that, even if it's also too dear.
+- The report's average counts a critic's review three times. It's rounded to a tenth, so the crowd can
+  move a little after one that's shown as 4.0.
 - In the report's chart, a moved cook counts at the old station only while working there.
 - The report's profit leaves out the day's deals. Their total has its own line, unless it's zero.
 - There's no ending and no save. Days go on until the player quits, even in debt.

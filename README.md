@@ -102,6 +102,8 @@ A *batch* is one table's portions of a dish, cooked together in one pan.
   counts three times.
 - A later meal never gets the same party a better review, unless it spares them a tired plate or a
   let-down, or they were held differently. More stars never bring a smaller crowd.
+- The crowd never falls after an average above four stars, or grows after one below four. That's the
+  exact average, with a critic counted three times. The figure that's printed is only tested.
 
 ## Where the proofs stop
 The proofs are about the deals, the kitchen, the tables and the reviews, and not the code that joins

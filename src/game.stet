@@ -8,7 +8,7 @@ import ./kitchen { Station }
 import ./pantry { Pantry }
 import ./recipes { Batch, Dollars }
 import ./restaurant { Cook, Deal, Restaurant }
-import ./reviews { Crowd, next_crowd, review }
+import ./reviews { Crowd, Rating, next_crowd, review }
 import ./service { Service }
 import ./views/board { board }
 import ./views/cookbook
@@ -177,7 +177,7 @@ fn Game.close(edit self, service: Service, outlay: Outlay) {
   crowd = next_crowd(@crowd, opinions)
   @restaurant.earn(books.profit())
 
-  average = F64(opinions.sum(opinion => opinion.stars())) / F64(opinions.size)
+  average = Rating.of(opinions).average()
   text = report(@day, service, books)
     + "\nYou have {money(@restaurant.cash)}. Reviews averaged {average.to_fixed(1)} stars, and tomorrow's crowd is\n"
     + "{crowd} guests, after {@crowd} tonight. Type 'next' to go on.\n"

@@ -119,3 +119,31 @@ pub proof fn a_critic_moves_the_crowd_like_three_tables(
   claim next_crowd(crowd, others + [Review { visit, influence: 3 }])
     == next_crowd(crowd, others + [Review { visit, influence: 1 }; 3])
 }
+
+// How many reviews there are, and their stars in all. Each review counts `influence` times.
+pub data Rating { count: Int, stars: Int }
+
+pub fn Rating.of(reviews: [Review]) -> Rating {
+  Rating {
+    count: reviews.sum(review => Int(review.influence)),
+    stars: reviews.sum(review => review.stars() * review.influence),
+  }
+}
+
+pub fn Rating.average(self) -> F64 { F64(@stars) / F64(@count) }
+
+// The crowd never falls after an average above four stars, or grows after one below four.
+pub proof fn the_crowd_follows_the_average(crowd: Crowd, reviews: [Review]) {
+  claim if Rating.of(reviews) returns rating {
+    (rating.stars < 4 * rating.count or next_crowd(crowd, reviews) >= crowd)
+      and (rating.stars > 4 * rating.count or next_crowd(crowd, reviews) <= crowd)
+  }
+
+  prove every review in reviews {
+    review.pull() == review.stars() * review.influence - 4 * Int(review.influence)
+  }
+
+  prove reviews.sum(review => review.pull())
+    == reviews.sum(review => review.stars() * review.influence)
+      - 4 * reviews.sum(review => Int(review.influence))
+}
