@@ -502,6 +502,32 @@ test "what's left of a lost dish goes to a guest who came for it" {
   expect game.expect_first_table("19:16", 87).contains("***-- \"Not what we came for.\"\n\nTable 2")
 }
 
+// Table 1 orders two of that many steaks, and they're started. There's plenty of duck.
+fn with_two_steaks_started(beef: Int) -> Game {
+  var game = Game.new(2)
+  _ = game.play(["menu steak duck", "prep beef {beef}", "prep potatoes 3"])
+  _ = game.play(["prep duck 20", "prep greens 20", "open", "start 1 steak"])
+  game
+}
+
+test "a dish has only run low while a portion is left" {
+  (beef, how) = each((3, "low"), (2, "out"))
+  var game = with_two_steaks_started(beef)
+  expect game.play(["next", "bin 1 steak"]).lines()[1]
+    == "19:03  Table 1 will have duck x2, since the steak has run {how}."
+}
+
+test "a dish has only run low, though its last portion is ordered later in the turn" {
+  var game = with_two_steaks_started(3)
+  screen = game.play(["next"; 7])
+  expect screen.lines()[1..3] == [
+    "19:20  Table 1 will have duck x2, since the steak has run low.",
+    "19:21  Table 3 sits down and orders.",
+  ]
+
+  expect screen.cut_text("Table 3:").1?.contains("  steak ") == true
+}
+
 // The share of the rush that the chart gives for that kind of cook or equipment.
 fn load_of(screen: Str, label: Str) -> Text {
   row = screen.lines().first_where(line => line.starts_with("  {label}  ")) else return ""

@@ -1,6 +1,7 @@
-import /src/equipment { Equipment }
+import /src/equipment { Equipment, usual_equipment }
 import /src/fixtures { night, party, play_until }
-import /src/kitchen { Shortage }
+import /src/kitchen { Shortage, usual_posts }
+import /src/pantry { Pantry }
 import /src/ticket { Timing }
 
 test "a dish is shown at the step that it has reached, and then with its last good minute" {
@@ -62,6 +63,25 @@ test "the news says when a companion's order has changed too" {
   expect news(night([party(0, [:meat, :veg])]), event).lines() == [
     "19:03  Table 1 takes back what hasn't begun, and will have steak and pie, since",
     "    the risotto has run out.",
+  ]
+}
+
+test "a dish has only run low if a table that chooses again leaves a portion of it" {
+  (risottos, how) = each((3, "low"), (2, "out"))
+  var pantry = Pantry.new(), guests = party(0, [:meat, :meat, :fish, :fish])
+  for dish in [Dish.steak, Dish.pie] { pantry.deposit(Batch { dish, portions: 2 }) }
+  pantry.deposit(Batch { dish: :risotto, portions: risottos })
+
+  // Two order the stew, which has the steaks' potatoes and the pies' braise.
+  for edit guest in guests.guests { guest.whim = 1 }
+  menu: List<Dish> = [:steak, :stew, :pie, :risotto]
+  var service = Service.open(menu, pantry, usual_posts, usual_equipment, [guests])
+  service.start_dish(1, :risotto, 0)
+  service.play_turn()
+  service.bin(1, :risotto)
+  expect news_since(service, 2).lines() == [
+    "19:03  Table 1 takes back what hasn't begun, and will have steak x2 and pie x2,",
+    "    since the risotto has run {how}.",
   ]
 }
 
