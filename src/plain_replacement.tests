@@ -5,6 +5,7 @@ import ./recipes { Batch, Dish, Ingredient }
 import ./schedule { Minute }
 import ./service { Service, Table }
 import ./ticket { Item }
+import ./views/pass
 
 pub fn plates_of(items: [Item]) -> List<Dish> {
   items.flat_map(item => List.filled(item.batch.portions, item.batch.dish))
@@ -73,8 +74,18 @@ fn expect_plates_join(others: [Item], added: [Dish], after: [Item], now: Minute)
   expect after.size == expected.size and expected.all(item => after.has(item))
 }
 
+// The lost dish is said to have run out just if the table gets none, and there's none left to make.
+// The news is read a turn later, since nothing that happens meanwhile should change it.
+fn expect_true_news(take service: Service, lost: Dish, added: [Dish]) {
+  how = if added.has(lost) or is_in_stock([lost], service.pantry) { "low." } else { "out." }
+  seen = service.events.size - 1
+  service.play_turn()
+  news = pass.news_since(service, seen)
+  expect news.cut_text(" run").1?.words().first() == how
+}
+
 // The table stays just if what hasn't been cooked would feed all who have nothing cooking.
-fn expect_fed_if_at_all_possible(before: Service, after: Service, table: Table, others: [Item]) {
+fn expect_fed_if_at_all_possible(before: Service, after: Service, table: Table, others: [Item], lost: Dish) {
   now = before.now
   begun = others.filter(item => has_begun(item, now))
   set_aside = plates_of(others.filter(item => not has_begun(item, now)))
@@ -90,6 +101,7 @@ fn expect_fed_if_at_all_possible(before: Service, after: Service, table: Table, 
 
   added = plates_of(ticket.items.filter(item => not has_begun(item, now)))
   expect_plates_join(begun, added, ticket.items, now)
+  expect_true_news(after, lost, added)
   expect faults(table, begun, added, now)
     == possible.map(plates => faults(table, begun, plates, now)).min()
   for each in Ingredient.all {
@@ -109,7 +121,7 @@ pub fn expect_best_replacement(before: Service, table: Table, dish: Dish) {
 
   possible = ways(lost.batch.portions, before.menu, before.pantry)
   if possible.is_empty() {
-    return expect_fed_if_at_all_possible(before, service, table, others)
+    return expect_fed_if_at_all_possible(before, service, table, others, dish)
   }
 
   expect after.is_waiting()
@@ -127,6 +139,7 @@ pub fn expect_best_replacement(before: Service, table: Table, dish: Dish) {
   if is_in_stock(plates_of([lost]), before.pantry) {
     expect added == plates_of([lost])
   } else {
+    expect_true_news(service, dish, added)
     expect faults(table, others, added, now)
       == possible.map(plates => faults(table, others, plates, now)).min()
   }

@@ -378,6 +378,27 @@ test "a table is fed from a nearly bare pantry, if it can be" (seed: u32) {
   }
 }
 
+test "the news is true as a table's dishes are binned, until the pantry is bare" (seed: u32) {
+  set_time_limit(120s)
+  var rng = random.new(seed)
+  for party in guests.reservations(edit rng, 20) {
+    var stock = Pantry.new()
+    for ingredient in Ingredient.all { stock.set(ingredient, rng.below(8)) }
+    menu = rng.sample(Dish.all, rng.between(2, 4))
+    parties = [guests.Party { ..party, arrives: 0 }]
+    var service = Service.open(menu, stock, usual_posts, usual_equipment, parties)
+    while not service.is_over() {
+      service.start_table(1) catch _ {}  // It may be started already, or too late to.
+      service.play_turn()
+      while service.tables[0].ticket.items.first_where(item => item.has_begun(service.now))
+          is some(begun) {
+        expect_best_replacements(service)
+        service.bin(1, begun.batch.dish)
+      }
+    }
+  }
+}
+
 // If the table is warned that a dish will spoil, does as the warning says.
 fn expect_advice_works(take service: Service, number: Int) {
   _ = service.suggest(number) catch reason {
