@@ -28,6 +28,7 @@ None.
 15. The deal that I've just made is never too dear to undo that afternoon, and a day's deals, taken
     together, never make or deepen a debt.
 16. The crowd never falls after an average above four stars, or grows after one below four.
+17. A dish is never said to have run out while a portion of it could be made.
 
 ## Other rules
 The game's `help` gives the commands and how reviews are scored, and `recipes` gives the dishes.
@@ -70,6 +71,10 @@ The game's `help` gives the commands and how reviews are scored, and `recipes` g
 - If there's no such choice, the table's batches that haven't begun are taken back, and their guests
   choose again too. The whole table leaves if even that won't feed it. Batches that spoil in the same
   minute are replaced one at a time, from the top of the ticket.
+- In either case, the news says that the lost dish has "run out" only if none of the table's new dishes
+  is that one, and not one portion could be made once they're set aside. Otherwise it has "run low".
+  That's judged from the pantry at that moment. Portions that are already cooking or set aside, for this
+  table or another, don't count, though their ingredients may come back later.
 - Portions that are added or made again join the table's batch of that dish that hasn't begun, which
   loses any starting time. If it has begun, they're a second batch, with its own cook, heat, pan and
   row, and the table waits for both.

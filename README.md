@@ -92,6 +92,8 @@ A *batch* is one table's portions of a dish, cooked together in one pan.
   `start TABLE DISH` starts.
 - When a batch spoils or is binned, its table doesn't leave for lack of food if each of that batch's
   guests could have something on the menu. Ingredients that are set aside for an order don't count.
+- A lost dish is recorded as having run out just when none of its table's new dishes is that one, and
+  the pantry then couldn't make a portion. Otherwise it has run low. Printing that news is only tested.
 - A start, hold, cancel or bin changes no other table's dishes or starting times. If it's refused, it
   changes nothing.
 - None of a table's dishes begins while it's on hold.

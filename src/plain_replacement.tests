@@ -85,7 +85,13 @@ fn expect_true_news(take service: Service, lost: Dish, added: [Dish]) {
 }
 
 // The table stays just if what hasn't been cooked would feed all who have nothing cooking.
-fn expect_fed_if_at_all_possible(before: Service, after: Service, table: Table, others: [Item], lost: Dish) {
+fn expect_fed_if_at_all_possible(
+  before: Service,
+  after: Service,
+  table: Table,
+  others: [Item],
+  lost: Dish,
+) {
   now = before.now
   begun = others.filter(item => has_begun(item, now))
   set_aside = plates_of(others.filter(item => not has_begun(item, now)))

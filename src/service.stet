@@ -42,8 +42,12 @@ pub type News =
   | walked_out
   | lost(Batch, Cause)
   // There's too little of the dish, so its guests will have these.
-  | reordered(Dish, List<Batch>)  // The same, but these also replace all that hadn't begun.
-  | substituted(Dish, List<Batch>)
+  | substituted(Dish, List<Batch>, Shortfall)
+  // The same, but these also replace all that hadn't begun.
+  | reordered(Dish, List<Batch>, Shortfall)
+
+// Whether a dish has only run low, or has run out.
+pub type Shortfall = low | out
 
 // Why the kitchen won't do as it's told.
 pub type Objection =
@@ -136,6 +140,13 @@ pub fn Service.is_over(self) -> Bool {
 }
 
 fn Service.record(edit self, index: Size, news: News) {
+  // A dish is said to have run out just if the table gets none, and it lacks an ingredient.
+  proved require if news is :substituted(dish, given, how) | :reordered(dish, given, how) {
+    (how is :out)
+      == ((every batch in given { batch.dish != dish })
+        and (@pantry.count(dish.main) == 0 or @pantry.count(dish.side) == 0))
+  }
+
   @events.push(Event { at: @now, table_number: @tables[index].number, news })
 }
 
@@ -419,7 +430,7 @@ fn Service.throw_away(edit self, index: Size, position: Size, cause: Cause) {
 
   if replacement.choose(@tables[index].party, ticket, @menu, @pantry, @now) is some(choice) {
     @add_to_order(index, ticket, choice)
-    return @record(index, :substituted(lost.dish, choice))
+    return @record(index, :substituted(lost.dish, choice, @shortfall(lost.dish, choice)))
   }
 
   // Only the lost batch's guests were looking for food.
@@ -433,7 +444,13 @@ fn Service.throw_away(edit self, index: Size, position: Size, cause: Cause) {
     else return @see_out(index, ticket, :nothing_to_eat)
   @pantry = uncooked
   @add_to_order(index, cooking, choice)
-  @record(index, :reordered(lost.dish, choice))
+  @record(index, :reordered(lost.dish, choice, @shortfall(lost.dish, choice)))
+}
+
+// A table has been given these in place of the dish, and their ingredients are already set aside.
+fn Service.shortfall(self, dish: Dish, given: [Batch]) -> Shortfall {
+  is_given = given.any(batch => batch.dish == dish)
+  if is_given or @pantry.can_make(Batch { dish, portions: 1 }) { :low } else { :out }
 }
 
 // Sets aside the ingredients for the batches, and gives the table this ticket with them added.
@@ -454,7 +471,7 @@ fn Service.add_to_order(edit self, index: Size, take ticket: Ticket, batches: [B
 
 // The table leaves, with this as the last version of its ticket.
 fn Service.see_out(edit self, index: Size, take ticket: Ticket, news: News) {
-  proved require @could_amend(index, ticket)
+  proved require @could_amend(index, ticket), news is :walked_out | :nothing_to_eat
   claim leaves_others_alone(old @tables, @tables, index + 1)
 
   for item in ticket.items {

@@ -32,7 +32,7 @@ test "if a spoiled dish has run out, the guest takes another, and at last the ta
   service.start_dish(1, :scallops, 0)
   play_until(edit service, 15)
   expect service.story().last()
-    == (13, :substituted(:scallops, [Batch { dish: :risotto, portions: 1 }]))
+    == (13, :substituted(:scallops, [Batch { dish: :risotto, portions: 1 }], :out))
   service.start_dish(1, :risotto, 15)
   play_until(edit service, 36)
   expect service.story().last() == (36, :nothing_to_eat)
@@ -208,7 +208,8 @@ test "a table doesn't leave while a companion's order is holding what would feed
   expect service.tables[0].ticket.is_waiting() and service.kitchen.idle_from() == 3
   expect service.tables[0].ticket.unstarted().map(batch => batch.dish) == [:steak, :pie]
   expect service.pantry.cost() == 0
-  expect service.story().last() == (3, :reordered(:risotto, service.tables[0].ticket.unstarted()))
+  expect service.story().last()
+    == (3, :reordered(:risotto, service.tables[0].ticket.unstarted(), :out))
 }
 
 test "a batch that's made again doesn't starve another that spoils in the same minute" {

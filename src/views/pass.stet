@@ -3,16 +3,15 @@ import /src/clock { time }
 import /src/planner { Obstacle, Plan }
 import /src/recipes { Batch, Dish }
 import /src/schedule { Minute }
-import /src/service { Event, Objection, Service, Table, hold_minutes }
+import /src/service { Event, Objection, Service, Shortfall, Table, hold_minutes }
 import /src/ticket { Item }
 import ./format {
   agreeing, batch_name, heading, indented, indented_table, paragraph, plural, series, wrapped,
 }
 
-fn instead(wanted: Dish, given: [Batch]) -> Text {
-  how = if given.any(batch => batch.dish == wanted) { "low" } else { "out" }
+fn instead(wanted: Dish, given: [Batch], how: Shortfall) -> Text {
   "will have {series(given.map(batch => batch_name(batch)))}, "
-    + "since the {wanted.name} {agreeing(wanted, "has", "have")} run {how}."
+    + "since the {wanted.name} {agreeing(wanted, "has", "have")} run {how.name}."
 }
 
 fn news(service: Service, event: Event) -> Text {
@@ -25,8 +24,9 @@ fn news(service: Service, event: Event) -> Text {
     :walked_out => "gives up and walks out!"
     :lost(batch, :spoiled) => "waited too long for the rest: the {batch_name(batch)} spoiled!"
     :lost(batch, _) => "has its {batch_name(batch)} thrown away."
-    :substituted(wanted, given) => instead(wanted, given)
-    :reordered(wanted, given) => "takes back what hasn't begun, and {instead(wanted, given)}"
+    :substituted(wanted, given, how) => instead(wanted, given, how)
+    :reordered(wanted, given, how) =>
+      "takes back what hasn't begun, and {instead(wanted, given, how)}"
   }
 
   wrapped("{time(event.at)} ", "Table {event.table_number} {what}")
