@@ -416,6 +416,31 @@ test "a moved cook goes once a cancel frees a colleague" {
   expect game.cook_of(:stove, 6) == :ana and game.cook_of(:stove, 13) == :ana
 }
 
+// Table 1's scallops are seared from 19:05 to 19:09, and plated by 19:10. It's now 19:06.
+fn searing_scallops(afternoon: [Str] = []) -> Game {
+  var game = Game.new(1)
+  _ = game.play(afternoon)
+  _ = game.play(["menu scallops", "prep auto", "open", "start 1", "next", "next"])
+  game
+}
+
+test "a cook who's moved while searing scallops hands on the plating" {
+  var game = searing_scallops()
+  expect game.answer("move ana counter").contains("Ana on counter (19:11)")
+  expect game.answer("board").lines()[1..3] == ["Ana        1-----", "Bo               1-"]
+  expect game.wait_for_report().contains("Came at 19:00, served at 19:10.")
+}
+
+test "the plating is handed on even in the minute that it's due" {
+  var game = searing_scallops()
+  expect game.play(["next", "move ana counter"]).contains("Ana on counter (19:11)")
+}
+
+test "a moved cook stays to plate the scallops if nobody else can" {
+  var game = searing_scallops(["move bo counter"])
+  expect game.answer("move ana counter").contains("Ana on counter (19:12)")
+}
+
 // Table 1 orders the only steak, and one of that many risottos.
 fn short_of_beef(risottos: Int = 20) -> Game {
   var game = Game.new(1)
