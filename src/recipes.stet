@@ -161,10 +161,24 @@ pub fn Batch.minutes(self) -> Int {
 // One of a resource, from minute `from` up to minute `to`.
 pub data Need { resource: Resource, from: Int, to: Int }
 
+// If that step needs a cook, one of the needs is for that cook, in just that step's minutes.
+spec fn has_own_cook(steps: [Step], at: Int, needs: [Need]) -> Bool {
+  step = steps.get(at) else return false
+  from = steps[..at].sum(earlier => earlier.minutes)
+  every station in step.resources {
+    not station.is_cook() or any need in needs {
+      need.resource == station and need.from == from and need.to == from + step.minutes
+    }
+  }
+}
+
 // Minutes count from the start of the recipe. Steps in a row that use the same resource make one
 // need, so that a dish never has to change its pan or its burner halfway.
 pub fn Batch.needs(self) -> List<Need> {
   claim every need in result { 0 <= need.from < need.to }
+
+  // A cook is booked and relieved need by need, so each hands-on step has to be a need of its own.
+  claim every at in 0..@steps().size { has_own_cook(@steps(), at, result) }
 
   var needs = List<Need>(), from = 0
   for step in @steps() {

@@ -3,6 +3,7 @@
 import random
 import ./accounts
 import ./equipment { Equipment, usual_equipment }
+import ./fixtures
 import ./guests
 import ./kitchen { Kitchen, Post, changeover_minutes, usual_posts }
 import ./pantry { Pantry }
@@ -10,7 +11,7 @@ import ./plain_planner { expect_best_suggestion, expect_fair_blame, pieces_of }
 import ./plain_replacement { expect_best_replacement, guests_let_down, plates_of }
 import ./recipes { Batch, Dish, Ingredient, Resource }
 import ./reviews { review }
-import ./schedule { Job, Minute, Unit }
+import ./schedule { Booking, Job, Minute, Unit }
 import ./service { News, Service, Table }
 import ./views/pass
 
@@ -292,10 +293,34 @@ test "every suggestion is the best that a plain search can find" (seed: u32) {
   }
 }
 
+// The hands-on steps that haven't begun, as their recipes show them, each with the cook who has it.
+fn coming_steps(service: Service) -> List<Booking> {
+  var steps = List<Booking>()
+  for table in service.tables {
+    for item in table.ticket.items {
+      var from = item.timing?.start else continue
+      job = Job { table_number: table.number, dish: item.batch.dish, start: from }
+      for step in item.batch.steps() {
+        if from >= service.now and step.is_hands_on() {
+          booking = service.kitchen.schedule.bookings.first_where(each => {
+            each.job == job and each.resource.is_cook() and each.from <= from < each.to
+          }) else panic("a step has no cook")
+
+          steps.push(Booking { ..booking, from, to: from + step.minutes })
+        }
+
+        from += step.minutes
+      }
+    }
+  }
+
+  steps
+}
+
 // No cook is staying behind for a step that a colleague at its station is free to do.
 fn expect_nobody_stays_needlessly(service: Service) {
   Kitchen { posts, schedule, .. } = service.kitchen
-  for step in schedule.bookings.filter(booking => booking.from >= service.now) {
+  for step in coming_steps(service) {
     if not posts.any(post => post.cook == step.unit and step.from < post.from) { continue }
     for colleague in posts.filter(
       post => post.station == step.resource and post.from <= step.from
@@ -335,6 +360,21 @@ test "steps are handed on after every move, and whenever work is called off" (se
     if booked < before.kitchen.schedule.bookings.sum(booking => booking.to - booking.from) {
       expect_nobody_stays_needlessly(service)
     }
+  }
+}
+
+test "any dish's steps are handed on, whoever is moved, and in whichever of its minutes" {
+  dish = each(Dish.all)
+  var service = fixtures.night([fixtures.party(0, [dish.craving])], menu: [dish])
+  service.start_dish(1, dish, each(0..3))
+  while not service.is_over() {
+    for post in usual_posts {
+      var moved = copy service
+      moved.move_cook(post.cook, if post.station is :stove { :counter } else { :stove })
+      expect_nobody_stays_needlessly(moved)
+    }
+
+    service.play_turn()
   }
 }
 
