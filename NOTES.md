@@ -58,6 +58,8 @@ The game's `help` gives the commands and how reviews are scored, and `recipes` g
   it, finishes the rest, and then takes two minutes to change over. The steps are offered again after
   each later move, and whenever work is called off, until no more can be handed on. No step changes
   its minutes, and none that has begun changes hands.
+- The steps are those that `recipe` shows, so searing and plating scallops are handed on separately.
+  Unless a cook is moved, whoever sears them plates them too, and the board draws that as one stretch.
 - Two moved cooks don't trade steps. If each is staying for one that only the other could take, both stay.
 - Cooks keep their stations from one day to the next.
 - Ingredients are set aside when a table orders, and go back if it leaves before the dish begins. A

@@ -81,7 +81,8 @@ A *batch* is one table's portions of a dish, cooked together in one pan.
   take the cook, burner or pan from a step that has begun.
 - A cook who's moved is kept from the new station only by the changeover, and by steps that have begun
   or that no colleague at the right station is free to take. This holds after each move, and each time
-  that a batch's bookings are freed. That calling off a dish frees them is only tested.
+  that a batch's bookings are freed. The steps are those that `recipe` shows, since each hands-on one is
+  booked by itself. That calling off a dish frees them is only tested.
 
 **Tables**
 - A table is served only when it has a portion for every guest, each batch has had its whole cooking

@@ -234,6 +234,11 @@ fn Task.of(booking: Booking) -> Task {
   }
 }
 
+// The task carries straight on from that one, as plating scallops does from searing them.
+fn Task.follows(self, other: Task) -> Bool {
+  @need.from == other.need.to and @need.resource == other.need.resource and @job == other.job
+}
+
 // The demand that the tasks make.
 spec fn work(tasks: [Task], resource: Resource, minute: Minute) -> Int {
   tasks.count(task => task.need.resource == resource and task.need.from <= minute < task.need.to)
@@ -334,7 +339,12 @@ fn Kitchen.assign_all(edit self, tasks: [Task]) {
   claim every task in tasks { is_booked(@schedule, task) }
   claim every booking in old @schedule.bookings { @schedule.bookings.has(booking) }
 
-  in_order = tasks.sorted_by(task => task.need.from)
+  // A task that carries straight on from another chooses first, so that it can keep the same cook.
+  in_order = tasks.sorted_by(task => {
+    carries_on = tasks.any(other => task.follows(other)) or @cook_before(task) is not none
+    (task.need.from, not carries_on)
+  })
+
   for at, task in in_order {
     invariant every done in in_order[..at] { is_booked(@schedule, done) }
     invariant every coming in in_order[at..] { @is_clear_after(coming.need.from) }
@@ -352,6 +362,12 @@ fn Kitchen.assign_all(edit self, tasks: [Task]) {
   }
 }
 
+// Who has the step that the task carries straight on from.
+fn Kitchen.cook_before(self, task: Task) -> Unit? {
+  @schedule.bookings.first_where(booking => task.follows(Task.of(booking)))?.unit
+}
+
+// A dish stays in the same hands from one step to the next, if it can.
 fn Kitchen.find_unit(self, task: Task) -> Booking? {
   claim (result is not none) == any unit in Unit.all { @can_take(unit, task) }
   claim if result is some(booking) {
@@ -360,13 +376,19 @@ fn Kitchen.find_unit(self, task: Task) -> Booking? {
 
   claim if result is some(booking) { @schedule.has_room(booking) }
 
-  Need { resource, from, to } = task.need
+  if @cook_before(task) is some(cook) and @booking_on(cook, task) is some(kept) { return kept }
   for unit in Unit.all {
-    booking = Booking { job: task.job, unit, resource, from, to }
-    if @provides(unit, resource, from) and @schedule.has_room(booking) { return booking }
+    if @booking_on(unit, task) is some(booking) { return booking }
   }
 
   none
+}
+
+// The task as that unit's booking, if the unit can take it.
+fn Kitchen.booking_on(self, unit: Unit, task: Task) -> Booking? {
+  Need { resource, from, to } = task.need
+  booking = Booking { job: task.job, unit, resource, from, to }
+  if @provides(unit, resource, from) and @schedule.has_room(booking) { booking } else { none }
 }
 
 // The cook takes up the post as soon as they can: a changeover after now, or after a step that has

@@ -59,6 +59,15 @@ test "a dish that has begun keeps its burner" {
   expect begun.all(booking => kitchen.schedule.bookings.has(booking))
 }
 
+test "starting another dish doesn't take the plating from the cook who sears" {
+  var kitchen = Kitchen.new(usual_posts, usual_equipment)
+  kitchen.start(1, :scallops, 0)
+  kitchen.book(2, Slot { batch: one(:stew), start: 8 }, each(0, 6))
+  at_stove = kitchen.schedule.bookings.filter(booking => booking.resource == :stove)
+  expect at_stove.filter(booking => booking.job.dish == :scallops).map(booking => booking.unit)
+    == [:ana, :ana]
+}
+
 test "a cook who's moved hands coming steps to another, and arrives after the changeover" {
   var kitchen = Kitchen.new(usual_posts, usual_equipment)
   kitchen.start(1, :steak, 0)

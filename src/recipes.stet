@@ -172,7 +172,7 @@ spec fn has_own_cook(steps: [Step], at: Int, needs: [Need]) -> Bool {
   }
 }
 
-// Minutes count from the start of the recipe. Steps in a row that use the same resource make one
+// Minutes count from the start of the recipe. Steps in a row that use the same equipment make one
 // need, so that a dish never has to change its pan or its burner halfway.
 pub fn Batch.needs(self) -> List<Need> {
   claim every need in result { 0 <= need.from < need.to }
@@ -185,8 +185,8 @@ pub fn Batch.needs(self) -> List<Need> {
     to = from + step.minutes
     for resource in step.resources {
       match needs.find_where(need => need.resource == resource and need.to == from) {
-        some(index) => needs[index].to = to
-        none => needs.push(Need { resource, from, to })
+        some(index) if not resource.is_cook() => needs[index].to = to
+        else => needs.push(Need { resource, from, to })
       }
     }
 

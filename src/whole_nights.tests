@@ -91,6 +91,7 @@ fn expect_each_step_had_what_it_needed(service: Service) {
   for attempt in service.tables.flat_map(table => attempts(table)) {
     var minute = attempt.start, last = Map<Resource, (Minute, Unit)>()
     for step in attempt.batch.steps() {
+      last.retain((resource, _) => not resource.is_cook())  // Each step may have its own cook.
       for _ in 0..step.minutes {
         for resource in step.resources {
           if minute >= attempt.stop { continue }
@@ -372,6 +373,7 @@ test "any dish's steps are handed on, whoever is moved, and in whichever of its 
       var moved = copy service
       moved.move_cook(post.cook, if post.station is :stove { :counter } else { :stove })
       expect_nobody_stays_needlessly(moved)
+      expect bookings_by_minute(moved) == bookings_by_minute(service)
     }
 
     service.play_turn()

@@ -15,10 +15,24 @@ fn block(booking: Booking, minutes: Int) -> Text {
   (if label.size < width { label } else { number }).pad_end(width, '-')
 }
 
+// The bookings in order, with those for one batch joined if there's no pause between them.
+fn stretches(bookings: [Booking]) -> List<Booking> {
+  var joined = List<Booking>()
+  for booking in bookings.sorted_by(booking => booking.from) {
+    if edit joined.last() is some(last) and last.job == booking.job and last.to == booking.from {
+      last.to = booking.to
+    } else {
+      joined.push(booking)
+    }
+  }
+
+  joined
+}
+
 fn lane(bookings: [Booking], from: Minute) -> Text {
   to = from + span_minutes
   var text = ""
-  for booking in bookings.sorted_by(booking => booking.from) {
+  for booking in stretches(bookings) {
     start = max(booking.from, from)
     end = min(booking.to, to)
     if start < end {

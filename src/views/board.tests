@@ -23,3 +23,12 @@ test "the board has a row for each piece that the kitchen has" {
     == "Ana,Bo,Cal,front 1,back 1,back 2,back 3,back 4,back 5,oven 1,skillet 1,"
       + "pot 1,pot 2,pot 3,pot 4,tray 1,tray 2"
 }
+
+test "a cook who isn't moved sears and plates scallops in one stretch" {
+  // Ana is stirring the risotto when the searing begins, and is free again for the plating.
+  var service = night([party(0, [:veg]), party(0, [:fish])])
+  service.start_dish(1, :risotto, 0)
+  service.start_dish(2, :scallops, 3)
+  expect board(service).lines()[1..3]
+    == ["Ana        1---        1-----        1---", "Bo                       2---------"]
+}
