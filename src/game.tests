@@ -859,6 +859,20 @@ test "a trade needs its price in hand, and no more" {
     == "You trade a front burner for a back one, get $100 back, and have $100 in hand.\n"
 }
 
+test "the receipt for trading back is wrapped, once there's $10,000 in hand" {
+  set_time_limit(120s)
+  var game = Game.new(1)
+  _ = game.answer("menu steak bream risotto")
+  for _ in 0..44 {
+    _ = game.answer("prep auto")
+    _ = game.play_night()
+    _ = game.answer("next")
+  }
+
+  expect game.play(["trade back front", "trade front back"]).lines()[..2]
+    == ["You trade a front burner for a back one, get $100 back, and have $10,080 in", "    hand."]
+}
+
 test "a sale and a purchase undo a trade exactly, and a trade undoes them" {
   var game = Game.new(1)
   expect game.cash_after(["trade back front", "sell front", "buy back"]) == 500
