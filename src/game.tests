@@ -273,6 +273,22 @@ test "any play gets whole lines that fit the screen, and a refusal changes nothi
   }
 }
 
+test "no sum of money pushes a line past the edge of the screen" {
+  set_time_limit(120s)
+  var game = Game.new(1)
+  game.restaurant.earn(each(-9, 9) * 10.pow(each(0..=18)))
+
+  // The sales come first, so that each kind of deal can be made even in debt.
+  day = """
+    menu steak bream risotto, buy back, sell oven, sell skillet, sell skillet, trade back front,
+    shop, trade front back, hire dee counter, dismiss dee, sell front, buy front, prep auto, open
+    """
+  var screen = day.split(',').map(line => game.answer(line)).join("")
+  screen += game.wait_for_report()
+  screen += game.answer("next")
+  expect screen.lines().filter(line => line.size > 80) == []
+}
+
 // What the cash and the ingredients that have been paid for are worth together.
 fn worth(game: Game, kept: Pantry) -> Dollars {
   game.restaurant.cash + Ingredient.all.sum(each => kept.count(each) * each.cost)
