@@ -113,4 +113,5 @@ The game's `help` gives the commands and how reviews are scored, and `recipes` g
   move a little after one that's shown as 4.0.
 - In the report's chart, a moved cook counts at the old station only while working there.
 - The report's profit leaves out the day's deals. Their total has its own line, unless it's zero.
+- No sum of money pushes a line past 80 columns. The words are wrapped.
 - There's no ending and no save. Days go on until the player quits, even in debt.

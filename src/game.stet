@@ -177,9 +177,11 @@ fn Game.close(edit self, service: Service, outlay: Outlay) {
   crowd = next_crowd(@crowd, opinions)
   @restaurant.earn(books.profit())
 
-  average = Rating.of(opinions).average()
+  cash = money(@restaurant.cash)
+  average = Rating.of(opinions).average().to_fixed(1)
   text = report(@day, service, books)
-    + "\nYou have {money(@restaurant.cash)}. Reviews averaged {average.to_fixed(1)} stars, and tomorrow's crowd is\n"
+    + "\n"
+    + paragraph("You have {cash}. Reviews averaged {average} stars, and tomorrow's crowd is")
     + "{crowd} guests, after {@crowd} tonight. Type 'next' to go on.\n"
   @crowd = crowd
   tomorrow = Afternoon.new(crowd, @restaurant.afternoon_minutes(), service.menu, books.kept)

@@ -3,7 +3,7 @@ import /src/accounts { hired_cook_wages }
 import /src/equipment { Burner, Gear, all_gear, most, other_burner }
 import /src/recipes { Dollars }
 import /src/restaurant { Cook, Deal, DealRefusal, Restaurant, for_hire, minutes_per_cook }
-import ./format { indented_table, money, plural }
+import ./format { indented_table, money, paragraph, plural }
 
 fn gear_row(restaurant: Restaurant, kind: Gear) -> List<Text> {
   var notes = List<Text>()
@@ -67,7 +67,7 @@ pub fn receipt(restaurant: Restaurant, deal: Deal, cost: Dollars) -> Text {
     :dismiss(cook) => "You dismiss {cook.label}, get {money(-cost)} back"
   }
 
-  "{what}, and have {money(restaurant.cash)} in hand.\n"
+  paragraph("{what}, and have {money(restaurant.cash)} in hand.")
 }
 
 fn limit(kind: Gear) -> Text {
