@@ -131,6 +131,14 @@ test "a night on which nothing is cooked loses the crowd" {
   expect game.answer("next").contains("Day 2, afternoon: 8 guests booked, $126 in hand")
 }
 
+test "the report says so when nothing was cooked" {
+  var game = Game.new(1)
+  _ = game.play(["menu steak bream risotto", "hire dee counter", "buy pot", "prep auto", "open"])
+  screen = game.wait_for_report()
+  expect screen.contains("\n\nNothing was cooked tonight.\n\nWaste bill:")
+  expect not screen.contains("How busy the kitchen was:")
+}
+
 test "a cook who's moved is at the new station whenever the doors next open" {
   var game = Game.new(1)
   _ = game.play(["menu steak bream risotto", "prep auto", "move bo counter"])
