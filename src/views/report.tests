@@ -67,3 +67,29 @@ test "the report shows how busy the kitchen was, the waste and the money" {
     "  wages                        -$200",
   ]
 }
+
+type Action = start | cancel | hold | bin | next
+type Actions = List<Action> where it.size <= 8
+
+test "there's a chart just if some dish began, whatever became of it" (actions: Actions) {
+  var service = night([party(0, [:meat, :fish])])
+  for action in actions {
+    match action {
+      :start => service.start_table(1)
+      :cancel => service.cancel(1)
+      :hold => service.hold(1)
+      :bin => service.bin(1, :steak)
+      :next => service.play_turn()
+    } catch _ {}  // It may be refused.
+  }
+
+  while not service.is_over() { service.play_turn() }
+  screen = report(1, service, settle(service, 0))
+  ticket = service.tables[0].ticket
+  if ticket.outcome is :served(_) or not ticket.losses.is_empty() {
+    expect section(screen, "How busy").size > 1 and section(screen, "Nothing").is_empty()
+  } else {
+    expect section(screen, "How busy") == []
+    expect section(screen, "Nothing") == ["Nothing was cooked tonight."]
+  }
+}
