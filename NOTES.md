@@ -111,7 +111,8 @@ The game's `help` gives the commands and how reviews are scored, and `recipes` g
 - A trade that would take my last burner of a kind is refused for that, even if it's also too dear.
 - The report's average counts a critic's review three times. It's rounded to a tenth, so the crowd can
   move a little after one that's shown as 4.0.
-- In the report's chart, a moved cook counts at the old station only while working there.
+- In the report's chart, a moved cook counts at the old station only while working there. If no dish
+  began, the report says "Nothing was cooked tonight." in place of the chart and its heading.
 - The report's profit leaves out the day's deals. Their total has its own line, unless it's zero.
 - No sum of money pushes a line past 80 columns. The words are wrapped.
 - There's no ending and no save. Days go on until the player quits, even in debt.

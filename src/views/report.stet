@@ -69,6 +69,12 @@ fn loads(service: Service) -> List<Load> {
   })
 }
 
+fn how_busy(service: Service) -> Text {
+  bars = loads(service)
+  if bars.is_empty() { return "Nothing was cooked tonight.\n" }
+  "How busy the kitchen was:\n{load_chart(bars)}"
+}
+
 fn waste_row(waste: Waste) -> List<Text> {
   what = match waste {
     :plates(number, loss) => "{batch_name(loss.batch)} for table {number}, {loss.cause.name}"
@@ -104,6 +110,6 @@ pub fn report(day: Int, service: Service, accounts: Accounts) -> Text {
   heading("Day {day}, closed at {time(service.now)}")
     + timeline.legend
     + service.tables.map(table => table_story(table)).join("")
-    + "\nHow busy the kitchen was:\n{load_chart(loads(service))}"
+    + "\n{how_busy(service)}"
     + "\n{waste_bill(accounts)}\n{profit(accounts)}{deals(accounts.deals)}"
 }
