@@ -1,7 +1,9 @@
 # Notes
 
 ## Open questions
-None.
+- **Has a dish "run out" if the table still has another batch of it on the way?** Here it has, if the
+  pantry can't make a portion. "The table gets none of the dish" is read as being about its new dishes,
+  since that line is all I know of the pantry.
 
 ## Rules that must always hold
 1. A cook does one hands-on step at a time, and no pan, burner or oven shelf has two dishes at once.

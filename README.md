@@ -82,7 +82,7 @@ A *batch* is one table's portions of a dish, cooked together in one pan.
 - A cook who's moved is kept from the new station only by the changeover, and by steps that have begun
   or that no colleague at the right station is free to take. This holds after each move, and each time
   that a batch's bookings are freed. The steps are those that `recipe` shows, since each hands-on one is
-  booked by itself. That calling off a dish frees them is only tested.
+  booked by itself. That calling off a dish frees its bookings is only tested.
 
 **Tables**
 - A table is served only when it has a portion for every guest, each batch has had its whole cooking
@@ -135,6 +135,8 @@ random play, in kitchens of every size:
   the stars that `help` says.
 - The minutes that are counted for prep match the prep list's rates.
 - Every portion is eaten, kept or on the waste bill, and is paid for once.
+- No sum of money pushes a line past 80 columns. A day is played with sums of every length.
+- The report has a chart of how busy the kitchen was just when some dish began.
 - Any other refused command changes nothing.
 
 It isn't proved that the game never crashes. Arithmetic, indexes and a few assumptions, such as that
