@@ -139,10 +139,7 @@ pub proof fn the_crowd_follows_the_average(crowd: Crowd, reviews: [Review]) {
       and (rating.stars > 4 * rating.count or next_crowd(crowd, reviews) <= crowd)
   }
 
-  prove every review in reviews {
-    review.pull() == review.stars() * review.influence - 4 * Int(review.influence)
-  }
-
+  // The crowd moves by as much as the stars are above or below four apiece.
   prove reviews.sum(review => review.pull())
     == reviews.sum(review => review.stars() * review.influence)
       - 4 * reviews.sum(review => Int(review.influence))

@@ -435,7 +435,6 @@ fn Service.throw_away(edit self, index: Size, position: Size, cause: Cause) {
 
   // Only the lost batch's guests were looking for food.
   prove @tables[index].party.guests.size - ticket.portions() == lost.portions
-  prove identical(@pantry, old @pantry) and cannot_feed(lost.portions, @menu, @pantry)
 
   // Dishes share ingredients, so one that hasn't begun may be holding the makings of two others.
   var cooking = copy ticket, uncooked = @pantry

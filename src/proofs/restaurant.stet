@@ -109,12 +109,10 @@ pub fn a_deal_can_be_undone(
   prove now.limit_on(undo) is none
   prove if deal is :buy(_) | :sell(_) | :trade(_) {
     now.cost(undo) == now.cost_to_have(start.equipment)
-  } by {
-    cases deal
   }
 
   prove now.bill(start.equipment, start.posts) == start.spent
-  prove now.spent + now.cost(undo) == start.spent by { cases deal }
+  prove now.spent + now.cost(undo) == start.spent
   now.make(undo, edit later) catch reason { return proof_only(reason is :needed_for_prep(_, _)) }
   proof_only(now.cash == start.cash and now.equipment == start.equipment)
 }
