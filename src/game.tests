@@ -1,221 +1,84 @@
+import ./equipment { Equipment }
 import ./recipes { Dish, Ingredient }
 import ./schedule { Unit }
 
-// Types each line, and returns the answer to the last.
-fn Game.play(edit self, lines: [Str]) -> Text {
-  var answer = ""
-  for line in lines { answer = @answer(line) }
-  answer
-}
-
-fn bottleneck(screen: Str) -> Text {
-  line = screen.lines().first_where(line => line.contains("<- the bottleneck")) else return ""
-  line.trim().cut_text("  ").0
-}
-
-test "the menu decides what the bottleneck will be" {
-  var game = Game.new(1)
-  expect bottleneck(game.answer("menu steak mussels ravioli")) == "front burner"
-  expect bottleneck(game.answer("menu stew chowder risotto")) == "back burner"
-  expect bottleneck(game.answer("menu pie bream souffle")) == "oven shelf"
-}
-
-test "prep is totaled, or refused with the reason" {
-  var game = Game.new(1)
-  expect game.welcome().ends_with("and then try 'menu steak bream risotto'.\n")
-  expect game.answer("prep auto") == "Write a menu first.\n"
-  expect game.play(["menu steak", "prep beef 5"])
-    == "Prep takes 25 of 300 minutes, and costs $45.\n  You can't cook steak yet.\n"
-  expect game.answer("prep potatoes 200") == "There's only time for 132 portions.\n"
-  expect game.answer("prep dough 2") == "Nothing on the menu uses dough.\n"
-}
+// Games to start from.
 
 // With this seed, table 1 orders a steak and a risotto, and table 2 comes at 19:09.
-fn opened() -> Game {
+pub fn opened() -> Game {
   var game = Game.new(1)
-  _ = game.play(["menu steak bream risotto", "prep auto", "open"])
+  _ = play(edit game, ["menu steak bream risotto", "prep auto", "open"])
   game
 }
 
-test "each command belongs to its part of the day" {
+// With this seed, the three guests of table 1 all come for fish.
+pub fn fish_night(lines: [Str]) -> Game {
+  var game = Game.new(3)
+  _ = play(edit game, lines)
+  game
+}
+
+// Dee is hired, a pot is bought and nothing is cooked, so the first night has ended at -$204.
+pub fn closed_in_debt() -> Game {
   var game = Game.new(1)
-  expect game.answer("open").starts_with("There's nothing to cook.")
-  expect game.answer("start 1").starts_with("The doors are shut.")
-  game = opened()
-  expect game.answer("menu pie") == "That has to wait for the afternoon.\n"
-  expect game.answer("open") == "The doors have already opened today.\n"
+  _ = play(edit game, [
+    "menu steak bream risotto",
+    "hire dee counter",
+    "buy pot",
+    "prep auto",
+    "open",
+  ])
+  _ = wait_for_report(edit game)
+  game
 }
 
-test "a table is shown its suggested times, started, and served" {
-  var game = opened()
-  expect game.answer("look").contains("  steak    suggest 19:03  ready 19:15, holds 6\n")
-  expect game.answer("start 1")
-    == "Table 1 lands at 19:15.\n  steak (starts 19:03) and risotto (toast)\n"
-  expect game.answer("wait").starts_with("19:09  Table 2 sits down and orders.\n")
-  expect game.play(["", "next"]).starts_with("19:15  Table 1 is served, after 15 minutes.\n")
+pub fn with_crowd(seed: Int, crowd: Crowd) -> Game {
+  Game { ..Game.new(seed), crowd, phase: :afternoon(Afternoon.new(crowd, 300, [], Pantry.new())) }
 }
 
-test "the player is warned when a start will tire or spoil a plate" {
-  var game = opened()
-  expect game.answer("start 1 steak").contains("risotto  suggest 19:00")
-  expect game.answer("next").contains("ready 19:12, holds 6  will be tired\n")
-  expect game.answer("next").contains("! The steak will spoil before the rest can be ready.")
+pub fn on_day(seed: Int, day: Int) -> Game { Game { ..Game.new(seed), day } }
+
+// Playing.
+
+// Types each line, and returns the answer to the last.
+pub fn play(edit game: Game, lines: [Str]) -> Text {
+  var answer = ""
+  for line in lines { answer = game.answer(line) }
+  answer
 }
 
-test "a start that would spoil a plate is met with advice to cancel it, and not to bin one" {
-  var game = opened()
-  _ = game.play(["start 1 steak 19:01", "start 1 risotto 19:20"])
-  expect game.answer(each("look", "next"))
-    .contains("! The steak will spoil before the rest can be ready. Try 'cancel 1'.\n")
-  expect game.answer("cancel 1").contains("'start 1' lands it at")
+pub fn cash_after(edit game: Game, lines: [Str]) -> Dollars {
+  _ = play(edit game, lines)
+  cash_of(game)
 }
 
-test "a dish is started at a time, taken back, started at once and binned" {
-  var game = opened()
-  expect game.answer("start 1 steak 19:05").contains("  steak    starts 19:05   ready 19:17")
-  expect game.answer("cancel 1").contains("  steak    suggest 19:03  ready 19:15")
-  expect game.answer("start 1 steak").contains("  steak    sear           ready 19:12")
-  expect game.answer("board").contains("\nfront 1    1 steak---------\n")
-  expect game.play(["next", "bin 1 steak"])
-    .starts_with("19:03  Table 1 has its steak thrown away.\n")
-}
-
-test "a hold is announced, and puts off the table's suggestions" {
-  var game = opened()
-  expect game.answer("hold 1").lines() == [
-    "19:00  Table 1 is given bread, and held until 19:09.",
-    "Table 1: 2 guests, on hold. Hopes to eat by 19:41, and leaves at 19:57.",
-    "  steak    suggest 19:12  ready 19:24, holds 6",
-    "  risotto  suggest 19:09  ready 19:24, holds 5",
-    "  'start 1' lands it at 19:24.",
-  ]
-}
-
-test "moving a cook changes the suggestions" {
-  var game = opened()
-  expect game.answer("move bo stove") == "Bo is already on the stove.\n"
-  expect game.answer("move cal stove").contains("! Nobody is at the counter.")
-  answer = game.answer("move ana counter")
-  expect answer.starts_with("Cooks: Ana on counter (19:02), Bo on stove and Cal")
-  expect answer.contains("'start 1' lands it at")
+pub fn expect_refusal(edit game: Game, line: Str, reason: Str) {
+  before = game
+  expect game.answer(line) == "{reason}\n"
+  expect game == before
 }
 
 // Starts each table as soon as it has ordered, and returns the last answer.
-fn Game.play_night(edit self) -> Text {
-  var answer = @answer("open")
-  while @phase is :service(service, _) {
-    for number in 1..=service.tables.size { _ = @answer("start {number}") }
-    answer = @answer("wait")
+pub fn play_night(edit game: Game) -> Text {
+  var answer = game.answer("open")
+  while game.phase is :service(service, _) {
+    for number in 1..=service.tables.size { _ = game.answer("start {number}") }
+    answer = game.answer("wait")
   }
 
   answer
 }
 
-test "a night ends with its report, and the next day takes its crowd, cash and menu from it" {
-  var game = Game.new(1)
-  _ = game.play(["menu steak bream risotto", "prep auto", "prep stock 20"])
-  screen = game.play_night()
-  expect screen.count("***** ") == 7 and screen.contains("  risotto x3  ...####~~~~###~~~~##|\n")
-  expect bottleneck(screen) == "back burner" and not screen.contains("Cooks:")
-  expect screen.contains("Waste bill: $52\n  beef, 3 portions unused      $27\n")
-  expect screen.contains("Profit: $65\n") and screen.contains("Reviews averaged 5.0 stars")
-  expect game.answer("wait") == "The night is over. Type 'next' to go on.\n"
-  expect game.answer("next").contains("Day 2, afternoon: 25 guests booked, $565 in hand")
-  expect game.phase is :afternoon(today) and today.kept.count(:stock) == 12 and today.menu.size == 3
+// Only lets time pass, and returns the night's report.
+pub fn wait_for_report(edit game: Game) -> Text {
+  while game.phase is :service(_, _) { _ = game.answer("wait") }
+  game.answer("look")
 }
 
-test "a night on which nothing is cooked loses the crowd" {
-  var game = opened()
-  while game.phase is :service(_, _) { _ = game.answer("next") }
-  expect game.answer("look").count("went for chips") == 7
-  expect game.answer("next").contains("Day 2, afternoon: 8 guests booked, $126 in hand")
-}
-
-test "the report says so when nothing was cooked" {
-  var game = Game.new(1)
-  _ = game.play(["menu steak bream risotto", "hire dee counter", "buy pot", "prep auto", "open"])
-  screen = game.wait_for_report()
-  expect screen.contains("\n\nNothing was cooked tonight.\n\nWaste bill:")
-  expect not screen.contains("How busy the kitchen was:")
-}
-
-test "a cook who's moved is at the new station whenever the doors next open" {
-  var game = Game.new(1)
-  _ = game.play(["menu steak bream risotto", "prep auto", "move bo counter"])
-  expect game.answer("open").contains("Cooks: Ana on stove, Bo on counter and Cal on counter.\n")
-
-  _ = game.answer("move cal stove")
-  _ = game.play_night()
-  expect game.answer("move ana counter")
-    == "You'll open with Ana at the counter, Bo at the counter and Cal at the stove.\n"
-  expect game.play(["next", "prep auto", "open"])
-    .contains("Cooks: Ana on counter, Bo on counter and Cal on stove.\n")
-}
-
-test "what was kept from last night can be cooked, and isn't paid for again" {
-  var game = Game.new(1)
-  _ = game.play(["menu pie", "prep braise 60", "prep dough 60"])
-
-  // Eighteen pies at $22, less 60 portions at $5 and 60 at $1, less the wages.
-  expect game.play_night().contains("Profit: -$164\n")
-  _ = game.answer("next")
-  crowd = game.crowd
-  expect game.play_night().contains("Waste bill: $0\n")
-  expect game.restaurant.cash == 500 - 164 + crowd * 22 - 200
-}
-
-test "tomorrow's crowd grows or shrinks from tonight's" {
-  var game = Game.new(1)
-  _ = game.play(["menu steak bream risotto", "prep auto"])
-  _ = game.play_night()
-  _ = game.play(["next", "prep auto"])
-  screen = game.play_night()
-  stars = screen.lines().filter(line => line.starts_with("  *")).map(line => line.count("*"))
-  expect not screen.contains("a critic")
-  expect game.answer("next").contains("afternoon: {25 + stars.sum(each => each - 4)} guests booked")
-}
-
-test "the average counts a critic three times, as the crowd does" {
-  var game = Game.new(124)
-  _ = game.play(["menu steak bream risotto", "prep auto"])
-  expect game.play_night()
-    .contains("Reviews averaged 3.6 stars, and tomorrow's crowd is\n14 guests, after 18 tonight.")
-}
-
-// The stars under each table's timeline, with a critic's listed three times.
-fn stars_in(screen: Str) -> List<Int> {
-  screen.split_text("\n\n").filter(part => part.starts_with("Table")).flat_map(story => {
-    List.filled(if story.contains("a critic") { 3 } else { 1 }, Int(story.count("*")))
-  })
-}
-
-test "any report's average is that of its reviews, and the crowd goes the same way" (seed: u32) {
-  set_time_limit(120s)
-  var rng = random.new(seed), game = Game.new(seed)
-  dishes = rng.sample(Dish.all, rng.between(2, 5)).map(dish => "{dish.name}")
-  _ = game.play(["menu {dishes.join(" ")}", "prep auto"])
-  screen = game.play_night()
-  stars = stars_in(screen)
-  average = F64(stars.sum()) / F64(stars.size)
-  expect screen.contains("Reviews averaged {average.to_fixed(1)} stars")
-  expect (game.crowd > 18) == (average > 4.0) and (game.crowd < 18) == (average < 4.0)
-}
-
-fn guests_on(seed: Int, day: Int) -> List<guests.Party> {
-  var game = Game { ..Game.new(seed), day }
-  _ = game.play(["menu steak", "prep auto", "open"])
-  :service(service, _) = game.phase else panic("the doors didn't open")
-  service.expected
-}
-
-test "another seed or another day brings other guests" {
-  expect guests_on(1, 1) != guests_on(2, 1) and guests_on(1, 1) != guests_on(1, 2)
-}
-
-fn one_of(edit rng: random.Rng, words: [Text]) -> Text { words[rng.below(words.size)] }
+pub fn one_of(edit rng: random.Rng, words: [Text]) -> Text { words[rng.below(words.size)] }
 
 // Mostly lines that make sense at that point in the game, though not always good ones.
-fn random_line(game: Game, edit rng: random.Rng) -> Text {
+pub fn random_line(game: Game, edit rng: random.Rng) -> Text {
   dishes: List<Text> = Dish.all.map(dish => "{dish.name}")
   cook = one_of(edit rng, ["ana", "bo", "cal", "dee", "eli"])
   station = one_of(edit rng, ["stove", "counter"])
@@ -257,18 +120,227 @@ fn random_line(game: Game, edit rng: random.Rng) -> Text {
   ])
 }
 
+// Reading a screen.
+
+pub fn bottleneck(screen: Str) -> Text {
+  line = screen.lines().first_where(line => line.contains("<- the bottleneck")) else return ""
+  line.trim().cut_text("  ").0
+}
+
+// The share of the rush that the chart gives for that kind of cook or equipment.
+pub fn load_of(screen: Str, label: Str) -> Text {
+  row = screen.lines().first_where(line => line.starts_with("  {label}  ")) else return ""
+  row.words().first_where(word => word.ends_with("%")) else ""
+}
+
+pub fn remedy(screen: Str) -> Text {
+  screen.lines().first_where(line => line.contains("ease the bottleneck")) else ""
+}
+
+// Reaching into a game, whose fields other tests can't see.
+
+pub fn cash_of(game: Game) -> Dollars { game.restaurant.cash }
+pub fn crowd_of(game: Game) -> Crowd { game.crowd }
+pub fn equipment_of(game: Game) -> Equipment { game.restaurant.equipment }
+
+pub fn afternoon_of(game: Game) -> read Afternoon? {
+  if game.phase is :afternoon(afternoon) { afternoon } else { none }
+}
+
+pub fn service_of(game: Game) -> read Service? {
+  if game.phase is :service(service, _) { service } else { none }
+}
+
+pub fn earn(edit game: Game, amount: Dollars) { game.restaurant.earn(amount) }
+pub fn make_deals_final(edit game: Game) { game.restaurant.make_final() }
+
+test "the menu decides what the bottleneck will be" {
+  var game = Game.new(1)
+  expect bottleneck(game.answer("menu steak mussels ravioli")) == "front burner"
+  expect bottleneck(game.answer("menu stew chowder risotto")) == "back burner"
+  expect bottleneck(game.answer("menu pie bream souffle")) == "oven shelf"
+}
+
+test "prep is totaled, or refused with the reason" {
+  var game = Game.new(1)
+  expect game.welcome().ends_with("and then try 'menu steak bream risotto'.\n")
+  expect game.answer("prep auto") == "Write a menu first.\n"
+  expect play(edit game, ["menu steak", "prep beef 5"])
+    == "Prep takes 25 of 300 minutes, and costs $45.\n  You can't cook steak yet.\n"
+  expect game.answer("prep potatoes 200") == "There's only time for 132 portions.\n"
+  expect game.answer("prep dough 2") == "Nothing on the menu uses dough.\n"
+}
+
+test "each command belongs to its part of the day" {
+  var game = Game.new(1)
+  expect game.answer("open").starts_with("There's nothing to cook.")
+  expect game.answer("start 1").starts_with("The doors are shut.")
+  game = opened()
+  expect game.answer("menu pie") == "That has to wait for the afternoon.\n"
+  expect game.answer("open") == "The doors have already opened today.\n"
+}
+
+test "a table is shown its suggested times, started, and served" {
+  var game = opened()
+  expect game.answer("look").contains("  steak    suggest 19:03  ready 19:15, holds 6\n")
+  expect game.answer("start 1")
+    == "Table 1 lands at 19:15.\n  steak (starts 19:03) and risotto (toast)\n"
+  expect game.answer("wait").starts_with("19:09  Table 2 sits down and orders.\n")
+  expect play(edit game, ["", "next"]).starts_with("19:15  Table 1 is served, after 15 minutes.\n")
+}
+
+test "the player is warned when a start will tire or spoil a plate" {
+  var game = opened()
+  expect game.answer("start 1 steak").contains("risotto  suggest 19:00")
+  expect game.answer("next").contains("ready 19:12, holds 6  will be tired\n")
+  expect game.answer("next").contains("! The steak will spoil before the rest can be ready.")
+}
+
+test "a start that would spoil a plate is met with advice to cancel it, and not to bin one" {
+  var game = opened()
+  _ = play(edit game, ["start 1 steak 19:01", "start 1 risotto 19:20"])
+  expect game.answer(each("look", "next"))
+    .contains("! The steak will spoil before the rest can be ready. Try 'cancel 1'.\n")
+  expect game.answer("cancel 1").contains("'start 1' lands it at")
+}
+
+test "a dish is started at a time, taken back, started at once and binned" {
+  var game = opened()
+  expect game.answer("start 1 steak 19:05").contains("  steak    starts 19:05   ready 19:17")
+  expect game.answer("cancel 1").contains("  steak    suggest 19:03  ready 19:15")
+  expect game.answer("start 1 steak").contains("  steak    sear           ready 19:12")
+  expect game.answer("board").contains("\nfront 1    1 steak---------\n")
+  expect play(edit game, ["next", "bin 1 steak"])
+    .starts_with("19:03  Table 1 has its steak thrown away.\n")
+}
+
+test "a hold is announced, and puts off the table's suggestions" {
+  var game = opened()
+  expect game.answer("hold 1").lines() == [
+    "19:00  Table 1 is given bread, and held until 19:09.",
+    "Table 1: 2 guests, on hold. Hopes to eat by 19:41, and leaves at 19:57.",
+    "  steak    suggest 19:12  ready 19:24, holds 6",
+    "  risotto  suggest 19:09  ready 19:24, holds 5",
+    "  'start 1' lands it at 19:24.",
+  ]
+}
+
+test "moving a cook changes the suggestions" {
+  var game = opened()
+  expect game.answer("move bo stove") == "Bo is already on the stove.\n"
+  expect game.answer("move cal stove").contains("! Nobody is at the counter.")
+  answer = game.answer("move ana counter")
+  expect answer.starts_with("Cooks: Ana on counter (19:02), Bo on stove and Cal")
+  expect answer.contains("'start 1' lands it at")
+}
+
+test "a night ends with its report, and the next day takes its crowd, cash and menu from it" {
+  var game = Game.new(1)
+  _ = play(edit game, ["menu steak bream risotto", "prep auto", "prep stock 20"])
+  screen = play_night(edit game)
+  expect screen.count("***** ") == 7 and screen.contains("  risotto x3  ...####~~~~###~~~~##|\n")
+  expect bottleneck(screen) == "back burner" and not screen.contains("Cooks:")
+  expect screen.contains("Waste bill: $52\n  beef, 3 portions unused      $27\n")
+  expect screen.contains("Profit: $65\n") and screen.contains("Reviews averaged 5.0 stars")
+  expect game.answer("wait") == "The night is over. Type 'next' to go on.\n"
+  expect game.answer("next").contains("Day 2, afternoon: 25 guests booked, $565 in hand")
+  expect afternoon_of(game) is some(today)
+    and today.kept.count(:stock) == 12
+    and today.menu.size == 3
+}
+
+test "a night on which nothing is cooked loses the crowd" {
+  var game = opened()
+  while service_of(game) is not none { _ = game.answer("next") }
+  expect game.answer("look").count("went for chips") == 7
+  expect game.answer("next").contains("Day 2, afternoon: 8 guests booked, $126 in hand")
+}
+
+test "the report says so when nothing was cooked" {
+  var game = closed_in_debt()
+  screen = game.answer("look")
+  expect screen.contains("\n\nNothing was cooked tonight.\n\nWaste bill:")
+  expect not screen.contains("How busy the kitchen was:")
+}
+
+test "a cook who's moved is at the new station whenever the doors next open" {
+  var game = Game.new(1)
+  _ = play(edit game, ["menu steak bream risotto", "prep auto", "move bo counter"])
+  expect game.answer("open").contains("Cooks: Ana on stove, Bo on counter and Cal on counter.\n")
+
+  _ = game.answer("move cal stove")
+  _ = play_night(edit game)
+  expect game.answer("move ana counter")
+    == "You'll open with Ana at the counter, Bo at the counter and Cal at the stove.\n"
+  expect play(edit game, ["next", "prep auto", "open"])
+    .contains("Cooks: Ana on counter, Bo on counter and Cal on stove.\n")
+}
+
+test "what was kept from last night can be cooked, and isn't paid for again" {
+  var game = Game.new(1)
+  _ = play(edit game, ["menu pie", "prep braise 60", "prep dough 60"])
+
+  // Eighteen pies at $22, less 60 portions at $5 and 60 at $1, less the wages.
+  expect play_night(edit game).contains("Profit: -$164\n")
+  _ = game.answer("next")
+  crowd = crowd_of(game)
+  expect play_night(edit game).contains("Waste bill: $0\n")
+  expect cash_of(game) == 500 - 164 + crowd * 22 - 200
+}
+
+test "tomorrow's crowd grows or shrinks from tonight's" {
+  var game = Game.new(1)
+  _ = play(edit game, ["menu steak bream risotto", "prep auto"])
+  _ = play_night(edit game)
+  _ = play(edit game, ["next", "prep auto"])
+  screen = play_night(edit game)
+  stars = screen.lines().filter(line => line.starts_with("  *")).map(line => line.count("*"))
+  expect not screen.contains("a critic")
+  expect game.answer("next").contains("afternoon: {25 + stars.sum(each => each - 4)} guests booked")
+}
+
+test "the average counts a critic three times, as the crowd does" {
+  var game = Game.new(124)
+  _ = play(edit game, ["menu steak bream risotto", "prep auto"])
+  expect play_night(edit game)
+    .contains("Reviews averaged 3.6 stars, and tomorrow's crowd is\n14 guests, after 18 tonight.")
+}
+
+// The stars under each table's timeline, with a critic's listed three times.
+fn stars_in(screen: Str) -> List<Int> {
+  screen.split_text("\n\n").filter(part => part.starts_with("Table")).flat_map(story => {
+    List.filled(if story.contains("a critic") { 3 } else { 1 }, Int(story.count("*")))
+  })
+}
+
+test "any report's average is that of its reviews, and the crowd goes the same way" (seed: u32) {
+  set_time_limit(120s)
+  var rng = random.new(seed), game = Game.new(seed)
+  dishes = rng.sample(Dish.all, rng.between(2, 5)).map(dish => "{dish.name}")
+  _ = play(edit game, ["menu {dishes.join(" ")}", "prep auto"])
+  screen = play_night(edit game)
+  stars = stars_in(screen)
+  average = F64(stars.sum()) / F64(stars.size)
+  expect screen.contains("Reviews averaged {average.to_fixed(1)} stars")
+  expect (crowd_of(game) > 18) == (average > 4.0) and (crowd_of(game) < 18) == (average < 4.0)
+}
+
+fn guests_on(seed: Int, day: Int) -> List<guests.Party> {
+  var game = on_day(seed, day)
+  _ = play(edit game, ["menu steak", "prep auto", "open"])
+  service_of(game)?.expected else panic("the doors didn't open")
+}
+
+test "another seed or another day brings other guests" {
+  expect guests_on(1, 1) != guests_on(2, 1) and guests_on(1, 1) != guests_on(1, 2)
+}
+
 test "any play gets whole lines that fit the screen, and a refusal changes nothing" (
   seed: u32,
   crowd: Crowd,
 ) {
   set_time_limit(120s)
-  var rng = random.new(seed)
-  var game = Game {
-    ..Game.new(seed),
-    crowd,
-    phase: :afternoon(Afternoon.new(crowd, 300, [], Pantry.new())),
-  }
-
+  var rng = random.new(seed), game = with_crowd(seed, crowd)
   for _ in 0..300 {
     before = game
     answer = game.obey(command.parse(random_line(game, edit rng))) catch Refusal { message } {
@@ -284,7 +356,7 @@ test "any play gets whole lines that fit the screen, and a refusal changes nothi
 test "no sum of money pushes a line past the edge of the screen" {
   set_time_limit(120s)
   var game = Game.new(1)
-  game.restaurant.earn(each(-9, 9) * 10.pow(each(0..=18)))
+  earn(edit game, each(-9, 9) * 10.pow(each(0..=18)))
 
   // The sales come first, so that each kind of deal can be made even in debt.
   day = """
@@ -292,7 +364,7 @@ test "no sum of money pushes a line past the edge of the screen" {
     shop, trade front back, hire dee counter, dismiss dee, sell front, buy front, prep auto, open
     """
   var screen = day.split(',').map(line => game.answer(line)).join("")
-  screen += game.wait_for_report()
+  screen += wait_for_report(edit game)
   screen += game.answer("next")
   expect screen.lines().filter(line => line.size > 80) == []
 }
@@ -355,22 +427,9 @@ test "over days of any play, every dollar and every portion is accounted for" (s
   }
 }
 
-// With this seed, the three guests of table 1 all come for fish.
-fn fish_night(lines: [Str]) -> Game {
-  var game = Game.new(3)
-  _ = game.play(lines)
-  game
-}
-
-// Only lets time pass, and returns the night's report.
-fn Game.wait_for_report(edit self) -> Text {
-  while @phase is :service(_, _) { _ = @answer("wait") }
-  @answer("look")
-}
-
 test "a review says that the scallops were perfect" {
   var game = fish_night(["menu steak scallops souffle risotto", "prep auto", "open", "start 1"])
-  expect game.wait_for_report()
+  expect wait_for_report(edit game)
     .contains("***** \"It all arrived at once, and the scallops were perfect.\"\n\nTable 2")
 }
 
@@ -397,26 +456,26 @@ test "every dish reads properly, on good nights and bad" {
   dish = each(Dish.all)
   for seed in 0..8 {
     var rng = random.new(seed), game = Game.new(seed)
-    _ = game.play(["menu {dish.name} {if seed % 2 == 0 { "pie" } else { "" }}", "prep auto"])
+    _ = play(edit game, ["menu {dish.name} {if seed % 2 == 0 { "pie" } else { "" }}", "prep auto"])
     expect_dishes_read_properly(game.answer("recipe {dish.name}"))
     var good = copy game
-    expect_dishes_read_properly(good.play_night())
+    expect_dishes_read_properly(play_night(edit good))
     _ = game.answer("open")
     var wasteful = copy game
     for _ in 0..12 {
-      _ = wasteful.play(["start 1", "next"])
+      _ = play(edit wasteful, ["start 1", "next"])
       expect_dishes_read_properly(wasteful.answer("bin 1 {dish.name}"))
     }
 
-    while game.phase is :service(_, _) {
+    while service_of(game) is not none {
       expect_dishes_read_properly(game.answer(random_line(game, edit rng)))
     }
   }
 }
 
 // Who has table 1's step that begins in that minute at that station.
-fn Game.cook_of(self, station: Station, minute: Int) -> Unit? {
-  :service(service, _) = @phase else panic("the doors aren't open")
+fn cook_of(game: Game, station: Station, minute: Int) -> Unit? {
+  service = service_of(game) else panic("the doors aren't open")
   service.kitchen.schedule.bookings.first_where(booking => {
     booking.job.table_number == 1 and booking.resource == station and booking.from == minute
   })?.unit
@@ -426,25 +485,25 @@ test "two cooks swap stations in two minutes, whichever is moved first" {
   var game = opened()
   _ = game.answer("start 1")
   moves = each(["move cal stove", "move bo counter"], ["move bo counter", "move cal stove"])
-  expect game.play(moves)
+  expect play(edit game, moves)
     == "Cooks: Ana on stove, Bo on counter (19:02) and Cal on stove (19:02).\n"
-  expect game.cook_of(:counter, 14) == :bo
-  expect game.wait_for_report().contains("Came at 19:00, served at 19:15.")
+  expect cook_of(game, :counter, 14) == :bo
+  expect wait_for_report(edit game).contains("Came at 19:00, served at 19:15.")
 }
 
 test "a moved cook goes once a cancel frees a colleague" {
   var game = opened()
-  expect game.play(["start 1 risotto", "next", "start 1 steak 19:06", "move bo counter"])
+  expect play(edit game, ["start 1 risotto", "next", "start 1 steak 19:06", "move bo counter"])
     .contains("Bo on counter (19:17)")
-  expect game.play(["cancel 1", "look"]).contains("Bo on counter (19:05)")
-  expect game.cook_of(:stove, 6) == :ana and game.cook_of(:stove, 13) == :ana
+  expect play(edit game, ["cancel 1", "look"]).contains("Bo on counter (19:05)")
+  expect cook_of(game, :stove, 6) == :ana and cook_of(game, :stove, 13) == :ana
 }
 
 // Table 1's scallops are seared from 19:05 to 19:09, and plated by 19:10. It's now 19:06.
 fn searing_scallops(afternoon: [Str] = []) -> Game {
   var game = Game.new(1)
-  _ = game.play(afternoon)
-  _ = game.play(["menu scallops", "prep auto", "open", "start 1", "next", "next"])
+  _ = play(edit game, afternoon)
+  _ = play(edit game, ["menu scallops", "prep auto", "open", "start 1", "next", "next"])
   game
 }
 
@@ -452,12 +511,12 @@ test "a cook who's moved while searing scallops hands on the plating" {
   var game = searing_scallops()
   expect game.answer("move ana counter").contains("Ana on counter (19:11)")
   expect game.answer("board").lines()[1..3] == ["Ana        1-----", "Bo               1-"]
-  expect game.wait_for_report().contains("Came at 19:00, served at 19:10.")
+  expect wait_for_report(edit game).contains("Came at 19:00, served at 19:10.")
 }
 
 test "the plating is handed on even in the minute that it's due" {
   var game = searing_scallops()
-  expect game.play(["next", "move ana counter"]).contains("Ana on counter (19:11)")
+  expect play(edit game, ["next", "move ana counter"]).contains("Ana on counter (19:11)")
 }
 
 test "a moved cook stays to plate the scallops if nobody else can" {
@@ -468,15 +527,15 @@ test "a moved cook stays to plate the scallops if nobody else can" {
 // Table 1 orders the only steak, and one of that many risottos.
 fn short_of_beef(risottos: Int = 20) -> Game {
   var game = Game.new(1)
-  _ = game.play(["menu steak risotto", "prep beef 1", "prep potatoes 1"])
-  _ = game.play(["prep mushrooms {risottos}", "prep stock {risottos}", "open"])
+  _ = play(edit game, ["menu steak risotto", "prep beef 1", "prep potatoes 1"])
+  _ = play(edit game, ["prep mushrooms {risottos}", "prep stock {risottos}", "open"])
   game
 }
 
 // Starts table 1 and lets time pass. Nobody else is served, so the takings are table 1's bill.
-fn Game.expect_first_table(edit self, served_at: Str, pays: Dollars) -> Text {
-  _ = @answer("start 1")
-  screen = @wait_for_report()
+fn expect_first_table(edit game: Game, served_at: Str, pays: Dollars) -> Text {
+  _ = game.answer("start 1")
+  screen = wait_for_report(edit game)
   expect screen.contains("Came at 19:00, served at {served_at}.\n")
   expect screen.lines().first_where(line => line.starts_with("  takings"))?.ends_with(" ${pays}")
     == true
@@ -485,35 +544,38 @@ fn Game.expect_first_table(edit self, served_at: Str, pays: Dollars) -> Text {
 
 test "a guest whose steak has run out joins a companion's risotto that hasn't begun" {
   var game = short_of_beef()
-  expect game.play(["start 1 steak", "start 1 risotto 19:03", "next", "bin 1 steak"]).lines() == [
-    "19:03  Table 1 has its steak thrown away.",
-    "19:03  Table 1 will have risotto, since the steak has run out.",
-    "Table 1: 2 guests, relaxed. Hopes to eat by 19:32, and leaves at 19:48.",
-    "  risotto x2  suggest 19:03  ready 19:19, holds 5",
-    "  'start 1' lands it at 19:19.",
-  ]
+  expect play(edit game, ["start 1 steak", "start 1 risotto 19:03", "next", "bin 1 steak"]).lines()
+    == [
+      "19:03  Table 1 has its steak thrown away.",
+      "19:03  Table 1 will have risotto, since the steak has run out.",
+      "Table 1: 2 guests, relaxed. Hopes to eat by 19:32, and leaves at 19:48.",
+      "  risotto x2  suggest 19:03  ready 19:19, holds 5",
+      "  'start 1' lands it at 19:19.",
+    ]
 
-  expect game.expect_first_table("19:19", 44).contains("****- \"Not what I came for.\"\n\nTable 2")
+  expect expect_first_table(edit game, "19:19", 44)
+    .contains("****- \"Not what I came for.\"\n\nTable 2")
 }
 
 test "a table leaves when there really is nothing left" {
   var game = short_of_beef(risottos: 1)
-  expect game.play(["start 1 steak", "start 1 risotto 19:03", "next", "bin 1 steak"])
+  expect play(edit game, ["start 1 steak", "start 1 risotto 19:03", "next", "bin 1 steak"])
     .contains("19:03  Table 1 leaves, since there's nothing left for them to eat.\n")
 }
 
 test "a risotto that has begun cooks on, and the table waits for a second batch" {
   var game = short_of_beef()
-  expect game.play(["start 1 steak", "start 1 risotto", "next", "bin 1 steak"]).lines()[3..] == [
-    "  risotto  simmer         ready 19:15, holds 5  will be tired",
-    "  risotto  suggest 19:03  ready 19:18, holds 5",
-    "  'start 1' lands it at 19:18.",
-  ]
+  expect play(edit game, ["start 1 steak", "start 1 risotto", "next", "bin 1 steak"]).lines()[3..]
+    == [
+      "  risotto  simmer         ready 19:15, holds 5  will be tired",
+      "  risotto  suggest 19:03  ready 19:18, holds 5",
+      "  'start 1' lands it at 19:18.",
+    ]
 
   _ = game.answer("start 1")
   rows = game.answer("board").lines().filter(line => line.contains("1 risotto")).map(row => "{row}")
   expect rows.map(row => row[..6]) == ["back 1", "back 2", "pot 1 ", "pot 2 "]
-  expect game.expect_first_table("19:18", 44).contains("""
+  expect expect_first_table(edit game, "19:18", 44).contains("""
                   19:00     19:10
       steak       ##~x
       risotto     ##~~~~###~~~~##===|
@@ -524,11 +586,11 @@ test "a risotto that has begun cooks on, and the table waits for a second batch"
 
 test "a first batch that can't wait for the second is binned, and joins it" {
   var game = short_of_beef()
-  expect game.play(["start 1", "next", "next", "bin 1 steak"])
+  expect play(edit game, ["start 1", "next", "next", "bin 1 steak"])
     .ends_with("! The risotto will spoil before the rest can be ready. You could bin it.\n")
   expect game.answer("bin 1 risotto").lines()[2..]
     == ["  risotto x2  suggest 19:06  ready 19:22, holds 5", "  'start 1' lands it at 19:22."]
-  waste = game.expect_first_table("19:22", 44)
+  waste = expect_first_table(edit game, "19:22", 44)
     .lines()
     .filter(line => line.contains("for table"))
     .map(line => "{line.trim().cut_text("  ").0}")
@@ -537,61 +599,47 @@ test "a first batch that can't wait for the second is binned, and joins it" {
 
 test "guests split up when no one dish would feed them all" {
   var game = fish_night(["menu steak scallops risotto", "prep scallops 3", "prep greens 3"])
-  _ = game.play(["prep beef 2", "prep potatoes 2", "prep mushrooms 1", "prep stock 1", "open"])
-  expect game.play(["start 1", "next", "bin 1 scallops"])
+  _ = play(edit game, [
+    "prep beef 2", "prep potatoes 2", "prep mushrooms 1", "prep stock 1", "open",
+  ])
+  expect play(edit game, ["start 1", "next", "bin 1 scallops"])
     .contains("Table 1 will have steak x2 and risotto, since the scallops have run out.\n")
-  _ = game.expect_first_table("19:18", 80)
+  _ = expect_first_table(edit game, "19:18", 80)
 }
 
 test "what's left of a lost dish goes to a guest who came for it" {
   var game = fish_night(["menu steak scallops", "prep scallops 4", "prep greens 4"])
-  _ = game.play(["prep beef 3", "prep potatoes 3", "open"])
-  expect game.play(["start 1", "next", "bin 1 scallops"])
+  _ = play(edit game, ["prep beef 3", "prep potatoes 3", "open"])
+  expect play(edit game, ["start 1", "next", "bin 1 scallops"])
     .contains("Table 1 will have steak x2 and scallops, since the scallops have run low.\n")
-  expect game.expect_first_table("19:16", 87).contains("***-- \"Not what we came for.\"\n\nTable 2")
+  expect expect_first_table(edit game, "19:16", 87)
+    .contains("***-- \"Not what we came for.\"\n\nTable 2")
 }
 
 // Table 1 orders two of that many steaks, and they're started. There's plenty of duck.
 fn with_two_steaks_started(beef: Int) -> Game {
   var game = Game.new(2)
-  _ = game.play(["menu steak duck", "prep beef {beef}", "prep potatoes 3"])
-  _ = game.play(["prep duck 20", "prep greens 20", "open", "start 1 steak"])
+  _ = play(edit game, ["menu steak duck", "prep beef {beef}", "prep potatoes 3"])
+  _ = play(edit game, ["prep duck 20", "prep greens 20", "open", "start 1 steak"])
   game
 }
 
 test "a dish has only run low while a portion is left" {
   (beef, how) = each((3, "low"), (2, "out"))
   var game = with_two_steaks_started(beef)
-  expect game.play(["next", "bin 1 steak"]).lines()[1]
+  expect play(edit game, ["next", "bin 1 steak"]).lines()[1]
     == "19:03  Table 1 will have duck x2, since the steak has run {how}."
 }
 
 test "a dish has only run low, though its last portion is ordered later in the turn" {
   var game = with_two_steaks_started(3)
-  screen = game.play(["next"; 7])
+  screen = play(edit game, ["next"; 7])
   expect screen.lines()[1..3] == [
     "19:20  Table 1 will have duck x2, since the steak has run low.",
     "19:21  Table 3 sits down and orders.",
   ]
 
   expect screen.cut_text("Table 3:").1?.contains("  steak ") == true
-}
-
-// The share of the rush that the chart gives for that kind of cook or equipment.
-fn load_of(screen: Str, label: Str) -> Text {
-  row = screen.lines().first_where(line => line.starts_with("  {label}  ")) else return ""
-  row.words().first_where(word => word.ends_with("%")) else ""
-}
-
-fn Game.expect_refusal(edit self, line: Str, reason: Str) {
-  before = self
-  expect @answer(line) == "{reason}\n"
-  expect self == before
-}
-
-fn Game.cash_after(edit self, lines: [Str]) -> Dollars {
-  _ = @play(lines)
-  @restaurant.cash
 }
 
 test "a burner that's bought eases the forecast, and selling it that day undoes it all" {
@@ -605,7 +653,7 @@ test "a burner that's bought eases the forecast, and selling it that day undoes 
   expect load_of(bought, "back burner") == "43%"
   expect bottleneck(bought) == "counter cook" and load_of(bought, "counter cook") == "60%"
   expect bought.ends_with("%\n'hire dee counter' would ease the bottleneck, for $200.\n")
-  game.expect_refusal("buy oven", "That costs $300, and you have $100 in hand.")
+  expect_refusal(edit game, "buy oven", "That costs $300, and you have $100 in hand.")
 
   sold = game.answer("sell back")
   expect sold.starts_with("You sell one back burner for $400, and have $500 in hand.\n")
@@ -614,32 +662,32 @@ test "a burner that's bought eases the forecast, and selling it that day undoes 
 
 test "a third back burner lands three simmering dishes sooner" {
   var game = Game.new(7), usual = Game.new(7)
-  expect usual.play(["menu stew chowder risotto", "prep auto", "open"])
+  expect play(edit usual, ["menu stew chowder risotto", "prep auto", "open"])
     .contains("'start 1' lands it at 19:27")
-  expect game.play(["menu stew chowder risotto", "buy back", "prep auto", "open"])
+  expect play(edit game, ["menu stew chowder risotto", "buy back", "prep auto", "open"])
     .contains("'start 1' lands it at 19:15")
-  screen = game.play(["start 1", "board"])
+  screen = play(edit game, ["start 1", "board"])
   busy = screen.lines().filter(row => row.starts_with("back") and row.ends_with("-"))
   expect busy.map(row => row[..6]) == ["back 1", "back 2", "back 3"]
-  game.expect_refusal("buy pot", "That has to wait for the afternoon.")
-  game.expect_refusal("hire dee stove", "That has to wait for the afternoon.")
+  expect_refusal(edit game, "buy pot", "That has to wait for the afternoon.")
+  expect_refusal(edit game, "hire dee stove", "That has to wait for the afternoon.")
   expect game.answer("shop").contains("  back        3  6 burners in all  $400  $200\n")
-  expect game.wait_for_report().contains("Came at 19:00, served at 19:15.")
-  game.expect_refusal("sell pot", "That has to wait for the afternoon.")
+  expect wait_for_report(edit game).contains("Came at 19:00, served at 19:15.")
+  expect_refusal(edit game, "sell pot", "That has to wait for the afternoon.")
 }
 
 test "a burner that's sold is gone for good once the doors open" {
   var game = Game.new(1), usual = Game.new(1)
   expect game.answer("sell back") == "You sell one back burner for $200, and have $700 in hand.\n"
-  game.expect_refusal("sell back", "You have to keep at least one back burner.")
-  _ = game.play(["menu stew risotto", "prep auto"])
+  expect_refusal(edit game, "sell back", "You have to keep at least one back burner.")
+  _ = play(edit game, ["menu stew risotto", "prep auto"])
   var undone = copy game
-  expect undone.cash_after(["buy back"]) == 500
+  expect cash_after(edit undone, ["buy back"]) == 500
 
-  expect usual.play(["menu stew risotto", "prep auto", "open"]).contains("lands it at 19:15")
+  expect play(edit usual, ["menu stew risotto", "prep auto", "open"]).contains("lands it at 19:15")
   expect game.answer("open").contains("'start 1' lands it at 19:29")
   expect not game.answer("board").contains("back 2")
-  _ = game.wait_for_report()
+  _ = wait_for_report(edit game)
   _ = game.answer("next")
   expect game.answer("shop")
     .contains("  back        1  6 burners in all  $400  $200  must keep it\n")
@@ -647,107 +695,109 @@ test "a burner that's sold is gone for good once the doors open" {
 
 test "there are six burners at most, between the front and the back" {
   var game = Game.new(1)
-  _ = game.play(["sell oven", "sell skillet", "sell skillet", "sell tray", "sell tray"])
-  expect game.cash_after(["sell pot"]) == 800
-  expect game.cash_after(["buy back", "buy back"]) == 0
-  game.expect_refusal("buy pot", "That costs $30, and you have $0 in hand.")
-  expect game.cash_after(["sell back"]) == 400
-  expect game.cash_after(["buy front"]) == 0
-  game.restaurant.earn(400)
-  game.expect_refusal(each("buy front", "buy back"), "You're at the limit of 6 burners in all.")
+  _ = play(edit game, ["sell oven", "sell skillet", "sell skillet", "sell tray", "sell tray"])
+  expect cash_after(edit game, ["sell pot"]) == 800
+  expect cash_after(edit game, ["buy back", "buy back"]) == 0
+  expect_refusal(edit game, "buy pot", "That costs $30, and you have $0 in hand.")
+  expect cash_after(edit game, ["sell back"]) == 400
+  expect cash_after(edit game, ["buy front"]) == 0
+  earn(edit game, 400)
+  expect_refusal(
+    edit game,
+    each("buy front", "buy back"),
+    "You're at the limit of 6 burners in all.",
+  )
 }
 
 test "a hired cook lengthens the afternoon, and stays while the prep needs them" {
   var game = Game.new(1)
-  hired = game.play(["menu steak bream risotto", "hire dee counter"])
+  hired = play(edit game, ["menu steak bream risotto", "hire dee counter"])
   expect hired.starts_with("You hire Dee at the counter for $200, and have $300 in hand.\n")
   expect load_of(hired, "counter cook") == "30%"
   expect game.answer("prep auto").contains("Prep takes 183 of 400 minutes")
-  game.expect_refusal("prep beef 81", "There's only time for 80 portions.")
+  expect_refusal(edit game, "prep beef 81", "There's only time for 80 portions.")
   _ = game.answer("prep beef 48")
-  game.expect_refusal("dismiss dee", "Without Dee, today's prep would be 3 minutes too long.")
-  expect game.play(["prep beef 47", "dismiss dee"])
+  expect_refusal(edit game, "dismiss dee", "Without Dee, today's prep would be 3 minutes too long.")
+  expect play(edit game, ["prep beef 47", "dismiss dee"])
     .starts_with("You dismiss Dee, get $200 back, and have $500 in hand.\n")
   expect game.answer("look").contains("Prep takes 300 of 300 minutes")
 }
 
 test "a hired cook takes over a step from one who's moved" {
   var game = Game.new(1), usual = opened()
-  expect usual.play(["start 1", "move cal stove"]).contains("Cal on stove (19:17)")
-  _ = game.play(["menu steak bream risotto", "hire dee counter", "prep auto", "open"])
-  expect game.play(["start 1", "move cal stove"]).contains("Cal on stove (19:02)")
-  expect game.cook_of(:counter, 14) == :dee
-  expect game.wait_for_report().contains("Came at 19:00, served at 19:15.")
+  expect play(edit usual, ["start 1", "move cal stove"]).contains("Cal on stove (19:17)")
+  _ = play(edit game, ["menu steak bream risotto", "hire dee counter", "prep auto", "open"])
+  expect play(edit game, ["start 1", "move cal stove"]).contains("Cal on stove (19:02)")
+  expect cook_of(game, :counter, 14) == :dee
+  expect wait_for_report(edit game).contains("Came at 19:00, served at 19:15.")
 }
 
 test "a hired cook is paid, and debt doesn't stop the deals that cost nothing" {
-  var game = Game.new(1)
-  _ = game.play(["menu steak bream risotto", "hire dee counter", "buy pot", "prep auto", "open"])
-  screen = game.wait_for_report()
+  var game = closed_in_debt()
+  screen = game.answer("look")
   expect screen.contains("  wages                        -$270\n")
   expect screen.contains("Profit: -$444\n") and screen.contains("You have -$204.")
   expect screen.contains("\nSpent on the kitchen: $260, which the profit leaves out.\n")
   expect game.answer("next").contains("Prep takes 0 of 400 minutes")
-  game.expect_refusal("buy tray", "That costs $60, and you have -$204 in hand.")
-  expect game.cash_after(["sell pot"]) == -174
+  expect_refusal(edit game, "buy tray", "That costs $60, and you have -$204 in hand.")
+  expect cash_after(edit game, ["sell pot"]) == -174
   expect game.answer("dismiss dee").starts_with("You dismiss Dee, get $0 back, and have -$174")
   expect game.answer("hire dee stove")
     .starts_with("You hire Dee at the stove for $0, and have -$174")
 }
 
 fn second_day_in_debt() -> Game {
-  var game = Game.new(1)
-  _ = game.play(["menu steak bream risotto", "hire dee counter", "buy pot", "prep auto", "open"])
-  _ = game.wait_for_report()
-  expect game.cash_after(["next"]) == -204
+  var game = closed_in_debt()
+  expect cash_after(edit game, ["next"]) == -204
   game
 }
 
 test "in debt, a sale can be undone" {
   var game = second_day_in_debt()
-  expect game.cash_after(["sell oven"]) == -54
-  expect game.cash_after(["buy oven"]) == -204
-  expect game.restaurant.equipment.oven == 2
-  game.expect_refusal("buy pot", "That costs $60, and you have -$204 in hand.")
+  expect cash_after(edit game, ["sell oven"]) == -54
+  expect cash_after(edit game, ["buy oven"]) == -204
+  expect equipment_of(game).oven == 2
+  expect_refusal(edit game, "buy pot", "That costs $60, and you have -$204 in hand.")
 }
 
 test "in debt, what the day's deals have raised can be spent, and no more" {
   var game = second_day_in_debt()
-  expect game.cash_after(["sell oven", "buy tray", "buy tray"]) == -174
-  game.expect_refusal("buy skillet", "That costs $60, and you have -$174 in hand.")
-  game.expect_refusal("buy oven", "That costs $150, and you have -$174 in hand.")
-  expect game.cash_after(["sell tray", "sell tray", "buy oven"]) == -204
+  expect cash_after(edit game, ["sell oven", "buy tray", "buy tray"]) == -174
+  expect_refusal(edit game, "buy skillet", "That costs $60, and you have -$174 in hand.")
+  expect_refusal(edit game, "buy oven", "That costs $150, and you have -$174 in hand.")
+  expect cash_after(edit game, ["sell tray", "sell tray", "buy oven"]) == -204
 }
 
 test "a day that begins with money can't be dealt into debt" {
   var game = Game.new(1)
   _ = game.answer("buy oven")
-  game.expect_refusal("buy back", "That costs $400, and you have $200 in hand.")
+  expect_refusal(edit game, "buy back", "That costs $400, and you have $200 in hand.")
 }
 
 test "only Dee and Eli come and go, in either order" {
   var game = Game.new(1)
-  game.expect_refusal("move dee stove", "Dee hasn't been hired.")
-  game.expect_refusal("dismiss eli", "Eli hasn't been hired.")
-  game.expect_refusal("dismiss ana", "Ana can't be dismissed. Only Dee and Eli can.")
-  game.expect_refusal("hire bo stove", "Bo already works here.")
-  game.expect_refusal("hire dee", "Name a cook and a station, as in 'hire dee stove'.")
-  game.expect_refusal("buy stove", "'stove' isn't front, back, oven, skillet, pot or tray.")
-  game.expect_refusal("sell ana", "'ana' isn't front, back, oven, skillet, pot or tray.")
-  expect game.cash_after(["hire eli stove"]) == 300
-  game.expect_refusal("hire eli counter", "Eli already works here.")
-  expect game.play(["menu pie", "prep auto", "open", "board"]).contains("\nCal\nEli\nfront 1\n")
-  game.expect_refusal("move dee stove", "Dee hasn't been hired.")
+  expect_refusal(edit game, "move dee stove", "Dee hasn't been hired.")
+  expect_refusal(edit game, "dismiss eli", "Eli hasn't been hired.")
+  expect_refusal(edit game, "dismiss ana", "Ana can't be dismissed. Only Dee and Eli can.")
+  expect_refusal(edit game, "hire bo stove", "Bo already works here.")
+  expect_refusal(edit game, "hire dee", "Name a cook and a station, as in 'hire dee stove'.")
+  expect_refusal(edit game, "buy stove", "'stove' isn't front, back, oven, skillet, pot or tray.")
+  expect_refusal(edit game, "sell ana", "'ana' isn't front, back, oven, skillet, pot or tray.")
+  expect cash_after(edit game, ["hire eli stove"]) == 300
+  expect_refusal(edit game, "hire eli counter", "Eli already works here.")
+  expect play(edit game, ["menu pie", "prep auto", "open", "board"])
+    .contains("\nCal\nEli\nfront 1\n")
+  expect_refusal(edit game, "move dee stove", "Dee hasn't been hired.")
 }
 
 test "five cooks are listed in order, on lines that fit" {
   var game = Game.new(1)
-  expect game.play(["hire eli counter", "hire dee stove", "move dee counter"]).lines() == [
+  expect play(edit game, ["hire eli counter", "hire dee stove", "move dee counter"]).lines() == [
     "You'll open with Ana at the stove, Bo at the stove, Cal at the counter, Dee at",
     "    the counter and Eli at the counter.",
   ]
 
-  expect game.play(["menu pie", "prep auto", "open", "move eli stove"]).lines()[..2] == [
+  expect play(edit game, ["menu pie", "prep auto", "open", "move eli stove"]).lines()[..2] == [
     "Cooks: Ana on stove, Bo on stove, Cal on counter, Dee on counter and Eli on",
     "    stove (19:02).",
   ]
@@ -755,19 +805,21 @@ test "five cooks are listed in order, on lines that fit" {
 
 test "the report totals just that day's deals, unless they come to nothing" {
   var game = Game.new(1)
-  _ = game.play(["menu steak bream risotto", "prep auto", "sell oven", "buy pot", "open"])
-  screen = game.wait_for_report()
+  _ = play(edit game, ["menu steak bream risotto", "prep auto", "sell oven", "buy pot", "open"])
+  screen = wait_for_report(edit game)
   expect screen.contains("Profit: -$374\n") and screen.contains("You have $216.")
   expect screen.contains("\nRaised from the kitchen: $90, which the profit leaves out.\n")
 
-  _ = game.play(["next", "prep auto", "sell front", "hire eli stove", "open"])
-  expect game.wait_for_report().contains("-$270\n\nYou have")
+  _ = play(edit game, ["next", "prep auto", "sell front", "hire eli stove", "open"])
+  expect wait_for_report(edit game).contains("-$270\n\nYou have")
 }
 
 test "the shop quotes what each deal would come to now" {
   var game = Game.new(1)
-  game.restaurant.earn(1000)
-  _ = game.play(["sell front", "buy back", "buy back", "buy back", "sell pot", "hire eli stove"])
+  earn(edit game, 1000)
+  _ = play(edit game, [
+    "sell front", "buy back", "buy back", "buy back", "sell pot", "hire eli stove",
+  ])
   expect game.answer("shop").lines() == [
     "  thing    have  limit              buy  sell",
     "  front       1  6 burners in all  $300  $300  at the limit, must keep it",
@@ -785,33 +837,32 @@ test "the shop quotes what each deal would come to now" {
   ]
 }
 
-fn remedy(screen: Str) -> Text {
-  screen.lines().first_where(line => line.contains("ease the bottleneck")) else ""
-}
-
 test "the forecast prices a deal as the shop does, or names the limit" {
   var game = Game.new(1)
-  game.restaurant.earn(1000)
-  expect remedy(game.play(["menu stew", "sell back"]))
+  earn(edit game, 1000)
+  expect remedy(play(edit game, ["menu stew", "sell back"]))
     == "'buy back' would ease the bottleneck, for $200."
-  expect remedy(game.play(["buy front", "buy front", "buy front"]))
+  expect remedy(play(edit game, ["buy front", "buy front", "buy front"]))
     == "'trade front back' would ease the bottleneck, and return $100."
 
   // Three back burners are at 60% here, and two front ones would be too.
-  expect remedy(game.play([
+  expect remedy(play(edit game, [
     "trade front back", "trade front back", "buy pot", "menu steak chowder",
   ])) == "No command would ease the bottleneck. You're at the limit of 6 burners in all."
 }
 
 test "the forecast points to the cheaper cook, and with nobody left to hire, to a move" {
   var game = Game.new(1)
-  game.restaurant.earn(1000)
-  _ = game.play(["hire eli stove", "menu salad", "prep auto", "open"])
-  _ = game.wait_for_report()
-  expect remedy(game.play(["next", "dismiss eli"]))
+  earn(edit game, 1000)
+  _ = play(edit game, ["hire eli stove", "menu salad", "prep auto", "open"])
+  _ = wait_for_report(edit game)
+  expect remedy(play(edit game, ["next", "dismiss eli"]))
     == "'hire eli counter' would ease the bottleneck, for $0."
-  expect remedy(game.play(["hire eli stove", "hire dee stove", each("look", "move cal stove")]))
-    == "'move eli counter' would ease the bottleneck, for $0."
+  expect remedy(play(edit game, [
+    "hire eli stove",
+    "hire dee stove",
+    each("look", "move cal stove"),
+  ])) == "'move eli counter' would ease the bottleneck, for $0."
   for cook in ["ana", "bo", "cal", "dee", "eli"] { _ = game.answer("move {cook} counter") }
   expect remedy(game.answer("look"))
     == "No command would ease the bottleneck. You're at the limit of 5 cooks."
@@ -819,12 +870,13 @@ test "the forecast points to the cheaper cook, and with nobody left to hire, to 
 
 test "a burner sold and one of the other kind bought come to $100, but only on the same day" {
   var game = Game.new(1)
-  expect game.cash_after(each(["sell back", "buy front"], ["buy front", "sell back"])) == 400
-  expect game.cash_after(each(["sell front", "buy back"], ["buy back", "sell front"])) == 500
+  expect cash_after(edit game, each(["sell back", "buy front"], ["buy front", "sell back"])) == 400
+  expect cash_after(edit game, each(["sell front", "buy back"], ["buy back", "sell front"])) == 500
 
-  _ = game.play(["sell back", "menu steak mussels ravioli", "prep auto"])
-  _ = game.play_night()
-  expect game.play(["next", "buy front"]).starts_with("You buy another front burner for $400,")
+  _ = play(edit game, ["sell back", "menu steak mussels ravioli", "prep auto"])
+  _ = play_night(edit game)
+  expect play(edit game, ["next", "buy front"])
+    .starts_with("You buy another front burner for $400,")
 }
 
 test "a trade costs $100 and eases the forecast, but never takes the last burner of a kind" {
@@ -838,36 +890,37 @@ test "a trade costs $100 and eases the forecast, but never takes the last burner
     "You trade a back burner for a front one, pay $100, and have $400 in hand.\n"
   )
   expect load_of(traded, "front burner") == "80%"
-  game.restaurant.earn(each(0, -400))
-  game.expect_refusal("trade back front", "You have to keep at least one back burner.")
+  earn(edit game, each(0, -400))
+  expect_refusal(edit game, "trade back front", "You have to keep at least one back burner.")
 }
 
 test "a trade is left out of the profit, and is final once the doors open" {
   var game = Game.new(1)
-  _ = game.play(["menu steak mussels ravioli", "trade back front", "prep auto"])
-  screen = game.play_night()
+  _ = play(edit game, ["menu steak mussels ravioli", "trade back front", "prep auto"])
+  screen = play_night(edit game)
   expect screen.contains("Profit: $71\n") and screen.contains("You have $471.")
   expect screen.contains("\nSpent on the kitchen: $100, which the profit leaves out.\n")
-  game.expect_refusal("trade front back", "That has to wait for the afternoon.")
+  expect_refusal(edit game, "trade front back", "That has to wait for the afternoon.")
 
-  prices = game.play(["next", "shop"])
+  prices = play(edit game, ["next", "shop"])
   expect prices.contains("  front       3  ") and prices.contains("  back        1  ")
-  expect game.cash_after(["trade front back"]) == 371
-  expect game.restaurant.equipment.front == 2 and game.restaurant.equipment.back == 2
+  expect cash_after(edit game, ["trade front back"]) == 371
+  expect equipment_of(game).front == 2 and equipment_of(game).back == 2
 }
 
 test "the night is cooked on the burners that a trade leaves" {
   var game = Game.new(7)
-  expect game.play(["menu stew chowder risotto", "trade front back", "prep auto", "open"])
+  expect play(edit game, ["menu stew chowder risotto", "trade front back", "prep auto", "open"])
     .contains("'start 1' lands it at 19:15")
   screen = game.answer("board")
   expect screen.contains("back 3") and not screen.contains("front 2")
-  game.expect_refusal("trade back front", "That has to wait for the afternoon.")
+  expect_refusal(edit game, "trade back front", "That has to wait for the afternoon.")
 }
 
 test "only a burner can be traded, and only for the other kind" {
   var game = Game.new(1)
-  game.expect_refusal(
+  expect_refusal(
+    edit game,
     "trade {each("", "front", "front front", "oven back", "pot tray", "back dee", "back front 2")}",
     "The only trades are 'trade back front' and 'trade front back'.",
   )
@@ -875,10 +928,10 @@ test "only a burner can be traded, and only for the other kind" {
 
 test "a trade needs its price in hand, and no more" {
   var short = Game.new(1), enough = Game.new(1)
-  expect short.cash_after(["buy oven", "buy pot", "buy pot"]) == 80
-  short.expect_refusal("trade back front", "That costs $100, and you have $80 in hand.")
-  expect enough.cash_after(["hire dee stove", "hire eli counter"]) == 100
-  expect enough.cash_after(["trade back front"]) == 0
+  expect cash_after(edit short, ["buy oven", "buy pot", "buy pot"]) == 80
+  expect_refusal(edit short, "trade back front", "That costs $100, and you have $80 in hand.")
+  expect cash_after(edit enough, ["hire dee stove", "hire eli counter"]) == 100
+  expect cash_after(edit enough, ["trade back front"]) == 0
   expect enough.answer("trade front back")
     == "You trade a front burner for a back one, get $100 back, and have $100 in hand.\n"
 }
@@ -889,34 +942,35 @@ test "the receipt for trading back is wrapped, once there's $10,000 in hand" {
   _ = game.answer("menu steak bream risotto")
   for _ in 0..44 {
     _ = game.answer("prep auto")
-    _ = game.play_night()
+    _ = play_night(edit game)
     _ = game.answer("next")
   }
 
-  expect game.play(["trade back front", "trade front back"]).lines()[..2]
+  expect play(edit game, ["trade back front", "trade front back"]).lines()[..2]
     == ["You trade a front burner for a back one, get $100 back, and have $10,080 in", "    hand."]
 }
 
 test "a sale and a purchase undo a trade exactly, and a trade undoes them" {
   var game = Game.new(1)
-  expect game.cash_after(["trade back front", "sell front", "buy back"]) == 500
-  expect game.cash_after(["sell back", "buy front", "trade front back"]) == 500
+  expect cash_after(edit game, ["trade back front", "sell front", "buy back"]) == 500
+  expect cash_after(edit game, ["sell back", "buy front", "trade front back"]) == 500
 }
 
 test "a trade is free if it only changes which burner was bought or sold today" {
   var bought = Game.new(1), sold = Game.new(1)
-  expect bought.cash_after(["buy back", "trade back front"]) == 100
-  expect bought.cash_after(["sell front"]) == 500
-  expect sold.cash_after(["sell front", "trade back front"]) == 700
-  expect sold.cash_after(["buy back"]) == 500
+  expect cash_after(edit bought, ["buy back", "trade back front"]) == 100
+  expect cash_after(edit bought, ["sell front"]) == 500
+  expect cash_after(edit sold, ["sell front", "trade back front"]) == 700
+  expect cash_after(edit sold, ["buy back"]) == 500
 }
 
 test "the shop quotes both trades at $100, except while one would undo the other" {
   var game = Game.new(1)
   expect game.answer("shop")
     .contains("'trade back front' costs $100.\n'trade front back' costs $100.\n")
-  expect game.play(["trade back front", "shop"]).contains("'trade front back' returns $100.\n")
-  expect game.play(["menu steak", "prep auto", "open", "shop"])
+  expect play(edit game, ["trade back front", "shop"])
+    .contains("'trade front back' returns $100.\n")
+  expect play(edit game, ["menu steak", "prep auto", "open", "shop"])
     .contains("'trade front back' costs $100.\n")
 }
 
@@ -924,8 +978,8 @@ fn fifth_day_with_six_burners() -> Game {
   var game = Game.new(1)
   _ = game.answer("menu steak bream risotto")
   for line in ["buy back", "look", "look", "buy front"] {
-    _ = game.play([line, "prep auto"])
-    _ = game.play_night()
+    _ = play(edit game, [line, "prep auto"])
+    _ = play_night(edit game)
     _ = game.answer("next")
   }
 
@@ -942,8 +996,8 @@ test "with six burners, the forecast points to trades until the bottleneck moves
   }
 
   expect remedy(game.answer("trade back front")) == "'buy pot' would ease the bottleneck, for $60."
-  expect game.restaurant.equipment.front == 5 and game.restaurant.equipment.back == 1
-  expect game.restaurant.cash == 170
+  expect equipment_of(game).front == 5 and equipment_of(game).back == 1
+  expect cash_of(game) == 170
 }
 
 test "no trade is offered if it would make a worse bottleneck" {
@@ -952,7 +1006,7 @@ test "no trade is offered if it would make a worse bottleneck" {
   expect bottleneck(screen) == "back burner" and load_of(screen, "back burner") == "133%"
   expect remedy(screen) == "'trade front back' would ease the bottleneck, for $100."
 
-  screen = game.play(["menu steak chowder ravioli", "buy pot", "buy pot"])
+  screen = play(edit game, ["menu steak chowder ravioli", "buy pot", "buy pot"])
   expect bottleneck(screen) == "front burner" and load_of(screen, "front burner") == "100%"
   expect remedy(screen)
     == "No command would ease the bottleneck. You're at the limit of 6 burners in all."
@@ -968,17 +1022,12 @@ test "a trade is offered just when making it shows a lower bar, and costs what w
   seed: u32,
   crowd: Crowd,
 ) {
-  var rng = random.new(seed)
-  var game = Game {
-    ..Game.new(seed),
-    phase: :afternoon(Afternoon.new(crowd, 300, [], Pantry.new())),
-  }
-
-  game.restaurant.earn(2000)
+  var rng = random.new(seed), game = with_crowd(seed, crowd)
+  earn(edit game, 2000)
   for _ in 0..2 { _ = game.answer(one_of(edit rng, ["buy front", "buy back"])) }
 
   for _ in 0..30 {
-    if rng.chance(0.2) { game.restaurant.make_final() }
+    if rng.chance(0.2) { make_deals_final(edit game) }
     dishes = rng.sample(Dish.all, rng.between(1, 4)).map(dish => "{dish.name}")
     screen = game.answer("menu {dishes.join(" ")}")
     (line, other) = match bottleneck(screen) {
@@ -990,10 +1039,10 @@ test "a trade is offered just when making it shows a lower bar, and costs what w
       }
     }
 
-    had = game.restaurant.cash
+    had = cash_of(game)
     after = game.answer(line)
-    paid = had - game.restaurant.cash
-    game.restaurant.earn(paid)  // There's always enough for the next one.
+    paid = had - cash_of(game)
+    earn(edit game, paid)  // There's always enough for the next one.
     has_helped = after.starts_with("You trade")
       and percent_of(after, other) < percent_of(screen, bottleneck(screen))
     expect remedy(screen)
