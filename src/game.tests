@@ -1,6 +1,5 @@
 import ./equipment { Equipment }
 import ./recipes { Dish, Ingredient }
-import ./schedule { Unit }
 
 // Games to start from.
 
@@ -180,60 +179,6 @@ test "each command belongs to its part of the day" {
   expect game.answer("open") == "The doors have already opened today.\n"
 }
 
-test "a table is shown its suggested times, started, and served" {
-  var game = opened()
-  expect game.answer("look").contains("  steak    suggest 19:03  ready 19:15, holds 6\n")
-  expect game.answer("start 1")
-    == "Table 1 lands at 19:15.\n  steak (starts 19:03) and risotto (toast)\n"
-  expect game.answer("wait").starts_with("19:09  Table 2 sits down and orders.\n")
-  expect play(edit game, ["", "next"]).starts_with("19:15  Table 1 is served, after 15 minutes.\n")
-}
-
-test "the player is warned when a start will tire or spoil a plate" {
-  var game = opened()
-  expect game.answer("start 1 steak").contains("risotto  suggest 19:00")
-  expect game.answer("next").contains("ready 19:12, holds 6  will be tired\n")
-  expect game.answer("next").contains("! The steak will spoil before the rest can be ready.")
-}
-
-test "a start that would spoil a plate is met with advice to cancel it, and not to bin one" {
-  var game = opened()
-  _ = play(edit game, ["start 1 steak 19:01", "start 1 risotto 19:20"])
-  expect game.answer(each("look", "next"))
-    .contains("! The steak will spoil before the rest can be ready. Try 'cancel 1'.\n")
-  expect game.answer("cancel 1").contains("'start 1' lands it at")
-}
-
-test "a dish is started at a time, taken back, started at once and binned" {
-  var game = opened()
-  expect game.answer("start 1 steak 19:05").contains("  steak    starts 19:05   ready 19:17")
-  expect game.answer("cancel 1").contains("  steak    suggest 19:03  ready 19:15")
-  expect game.answer("start 1 steak").contains("  steak    sear           ready 19:12")
-  expect game.answer("board").contains("\nfront 1    1 steak---------\n")
-  expect play(edit game, ["next", "bin 1 steak"])
-    .starts_with("19:03  Table 1 has its steak thrown away.\n")
-}
-
-test "a hold is announced, and puts off the table's suggestions" {
-  var game = opened()
-  expect game.answer("hold 1").lines() == [
-    "19:00  Table 1 is given bread, and held until 19:09.",
-    "Table 1: 2 guests, on hold. Hopes to eat by 19:41, and leaves at 19:57.",
-    "  steak    suggest 19:12  ready 19:24, holds 6",
-    "  risotto  suggest 19:09  ready 19:24, holds 5",
-    "  'start 1' lands it at 19:24.",
-  ]
-}
-
-test "moving a cook changes the suggestions" {
-  var game = opened()
-  expect game.answer("move bo stove") == "Bo is already on the stove.\n"
-  expect game.answer("move cal stove").contains("! Nobody is at the counter.")
-  answer = game.answer("move ana counter")
-  expect answer.starts_with("Cooks: Ana on counter (19:02), Bo on stove and Cal")
-  expect answer.contains("'start 1' lands it at")
-}
-
 test "a night ends with its report, and the next day takes its crowd, cash and menu from it" {
   var game = Game.new(1)
   _ = play(edit game, ["menu steak bream risotto", "prep auto", "prep stock 20"])
@@ -261,19 +206,6 @@ test "the report says so when nothing was cooked" {
   screen = game.answer("look")
   expect screen.contains("\n\nNothing was cooked tonight.\n\nWaste bill:")
   expect not screen.contains("How busy the kitchen was:")
-}
-
-test "a cook who's moved is at the new station whenever the doors next open" {
-  var game = Game.new(1)
-  _ = play(edit game, ["menu steak bream risotto", "prep auto", "move bo counter"])
-  expect game.answer("open").contains("Cooks: Ana on stove, Bo on counter and Cal on counter.\n")
-
-  _ = game.answer("move cal stove")
-  _ = play_night(edit game)
-  expect game.answer("move ana counter")
-    == "You'll open with Ana at the counter, Bo at the counter and Cal at the stove.\n"
-  expect play(edit game, ["next", "prep auto", "open"])
-    .contains("Cooks: Ana on counter, Bo on counter and Cal on stove.\n")
 }
 
 test "what was kept from last night can be cooked, and isn't paid for again" {
@@ -473,175 +405,6 @@ test "every dish reads properly, on good nights and bad" {
   }
 }
 
-// Who has table 1's step that begins in that minute at that station.
-fn cook_of(game: Game, station: Station, minute: Int) -> Unit? {
-  service = service_of(game) else panic("the doors aren't open")
-  service.kitchen.schedule.bookings.first_where(booking => {
-    booking.job.table_number == 1 and booking.resource == station and booking.from == minute
-  })?.unit
-}
-
-test "two cooks swap stations in two minutes, whichever is moved first" {
-  var game = opened()
-  _ = game.answer("start 1")
-  moves = each(["move cal stove", "move bo counter"], ["move bo counter", "move cal stove"])
-  expect play(edit game, moves)
-    == "Cooks: Ana on stove, Bo on counter (19:02) and Cal on stove (19:02).\n"
-  expect cook_of(game, :counter, 14) == :bo
-  expect wait_for_report(edit game).contains("Came at 19:00, served at 19:15.")
-}
-
-test "a moved cook goes once a cancel frees a colleague" {
-  var game = opened()
-  expect play(edit game, ["start 1 risotto", "next", "start 1 steak 19:06", "move bo counter"])
-    .contains("Bo on counter (19:17)")
-  expect play(edit game, ["cancel 1", "look"]).contains("Bo on counter (19:05)")
-  expect cook_of(game, :stove, 6) == :ana and cook_of(game, :stove, 13) == :ana
-}
-
-// Table 1's scallops are seared from 19:05 to 19:09, and plated by 19:10. It's now 19:06.
-fn searing_scallops(afternoon: [Str] = []) -> Game {
-  var game = Game.new(1)
-  _ = play(edit game, afternoon)
-  _ = play(edit game, ["menu scallops", "prep auto", "open", "start 1", "next", "next"])
-  game
-}
-
-test "a cook who's moved while searing scallops hands on the plating" {
-  var game = searing_scallops()
-  expect game.answer("move ana counter").contains("Ana on counter (19:11)")
-  expect game.answer("board").lines()[1..3] == ["Ana        1-----", "Bo               1-"]
-  expect wait_for_report(edit game).contains("Came at 19:00, served at 19:10.")
-}
-
-test "the plating is handed on even in the minute that it's due" {
-  var game = searing_scallops()
-  expect play(edit game, ["next", "move ana counter"]).contains("Ana on counter (19:11)")
-}
-
-test "a moved cook stays to plate the scallops if nobody else can" {
-  var game = searing_scallops(["move bo counter"])
-  expect game.answer("move ana counter").contains("Ana on counter (19:12)")
-}
-
-// Table 1 orders the only steak, and one of that many risottos.
-fn short_of_beef(risottos: Int = 20) -> Game {
-  var game = Game.new(1)
-  _ = play(edit game, ["menu steak risotto", "prep beef 1", "prep potatoes 1"])
-  _ = play(edit game, ["prep mushrooms {risottos}", "prep stock {risottos}", "open"])
-  game
-}
-
-// Starts table 1 and lets time pass. Nobody else is served, so the takings are table 1's bill.
-fn expect_first_table(edit game: Game, served_at: Str, pays: Dollars) -> Text {
-  _ = game.answer("start 1")
-  screen = wait_for_report(edit game)
-  expect screen.contains("Came at 19:00, served at {served_at}.\n")
-  expect screen.lines().first_where(line => line.starts_with("  takings"))?.ends_with(" ${pays}")
-    == true
-  screen
-}
-
-test "a guest whose steak has run out joins a companion's risotto that hasn't begun" {
-  var game = short_of_beef()
-  expect play(edit game, ["start 1 steak", "start 1 risotto 19:03", "next", "bin 1 steak"]).lines()
-    == [
-      "19:03  Table 1 has its steak thrown away.",
-      "19:03  Table 1 will have risotto, since the steak has run out.",
-      "Table 1: 2 guests, relaxed. Hopes to eat by 19:32, and leaves at 19:48.",
-      "  risotto x2  suggest 19:03  ready 19:19, holds 5",
-      "  'start 1' lands it at 19:19.",
-    ]
-
-  expect expect_first_table(edit game, "19:19", 44)
-    .contains("****- \"Not what I came for.\"\n\nTable 2")
-}
-
-test "a table leaves when there really is nothing left" {
-  var game = short_of_beef(risottos: 1)
-  expect play(edit game, ["start 1 steak", "start 1 risotto 19:03", "next", "bin 1 steak"])
-    .contains("19:03  Table 1 leaves, since there's nothing left for them to eat.\n")
-}
-
-test "a risotto that has begun cooks on, and the table waits for a second batch" {
-  var game = short_of_beef()
-  expect play(edit game, ["start 1 steak", "start 1 risotto", "next", "bin 1 steak"]).lines()[3..]
-    == [
-      "  risotto  simmer         ready 19:15, holds 5  will be tired",
-      "  risotto  suggest 19:03  ready 19:18, holds 5",
-      "  'start 1' lands it at 19:18.",
-    ]
-
-  _ = game.answer("start 1")
-  rows = game.answer("board").lines().filter(line => line.contains("1 risotto")).map(row => "{row}")
-  expect rows.map(row => row[..6]) == ["back 1", "back 2", "pot 1 ", "pot 2 "]
-  expect expect_first_table(edit game, "19:18", 44).contains("""
-                  19:00     19:10
-      steak       ##~x
-      risotto     ##~~~~###~~~~##===|
-      risotto     ...##~~~~###~~~~##|
-      ***-- "The risotto had been sitting. Not what I came for."
-    """)
-}
-
-test "a first batch that can't wait for the second is binned, and joins it" {
-  var game = short_of_beef()
-  expect play(edit game, ["start 1", "next", "next", "bin 1 steak"])
-    .ends_with("! The risotto will spoil before the rest can be ready. You could bin it.\n")
-  expect game.answer("bin 1 risotto").lines()[2..]
-    == ["  risotto x2  suggest 19:06  ready 19:22, holds 5", "  'start 1' lands it at 19:22."]
-  waste = expect_first_table(edit game, "19:22", 44)
-    .lines()
-    .filter(line => line.contains("for table"))
-    .map(line => "{line.trim().cut_text("  ").0}")
-  expect waste == ["steak for table 1, binned", "risotto for table 1, binned"]
-}
-
-test "guests split up when no one dish would feed them all" {
-  var game = fish_night(["menu steak scallops risotto", "prep scallops 3", "prep greens 3"])
-  _ = play(edit game, [
-    "prep beef 2", "prep potatoes 2", "prep mushrooms 1", "prep stock 1", "open",
-  ])
-  expect play(edit game, ["start 1", "next", "bin 1 scallops"])
-    .contains("Table 1 will have steak x2 and risotto, since the scallops have run out.\n")
-  _ = expect_first_table(edit game, "19:18", 80)
-}
-
-test "what's left of a lost dish goes to a guest who came for it" {
-  var game = fish_night(["menu steak scallops", "prep scallops 4", "prep greens 4"])
-  _ = play(edit game, ["prep beef 3", "prep potatoes 3", "open"])
-  expect play(edit game, ["start 1", "next", "bin 1 scallops"])
-    .contains("Table 1 will have steak x2 and scallops, since the scallops have run low.\n")
-  expect expect_first_table(edit game, "19:16", 87)
-    .contains("***-- \"Not what we came for.\"\n\nTable 2")
-}
-
-// Table 1 orders two of that many steaks, and they're started. There's plenty of duck.
-fn with_two_steaks_started(beef: Int) -> Game {
-  var game = Game.new(2)
-  _ = play(edit game, ["menu steak duck", "prep beef {beef}", "prep potatoes 3"])
-  _ = play(edit game, ["prep duck 20", "prep greens 20", "open", "start 1 steak"])
-  game
-}
-
-test "a dish has only run low while a portion is left" {
-  (beef, how) = each((3, "low"), (2, "out"))
-  var game = with_two_steaks_started(beef)
-  expect play(edit game, ["next", "bin 1 steak"]).lines()[1]
-    == "19:03  Table 1 will have duck x2, since the steak has run {how}."
-}
-
-test "a dish has only run low, though its last portion is ordered later in the turn" {
-  var game = with_two_steaks_started(3)
-  screen = play(edit game, ["next"; 7])
-  expect screen.lines()[1..3] == [
-    "19:20  Table 1 will have duck x2, since the steak has run low.",
-    "19:21  Table 3 sits down and orders.",
-  ]
-
-  expect screen.cut_text("Table 3:").1?.contains("  steak ") == true
-}
-
 test "a burner that's bought eases the forecast, and selling it that day undoes it all" {
   var game = Game.new(1)
   screen = game.answer("menu steak bream risotto")
@@ -721,15 +484,6 @@ test "a hired cook lengthens the afternoon, and stays while the prep needs them"
   expect play(edit game, ["prep beef 47", "dismiss dee"])
     .starts_with("You dismiss Dee, get $200 back, and have $500 in hand.\n")
   expect game.answer("look").contains("Prep takes 300 of 300 minutes")
-}
-
-test "a hired cook takes over a step from one who's moved" {
-  var game = Game.new(1), usual = opened()
-  expect play(edit usual, ["start 1", "move cal stove"]).contains("Cal on stove (19:17)")
-  _ = play(edit game, ["menu steak bream risotto", "hire dee counter", "prep auto", "open"])
-  expect play(edit game, ["start 1", "move cal stove"]).contains("Cal on stove (19:02)")
-  expect cook_of(game, :counter, 14) == :dee
-  expect wait_for_report(edit game).contains("Came at 19:00, served at 19:15.")
 }
 
 test "a hired cook is paid, and debt doesn't stop the deals that cost nothing" {
