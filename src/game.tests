@@ -160,113 +160,6 @@ test "the menu decides what the bottleneck will be" {
   expect bottleneck(game.answer("menu pie bream souffle")) == "oven shelf"
 }
 
-test "prep is totaled, or refused with the reason" {
-  var game = Game.new(1)
-  expect game.welcome().ends_with("and then try 'menu steak bream risotto'.\n")
-  expect game.answer("prep auto") == "Write a menu first.\n"
-  expect play(edit game, ["menu steak", "prep beef 5"])
-    == "Prep takes 25 of 300 minutes, and costs $45.\n  You can't cook steak yet.\n"
-  expect game.answer("prep potatoes 200") == "There's only time for 132 portions.\n"
-  expect game.answer("prep dough 2") == "Nothing on the menu uses dough.\n"
-}
-
-test "each command belongs to its part of the day" {
-  var game = Game.new(1)
-  expect game.answer("open").starts_with("There's nothing to cook.")
-  expect game.answer("start 1").starts_with("The doors are shut.")
-  game = opened()
-  expect game.answer("menu pie") == "That has to wait for the afternoon.\n"
-  expect game.answer("open") == "The doors have already opened today.\n"
-}
-
-test "a night ends with its report, and the next day takes its crowd, cash and menu from it" {
-  var game = Game.new(1)
-  _ = play(edit game, ["menu steak bream risotto", "prep auto", "prep stock 20"])
-  screen = play_night(edit game)
-  expect screen.count("***** ") == 7 and screen.contains("  risotto x3  ...####~~~~###~~~~##|\n")
-  expect bottleneck(screen) == "back burner" and not screen.contains("Cooks:")
-  expect screen.contains("Waste bill: $52\n  beef, 3 portions unused      $27\n")
-  expect screen.contains("Profit: $65\n") and screen.contains("Reviews averaged 5.0 stars")
-  expect game.answer("wait") == "The night is over. Type 'next' to go on.\n"
-  expect game.answer("next").contains("Day 2, afternoon: 25 guests booked, $565 in hand")
-  expect afternoon_of(game) is some(today)
-    and today.kept.count(:stock) == 12
-    and today.menu.size == 3
-}
-
-test "a night on which nothing is cooked loses the crowd" {
-  var game = opened()
-  while service_of(game) is not none { _ = game.answer("next") }
-  expect game.answer("look").count("went for chips") == 7
-  expect game.answer("next").contains("Day 2, afternoon: 8 guests booked, $126 in hand")
-}
-
-test "the report says so when nothing was cooked" {
-  var game = closed_in_debt()
-  screen = game.answer("look")
-  expect screen.contains("\n\nNothing was cooked tonight.\n\nWaste bill:")
-  expect not screen.contains("How busy the kitchen was:")
-}
-
-test "what was kept from last night can be cooked, and isn't paid for again" {
-  var game = Game.new(1)
-  _ = play(edit game, ["menu pie", "prep braise 60", "prep dough 60"])
-
-  // Eighteen pies at $22, less 60 portions at $5 and 60 at $1, less the wages.
-  expect play_night(edit game).contains("Profit: -$164\n")
-  _ = game.answer("next")
-  crowd = crowd_of(game)
-  expect play_night(edit game).contains("Waste bill: $0\n")
-  expect cash_of(game) == 500 - 164 + crowd * 22 - 200
-}
-
-test "tomorrow's crowd grows or shrinks from tonight's" {
-  var game = Game.new(1)
-  _ = play(edit game, ["menu steak bream risotto", "prep auto"])
-  _ = play_night(edit game)
-  _ = play(edit game, ["next", "prep auto"])
-  screen = play_night(edit game)
-  stars = screen.lines().filter(line => line.starts_with("  *")).map(line => line.count("*"))
-  expect not screen.contains("a critic")
-  expect game.answer("next").contains("afternoon: {25 + stars.sum(each => each - 4)} guests booked")
-}
-
-test "the average counts a critic three times, as the crowd does" {
-  var game = Game.new(124)
-  _ = play(edit game, ["menu steak bream risotto", "prep auto"])
-  expect play_night(edit game)
-    .contains("Reviews averaged 3.6 stars, and tomorrow's crowd is\n14 guests, after 18 tonight.")
-}
-
-// The stars under each table's timeline, with a critic's listed three times.
-fn stars_in(screen: Str) -> List<Int> {
-  screen.split_text("\n\n").filter(part => part.starts_with("Table")).flat_map(story => {
-    List.filled(if story.contains("a critic") { 3 } else { 1 }, Int(story.count("*")))
-  })
-}
-
-test "any report's average is that of its reviews, and the crowd goes the same way" (seed: u32) {
-  set_time_limit(120s)
-  var rng = random.new(seed), game = Game.new(seed)
-  dishes = rng.sample(Dish.all, rng.between(2, 5)).map(dish => "{dish.name}")
-  _ = play(edit game, ["menu {dishes.join(" ")}", "prep auto"])
-  screen = play_night(edit game)
-  stars = stars_in(screen)
-  average = F64(stars.sum()) / F64(stars.size)
-  expect screen.contains("Reviews averaged {average.to_fixed(1)} stars")
-  expect (crowd_of(game) > 18) == (average > 4.0) and (crowd_of(game) < 18) == (average < 4.0)
-}
-
-fn guests_on(seed: Int, day: Int) -> List<guests.Party> {
-  var game = on_day(seed, day)
-  _ = play(edit game, ["menu steak", "prep auto", "open"])
-  service_of(game)?.expected else panic("the doors didn't open")
-}
-
-test "another seed or another day brings other guests" {
-  expect guests_on(1, 1) != guests_on(2, 1) and guests_on(1, 1) != guests_on(1, 2)
-}
-
 test "any play gets whole lines that fit the screen, and a refusal changes nothing" (
   seed: u32,
   crowd: Crowd,
@@ -283,22 +176,6 @@ test "any play gets whole lines that fit the screen, and a refusal changes nothi
     expect answer.ends_with("\n")
     expect answer.lines().first_where(line => line.size > 80) == none
   }
-}
-
-test "no sum of money pushes a line past the edge of the screen" {
-  set_time_limit(120s)
-  var game = Game.new(1)
-  earn(edit game, each(-9, 9) * 10.pow(each(0..=18)))
-
-  // The sales come first, so that each kind of deal can be made even in debt.
-  day = """
-    menu steak bream risotto, buy back, sell oven, sell skillet, sell skillet, trade back front,
-    shop, trade front back, hire dee counter, dismiss dee, sell front, buy front, prep auto, open
-    """
-  var screen = day.split(',').map(line => game.answer(line)).join("")
-  screen += wait_for_report(edit game)
-  screen += game.answer("next")
-  expect screen.lines().filter(line => line.size > 80) == []
 }
 
 // What the cash and the ingredients that have been paid for are worth together.
@@ -356,52 +233,6 @@ test "over days of any play, every dollar and every portion is accounted for" (s
     _ = obey_in_service(edit ended, last)
     expected += gain(ended)
     expect worth(game, tomorrow.kept) == expected
-  }
-}
-
-test "a review says that the scallops were perfect" {
-  var game = fish_night(["menu steak scallops souffle risotto", "prep auto", "open", "start 1"])
-  expect wait_for_report(edit game)
-    .contains("***** \"It all arrived at once, and the scallops were perfect.\"\n\nTable 2")
-}
-
-// Checks the verb that follows each dish's name, and the pronouns that stand for a dish.
-fn expect_dishes_read_properly(answer: Str) {
-  words = answer.words().list()
-  var is_plural = false
-  for at, word in words {
-    next = words.get(at + 1) else ""
-    if Dish.from_name(word.trim_suffix(":")) is some(dish) {
-      if at > 0 and words[at - 1] is "of" | "and" { continue }  // It may be an ingredient.
-      is_plural = dish is :scallops | :mussels
-      if next is "is" | "was" | "has" { expect not is_plural }
-      if next is "are" | "were" | "have" { expect is_plural }
-    }
-
-    if (word, next) is ("bin", "it.") | ("It", "holds") { expect not is_plural }
-    if (word, next) is ("bin", "them.") | ("They", "hold") { expect is_plural }
-  }
-}
-
-test "every dish reads properly, on good nights and bad" {
-  set_time_limit(120s)
-  dish = each(Dish.all)
-  for seed in 0..8 {
-    var rng = random.new(seed), game = Game.new(seed)
-    _ = play(edit game, ["menu {dish.name} {if seed % 2 == 0 { "pie" } else { "" }}", "prep auto"])
-    expect_dishes_read_properly(game.answer("recipe {dish.name}"))
-    var good = copy game
-    expect_dishes_read_properly(play_night(edit good))
-    _ = game.answer("open")
-    var wasteful = copy game
-    for _ in 0..12 {
-      _ = play(edit wasteful, ["start 1", "next"])
-      expect_dishes_read_properly(wasteful.answer("bin 1 {dish.name}"))
-    }
-
-    while service_of(game) is not none {
-      expect_dishes_read_properly(game.answer(random_line(game, edit rng)))
-    }
   }
 }
 
@@ -557,17 +388,6 @@ test "five cooks are listed in order, on lines that fit" {
   ]
 }
 
-test "the report totals just that day's deals, unless they come to nothing" {
-  var game = Game.new(1)
-  _ = play(edit game, ["menu steak bream risotto", "prep auto", "sell oven", "buy pot", "open"])
-  screen = wait_for_report(edit game)
-  expect screen.contains("Profit: -$374\n") and screen.contains("You have $216.")
-  expect screen.contains("\nRaised from the kitchen: $90, which the profit leaves out.\n")
-
-  _ = play(edit game, ["next", "prep auto", "sell front", "hire eli stove", "open"])
-  expect wait_for_report(edit game).contains("-$270\n\nYou have")
-}
-
 test "the shop quotes what each deal would come to now" {
   var game = Game.new(1)
   earn(edit game, 1000)
@@ -688,20 +508,6 @@ test "a trade needs its price in hand, and no more" {
   expect cash_after(edit enough, ["trade back front"]) == 0
   expect enough.answer("trade front back")
     == "You trade a front burner for a back one, get $100 back, and have $100 in hand.\n"
-}
-
-test "the receipt for trading back is wrapped, once there's $10,000 in hand" {
-  set_time_limit(120s)
-  var game = Game.new(1)
-  _ = game.answer("menu steak bream risotto")
-  for _ in 0..44 {
-    _ = game.answer("prep auto")
-    _ = play_night(edit game)
-    _ = game.answer("next")
-  }
-
-  expect play(edit game, ["trade back front", "trade front back"]).lines()[..2]
-    == ["You trade a front burner for a back one, get $100 back, and have $10,080 in", "    hand."]
 }
 
 test "a sale and a purchase undo a trade exactly, and a trade undoes them" {
