@@ -82,6 +82,13 @@ test "there are six burners at most, between the front and the back" {
   )
 }
 
+test "a purchase that's both over a limit and too dear is refused for the limit" {
+  var game = Game.new(1)
+  expect cash_after(edit game, ["buy pot", "buy pot", "buy oven", "buy tray"]) == 20
+  expect_refusal(edit game, "buy pot", "You're at the limit of 5 pots.")
+  expect_refusal(edit game, "buy tray", "That costs $60, and you have $20 in hand.")
+}
+
 test "only Dee and Eli come and go, in either order" {
   var game = Game.new(1)
   expect_refusal(edit game, "move dee stove", "Dee hasn't been hired.")

@@ -31,6 +31,30 @@ test "the menu decides what the bottleneck will be" {
   expect bottleneck(game.answer("menu pie bream souffle")) == "oven shelf"
 }
 
+test "of two that are as busy, the advice is about the one that's marked" {
+  var game = Game.new(1)
+  earn(edit game, 300)
+  _ = play(edit game, ["buy back", "hire dee counter", "hire eli stove"])
+  screen = game.answer("menu steak bream risotto")
+  expect load_of(screen, "oven shelf") == "50%" and load_of(screen, "pot") == "50%"
+  expect bottleneck(screen) == "oven shelf"
+  expect remedy(screen) == "'buy oven' would ease the bottleneck, for $300."
+}
+
+test "the advice is about an empty station only if there are no bars" {
+  var game = Game.new(1)
+  warning = "Nobody is at the counter, and this menu needs a cook there."
+  expect play(edit game, ["menu salad", "move cal stove"]).lines() == [
+    "Likely load with Ana at the stove, Bo at the stove and Cal at the stove:",
+    "'hire dee counter' would ease the bottleneck, for $200.",
+    warning,
+  ]
+
+  screen = game.answer("menu steak bream risotto")
+  expect bottleneck(screen) == "back burner" and load_of(screen, "back burner") == "65%"
+  expect screen.contains("%\n'buy back' would ease the bottleneck, for $400.\n{warning}\n")
+}
+
 test "a burner that's bought eases the forecast, and selling it that day undoes it all" {
   var game = Game.new(1)
   screen = game.answer("menu steak bream risotto")

@@ -1,6 +1,6 @@
 // The report at the end of a night.
 import random
-import /src/game { Game, closed_in_debt, crowd_of, play, play_night, wait_for_report }
+import /src/game { Game, closed_in_debt, crowd_of, opened, play, play_night, wait_for_report }
 import /src/recipes { Dish }
 
 // The stars under each table's timeline, with a critic's listed three times.
@@ -45,4 +45,23 @@ test "any report's average is that of its reviews, and the crowd goes the same w
   average = F64(stars.sum()) / F64(stars.size)
   expect screen.contains("Reviews averaged {average.to_fixed(1)} stars")
   expect (crowd_of(game) > 18) == (average > 4.0) and (crowd_of(game) < 18) == (average < 4.0)
+}
+
+test "a moved cook counts at the old station only while working there" {
+  var game = opened()
+  _ = play(edit game, ["start 1", "move cal stove"])
+  expect wait_for_report(edit game).contains("""
+    How busy the kitchen was:
+      counter cook  ####################  100%  <- the bottleneck
+      back burner   #...................    6%
+    """)
+}
+
+test "a party that's turned away has a review, but no timeline" {
+  var game = Game.new(1)
+  _ = play(edit game, ["menu steak", "prep beef 1", "prep potatoes 1", "open"])
+  expect wait_for_report(edit game).contains("""
+    Table 1: 2 guests, relaxed. Came at 19:00, left at 19:00.
+      *---- "A restaurant that has run out of food!"
+    """)
 }

@@ -1,5 +1,5 @@
 // Starting, holding and canceling a table's dishes, as the player types it.
-import /src/game { opened, play }
+import /src/game { Game, opened, play }
 
 test "a table is shown its suggested times, started, and served" {
   var game = opened()
@@ -44,4 +44,18 @@ test "a hold is announced, and puts off the table's suggestions" {
     "  risotto  suggest 19:09  ready 19:24, holds 5",
     "  'start 1' lands it at 19:24.",
   ]
+}
+
+test "an order that can never land stays as it is, and is warned of spoiling while a dish cooks" {
+  var game = Game.new(7)
+  stuck = """
+      mussels x2  not started
+      risotto     not started
+      ! These dishes can't land together. They'd need more pots.
+    """
+  _ = play(edit game, ["sell pot", "sell pot", "menu mussels risotto", "prep auto"])
+  expect game.answer("open").contains(stuck)
+  expect play(edit game, ["start 1 risotto", "next"])
+    .contains("! The risotto will spoil before the rest can be ready. You could bin it.\n")
+  expect game.answer("bin 1 risotto").contains(stuck)
 }

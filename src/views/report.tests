@@ -68,6 +68,15 @@ test "the report shows how busy the kitchen was, the waste and the money" {
   ]
 }
 
+test "nothing is marked as the bottleneck if every bar is at 0%" {
+  var service = night([party(0, [:meat]), party(57, [:meat])])
+  service.start_dish(1, :steak, 2)
+  service.play_turn()
+  service.bin(1, :steak)
+  play_until(edit service, 96)
+  expect how_busy(service).lines()[1] == "  stove cook    ....................  0%"
+}
+
 type Action = start | cancel | hold | bin | next
 type Actions = List<Action> where it.size <= 8
 
