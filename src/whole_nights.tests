@@ -55,6 +55,22 @@ fn act(edit service: Service, edit promises: Promises, edit rng: random.Rng) {
   act_on_table(edit service, edit promises, table, edit rng) catch _ { expect service == before }
 }
 
+// Plays to the end of the night, and calls `check` just before each turn passes.
+fn play_carelessly<E>(
+  edit service: Service,
+  edit rng: random.Rng,
+  check: fn(Service, edit random.Rng) fails E,
+) -> Promises {
+  var promises = Promises()
+  while not service.is_over() {
+    for _ in 0..rng.below(5) { act(edit service, edit promises, edit rng) }
+    check(service, edit rng)
+    service.play_turn()
+  }
+
+  promises
+}
+
 // A batch that was on the go from `start` until `stop`.
 data Attempt { job: Job, batch: Batch, start: Minute, stop: Minute }
 
@@ -254,16 +270,20 @@ fn random_night(edit rng: random.Rng) -> (Service, Pantry) {
   (Service.open(menu, stock, random_crew(edit rng), random_equipment(edit rng), parties), stock)
 }
 
+fn check_each_turn<E>(seed: u32, check: fn(Service, edit random.Rng) fails E) {
+  var rng = random.new(seed)
+  var service = random_night(edit rng).0
+  _ = play_carelessly(edit service, edit rng, check)
+}
+
 test "the rules hold however a night is played" (seed: u32) {
   set_time_limit(120s)
-  var rng = random.new(seed), promises = Promises()
+  var rng = random.new(seed)
   var (service, stock) = random_night(edit rng)
   owned = service.kitchen.posts.map(post => post.cook) + pieces_of(service.kitchen.equipment)
-  while not service.is_over() {
-    for _ in 0..rng.below(5) { act(edit service, edit promises, edit rng) }
-    expect service.kitchen.schedule.bookings.all(booking => owned.has(booking.unit))
-    service.play_turn()
-  }
+  promises = play_carelessly(edit service, edit rng, (so_far, edit _) => {
+    expect so_far.kitchen.schedule.bookings.all(booking => owned.has(booking.unit))
+  })
 
   expect_each_step_had_what_it_needed(service)
   expect_cooks_took_time_to_move(service)
@@ -281,17 +301,12 @@ test "the rules hold however a night is played" (seed: u32) {
 
 test "every suggestion is the best that a plain search can find" (seed: u32) {
   set_time_limit(120s)
-  var rng = random.new(seed), promises = Promises()
-  var service = random_night(edit rng).0
-  while not service.is_over() {
-    for _ in 0..rng.below(5) { act(edit service, edit promises, edit rng) }
+  check_each_turn(seed, (service, edit rng) => {
     if rng.choice(service.tables.filter(table => table.needs_starting())) is some(table) {
       expect_best_suggestion(service, table)
       expect_fair_blame(service, table)
     }
-
-    service.play_turn()
-  }
+  })
 }
 
 // The hands-on steps that haven't begun, as their recipes show them, each with the cook who has it.
@@ -391,13 +406,7 @@ fn expect_best_replacements(service: Service) {
 
 test "a lost batch is replaced by the best choice there is, if there is any" (seed: u32) {
   set_time_limit(120s)
-  var rng = random.new(seed), promises = Promises()
-  var service = random_night(edit rng).0
-  while not service.is_over() {
-    for _ in 0..rng.below(5) { act(edit service, edit promises, edit rng) }
-    expect_best_replacements(service)
-    service.play_turn()
-  }
+  check_each_turn(seed, (service, edit _) => expect_best_replacements(service))
 }
 
 test "a table is fed from a nearly bare pantry, if it can be" (seed: u32) {
@@ -460,14 +469,9 @@ fn expect_advice_works(take service: Service, number: Int) {
 
 test "advice on a dish that will spoil can be followed, and the bin comes last" (seed: u32) {
   set_time_limit(120s)
-  var rng = random.new(seed), promises = Promises()
-  var service = random_night(edit rng).0
-  while not service.is_over() {
-    for _ in 0..rng.below(5) { act(edit service, edit promises, edit rng) }
+  check_each_turn(seed, (service, edit rng) => {
     if rng.choice(service.tables.filter(table => table.ticket.is_waiting())) is some(table) {
       expect_advice_works(service, table.number)
     }
-
-    service.play_turn()
-  }
+  })
 }
