@@ -1,15 +1,18 @@
-// Small nights, set up by hand, that several modules' tests share.
+// Kitchens and small nights, set up by hand, that several modules' tests share.
 import ./equipment { Equipment, usual_equipment }
 import ./guests { Guest, Party }
-import ./kitchen { usual_posts }
+import ./kitchen { Kitchen, usual_posts }
 import ./pantry { Pantry }
 import ./recipes { Batch, Craving, Dish }
 import ./schedule { Minute }
 import ./service { Service }
 
-// A hungry party hopes to eat within 24 minutes, and leaves after 38.
-pub fn party(arrives: Minute, cravings: [Craving]) -> Party {
-  Party { arrives, mood: :hungry, guests: cravings.map(craving => Guest { craving, whim: 0 }) }
+pub fn usual_kitchen() -> Kitchen { Kitchen.new(usual_posts, usual_equipment) }
+
+// A hungry party hopes to eat within 24 minutes, and leaves after 38. Each guest orders the first
+// dish that they crave, or with a whim of 1, the second.
+pub fn party(arrives: Minute, cravings: [Craving], whim: Size = 0) -> Party {
+  Party { arrives, mood: :hungry, guests: cravings.map(craving => Guest { craving, whim }) }
 }
 
 const usual_menu: List<Dish> = [:steak, :scallops, :risotto]
@@ -21,12 +24,21 @@ pub fn night(
   menu: [Dish] = usual_menu,
   equipment: Equipment = usual_equipment,
 ) -> Service {
+  night_with(menu.map(dish => (dish, portions)), parties, equipment)
+}
+
+// Opens with these dishes as the menu, and the ingredients for the portions beside each.
+pub fn night_with(
+  stock: [(Dish, Size)],
+  parties: [Party],
+  equipment: Equipment = usual_equipment,
+) -> Service {
   var pantry = Pantry.new()
-  for dish in menu {
+  for (dish, portions) in stock {
     for _ in 0..portions { pantry.deposit(Batch { dish, portions: 1 }) }
   }
 
-  Service.open(menu, pantry, usual_posts, equipment, parties)
+  Service.open(stock.map(((dish, _)) => dish), pantry, usual_posts, equipment, parties)
 }
 
 pub fn play_until(edit service: Service, minute: Minute) {

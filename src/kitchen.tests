@@ -1,4 +1,5 @@
 import ./equipment { usual_equipment }
+import ./fixtures { usual_kitchen }
 import ./recipes { Dish }
 
 fn one(dish: Dish) -> Batch { Batch { dish, portions: 1 } }
@@ -8,14 +9,14 @@ fn Kitchen.start(edit self, table_number: Int, dish: Dish, start: Minute) {
 }
 
 test "any dish can be cooked in an idle kitchen" {
-  var kitchen = Kitchen.new(usual_posts, usual_equipment)
+  var kitchen = usual_kitchen()
   batch = Batch { dish: each(Dish.all), portions: each(1..=4) }
   kitchen.book(1, Slot { batch, start: 0 }, 0)
   expect kitchen.schedule.bookings.size == batch.needs().size
 }
 
 test "a third steak waits for a front burner" {
-  var kitchen = Kitchen.new(usual_posts, usual_equipment)
+  var kitchen = usual_kitchen()
   kitchen.start(1, :steak, 0)
   kitchen.start(2, :steak, 1)  // A minute later, since one cook carves both.
   expect kitchen.start(3, :steak, 2) fails Shortage { resource: :front, minute: 2 }
@@ -30,20 +31,20 @@ test "as many stews simmer at once as there are back burners" {
 }
 
 test "a dish is refused if its cook would be busy for a later step" {
-  var kitchen = Kitchen.new(usual_posts, usual_equipment)
+  var kitchen = usual_kitchen()
   kitchen.start(1, :salad, 10)
   expect kitchen.start(2, :steak, 0) fails Shortage { resource: :counter, minute: 11 }
 }
 
 test "a cook does other work while a dish cooks unattended" {
-  var kitchen = Kitchen.new(usual_posts, usual_equipment)
+  var kitchen = usual_kitchen()
   kitchen.start(1, :pie, 0)
   kitchen.start(2, :salad, 3)
   expect kitchen.supply(:counter, 3) == 1
 }
 
 test "dishes that haven't begun change burners to make room" {
-  var kitchen = Kitchen.new(usual_posts, usual_equipment)
+  var kitchen = usual_kitchen()
   kitchen.start(1, :stew, 0)
   kitchen.start(2, :stew, 25)
   kitchen.start(3, :stew, 20)
@@ -51,7 +52,7 @@ test "dishes that haven't begun change burners to make room" {
 }
 
 test "a dish that has begun keeps its burner" {
-  var kitchen = Kitchen.new(usual_posts, usual_equipment)
+  var kitchen = usual_kitchen()
   kitchen.start(1, :stew, 0)
   kitchen.start(2, :stew, 1)
   begun = kitchen.schedule.bookings.filter(booking => booking.from < 14)
@@ -60,7 +61,7 @@ test "a dish that has begun keeps its burner" {
 }
 
 test "starting another dish doesn't take the plating from the cook who sears" {
-  var kitchen = Kitchen.new(usual_posts, usual_equipment)
+  var kitchen = usual_kitchen()
   kitchen.start(1, :scallops, 0)
   kitchen.book(2, Slot { batch: one(:stew), start: 8 }, each(0, 6))
   at_stove = kitchen.schedule.bookings.filter(booking => booking.resource == :stove)
@@ -69,7 +70,7 @@ test "starting another dish doesn't take the plating from the cook who sears" {
 }
 
 test "a cook who's moved hands coming steps to another, and arrives after the changeover" {
-  var kitchen = Kitchen.new(usual_posts, usual_equipment)
+  var kitchen = usual_kitchen()
   kitchen.start(1, :steak, 0)
   kitchen.move_cook(:ana, :counter, 1)
   expect kitchen.posts[0] == Post { cook: :ana, station: :counter, from: 4 }
@@ -78,7 +79,7 @@ test "a cook who's moved hands coming steps to another, and arrives after the ch
 }
 
 test "a cook who's moved first finishes what nobody else can, unless it's called off" {
-  var kitchen = Kitchen.new(usual_posts, usual_equipment)
+  var kitchen = usual_kitchen()
   kitchen.start(1, :pie, 0)
   kitchen.move_cook(:cal, :stove, 3)
   expect kitchen.posts[2].from == 19
@@ -88,7 +89,7 @@ test "a cook who's moved first finishes what nobody else can, unless it's called
 }
 
 test "a cook who's sent straight back loses only the changeover" {
-  var kitchen = Kitchen.new(usual_posts, usual_equipment)
+  var kitchen = usual_kitchen()
   kitchen.start(1, :pie, 0)
   kitchen.move_cook(:cal, :stove, 3)
   kitchen.move_cook(:cal, :counter, 3)
@@ -96,7 +97,7 @@ test "a cook who's sent straight back loses only the changeover" {
 }
 
 test "a cook who's moved hands over a step that's due in that very minute" {
-  var kitchen = Kitchen.new(usual_posts, usual_equipment)
+  var kitchen = usual_kitchen()
   kitchen.start(1, :stew, 3)
   kitchen.move_cook(:ana, :counter, 3)
   expect kitchen.posts[0].from == 5
@@ -105,7 +106,7 @@ test "a cook who's moved hands over a step that's due in that very minute" {
 
 test "a cook who's sent back does the steps that fall in the changeover, and isn't held up by more" {
   start = each(0..=3)
-  var kitchen = Kitchen.new(usual_posts, usual_equipment)
+  var kitchen = usual_kitchen()
   kitchen.start(1, :pie, start)
   kitchen.move_cook(:cal, :stove, 0)
   kitchen.move_cook(:cal, :counter, 0)
@@ -113,7 +114,7 @@ test "a cook who's sent back does the steps that fall in the changeover, and isn
 }
 
 test "a step at the new station doesn't keep a cook at the old one" {
-  var kitchen = Kitchen.new(usual_posts, usual_equipment)
+  var kitchen = usual_kitchen()
   kitchen.start(1, :pie, 0)
   kitchen.move_cook(:cal, :stove, 3)
   for number in 2..=3 {
@@ -126,7 +127,7 @@ test "a step at the new station doesn't keep a cook at the old one" {
 }
 
 test "a cook who's sent back isn't kept away once the work elsewhere is called off" {
-  var kitchen = Kitchen.new(usual_posts, usual_equipment)
+  var kitchen = usual_kitchen()
   kitchen.start(1, :pie, 0)
   kitchen.move_cook(:cal, :stove, 3)
   for number in 2..=3 {
@@ -144,7 +145,7 @@ test "a cook who's sent back isn't kept away once the work elsewhere is called o
 }
 
 test "a cook who's been moved is on hand at the old station just while finishing a step there" {
-  var kitchen = Kitchen.new(usual_posts, usual_equipment)
+  var kitchen = usual_kitchen()
   kitchen.start(1, :pie, 0)
   kitchen.move_cook(:cal, :stove, 3)
   minute = each(3..22)
@@ -154,7 +155,7 @@ test "a cook who's been moved is on hand at the old station just while finishing
 }
 
 test "a cook who's let go arrives in time to let another go" {
-  var kitchen = Kitchen.new(usual_posts, usual_equipment)
+  var kitchen = usual_kitchen()
   kitchen.start(1, :risotto, 0)
   kitchen.start(2, :stew, 0)
   kitchen.start(3, :pie, 0)

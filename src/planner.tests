@@ -1,5 +1,6 @@
 import random
 import ./equipment { Equipment, usual_equipment }
+import ./fixtures { usual_kitchen }
 import ./kitchen { usual_posts }
 import ./schedule { Unit }
 
@@ -18,13 +19,13 @@ fn follow(edit kitchen: Kitchen, edit ticket: Ticket, slot: Slot) {
 }
 
 test "in an idle kitchen, the quick dish starts later" {
-  found = plan(Kitchen.new(usual_posts, usual_equipment), ticket_for([:pie, :scallops]), 0)
+  found = plan(usual_kitchen(), ticket_for([:pie, :scallops]), 0)
   expect found.landing == 17
   expect found.starts() == [(:scallops, 8), (:pie, 0)]
 }
 
 test "a suggestion waits for burners that other tables are using" {
-  var kitchen = Kitchen.new(usual_posts, usual_equipment)
+  var kitchen = usual_kitchen()
   for table_number in 1..=2 { kitchen.book(table_number, single(:stew, 0), 0) }
 
   // The back burners are free at 14, but both stove cooks are dishing up stew until 15.
@@ -37,7 +38,7 @@ test "a suggestion waits for burners that other tables are using" {
 }
 
 test "a long wait for the oven isn't blamed on a cook who's busy for a moment" {
-  var kitchen = Kitchen.new(usual_posts, usual_equipment)
+  var kitchen = usual_kitchen()
   kitchen.book(1, single(:pie, 0), 0)
   kitchen.book(2, single(:pie, 3), 0)
 
@@ -56,7 +57,7 @@ test "a delay is measured and blamed in the kitchen that there is" {
 }
 
 test "a table whose dishes only have to start differently isn't said to be delayed" {
-  var kitchen = Kitchen.new(usual_posts, usual_equipment)
+  var kitchen = usual_kitchen()
   kitchen.book(1, single(:salad, 8), 0)
 
   // The counter cook is busy at 8, so the scallops are seasoned a minute sooner.
@@ -66,7 +67,7 @@ test "a table whose dishes only have to start differently isn't said to be delay
 }
 
 test "a dish that's already cooking sets the landing, or spoils first" {
-  var kitchen = Kitchen.new(usual_posts, usual_equipment), ticket = ticket_for([:souffle, :mussels])
+  var kitchen = usual_kitchen(), ticket = ticket_for([:souffle, :mussels])
   follow(edit kitchen, edit ticket, single(:souffle, 0))
   expect plan(kitchen, ticket, 0).starts() == [(:mussels, 4)]
   expect plan(kitchen, ticket, 6).landing == 16
@@ -74,7 +75,7 @@ test "a dish that's already cooking sets the landing, or spoils first" {
 }
 
 test "a dish starts a little sooner, if that saves another plate from being tired" {
-  var kitchen = Kitchen.new(usual_posts, usual_equipment)
+  var kitchen = usual_kitchen()
   kitchen.book(1, single(:pie, 0), 0)
   kitchen.book(2, single(:stew, 0), 0)
 
@@ -98,7 +99,7 @@ test "some orders need a second cook at the stove" {
 
 // Tries the order, and each larger one that adds some of these dishes.
 fn expect_all_land(order: [Dish], dishes: [Dish]) {
-  expect plan(Kitchen.new(usual_posts, usual_equipment), ticket_for(order), 0).landing <= 30
+  expect plan(usual_kitchen(), ticket_for(order), 0).landing <= 30
   if order.size == max_party { return }
   for index, dish in dishes { expect_all_land(order + [dish], dishes[index..]) }
 }
@@ -165,7 +166,7 @@ fn Order.ticket(self) -> Ticket {
 }
 
 fn expect_plans_keep_their_word(orders: [Order], turn: u8) {
-  var kitchen = Kitchen.new(usual_posts, usual_equipment), now = 0
+  var kitchen = usual_kitchen(), now = 0
   for order in orders {
     now += order.gap
     var ticket = order.ticket()
@@ -190,7 +191,7 @@ test "following a plan in any order serves the table at its landing" (
 }
 
 fn expect_soonest_pair(orders: [Order], one: Dish, other: Dish) {
-  var kitchen = Kitchen.new(usual_posts, usual_equipment)
+  var kitchen = usual_kitchen()
   for number, order in orders {
     for slot in plan(kitchen, order.ticket(), order.gap).slots { kitchen.book(number, slot, 0) }
   }

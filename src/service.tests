@@ -1,6 +1,4 @@
-import ./equipment { usual_equipment }
-import ./fixtures { night, party, play_until }
-import ./kitchen { usual_posts }
+import ./fixtures { night, night_with, party, play_until }
 import ./recipes { Craving }
 
 fn Service.story(self) -> List<(Minute, News)> { @events.map(event => (event.at, event.news)) }
@@ -147,12 +145,8 @@ test "binning a dish frees its burner at once, and costs its ingredients" {
 
 // The party comes for veg and for meat. The steaks are binned at 19:03, when there's only risotto.
 fn with_two_batches(risottos: Int, steaks: Int, risotto_at: Minute) -> Service {
-  var pantry = Pantry.new()
-  pantry.deposit(Batch { dish: :steak, portions: steaks })
-  for _ in 0..2 { pantry.deposit(Batch { dish: :risotto, portions: 4 }) }
   cravings = List.filled(risottos, Craving.veg) + List.filled(steaks, Craving.meat)
-  var service =
-    Service.open([:steak, :risotto], pantry, usual_posts, usual_equipment, [party(0, cravings)])
+  var service = night_with([(:steak, steaks), (:risotto, 8)], [party(0, cravings)])
   service.start_dish(1, :steak, 0)
   service.start_dish(1, :risotto, risotto_at)
   service.play_turn()
@@ -193,10 +187,8 @@ test "canceling a second batch leaves the first one's bookings alone" {
 
 // The first guest orders the stew, which has the steak's potatoes and the pie's braise.
 fn with_one_stew() -> Service {
-  var pantry = Pantry.new(), guests = party(0, [:meat, :veg])
-  for dish in [Dish.steak, Dish.pie, Dish.risotto] { pantry.deposit(Batch { dish, portions: 1 }) }
-  guests.guests[0].whim = 1
-  Service.open([:steak, :stew, :pie, :risotto], pantry, usual_posts, usual_equipment, [guests])
+  guests = party(0, [:meat, :veg], whim: 1)
+  night_with([(:steak, 1), (:stew, 0), (:pie, 1), (:risotto, 1)], [guests])
 }
 
 test "a table doesn't leave while a companion's order is holding what would feed them both" {
@@ -213,14 +205,9 @@ test "a table doesn't leave while a companion's order is holding what would feed
 }
 
 test "a batch that's made again doesn't starve another that spoils in the same minute" {
-  var pantry = Pantry.new(), guests = party(0, [:meat, :veg, :fish])
-  for dish in [Dish.steak, Dish.stew, Dish.pie, Dish.souffle, Dish.scallops] {
-    pantry.deposit(Batch { dish, portions: 1 })
-  }
-
-  guests.guests[0].whim = 1
-  menu: List<Dish> = [:steak, :stew, :pie, :souffle, :scallops]
-  var service = Service.open(menu, pantry, usual_posts, usual_equipment, [guests])
+  guests = party(0, [:meat, :veg, :fish], whim: 1)
+  var service =
+    night_with([(:steak, 1), (:stew, 1), (:pie, 1), (:souffle, 1), (:scallops, 1)], [guests])
 
   // Both are good until 19:35, and the scallops are good for longer.
   service.start_dish(1, :stew, 0)

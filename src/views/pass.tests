@@ -1,7 +1,6 @@
-import /src/equipment { Equipment, usual_equipment }
-import /src/fixtures { night, party, play_until }
-import /src/kitchen { Shortage, usual_posts }
-import /src/pantry { Pantry }
+import /src/equipment { Equipment }
+import /src/fixtures { night, night_with, party, play_until }
+import /src/kitchen { Shortage }
 import /src/ticket { Timing }
 
 test "a dish is shown at the step that it has reached, and then with its last good minute" {
@@ -68,14 +67,10 @@ test "the news says when a companion's order has changed too" {
 
 test "a dish has only run low if a table that chooses again leaves a portion of it" {
   (risottos, how) = each((3, "low"), (2, "out"))
-  var pantry = Pantry.new(), guests = party(0, [:meat, :meat, :fish, :fish])
-  for dish in [Dish.steak, Dish.pie] { pantry.deposit(Batch { dish, portions: 2 }) }
-  pantry.deposit(Batch { dish: :risotto, portions: risottos })
 
   // Two order the stew, which has the steaks' potatoes and the pies' braise.
-  for edit guest in guests.guests { guest.whim = 1 }
-  menu: List<Dish> = [:steak, :stew, :pie, :risotto]
-  var service = Service.open(menu, pantry, usual_posts, usual_equipment, [guests])
+  guests = party(0, [:meat, :meat, :fish, :fish], whim: 1)
+  var service = night_with([(:steak, 2), (:stew, 0), (:pie, 2), (:risotto, risottos)], [guests])
   service.start_dish(1, :risotto, 0)
   service.play_turn()
   service.bin(1, :risotto)
