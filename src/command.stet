@@ -4,8 +4,8 @@ import ./clock
 import ./equipment { Gear, all_gear }
 import ./kitchen { Station }
 import ./recipes { Dish, Ingredient, Resource }
-import ./restaurant { Cook, Deal }
-import ./schedule { Minute, Unit }
+import ./restaurant { Deal }
+import ./schedule { Cook, Minute, Unit }
 
 pub type Command =
   | help

@@ -7,8 +7,9 @@ import ./guests
 import ./kitchen { Station }
 import ./pantry { Pantry }
 import ./recipes { Batch, Dollars }
-import ./restaurant { Cook, Deal, Restaurant }
+import ./restaurant { Deal, Restaurant }
 import ./reviews { Crowd, Rating, next_crowd, review }
+import ./schedule { Cook }
 import ./service { Service }
 import ./views/board { board }
 import ./views/cookbook

@@ -6,7 +6,7 @@ part proofs/kitchen
 
 import ./equipment { Equipment }
 import ./recipes { Batch, Need, Resource }
-import ./schedule { Booking, Job, Minute, Schedule, Unit, clash }
+import ./schedule { Booking, Cook, Job, Minute, Schedule, Unit, clash }
 
 pub type Station = Resource where it.is_cook()
 
@@ -15,7 +15,7 @@ pub const changeover_minutes = 2
 
 // A cook takes work at the station from minute `from`. Any of their bookings that begin before then
 // are left over from where they were, and stay theirs until a colleague is free to take them.
-pub data Post { cook: Unit, station: Station, from: Minute = 0 }
+pub data Post { cook: Cook, station: Station, from: Minute = 0 }
 
 pub const usual_posts: List<Post> = [
   Post { cook: :ana, station: :stove },
@@ -38,10 +38,8 @@ pub type Kitchen {
 
   claim every method { @is_made_of(old @posts, old @equipment) }
 
-// Only cooks have posts, and none has two.
-pub spec fn is_crew(posts: [Post]) -> Bool {
-  posts.all_distinct(post => post.cook) and every post in posts { post.cook.gear is none }
-}
+// No cook has two posts.
+pub spec fn is_crew(posts: [Post]) -> Bool { posts.all_distinct(post => post.cook) }
 
 // The booking has equipment of the right kind, or else a cook. That cook is either at the right
 // station by then, or finishes it before taking up a new post.
@@ -363,8 +361,9 @@ fn Kitchen.assign_all(edit self, tasks: [Task]) {
 }
 
 // Who has the step that the task carries straight on from.
-fn Kitchen.cook_before(self, task: Task) -> Unit? {
-  @schedule.bookings.first_where(booking => task.follows(Task.of(booking)))?.unit
+fn Kitchen.cook_before(self, task: Task) -> Cook? {
+  before = try @schedule.bookings.first_where(booking => task.follows(Task.of(booking)))
+  Cook.of(before.unit)
 }
 
 // A dish stays in the same hands from one step to the next, if it can.
@@ -411,7 +410,7 @@ spec fn follows_changeover(post: Post, schedule: Schedule, leaves: Minute) -> Bo
 
 // When the cook can take work at the station. One who's sent back may still have steps there, and
 // the post can't begin in the middle of one.
-fn arrival(schedule: Schedule, cook: Unit, station: Station, now: Minute) -> Minute {
+fn arrival(schedule: Schedule, cook: Cook, station: Station, now: Minute) -> Minute {
   leaves = schedule.done_at(cook, now, booking => booking.from < now or booking.resource != station)
   arrives = leaves + changeover_minutes
   schedule.done_at(cook, arrives, booking => booking.from < arrives)
@@ -510,7 +509,7 @@ pub fn Kitchen.release(edit self, job: Job, now: Minute) {
 
 // Sends the cook to the station. Their coming steps go to another cook wherever one is free, and
 // they finish the rest before they go.
-pub fn Kitchen.move_cook(edit self, cook: Unit, station: Station, now: Minute) {
+pub fn Kitchen.move_cook(edit self, cook: Cook, station: Station, now: Minute) {
   claim any post in @posts {
     post.cook == cook and post.station == station and post.from >= now + changeover_minutes
   }

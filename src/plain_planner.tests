@@ -6,7 +6,7 @@ import ./schedule { Minute, Unit }
 import ./service { Service, Table }
 
 // Finds each piece by its label.
-pub fn pieces_of(equipment: Equipment) -> List<Unit> {
+fn pieces_of(equipment: Equipment) -> List<Unit> {
   Equipment { front, back, oven, skillet, pot, tray } = equipment
   counts = [front, back, oven, skillet, pot, tray]
   var pieces = List<Unit>()
@@ -20,6 +20,11 @@ pub fn pieces_of(equipment: Equipment) -> List<Unit> {
   pieces
 }
 
+pub fn units_of(service: Service) -> List<Unit> {
+  cooks: List<Unit> = service.kitchen.posts.map(post => post.cook)
+  cooks + pieces_of(service.kitchen.equipment)
+}
+
 // How many cooks or pieces of equipment have nothing to do.
 type Spare = Map<(Resource, Minute), Int>
 
@@ -31,7 +36,7 @@ fn spare_until(service: Service, end: Minute, counted: [Resource]) -> Spare {
     for minute in max(booking.from, service.now)..booking.to { busy.add((booking.unit, minute)) }
   }
 
-  units = service.kitchen.posts.map(post => post.cook) + pieces_of(service.kitchen.equipment)
+  units = units_of(service)
   for minute in service.now..end {
     for unit in units {
       post = service.kitchen.posts.first_where(post => post.cook == unit and post.from <= minute)

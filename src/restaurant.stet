@@ -6,9 +6,7 @@ import ./afternoon { Afternoon }
 import ./equipment { Burner, Equipment, Gear, all_gear, other_burner, price, usual_equipment }
 import ./kitchen { Post, Station, is_crew, usual_posts }
 import ./recipes { Dollars }
-import ./schedule { Unit }
-
-pub type Cook = Unit where it.gear is none
+import ./schedule { Cook }
 
 pub const for_hire: List<Cook> = [:dee, :eli]
 pub const hiring_fee: Dollars = 200
@@ -45,7 +43,7 @@ pub type Restaurant {
 
 pub fn Restaurant.new(cash: Dollars) -> Restaurant { Restaurant { cash } }
 
-pub fn Restaurant.employs(self, cook: Unit) -> Bool { @posts.any(post => post.cook == cook) }
+pub fn Restaurant.employs(self, cook: Cook) -> Bool { @posts.any(post => post.cook == cook) }
 
 pub fn Restaurant.afternoon_minutes(self) -> Size { @posts.size * minutes_per_cook }
 
@@ -79,7 +77,7 @@ fn Restaurant.cost_to_have(self, equipment: Equipment) -> Dollars {
 }
 
 // What hiring the cook would cost, or dismissing them would return.
-pub fn Restaurant.fee_for(self, cook: Unit) -> Dollars {
+pub fn Restaurant.fee_for(self, cook: Cook) -> Dollars {
   if @morning_posts.any(post => post.cook == cook) { 0 } else { hiring_fee }
 }
 
@@ -158,7 +156,7 @@ pub fn Restaurant.make(edit self, deal: Deal, edit afternoon: Afternoon) {
     :hire(cook, station) => {
       afternoon.lengthen(minutes_per_cook)
       @posts.insert(@posts.count(post => Int(post.cook) < Int(cook)), Post { cook, station })
-      prove every other: Unit {
+      prove every other: Cook {
         is_in(@posts, other) == (other == cook or is_in(old @posts, other))
       }
     }
@@ -168,7 +166,7 @@ pub fn Restaurant.make(edit self, deal: Deal, edit afternoon: Afternoon) {
       }
 
       @posts.retain(post => post.cook != cook)
-      prove every other: Unit {
+      prove every other: Cook {
         is_in(@posts, other) == (other != cook and is_in(old @posts, other))
       }
     }
@@ -187,11 +185,11 @@ pub fn Restaurant.make_final(edit self) {
 
 pub fn Restaurant.earn(edit self, profit: Dollars) { @cash += profit }
 
-pub fn Restaurant.station_of(self, cook: Unit) -> Station? {
+pub fn Restaurant.station_of(self, cook: Cook) -> Station? {
   @posts.first_where(post => post.cook == cook)?.station
 }
 
-pub fn Restaurant.move_cook(edit self, cook: Unit, station: Station) {
+pub fn Restaurant.move_cook(edit self, cook: Cook, station: Station) {
   edit post = @posts.first_where(post => post.cook == cook) else panic("only the crew is moved")
   post.station = station
 }

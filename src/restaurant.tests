@@ -1,6 +1,7 @@
 // Checks the deals against a plain model, which follows the rules one sentence at a time.
 import random
 import ./pantry { Pantry }
+import ./schedule { Unit }
 
 // How many there are of each thing, by its name. Dee and Eli count 1 while they're hired.
 type Counts = Map<Text, Int>

@@ -43,6 +43,8 @@ pub table Unit | label: Str  | gear: Resource? | number: Size {
   tray5        | "tray 5"    | :tray           | 5
 }
 
+pub type Cook = Unit where it.gear is none
+
 // A table's batches of one dish never start in the same minute, so this names one batch.
 pub data Job { table_number: Int, dish: Dish, start: Minute }
 

@@ -6,7 +6,7 @@ import ./pantry { Pantry }
 import ./planner { Delay, Obstacle, Plan }
 import ./recipes { Batch, Dish, Resource }
 import ./replacement { cannot_feed }
-import ./schedule { Job, Minute, Unit }
+import ./schedule { Cook, Job, Minute }
 import ./ticket { Cause, Item, Ticket, is_good_at }
 
 pub const hold_minutes = 9
@@ -324,7 +324,7 @@ pub fn Service.bin(edit self, table_number: Int, dish: Dish) {
   @throw_away(index, position, :binned)
 }
 
-pub fn Service.move_cook(edit self, cook: Unit, station: Station) {
+pub fn Service.move_cook(edit self, cook: Cook, station: Station) {
   claim @tables == old @tables
 
   @kitchen.move_cook(cook, station, @now)

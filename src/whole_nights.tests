@@ -7,7 +7,7 @@ import ./fixtures
 import ./guests
 import ./kitchen { Kitchen, Post, changeover_minutes, usual_posts }
 import ./pantry { Pantry }
-import ./plain_planner { expect_best_suggestion, expect_fair_blame, pieces_of }
+import ./plain_planner { expect_best_suggestion, expect_fair_blame, units_of }
 import ./plain_replacement { expect_best_replacement, guests_let_down, plates_of }
 import ./recipes { Batch, Dish, Ingredient, Resource }
 import ./reviews { review }
@@ -280,7 +280,7 @@ test "the rules hold however a night is played" (seed: u32) {
   set_time_limit(120s)
   var rng = random.new(seed)
   var (service, stock) = random_night(edit rng)
-  owned = service.kitchen.posts.map(post => post.cook) + pieces_of(service.kitchen.equipment)
+  owned = units_of(service)
   promises = play_carelessly(edit service, edit rng, (so_far, edit _) => {
     expect so_far.kitchen.schedule.bookings.all(booking => owned.has(booking.unit))
   })

@@ -1,10 +1,10 @@
 // Moving cooks between stations, and who takes over their steps.
 import /src/game { Game, opened, play, play_night, service_of, wait_for_report }
 import /src/kitchen { Station }
-import /src/schedule { Unit }
+import /src/schedule { Cook }
 
 // Who has table 1's step that begins in that minute at that station.
-fn cook_of(game: Game, station: Station, minute: Int) -> Unit? {
+fn cook_of(game: Game, station: Station, minute: Int) -> Cook? {
   service = service_of(game) else panic("the doors aren't open")
   service.kitchen.schedule.bookings.first_where(booking => {
     booking.job.table_number == 1 and booking.resource == station and booking.from == minute

@@ -22,7 +22,7 @@ proof fn a_stop_on_the_way_saves_nothing(first: Equipment, stop: Equipment, last
   claim burner_bill(first, last) <= burner_bill(first, stop) + burner_bill(stop, last)
 }
 
-spec fn is_in(posts: [Post], cook: Unit) -> Bool {
+spec fn is_in(posts: [Post], cook: Cook) -> Bool {
   any post in posts { post.cook == cook }
 }
 
@@ -73,7 +73,7 @@ pub fn a_round_trip_never_pays(start: Restaurant, history: [Happening]) -> Proof
   }
 
   spec is_back = now.equipment == start.equipment
-    and every cook: Unit { is_in(now.posts, cook) == is_in(start.posts, cook) }
+    and every cook: Cook { is_in(now.posts, cook) == is_in(start.posts, cook) }
   spec gain = now.cash - earned - start.cash
   proof_only(not is_back or if history.has(:open) { gain <= 0 } else { gain == 0 })
 }

@@ -5,7 +5,7 @@ import /src/guests { rush_minutes }
 import /src/kitchen { Kitchen, Post, Station }
 import /src/recipes { Batch, Dollars, Ingredient, Resource }
 import /src/restaurant { Restaurant, for_hire }
-import /src/schedule { Unit }
+import /src/schedule { Cook }
 import ./format { Load, indented, indented_table, load_chart, money, paragraph, series }
 import ./shop
 
@@ -76,7 +76,7 @@ fn percent_busy(afternoon: Afternoon, resource: Resource, supply: Int) -> Size {
 }
 
 // A cook who could come to the station, and leave the other less busy than this one is now.
-fn spare_cook(afternoon: Afternoon, posts: [Post], station: Station) -> Unit? {
+fn spare_cook(afternoon: Afternoon, posts: [Post], station: Station) -> Cook? {
   others = posts.filter(post => post.station != station)
   last = try others.last()
   if afternoon.expected_minutes(last.station) == 0.0 { return last.cook }

@@ -1,4 +1,5 @@
 import /src/pantry { Pantry }
+import /src/schedule { Unit }
 
 test "the prep list prices each ingredient, and says which will keep" {
   var kept = Pantry.new()

@@ -2,7 +2,8 @@
 import /src/accounts { hired_cook_wages }
 import /src/equipment { Burner, Gear, all_gear, most, other_burner }
 import /src/recipes { Dollars }
-import /src/restaurant { Cook, Deal, DealRefusal, Restaurant, for_hire, minutes_per_cook }
+import /src/restaurant { Deal, DealRefusal, Restaurant, for_hire, minutes_per_cook }
+import /src/schedule { Cook }
 import ./format { indented_table, money, paragraph, plural }
 
 fn gear_row(restaurant: Restaurant, kind: Gear) -> List<Text> {
