@@ -36,15 +36,18 @@ pub data Event { at: Minute, table_number: Int, news: News }
 
 pub type News =
   | ordered
-  | nothing_to_eat
   | held
   | served
-  | walked_out
+  | left(Departure)
   | lost(Batch, Cause)
-  // There's too little of the dish, so its guests will have these.
-  | substituted(Dish, List<Batch>, Shortfall)
-  // The same, but these also replace all that hadn't begun.
-  | reordered(Dish, List<Batch>, Shortfall)
+  // There's too little of the dish to make it again, so the table will have these.
+  | replaced(Dish, List<Batch>, Shortfall, Scope)
+
+// Why a table leaves unfed.
+pub type Departure = walked_out | nothing_to_eat
+
+// What's replaced: just the batch that was lost, or also all that the table hadn't begun.
+pub type Scope = lost_batch | all_unbegun
 
 // Whether a dish has only run low, or has run out.
 pub type Shortfall = low | out
@@ -141,7 +144,7 @@ pub fn Service.is_over(self) -> Bool {
 
 fn Service.record(edit self, index: Size, news: News) {
   // A dish is said to have run out just if the table gets none, and it lacks an ingredient.
-  proved require if news is :substituted(dish, given, how) | :reordered(dish, given, how) {
+  proved require if news is :replaced(dish, given, how, _) {
     (how is :out)
       == ((every batch in given { batch.dish != dish })
         and (@pantry.count(dish.main) == 0 or @pantry.count(dish.side) == 0))
@@ -359,7 +362,7 @@ fn Service.seat_arrivals(edit self) {
     var ticket = Ticket.new(order else [])
     if order is none { ticket.abandon(@now) }
     @tables.push(Table { number: index + 1, party, ticket })
-    @record(index, if order is none { :nothing_to_eat } else { :ordered })
+    @record(index, if order is none { :left(:nothing_to_eat) } else { :ordered })
   }
 }
 
@@ -410,8 +413,7 @@ fn Service.call_off(edit self, index: Size) {
   @amend(index, ticket)
 }
 
-// Throws away a batch that has begun, and sets aside the ingredients to make it again. If there
-// aren't enough, its guests take whatever can still be made, or else the whole table leaves.
+// Throws away a batch that has begun, and feeds its guests in the first way that it can.
 fn Service.throw_away(edit self, index: Size, position: Size, cause: Cause) {
   claim leaves_others_alone(old @tables, @tables, index + 1)
 
@@ -423,27 +425,49 @@ fn Service.throw_away(edit self, index: Size, position: Size, cause: Cause) {
   lost = ticket.items[position].batch
   ticket.lose(position, @now, cause)
   @record(index, :lost(lost, cause))
-  if @pantry.withdraw(lost) {
-    ticket.add(lost, position, @now)
-    return @amend(index, ticket)
-  }
 
-  if replacement.choose(@tables[index].party, ticket, @menu, @pantry, @now) is some(choice) {
-    @add_to_order(index, ticket, choice)
-    return @record(index, :substituted(lost.dish, choice, @shortfall(lost.dish, choice)))
-  }
-
-  // Only the lost batch's guests were looking for food.
+  // Only the lost batch's guests are looking for food.
   prove @tables[index].party.guests.size - ticket.portions() == lost.portions
 
-  // Dishes share ingredients, so one that hasn't begun may be holding the makings of two others.
-  var cooking = copy ticket, uncooked = @pantry
-  for batch in cooking.strike_off_unbegun(@now) { uncooked.deposit(batch) }
-  choice = replacement.choose(@tables[index].party, cooking, @menu, uncooked, @now)
-    else return @see_out(index, ticket, :nothing_to_eat)
-  @pantry = uncooked
-  @add_to_order(index, cooking, choice)
-  @record(index, :reordered(lost.dish, choice, @shortfall(lost.dish, choice)))
+  if @make_again(index, ticket, lost, position) { return }
+  if @replace(index, ticket, lost.dish, :lost_batch) { return }
+  if @replace(index, ticket, lost.dish, :all_unbegun) { return }
+  @see_out(index, ticket, :nothing_to_eat)
+}
+
+// Puts the batch back on the ticket, if it's all in stock, and returns whether it was.
+fn Service.make_again(
+  edit self,
+  index: Size,
+  take ticket: Ticket,
+  lost: Batch,
+  position: Size,
+) -> Bool {
+  proved require @could_amend(index, ticket)
+  proved require ticket.portions() + lost.portions == @tables[index].party.guests.size
+
+  if not @pantry.withdraw(lost) { return false }
+  ticket.add(lost, position, @now)
+  @amend(index, ticket)
+  true
+}
+
+// Has the guests in that scope choose again. If they can't all be fed, it changes nothing and
+// returns false.
+fn Service.replace(edit self, index: Size, take ticket: Ticket, lost: Dish, scope: Scope) -> Bool {
+  proved require @could_amend(index, ticket) and ticket.is_waiting()
+
+  var pantry = @pantry
+  if scope is :all_unbegun {
+    // Dishes share ingredients, so one that hasn't begun may be holding the makings of two others.
+    for batch in ticket.strike_off_unbegun(@now) { pantry.deposit(batch) }
+  }
+
+  choice = replacement.choose(@tables[index].party, ticket, @menu, pantry, @now) else return false
+  @pantry = pantry
+  @add_to_order(index, ticket, choice)
+  @record(index, :replaced(lost, choice, @shortfall(lost, choice), scope))
+  true
 }
 
 // A table has been given these in place of the dish, and their ingredients are already set aside.
@@ -469,8 +493,8 @@ fn Service.add_to_order(edit self, index: Size, take ticket: Ticket, batches: [B
 }
 
 // The table leaves, with this as the last version of its ticket.
-fn Service.see_out(edit self, index: Size, take ticket: Ticket, news: News) {
-  proved require @could_amend(index, ticket), news is :walked_out | :nothing_to_eat
+fn Service.see_out(edit self, index: Size, take ticket: Ticket, why: Departure) {
+  proved require @could_amend(index, ticket)
   claim leaves_others_alone(old @tables, @tables, index + 1)
 
   for item in ticket.items {
@@ -479,5 +503,5 @@ fn Service.see_out(edit self, index: Size, take ticket: Ticket, news: News) {
 
   ticket.abandon(@now)
   @amend(index, ticket)
-  @record(index, news)
+  @record(index, :left(why))
 }

@@ -30,10 +30,10 @@ test "if a spoiled dish has run out, the guest takes another, and at last the ta
   service.start_dish(1, :scallops, 0)
   play_until(edit service, 15)
   expect service.story().last()
-    == (13, :substituted(:scallops, [Batch { dish: :risotto, portions: 1 }], :out))
+    == (13, :replaced(:scallops, [Batch { dish: :risotto, portions: 1 }], :out, :lost_batch))
   service.start_dish(1, :risotto, 15)
   play_until(edit service, 36)
-  expect service.story().last() == (36, :nothing_to_eat)
+  expect service.story().last() == (36, :left(:nothing_to_eat))
   expect service.pantry.count(:beef) == 1 and service.pantry.count(:mushrooms) == 0
 }
 
@@ -64,7 +64,7 @@ test "a landing is suggested for the very minute in which the table would leave"
 test "a party is turned away when the food has run out" {
   var service = night([party(0, [:meat, :meat]), party(3, [:veg, :veg])], portions: 1)
   service.play_turn()
-  expect service.story() == [(0, :ordered), (3, :nothing_to_eat)]
+  expect service.story() == [(0, :ordered), (3, :left(:nothing_to_eat))]
 }
 
 test "the kitchen says why it won't start a dish" {
@@ -201,7 +201,7 @@ test "a table doesn't leave while a companion's order is holding what would feed
   expect service.tables[0].ticket.unstarted().map(batch => batch.dish) == [:steak, :pie]
   expect service.pantry.cost() == 0
   expect service.story().last()
-    == (3, :reordered(:risotto, service.tables[0].ticket.unstarted(), :out))
+    == (3, :replaced(:risotto, service.tables[0].ticket.unstarted(), :out, :all_unbegun))
 }
 
 test "a batch that's made again doesn't starve another that spoils in the same minute" {

@@ -12,7 +12,7 @@ import ./plain_replacement { expect_best_replacement, guests_let_down, plates_of
 import ./recipes { Batch, Dish, Ingredient, Resource }
 import ./reviews { review }
 import ./schedule { Booking, Job, Minute, Unit }
-import ./service { News, Service, Table }
+import ./service { Service, Table }
 import ./views/pass
 
 // The minute at which each table was told it would be served, until the player changes its plan.
@@ -180,7 +180,7 @@ fn expect_a_fair_ending(service: Service, table: Table) {
     expect table.ticket.outcome == :left(last.at) and opinion.stars() == 1
     expect last.at <= waits_from + patience
     is_out_of_patience = last.at == waits_from + patience
-    expect last.news == if is_out_of_patience { News.walked_out } else { :nothing_to_eat }
+    expect last.news == :left(if is_out_of_patience { :walked_out } else { :nothing_to_eat })
     expect opinion.visit == if is_out_of_patience { :walked_out } else { :nothing_to_eat }
   }
 }

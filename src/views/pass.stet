@@ -18,14 +18,14 @@ fn news(service: Service, event: Event) -> Text {
   party = service.tables[event.table_number - 1].party
   what = match event.news {
     :ordered => "sits down and orders."
-    :nothing_to_eat => "leaves, since there's nothing left for them to eat."
     :held => "is given bread, and held until {time(event.at + hold_minutes)}."
     :served => "is served, after {event.at - party.arrives} minutes."
-    :walked_out => "gives up and walks out!"
+    :left(:walked_out) => "gives up and walks out!"
+    :left(:nothing_to_eat) => "leaves, since there's nothing left for them to eat."
     :lost(batch, :spoiled) => "waited too long for the rest: the {batch_name(batch)} spoiled!"
     :lost(batch, _) => "has its {batch_name(batch)} thrown away."
-    :substituted(wanted, given, how) => instead(wanted, given, how)
-    :reordered(wanted, given, how) =>
+    :replaced(wanted, given, how, :lost_batch) => instead(wanted, given, how)
+    :replaced(wanted, given, how, :all_unbegun) =>
       "takes back what hasn't begun, and {instead(wanted, given, how)}"
   }
 

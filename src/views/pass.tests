@@ -51,14 +51,17 @@ test "the news says what spoiled, and what the guest will have instead" {
 test "long news is broken into lines that fit" {
   var service = night([party(0, [:fish, :fish, :fish, :fish])], portions: 4)
   given = [Batch { dish: :steak, portions: 2 }, Batch { dish: :risotto, portions: 2 }]
-  expect news(service, Event { at: 3, table_number: 1, news: :substituted(:scallops, given, :out) })
-      .lines()
+  expect news(service, Event {
+    at: 3,
+    table_number: 1,
+    news: :replaced(:scallops, given, :out, :lost_batch),
+  }).lines()
     == ["19:03  Table 1 will have steak x2 and risotto x2, since the scallops have run", "    out."]
 }
 
 test "the news says when a companion's order has changed too" {
   given = [Batch { dish: :steak, portions: 1 }, Batch { dish: :pie, portions: 1 }]
-  event = Event { at: 3, table_number: 1, news: :reordered(:risotto, given, :out) }
+  event = Event { at: 3, table_number: 1, news: :replaced(:risotto, given, :out, :all_unbegun) }
   expect news(night([party(0, [:meat, :veg])]), event).lines() == [
     "19:03  Table 1 takes back what hasn't begun, and will have steak and pie, since",
     "    the risotto has run out.",
