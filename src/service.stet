@@ -8,6 +8,7 @@ import ./recipes { Batch, Dish, Resource }
 import ./replacement { cannot_feed }
 import ./schedule { Cook, Job, Minute }
 import ./ticket { Cause, Item, Ticket, is_good_at }
+import ./workload { Load, Workload }
 
 pub const hold_minutes = 9
 
@@ -140,6 +141,17 @@ pub fn Service.open(
 
 pub fn Service.is_over(self) -> Bool {
   @expected.is_empty() and not @tables.any(table => table.ticket.is_waiting())
+}
+
+// How busy each kind of cook and equipment was, of those that were used. The night has to be over.
+pub fn Service.workload(self) -> Workload {
+  Workload.new(Resource.all.filter_map(resource => {
+    bookings = @kitchen.schedule.bookings.filter(booking => booking.resource == resource)
+    used = bookings.sum(booking => booking.to - booking.from)
+    if used == 0 { return none }
+    on_hand = @minutes_on_hand.get(resource) else panic("what was used was on hand")
+    Load { resource, percent: 100 * used / on_hand }
+  }))
 }
 
 fn Service.record(edit self, index: Size, news: News) {

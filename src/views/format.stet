@@ -1,6 +1,7 @@
 // Small pieces of wording and layout that the views share.
 import unicode
 import /src/recipes { Batch, Dish, Dollars, Resource }
+import /src/workload { Workload }
 
 pub const line_width = 80
 
@@ -57,16 +58,13 @@ pub fn indented_table(rows: [List<Text>], alignments: [unicode.Align] = []) -> T
   unicode.format_table(rows, alignments).lines().map(line => "  {line.trim_end()}\n").join("")
 }
 
-// How busy one kind of cook or equipment is.
-pub data Load { label: Text, percent: Size }
-
-// Draws a bar for each load, with the busiest first.
-pub fn load_chart(loads: [Load]) -> Text {
+// Draws a bar for each load.
+pub fn load_chart(workload: Workload) -> Text {
   var rows = List<List<Text>>()
-  for load in loads.sorted_by(load => -load.percent) {
+  for load in workload.loads {
     bar = "#".repeat(min(load.percent, 100) / 5).pad_end(20, '.')
-    note = if rows.is_empty() and load.percent > 0 { "<- the bottleneck" } else { "" }
-    rows.push([load.label, bar, "{load.percent}%", note])
+    note = if load.resource == workload.bottleneck() { "<- the bottleneck" } else { "" }
+    rows.push([load.resource.label, bar, "{load.percent}%", note])
   }
 
   indented_table(rows, [:left, :left, :right])

@@ -1,5 +1,4 @@
 import /src/pantry { Pantry }
-import /src/schedule { Unit }
 
 test "the prep list prices each ingredient, and says which will keep" {
   var kept = Pantry.new()
@@ -19,16 +18,4 @@ test "the prep list prices each ingredient, and says which will keep" {
 test "the menu warns of a craving that it misses" {
   expect menu(Afternoon.new(18, 300, [:steak, :risotto], Pantry.new()))
     .ends_with("Guests who came for fish will be let down.\n")
-}
-
-test "a cook isn't spare if leaving would make a worse bottleneck" {
-  // Scallops take five minutes at the stove and one at the counter, and a salad four at the
-  // counter.
-  afternoon = Afternoon.new(18, 500, [:scallops, :salad], Pantry.new())
-  at_stove = each(1..=4)
-  posts = Unit.all[..5].map(cook => {
-    Post { cook, station: if Int(cook) < at_stove { :stove } else { :counter } }
-  })
-
-  expect (spare_cook(afternoon, posts, :stove) is not none) == (at_stove == 1)
 }

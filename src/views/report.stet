@@ -1,10 +1,10 @@
 // Shows the end of the night: each table's timeline and review, the waste and the money.
 import /src/accounts { Accounts, Waste }
 import /src/clock { time }
-import /src/recipes { Dollars, Resource }
+import /src/recipes { Dollars }
 import /src/reviews { Meal, Review, review }
 import /src/service { Service, Table }
-import ./format { Load, agreeing, batch_name, heading, indented, indented_table, load_chart, money }
+import ./format { agreeing, batch_name, heading, indented, indented_table, load_chart, money }
 import ./timeline
 
 // The table's number picks the wording, so that a good night doesn't read as one line over again.
@@ -59,20 +59,10 @@ fn table_story(table: Table) -> Text {
     + quote(table, review(table))
 }
 
-fn loads(service: Service) -> List<Load> {
-  Resource.all.filter_map(resource => {
-    bookings = service.kitchen.schedule.bookings.filter(booking => booking.resource == resource)
-    used = bookings.sum(booking => booking.to - booking.from)
-    if used == 0 { return none }
-    on_hand = service.minutes_on_hand.get(resource) else panic("what was used was on hand")
-    Load { label: resource.label, percent: 100 * used / on_hand }
-  })
-}
-
 fn how_busy(service: Service) -> Text {
-  bars = loads(service)
-  if bars.is_empty() { return "Nothing was cooked tonight.\n" }
-  "How busy the kitchen was:\n{load_chart(bars)}"
+  workload = service.workload()
+  if workload.loads.is_empty() { return "Nothing was cooked tonight.\n" }
+  "How busy the kitchen was:\n{load_chart(workload)}"
 }
 
 fn waste_row(waste: Waste) -> List<Text> {

@@ -21,12 +21,21 @@ fn gear_row(restaurant: Restaurant, kind: Gear) -> List<Text> {
   ]
 }
 
-pub fn trade_command(given: Burner) -> Text { "trade {given.name} {other_burner(given).name}" }
+// What the player types to make the deal.
+pub fn command_for(deal: Deal) -> Text {
+  match deal {
+    :buy(kind) => "buy {kind.name}"
+    :sell(kind) => "sell {kind.name}"
+    :trade(given) => "trade {given.name} {other_burner(given).name}"
+    :hire(cook, station) => "hire {cook.name} {station.name}"
+    :dismiss(cook) => "dismiss {cook.name}"
+  }
+}
 
 fn trade_line(restaurant: Restaurant, given: Burner) -> Text {
   cost = restaurant.cost(:trade(given))
-  quote =
-    "'{trade_command(given)}' {if cost < 0 { "returns" } else { "costs" }} {money(cost.abs())}."
+  verb = if cost < 0 { "returns" } else { "costs" }
+  quote = "'{command_for(:trade(given))}' {verb} {money(cost.abs())}."
   reason = restaurant.limit_on(:trade(given)) else return "{quote}\n"
   "{quote} {objection(restaurant, reason)}\n"
 }
