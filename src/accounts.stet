@@ -24,14 +24,12 @@ pub fn Waste.cost(self) -> Dollars {
   }
 }
 
-// The waste was paid for with the other ingredients, so it isn't taken off the profit again. Nor is
-// `deals`, which is the day's prices and fees, less its sales.
+// The waste was paid for with the other ingredients, so it isn't taken off the profit again.
 pub data Accounts {
   takings: Dollars,
   ingredients: Dollars,
   bread: Dollars,
   wages: Dollars,
-  deals: Dollars,
   waste: List<Waste>,
   kept: Pantry,
 }
@@ -41,7 +39,7 @@ pub fn Accounts.profit(self) -> Dollars { @takings - @ingredients - @bread - @wa
 pub fn Accounts.waste_bill(self) -> Dollars { @waste.sum(waste => waste.cost()) }
 
 // `ingredients` is what this afternoon's prep cost.
-pub fn settle(service: Service, ingredients: Dollars, deals: Dollars = 0) -> Accounts {
+pub fn settle(service: Service, ingredients: Dollars) -> Accounts {
   require service.is_over()
 
   var takings = 0, bread = 0, waste = List<Waste>(), kept = Pantry.new()
@@ -66,5 +64,5 @@ pub fn settle(service: Service, ingredients: Dollars, deals: Dollars = 0) -> Acc
 
   hired = for_hire.count(cook => service.kitchen.units().has(cook))
   wages = usual_wages + hired * hired_cook_wages
-  Accounts { takings, ingredients, bread, wages, deals, waste, kept }
+  Accounts { takings, ingredients, bread, wages, waste, kept }
 }

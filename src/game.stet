@@ -22,12 +22,9 @@ import ./views/shop
 const first_cash = 500
 const first_crowd = 18
 
-// What the afternoon's prep and deals came to.
-data Outlay { prep: Dollars, deals: Dollars }
-
 type Phase =
   | afternoon(Afternoon)
-  | service(service: Service, outlay: Outlay)
+  | service(service: Service, prep_cost: Dollars, deals_cost: Dollars)
   | closed(report: Text, tomorrow: Afternoon)
 
 pub type Game {
@@ -41,7 +38,7 @@ pub type Game {
   // The afternoon has 100 minutes for each cook, and the night has just the player's own kitchen.
   claim match @phase {
     :afternoon(day) | :closed(_, day) => day.minutes == 100 * @restaurant.posts.size
-    :service(service, _) => service.kitchen.is_made_of(@restaurant.posts, @restaurant.equipment)
+    :service(service, _, _) => service.kitchen.is_made_of(@restaurant.posts, @restaurant.equipment)
   }
 
   // A day's deals never make or deepen a debt, and they're final before the night's profit comes.
@@ -108,7 +105,7 @@ fn Game.look(self) -> Text {
         "Day {@day}, afternoon: {afternoon.crowd} guests booked, {money(@restaurant.cash)} in hand"
       ) + overview(afternoon, @restaurant)
     }
-    :service(service, _) => pass.overview(service)
+    :service(service, _, _) => pass.overview(service)
     :closed(text, _) => text
   }
 }
@@ -165,25 +162,22 @@ fn Game.open(edit self) -> Text {
   var rng = random.stream(@seed, @day)
   parties = guests.reservations(edit rng, afternoon.crowd)
   service = Service.open(afternoon.menu, stock, @restaurant.posts, @restaurant.equipment, parties)
-  @phase = :service(service, Outlay { prep: afternoon.prep.cost(), deals: @restaurant.spent })
+  @phase = :service(service, afternoon.prep.cost(), @restaurant.spent)
   @restaurant.make_final()
   pass.news_since(service, 0) + @look()
 }
 
-fn Game.close(edit self, service: Service, outlay: Outlay) {
+fn Game.close(edit self, service: Service, prep_cost: Dollars, deals_cost: Dollars) {
   proved require @restaurant.spent == 0
 
-  books = accounts.settle(service, outlay.prep, outlay.deals)
+  books = accounts.settle(service, prep_cost)
   opinions = service.tables.map(table => review(table))
   crowd = next_crowd(@crowd, opinions)
   @restaurant.earn(books.profit())
 
-  cash = money(@restaurant.cash)
-  average = Rating.of(opinions).average().to_fixed(1)
   text = report(@day, service, books)
-    + "\n"
-    + paragraph("You have {cash}. Reviews averaged {average} stars, and tomorrow's crowd is")
-    + "{crowd} guests, after {@crowd} tonight. Type 'next' to go on.\n"
+    + report.deals(deals_cost)
+    + report.outlook(@restaurant.cash, Rating.of(opinions), tonight: @crowd, tomorrow: crowd)
   @crowd = crowd
   tomorrow = Afternoon.new(crowd, @restaurant.afternoon_minutes(), service.menu, books.kept)
   @phase = :closed(text, tomorrow)
@@ -204,7 +198,7 @@ fn Game.move_cook(edit self, cook: Cook, station: Station) -> Text {
       prep_list.forecast(afternoon, @restaurant)
     :afternoon(_) | :closed(_, _) =>
       paragraph("You'll open with {prep_list.crew(@restaurant.posts)}.")
-    :service(service, _) => {
+    :service(service, _, _) => {
       service.move_cook(cook, station)
       pass.crew(service) + pass.to_start(service)
     }
@@ -243,10 +237,10 @@ fn obey_in_service(edit service: Service, call: Call) -> Text {
 fn Game.obey_call(edit self, call: Call) -> Text {
   match edit @phase {
     :afternoon(_) => fail refusal("The doors are shut. Type 'open' when you're ready.")
-    :service(service, outlay) => {
+    :service(service, prep_cost, deals_cost) => {
       text = obey_in_service(edit service, call)
       if not service.is_over() { return text }
-      @close(copy service, outlay)
+      @close(copy service, prep_cost, deals_cost)
       text + @look()
     }
     :closed(_, tomorrow) => {

@@ -62,7 +62,7 @@ pub fn expect_refusal(edit game: Game, line: Str, reason: Str) {
 // Starts each table as soon as it has ordered, and returns the last answer.
 pub fn play_night(edit game: Game) -> Text {
   var answer = game.answer("open")
-  while game.phase is :service(service, _) {
+  while game.phase is :service(service, _, _) {
     for number in 1..=service.tables.size { _ = game.answer("start {number}") }
     answer = game.answer("wait")
   }
@@ -72,7 +72,7 @@ pub fn play_night(edit game: Game) -> Text {
 
 // Only lets time pass, and returns the night's report.
 pub fn wait_for_report(edit game: Game) -> Text {
-  while game.phase is :service(_, _) { _ = game.answer("wait") }
+  while game.phase is :service(_, _, _) { _ = game.answer("wait") }
   game.answer("look")
 }
 
@@ -97,7 +97,7 @@ pub fn random_line(game: Game, edit rng: random.Rng) -> Text {
   }
 
   move = "move {cook} {station}"
-  :service(service, _) = game.phase else {
+  :service(service, _, _) = game.phase else {
     menu = "menu {rng.sample(dishes, rng.between(1, 12)).join(" ")}"
     prep = "prep {Ingredient.all[rng.below(Ingredient.all.size)].name} {rng.below(99)}"
     return one_of(edit rng, [menu, prep, move, "prep auto", "open", "next", "help", "recipes"])
@@ -149,7 +149,7 @@ pub fn afternoon_of(game: Game) -> read Afternoon? {
 }
 
 pub fn service_of(game: Game) -> read Service? {
-  if game.phase is :service(service, _) { service } else { none }
+  if game.phase is :service(service, _, _) { service } else { none }
 }
 
 pub fn earn(edit game: Game, amount: Dollars) { game.restaurant.earn(amount) }
@@ -224,7 +224,7 @@ test "over days of any play, every dollar and every portion is accounted for" (s
     :closed(_, tomorrow) = game.phase else continue
 
     // The game doesn't keep a night that has closed, so its last move is played again on a copy.
-    :service(night, _) = before else continue
+    :service(night, _, _) = before else continue
     :call(last) = command.parse(line) else panic("only a call can end the night")
     var ended = copy night
     _ = obey_in_service(edit ended, last)

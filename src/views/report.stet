@@ -2,9 +2,11 @@
 import /src/accounts { Accounts, Waste }
 import /src/clock { time }
 import /src/recipes { Dollars }
-import /src/reviews { Meal, Review, review }
+import /src/reviews { Crowd, Meal, Rating, Review, review }
 import /src/service { Service, Table }
-import ./format { agreeing, batch_name, heading, indented, indented_table, load_chart, money }
+import ./format {
+  agreeing, batch_name, heading, indented, indented_table, load_chart, money, paragraph,
+}
 import ./timeline
 
 // The table's number picks the wording, so that a good night doesn't read as one line over again.
@@ -90,16 +92,25 @@ fn profit(accounts: Accounts) -> Text {
   "Profit: {money(accounts.profit())}\n" + indented_table(rows, [:left, :right])
 }
 
-fn deals(total: Dollars) -> Text {
-  if total == 0 { return "" }
-  what = if total > 0 { "Spent on the kitchen" } else { "Raised from the kitchen" }
-  "{what}: {money(total.abs())}, which the profit leaves out.\n"
-}
-
 pub fn report(day: Int, service: Service, accounts: Accounts) -> Text {
   heading("Day {day}, closed at {time(service.now)}")
     + timeline.legend
     + service.tables.map(table => table_story(table)).join("")
     + "\n{how_busy(service)}"
-    + "\n{waste_bill(accounts)}\n{profit(accounts)}{deals(accounts.deals)}"
+    + "\n{waste_bill(accounts)}\n{profit(accounts)}"
+}
+
+// `total` is the day's prices and fees, less its sales.
+pub fn deals(total: Dollars) -> Text {
+  if total == 0 { return "" }
+  what = if total > 0 { "Spent on the kitchen" } else { "Raised from the kitchen" }
+  "{what}: {money(total.abs())}, which the profit leaves out.\n"
+}
+
+// The report's last paragraph, in which tomorrow's crowd always begins a line.
+pub fn outlook(cash: Dollars, rating: Rating, tonight: Crowd, tomorrow: Crowd) -> Text {
+  average = rating.average().to_fixed(1)
+  "\n"
+    + paragraph("You have {money(cash)}. Reviews averaged {average} stars, and tomorrow's crowd is")
+    + paragraph("{tomorrow} guests, after {tonight} tonight. Type 'next' to go on.")
 }
