@@ -37,10 +37,7 @@ fn fit(
 ) -> List<Slot>? {
   proved require chosen.size <= batches.size and follows(chosen, batches, target)
   claim if result is some(slots) {
-    slots.size == batches.size
-      and follows(slots, batches, target)
-      and kitchen.shortage(slots) is none
-      and kitchen.fits(slots)
+    slots.size == batches.size and follows(slots, batches, target) and kitchen.fits(slots)
   }
 
   batch = batches.get(chosen.size) else {
@@ -133,8 +130,7 @@ fn what_is_lacking(kitchen: Kitchen, batches: [Batch]) -> Obstacle {
 // No dish of the plan starts before `earliest`.
 pub fn plan(kitchen: Kitchen, ticket: Ticket, earliest: Minute) -> Plan {
   claim if succeeds {
-    kitchen.shortage(result.slots) is none
-      and kitchen.fits(result.slots)
+    kitchen.fits(result.slots)
       and every slot in result.slots { is_on_time(slot, earliest, result.landing) }
   }
 

@@ -41,16 +41,9 @@ pub spec fn Kitchen.has_booked(self, table_number: Int, batch: Batch, start: Min
 // Books everything that the slot needs, or fails with a Shortage and books nothing.
 pub fn Kitchen.book(edit self, table_number: Int, slot: Slot, now: Minute) {
   require slot.start >= now
-  claim fails == ((old self).shortage([slot]) is not none)
   claim succeeds == (old self).fits([slot])
   claim if fails { self == old self }
   claim if succeeds { @has_booked(table_number, slot.batch, slot.start) }
-  claim if succeeds {
-    every need in slot.needs() {
-      is_booked(@schedule, Task { job: slot.job(table_number), need })
-    }
-  }
-
   claim if succeeds {
     every resource: Resource {
       every minute: Minute {

@@ -26,40 +26,6 @@ pub fn Kitchen.on_hand(self, resource: Resource, minute: Minute) -> Int {
   @supply(resource, minute) + finishing
 }
 
-// In that minute, there isn't enough of that resource.
-pub data Shortage { resource: Resource, minute: Minute }
-
-fn Kitchen.is_short(self, needs: [Need], resource: Resource, minute: Minute) -> Bool {
-  extra = needs.count(need => need.resource == resource and need.from <= minute < need.to)
-  @load(resource, minute) + extra > @supply(resource, minute)
-}
-
-// Finds something that would run short if all these needs were added to what's booked.
-fn Kitchen.shortage_of(self, needs: [Need]) -> Shortage? {
-  claim (result is none) == every need in needs {
-    every minute in need.from..need.to { not @is_short(needs, need.resource, minute) }
-  }
-
-  claim (result is none) == @has_room_for(needs)
-
-  proof load_is_within_supply(self)
-  for need in needs {
-    for minute in need.from..need.to {
-      if @is_short(needs, need.resource, minute) {
-        return Shortage { resource: need.resource, minute }
-      }
-    }
-  }
-
-  none
-}
-
-spec fn wanted(slots: [Slot], resource: Resource, minute: Minute) -> Int {
-  slots
-    .flat_map(slot => slot.needs())
-    .count(need => need.resource == resource and need.from <= minute < need.to)
-}
-
 // How much of the supply isn't booked.
 pub spec fn Kitchen.spare(self, resource: Resource, minute: Minute) -> Int {
   @supply(resource, minute) - @load(resource, minute)
@@ -90,20 +56,37 @@ pub spec fn Kitchen.fits(self, slots: [Slot]) -> Bool {
   }
 }
 
-pub fn Kitchen.shortage(self, slots: [Slot]) -> Shortage? {
-  claim (result is none) == @fits(slots)
+// In that minute, there isn't enough of that resource.
+pub data Shortage { resource: Resource, minute: Minute }
 
-  // With no shortage, at no minute is more of anything wanted than the kitchen has to spare.
-  claim if result is none {
-    every slot in slots {
-      every need in slot.needs() {
-        every minute in need.from..need.to {
-          @load(need.resource, minute) + wanted(slots, need.resource, minute)
-            <= @supply(need.resource, minute)
-        }
+fn Kitchen.is_short(self, needs: [Need], resource: Resource, minute: Minute) -> Bool {
+  extra = needs.count(need => need.resource == resource and need.from <= minute < need.to)
+  @load(resource, minute) + extra > @supply(resource, minute)
+}
+
+// Finds something that would run short if all these needs were added to what's booked.
+fn Kitchen.shortage_of(self, needs: [Need]) -> Shortage? {
+  claim (result is none) == @has_room_for(needs)
+
+  proof load_is_within_supply(self)
+  for need in needs {
+    for minute in need.from..need.to {
+      if @is_short(needs, need.resource, minute) {
+        return Shortage { resource: need.resource, minute }
       }
     }
   }
+
+  // Nothing is wanted in any other minute, so those have room too.
+  prove every need in needs {
+    every minute in need.from..need.to { not @is_short(needs, need.resource, minute) }
+  }
+
+  none
+}
+
+pub fn Kitchen.shortage(self, slots: [Slot]) -> Shortage? {
+  claim (result is none) == @fits(slots)
 
   needs = slots.flat_map(slot => slot.needs())
   prove every resource: Resource {
