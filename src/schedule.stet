@@ -97,7 +97,6 @@ pub fn Schedule.done_at(self, unit: Unit, now: Minute, is_chosen: fn(Booking) ->
 }
 
 pub fn Schedule.add(edit self, booking: Booking) {
-  require @has_room(booking)
   proved require @has_room(booking)
   claim @bookings == old @bookings + [booking]
 

@@ -59,7 +59,6 @@ fn Kitchen.offer_left_overs(edit self, now: Minute) {
       every other in @schedule.bookings { not clash(coming[i], other) }
     }
 
-    // allow(slow-guard): a night has only a few hundred bookings.
     @schedule.add(@find_unit(Task.of(booking)) else booking)
   }
 }
