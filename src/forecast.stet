@@ -40,6 +40,13 @@ fn percent_busy(afternoon: Afternoon, resource: Resource, supply: Int) -> Size {
 }
 
 fn remedy_for(afternoon: Afternoon, restaurant: Restaurant, bottleneck: Resource) -> Remedy {
+  // A trade never takes the last of a kind, so it could only be refused for want of money.
+  claim if result is :deal(:trade(given)) {
+    restaurant.equipment.count(given) > 1
+      and other_burner(given) == bottleneck
+      and restaurant.equipment.front + restaurant.equipment.back == 6
+  }
+
   if spare_burner(afternoon, restaurant, bottleneck) is some(given) { return :deal(:trade(given)) }
   if not bottleneck.is_cook() {
     if restaurant.limit_on(:buy(bottleneck)) is some(reason) { return :cannot_buy(reason) }
@@ -70,13 +77,6 @@ fn spare_cook(afternoon: Afternoon, posts: [Post], station: Station) -> Cook? {
 // The kind of burner to trade in, if there's no room to buy one and that kind would still be less
 // busy than the bottleneck is now.
 fn spare_burner(afternoon: Afternoon, restaurant: Restaurant, bottleneck: Resource) -> Burner? {
-  // It's never the last of its kind, so Restaurant.make could only refuse it for want of money.
-  claim if result is some(given) {
-    restaurant.equipment.count(given) > 1
-      and other_burner(given) == bottleneck
-      and restaurant.equipment.front + restaurant.equipment.back == 6
-  }
-
   if bottleneck is not (:front | :back) { return none }
   owned = restaurant.equipment
   other = other_burner(bottleneck)
