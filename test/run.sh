@@ -12,7 +12,12 @@ expect_text usage
 # The session in README.md.
 printf '%s\n' 'menu steak bream risotto' 'prep auto' open 'start 1' wait quit |
   "$PROGRAM" --seed 1 > out
+expect_text 'Table 1: 2 guests, relaxed. Hopes to eat by 19:32, and leaves at 19:48.'
+expect_text '  steak    suggest 19:03  ready 19:15, holds 6'
+expect_text '  risotto  suggest 19:00  ready 19:15, holds 5'
 expect_text "'start 1' lands it at 19:15."
+expect_text 'Table 1 lands at 19:15.'
+expect_text '  steak (starts 19:03) and risotto (toast)'
 expect_text '19:09  Table 2 sits down and orders.'
 
 # Prints thirty days of play with that menu. Each turn tries to start every table, and the lines
